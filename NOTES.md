@@ -1,0 +1,19 @@
+# Notes
+
+## Open questions about the spec
+- **How few colors are "few enough"?** We chose 16, in a tile of 16 by 16 pixels. Smoothed text
+  often has more, so a tile whose edges look drawn is kept exact too, with a longer palette.
+- **What if the exact tiles fit, but even the coarsest photographs don't?** The spec only refuses
+  when the exact tiles alone are too large. So we write the file at quality 0, where photographs
+  take no bytes and come back gray, and the command says so.
+- **Which picture format?** The spec names none. Screenshots are PNGs, so we read and write PNG.
+- **How is a file viewed?** The spec says that tiles come back, so there's a second command, `unpack`.
+
+## Rules that must always hold
+1. A tile with 16 colors or fewer comes back pixel for pixel, whatever the limit.
+2. Only photographs lose anything: flat tiles, text tiles and copies of them come back exactly.
+3. A copied tile refers only to one that's already decoded, and that had the same pixels.
+4. The file is never larger than my limit.
+5. I'm refused only if the exact tiles alone exceed the limit. Then I'm told, and nothing is written.
+6. The map shows the choices that are really in the file.
+7. A damaged file is reported. It doesn't crash the command, and my screenshot is never overwritten.
