@@ -1,0 +1,76 @@
+// A picture in memory. It's kept as square tiles, since nearly all the work is done a tile at a
+// time.
+
+pub const tile_side = 16
+pub const tile_area = tile_side * tile_side
+
+// Red is the lowest byte, and then come green, blue and alpha.
+pub type Color = u32
+
+// A tile's pixels, row by row.
+pub type Tile = [Color; tile_area]
+
+pub type Side = Int where 1 <= it < 1 << 31  // This is PNG's limit.
+pub type TileSpan = Int where 1 <= it <= tile_side
+
+pub fn rgba(red: u8, green: u8, blue: u8, alpha: u8 = 255) -> Color {
+  u32(red) | (u32(green) << 8) | (u32(blue) << 16) | (u32(alpha) << 24)
+}
+
+pub fn red(color: Color) -> u8 { u8.wrap(color) }
+pub fn green(color: Color) -> u8 { u8.wrap(color >> 8) }
+pub fn blue(color: Color) -> u8 { u8.wrap(color >> 16) }
+pub fn alpha(color: Color) -> u8 { u8.wrap(color >> 24) }
+
+// A picture's size in pixels. Its tiles are numbered in reading order.
+pub data Grid { width: Side, height: Side }
+
+pub fn Grid.columns(self) -> Size { (@width + tile_side - 1) / tile_side }
+pub fn Grid.rows(self) -> Size { (@height + tile_side - 1) / tile_side }
+pub fn Grid.tile_count(self) -> Size { @columns() * @rows() }
+
+// The part of a tile that's inside the picture.
+pub data Visible { width: TileSpan = tile_side, height: TileSpan = tile_side }
+
+pub fn Grid.visible(self, index: Size) -> Visible {
+  Visible {
+    width: min(@width - index % @columns() * tile_side, tile_side),
+    height: min(@height - index / @columns() * tile_side, tile_side),
+  }
+}
+
+pub data Picture { grid: Grid, tiles: List<Tile> } where tiles.size == grid.tile_count()
+
+// Makes a picture on all cores, by asking `fill_row` for each row of pixels. Tiles that overhang
+// the picture repeat its last column and row, so padding never adds a color.
+pub fn Picture.from_rows<E>(grid: Grid, fill_row: pure fn(Int, edit [Color]) fails E) -> Picture {
+  var tiles = List.filled(grid.tile_count(), [Color(0); tile_area])
+  tiles.parallel_chunks(grid.columns(), (first, edit band) => {
+    top = first / grid.columns() * tile_side
+    var row = List.filled(band.size * tile_side, Color(0))
+    for y in 0..tile_side {
+      if top + y < grid.height {
+        fill_row(top + y, edit row[..grid.width])
+        last = row[grid.width - 1]
+        row[grid.width..].fill(last)
+      }
+
+      for column, edit tile in band {
+        tile.chunk(y, tile_side).copy_from(row.chunk(column, tile_side))
+      }
+    }
+  })
+
+  Picture { grid, tiles }
+}
+
+// Calls `visit` with each tile's number and its share of row y, from left to right.
+pub inline fn Picture.each_span(self, y: Int, visit: fn(Int, [Color])) {
+  require 0 <= y < @grid.height
+
+  first = y / tile_side * @grid.columns()
+  for column in 0..@grid.columns() {
+    span = @tiles[first + column].chunk(y % tile_side, tile_side)
+    visit(first + column, span.first_items(@grid.width - column * tile_side))
+  }
+}
