@@ -1,0 +1,89 @@
+import ../samples { pixels_of }
+import ./zlib
+
+fn header_of(width: u32, height: u32, depth: u8, color_type: u8, interlace: u8 = 0) -> List<u8> {
+  concat([width.be_bytes(), height.be_bytes(), [depth, color_type, 0, 0, interlace]])
+}
+
+// Puts the rows in a stored block, which is split between two chunks.
+fn png_of(header: [u8], rows: [u8], palette: [u8] = [], transparency: [u8] = []) -> List<u8> {
+  var stream: List<u8> = [0x78, 0x01, 1]
+  stream.put_le16(u16(rows.size))
+  stream.put_le16(~u16(rows.size))
+  stream.extend(rows)
+  stream.put_be32(zlib.adler32(rows))
+
+  var file = chunks.signature.list()
+  chunks.append(edit file, "IHDR", header)
+  if not palette.is_empty() { chunks.append(edit file, "PLTE", palette) }
+  if not transparency.is_empty() { chunks.append(edit file, "tRNS", transparency) }
+  chunks.append(edit file, "IDAT", stream[..4])
+  chunks.append(edit file, "IDAT", stream[4..])
+  chunks.append(edit file, "IEND", [])
+  file
+}
+
+fn pixels(file: [u8]) -> List<Color> { pixels_of(read_png(file)) }
+
+test "each color type" {
+  expect pixels(png_of(header_of(1, 2, 8, 6), [0, 1, 2, 3, 4, 2, 1, 1, 1, 1]))
+    == [0x04030201, 0x05040302]
+  expect pixels(png_of(header_of(2, 1, 8, 2), [0, 1, 2, 3, 4, 5, 6])) == [0xff030201, 0xff060504]
+  expect pixels(png_of(header_of(1, 1, 8, 4), [0, 7, 9])) == [0x09070707]
+  expect pixels(png_of(header_of(3, 1, 2, 0), [0, 0b00_01_11_00]))
+    == [0xff000000, 0xff555555, 0xffffffff]
+  expect pixels(png_of(header_of(2, 1, 1, 3), [0, 0x80], [1, 2, 3, 4, 5, 6]))
+    == [0xff060504, 0xff030201]
+}
+
+test "each way to name transparent colors" {
+  rgb = png_of(header_of(2, 1, 8, 2), [0, 1, 2, 3, 4, 5, 6], transparency: [0, 4, 0, 5, 0, 6])
+  expect pixels(rgb) == [0xff030201, 0x00060504]
+  gray = png_of(header_of(2, 1, 8, 0), [0, 1, 2], transparency: [0, 1])
+  expect pixels(gray) == [0x00010101, 0xff020202]
+  indexed = png_of(header_of(2, 1, 4, 3), [0, 0x01], [1, 2, 3, 4, 5, 6], [0x80])
+  expect pixels(indexed) == [0x80030201, 0xff060504]
+}
+
+test "interlaced rows are put back in order" {
+  // This is the standard's picture of which pass has each pixel.
+  pattern = [
+    "16462646", "77777777", "56565656", "77777777", "36463646", "77777777", "56565656", "77777777",
+  ]
+  width = each(1, 2, 5, 13)
+  height = each(1, 3, 11)
+  var rows = List<u8>()
+  for pass in "1234567".bytes {
+    for y in 0..height {
+      columns = List.filled_by(width, x => x).filter(x => pattern[y % 8][x % 8] == pass)
+      if not columns.is_empty() { rows.extend([u8(0)] + columns.map(x => u8(y * width + x))) }
+    }
+  }
+
+  file = png_of(header_of(u32(width), u32(height), 8, 0, 1), rows)
+  expect pixels(file) == List.filled_by(width * height, i => rgba(u8(i), u8(i), u8(i)))
+}
+
+test "what can't be read is refused, with the reason" {
+  expect read_png("GIF89a") fails :not_png
+  expect read_png(png_of(header_of(1, 1, 16, 0), [0, 1, 2])) fails :too_deep
+  expect read_png(png_of(header_of(0, 1, 8, 0), [0])) fails :damaged
+  expect read_png(png_of(header_of(1, 1, 4, 2), [0, 1, 2])) fails :damaged
+  expect read_png(png_of(header_of(1, 1, 8, 3), [0, 1], [1, 2, 3])) fails :damaged
+  expect read_png(png_of(header_of(1, 1, 8, 0), [9, 1])) fails :damaged
+}
+
+test "a size that the data can't fill is refused before memory is taken for it" {
+  side = u32(each(100_000, (1 << 31) - 1))
+  expect read_png(png_of(header_of(side, side, 8, 6), [0, 1])) fails :damaged
+}
+
+test "a file that's cut short or has a changed byte is refused" {
+  file = png_of(header_of(2, 1, 8, 2), [0, 1, 2, 3, 4, 5, 6])
+  for at in 8..file.size {
+    var changed = copy file
+    changed[at] ^= 1
+    expect read_png(changed) fails :damaged
+    expect read_png(file[..at]) fails :damaged
+  }
+}
