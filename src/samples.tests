@@ -1,5 +1,5 @@
 // Pictures for the other tests to work on.
-import ./picture { Color, Grid, Picture }
+import ./picture { Color, Grid, Picture, Tile, rgba }
 
 pub fn drawn(width: Int, height: Int, color_at: pure fn(Int, Int) -> Color) -> Picture {
   Picture.from_rows(Grid { width, height }, (y, edit row) => {
@@ -12,4 +12,55 @@ pub fn pixels_of(image: Picture) -> List<Color> {
   var pixels = List<Color>()
   for y in 0..image.grid.height { image.each_span(y, (_, span) => pixels.extend(span)) }
   pixels
+}
+
+pub fn tile_of(color_at: pure fn(Int, Int) -> Color) -> Tile { drawn(16, 16, color_at).tiles[0] }
+
+pub fn gray(level: Int) -> Color { rgba(u8(level), u8(level), u8(level)) }
+
+// Bits that look random, and depend only on the position.
+pub fn noise(x: Int, y: Int) -> u32 {
+  mixed = (u32(x + 1) *% 0x9e37_79b1) ^ (u32(y + 1) *% 0x85eb_ca6b)
+  scrambled = (mixed ^ (mixed >> 15)) *% 0xc2b2_ae35
+  scrambled ^ (scrambled >> 16)
+}
+
+// Smooth shapes with a little grain.
+pub fn photograph(x: Int, y: Int) -> Color {
+  wave = (60.0 * (F64(x) / 7.0).sin() * (F64(y) / 9.0).cos()).to_int_clamped(-60, 60)
+  light = wave + Int(noise(x, y) % 7)
+  rgba(u8(140 + light), u8(110 + light + y % 64 / 4), u8(70 + light + x % 128 / 4))
+}
+
+// Dark strokes on white, with smoothed edges that give a tile dozens of colors.
+pub fn lettering(x: Int, y: Int) -> Color {
+  if y % 13 >= 9 or x % 7 >= 4 { return gray(255) }
+  letter = Int(noise(x / 7, y / 13) % 5)
+  gray(Int(noise(4 * letter + x % 7, y % 13) % 200))
+}
+
+// What a tile of a generated screenshot shows. There are few, so that they often repeat.
+pub type Patch = white | black | words | more_words | speckles | photo | static | glass
+
+pub type Patches = List<Patch> where 1 <= it.size <= 12
+
+// Lays the patches out in rows of three, and cuts some pixels off the right and the bottom.
+pub fn screenshot(patches: [Patch], cut: u8 = 0) -> Picture {
+  width = 16 * min(patches.size, 3) - cut % 16
+  drawn(width, 16 * patches.size.ceil_div(3) - cut / 16, (x, y) => {
+    patch_color(patches.get(y / 16 * 3 + x / 16) else :white, x % 16, y % 16)
+  })
+}
+
+fn patch_color(patch: Patch, x: Int, y: Int) -> Color {
+  match patch {
+    :white => gray(255)
+    :black => gray(0)
+    :words => lettering(x, y)
+    :more_words => lettering(x + 40, y + 5)
+    :speckles => noise(Int(noise(x, y) % 16), 0)  // 16 colors, of any opacity
+    :photo => photograph(x, y)
+    :static => noise(x, y)
+    :glass => photograph(x, y) - (u32(4 * x + 8 * y) << 24)
+  }
 }

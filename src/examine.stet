@@ -1,0 +1,80 @@
+// Decides from a tile's colors and edges whether it's flat, text or a photograph.
+import ./picture { Color, Tile, Visible, alpha, blue, green, red, tile_area, tile_side }
+
+// A tile with no more colors than this is always kept exact.
+pub const few_colors = 16
+
+// Neighbors that differ by this much in some channel make a sharp edge.
+const sharp_step = 16
+
+pub type Look = flat | text | photo
+
+pub fn look_of(tile: Tile, visible: Visible) -> Look {
+  if is_flat(tile) { return :flat }
+  if has_few_colors(tile) or looks_drawn(tile, visible) { :text } else { :photo }
+}
+
+simd fn is_flat(tile: Tile) -> Bool { tile.count(pixel => pixel != tile[0]) == 0 }
+
+simd fn has_few_colors(tile: Tile) -> Bool {
+  // The unused places hold the first color, so that a search can compare all of them at once.
+  var palette = [tile[0]; few_colors], used = 1
+  for pixel in tile {
+    var matches = u32(0)
+    for k in 0..few_colors { matches |= u32(palette[k] == pixel) }
+    if matches != 0 { continue }
+    if used == few_colors { return false }
+    palette[used] = pixel
+    used += 1
+  }
+
+  true
+}
+
+// Smoothed text has many colors, but unlike a photograph it has sharp edges on a level background.
+// One direction is enough, since a gradient behind the text is only level along the other.
+fn looks_drawn(tile: Tile, visible: Visible) -> Bool {
+  across = count_edges(tile, 1, visible.width - 2, visible.height)
+  across.look_drawn()
+    or count_edges(tile, tile_side, visible.width, visible.height - 2).look_drawn()
+}
+
+// Each of `total` pixels is compared with the next two along a line. It's `level` if all three are
+// the same, and otherwise any step to the next one is `soft` or `sharp`. It takes three to be level
+// so that a photograph whose pixels were doubled doesn't count.
+data Edges { total: Int, level: Int, soft: Int, sharp: Int }
+
+fn Edges.look_drawn(self) -> Bool {
+  is_mostly_background = 2 * @level >= @total
+  is_dense_text = 8 * @level >= @total and 2 * @sharp >= @soft
+  @sharp > 0 and (is_mostly_background or is_dense_text)
+}
+
+// Looks at the pixels in the first `width` columns and `height` rows. The rest are padding, which
+// would look level, or have no two pixels after them.
+simd fn count_edges(tile: Tile, stride: Int, width: Int, height: Int) -> Edges {
+  require 1 <= stride <= tile_side, -1 <= width <= tile_side, -1 <= height <= tile_side
+
+  var padded = [Color(0); tile_area + 2 * tile_side]
+  padded[..tile_area].copy_from(tile)
+  var total = i32(0), level = i32(0), soft = i32(0), sharp = i32(0)
+  for at in 0..tile_area {
+    is_counted = (i32(at) % tile_side < i32(width)) & (i32(at) / tile_side < i32(height))
+    step = largest_step(padded[at], padded[at + stride])
+    total += i32(is_counted)
+    level += i32(is_counted & (step == 0) & (padded[at] == padded[at + 2 * stride]))
+    soft += i32(is_counted & (step > 0) & (step < sharp_step))
+    sharp += i32(is_counted & (step >= sharp_step))
+  }
+
+  Edges { total, level, soft, sharp }
+}
+
+inline fn largest_step(a: Color, b: Color) -> u8 {
+  max(
+    max(step_between(red(a), red(b)), step_between(green(a), green(b))),
+    max(step_between(blue(a), blue(b)), step_between(alpha(a), alpha(b))),
+  )
+}
+
+inline fn step_between(a: u8, b: u8) -> u8 { max(a, b) - min(a, b) }

@@ -1,0 +1,41 @@
+import ./samples { drawn, gray, lettering, noise, photograph, tile_of }
+
+fn look(color_at: pure fn(Int, Int) -> Color) -> Look { look_of(tile_of(color_at), Visible {}) }
+
+test "a tile is flat only if every pixel is the same" {
+  var tile = [gray(9); tile_area]
+  expect look_of(tile, Visible {}) == :flat
+  tile[each(0, 1, 255)] ^= each(0x1, 0x0100_0000)
+  expect look_of(tile, Visible {}) == :text
+}
+
+test "grain is exact with 16 colors, and a photograph with 17" {
+  expect look((x, y) => gray(Int(noise(x, y) % 16))) == :text
+  expect look((x, y) => gray(if x + y == 30 { 16 } else { Int(noise(x, y) % 16) })) == :photo
+}
+
+test "colors are counted as a Set counts them" (seed: u8, levels: u8) {
+  tile = tile_of((x, y) => noise(x + seed, y) % (u32(levels) % 20 + 1) *% 0x4000_0001)
+  expect has_few_colors(tile) == (Set.of(tile).size <= 16)
+}
+
+test "smoothed text is text, on a plain background or on a gradient that runs either way" {
+  expect Set.of(tile_of(lettering)).size > 32
+  expect look(lettering) == :text
+  expect look((x, y) => if lettering(x, y) == gray(255) { gray(230 + y) } else { lettering(x, y) })
+    == :text
+  expect look((x, y) => if lettering(x, y) == gray(255) { gray(230 + x) } else { lettering(x, y) })
+    == :text
+}
+
+test "photographs are photographs, even with doubled pixels" {
+  expect look(photograph) == :photo
+  expect look(noise) == :photo
+  expect look((x, y) => noise(x / 2, y / 2)) == :photo
+}
+
+test "padding doesn't make a photograph look drawn" {
+  (width, height) = each((16, 2), (2, 16), (5, 5))
+  image = drawn(width, height, noise)
+  expect look_of(image.tiles[0], image.grid.visible(0)) == :photo
+}

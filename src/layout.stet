@@ -1,0 +1,41 @@
+// The choice that was made for each tile. Both packing and unpacking build it through `push`.
+import ./picture { Color }
+
+pub type Choice = flat(Color) | text | repeated(source: Size) | photo
+
+pub type Layout { pub readonly choices: List<Choice> = [] }
+  // A copy refers only to an earlier tile, whose own pixels are in the file.
+  claim every index, choice in @choices {
+    if choice is :repeated(source) { source < index and @choices[source] is :text | :photo }
+  }
+
+pub fn Layout.new() -> Layout { Layout {} }
+
+// Whether the next tile may be a copy of this one.
+pub fn Layout.can_copy(self, source: Int) -> Bool {
+  0 <= source < @choices.size and @choices[source] is :text | :photo
+}
+
+pub fn Layout.push(edit self, choice: Choice) {
+  proved require if choice is :repeated(source) { @can_copy(source) }
+  claim @choices == old @choices + [choice]
+
+  @choices.push(choice)
+}
+
+// The tile whose pixels this one shows: its source if it's a copy, or else itself.
+pub fn Layout.original(self, index: Size) -> Size {
+  if @choices[index] is :repeated(source) { source } else { index }
+}
+
+// Whether a tile comes back pixel for pixel.
+pub fn Layout.is_exact(self, index: Size) -> Bool { @choices[@original(index)] is not :photo }
+
+pub fn Layout.photo_indexes(self) -> List<Size> {
+  var indexes = List<Size>()
+  for index, choice in @choices {
+    if choice is :photo { indexes.push(index) }
+  }
+
+  indexes
+}
