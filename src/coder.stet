@@ -6,7 +6,7 @@
 // the coder has returned.
 
 // A packed file doesn't follow the format.
-pub type Damaged {}
+pub data Damaged {}
 
 // The chance that a bit is set, out of 65,536.
 pub type Odds = u16
