@@ -31,10 +31,10 @@ pub fn Layout.original(self, index: Size) -> Size {
 // Whether a tile comes back pixel for pixel.
 pub fn Layout.is_exact(self, index: Size) -> Bool { @choices[@original(index)] is not :photo }
 
-pub fn Layout.photo_indexes(self) -> List<Size> {
+pub fn Layout.indexes_of(self, wanted: Choice) -> List<Size> {
   var indexes = List<Size>()
   for index, choice in @choices {
-    if choice is :photo { indexes.push(index) }
+    if choice == wanted { indexes.push(index) }
   }
 
   indexes

@@ -25,7 +25,7 @@ test "each kind of tile, where a flat one is never a copy" {
   ]
 
   expect List.filled_by(9, i => i).filter(i => not layout.is_exact(i)) == [2, 4, 8]
-  expect layout.photo_indexes() == [2, 8]
+  expect layout.indexes_of(:photo) == [2, 8]
 }
 
 test "a tile that differs in one bit isn't a copy" {

@@ -1,0 +1,36 @@
+import ./samples { Patches, drawn, lettering, noise, screenshot }
+import ./sorting { sort_tiles }
+
+fn expect_round_trip(image: Picture, layout: Layout, group_size: Size) {
+  bytes = encode(image, layout, group_size)
+  var input = cursor.new(bytes)
+  (decoded, decoded_layout) = decode(edit input, image.grid, group_size)
+  expect input.is_at_end() and decoded_layout == layout
+  for index, tile in image.tiles {
+    expect decoded.tiles[index] == if layout.is_exact(index) { tile } else { [0; tile_area] }
+  }
+}
+
+test "exact tiles come back, beside photographs and across groups" (
+  patches: Patches,
+  cut: u8,
+  group: u8,
+) {
+  image = screenshot(patches, cut)
+  expect_round_trip(image, sort_tiles(image), group % 4 + 2)
+}
+
+test "a text tile may have any number of colors" {
+  colors = u32(each(2, 17, 200, 1 << 31))
+  image = drawn(32, 32, (x, y) => noise(x, y) % colors *% 0x0123_4567)
+  var layout = Layout.new()
+  for _ in 0..4 { layout.push(:text) }
+  expect_round_trip(image, layout, 3)
+}
+
+test "letters that recur take under a bit a pixel, though the tiles differ" {
+  image = drawn(256, 128, lettering)
+  layout = sort_tiles(image)
+  expect layout.indexes_of(:text).size > 120
+  expect encode(image, layout).size * 8 < 256 * 128
+}
