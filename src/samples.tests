@@ -64,3 +64,14 @@ fn patch_color(patch: Patch, x: Int, y: Int) -> Color {
     :glass => photograph(x, y) - (u32(4 * x + 8 * y) << 24)
   }
 }
+
+// The largest difference between two runs of pixels in any channel.
+pub fn worst_error(a: [Color], b: [Color]) -> Int {
+  expect a.size == b.size
+  var worst = 0
+  for i, pixel in a {
+    for k, byte in pixel.le_bytes() { worst = max(worst, (Int(byte) - b[i].le_bytes()[k]).abs()) }
+  }
+
+  worst
+}
