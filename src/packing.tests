@@ -1,0 +1,73 @@
+import ./samples { Patches, screenshot, worst_error }
+
+const no_limit = 1 << 40
+
+fn every_kind() -> Picture {
+  screenshot([:white, :words, :photo, :photo, :words, :glass, :speckles], 0x35)
+}
+
+test "the limit is kept, and only photographs pay for it" (patches: Patches, cut: u8, spare: u16) {
+  image = screenshot(patches, cut)
+  limit = pack(image, no_limit).exact_size + spare % 1000
+  packed = pack(image, limit)
+  expect packed.file.size <= limit
+
+  unpacked = unpack(packed.file)
+  expect unpacked.layout == packed.layout and unpacked.quality == packed.quality
+  expect unpacked.image.grid == image.grid
+  for index, tile in image.tiles {
+    if Set.of(tile).size <= 16 or packed.layout.is_exact(index) {
+      expect unpacked.image.tiles[index] == tile
+    }
+
+    if packed.layout.choices[index] is :repeated(source) {
+      expect source < index and unpacked.image.tiles[index] == unpacked.image.tiles[source]
+    }
+  }
+}
+
+test "it's refused one byte below what the exact tiles need, and not at that size" (
+  patches: Patches,
+) {
+  image = screenshot(patches)
+  exact_size = pack(image, no_limit).exact_size
+  expect pack(image, exact_size).file.size == exact_size
+  expect pack(image, exact_size - 1) fails OverLimit { exact_size }
+  expect pack(image, 0) fails OverLimit { exact_size }
+}
+
+test "the quality is lowered no further than it has to be" {
+  image = every_kind()
+  best = pack(image, no_limit)
+  expect best.quality == 100
+  expect worst_error(unpack(best.file).image.tiles[3], image.tiles[3]) <= 4
+  expect pack(image, best.file.size).quality == 100
+
+  room = each(0, 10, 40, 100, 200)
+  packed = pack(image, best.exact_size + room)
+  spectra = photo_tiles.spectra_of(image, packed.layout)
+  expect photo_tiles.encode(spectra, packed.quality + 1).size > room
+  expect (packed.quality > 0) == (room >= 40)
+}
+
+test "a file that's cut short, extended or changed is refused" {
+  file = pack(every_kind(), no_limit).file
+  expect unpack("\u{89}PNG") fails :not_packed
+  expect unpack(file + [0]) fails :damaged
+  for at in signature.size..file.size {
+    var changed = copy file
+    changed[at] ^= 0x10
+    expect unpack(changed) fails :damaged
+    expect unpack(file[..at]) fails :damaged
+  }
+}
+
+const sample_file: List<u8> = pack(every_kind(), no_limit).file catch _ { panic("it fits") }
+
+// A panic fails this test, and a refusal doesn't.
+test "damage behind a correct checksum can't crash unpacking" (position: u16, byte: u8) {
+  var contents = sample_file[signature.size..sample_file.size - 4].list()
+  contents[position % contents.size] = byte
+  image = decode(contents).image catch _ { return }
+  expect image.grid == Grid { width: contents.load_be32(0), height: contents.load_be32(4) }
+}
