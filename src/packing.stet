@@ -25,7 +25,7 @@ pub data Packed { file: List<u8>, layout: Layout, quality: Quality, exact_size: 
 // The exact tiles alone need `exact_size` bytes, with the header and the checksum.
 pub data OverLimit { exact_size: Size }
 
-pub fn pack(image: Picture, limit: Size) -> Packed fails OverLimit {
+pub fn pack(image: Picture, limit: Int) -> Packed fails OverLimit {
   layout = sorting.sort_tiles(image)
   exact = exact_tiles.encode(image, layout)
   exact_size = frame_size + exact.size
