@@ -3,14 +3,16 @@ import cli
 import io
 import settings
 import system
+import ./choice_map
 import ./packing { OverLimit, Packed }
 import ./png/reader
 import ./png/writer
 
 // Packs a screenshot under a byte limit, keeping its text exact.
 type Command =
-  | pack(screenshot: cli.File, packed: cli.File, PackOptions)  // pack a PNG
-  | unpack(packed: cli.File, picture: cli.File)                // turn a packed file back into a PNG
+  // pack a PNG, and draw a map
+  | pack(screenshot: cli.File, packed: cli.File, map: cli.File, PackOptions)
+  | unpack(packed: cli.File, picture: cli.File)  // turn a packed file back into a PNG
 
 data PackOptions {
   limit: Text,  // the most that the packed file may take, such as 250000, 250K or 1MiB
@@ -41,13 +43,17 @@ fn main() -> u8 {
 
 fn run(command: Command) {
   match command {
-    :pack(screenshot, packed, options) => pack_file(screenshot, packed, parse_limit(options.limit))
+    :pack(screenshot, packed, map, options) => {
+      pack_file(screenshot, packed, map, parse_limit(options.limit))
+    }
     :unpack(packed, picture) => unpack_file(packed, picture)
   }
 }
 
-fn pack_file(screenshot: cli.File, output: cli.File, limit: Int) {
+fn pack_file(screenshot: cli.File, output: cli.File, map: cli.File, limit: Int) {
   require_different(screenshot, output)
+  require_different(screenshot, map)
+  require_different(output, map)
   png = read_file(screenshot)
   image = reader.read_png(png) catch problem {
     fail bad_input("{screenshot.text()}: {problem.message}")
@@ -55,6 +61,7 @@ fn pack_file(screenshot: cli.File, output: cli.File, limit: Int) {
 
   packed = packing.pack(image, limit) catch e { fail over_limit(e, limit) }
   save_file(output, packed.file)
+  save_file(map, choice_map.draw(image, packed.layout))
   io.print_error(summary(packed, limit))
 }
 

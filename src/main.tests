@@ -28,7 +28,7 @@ fn refusal(exit_code: u8, message: Str) -> CommandResult {
 
 test "a screenshot without photographs comes back pixel for pixel" with scenarios {
   with_screenshot(only_text(), () => {
-    packed = run_command("pack in.png out --limit 2K")
+    packed = run_command("pack in.png out map.png --limit 2K")
     size = saved("out").size
     expect packed == CommandResult {
       stderr: "tiles: 1 flat, 2 text, 0 repeated, 0 photographic\nbytes: {size} of 2000, with {size} for the exact tiles\nevery pixel is exact\n",
@@ -43,10 +43,11 @@ test "photographs get what room is left, and the summary says how they fared" wi
   (room, ending) = each((1000, "at quality 100 of 100\n"), (0, "so they will come back gray\n"))
   limit = exact_size(page()) + room
   with_screenshot(page(), () => {
-    packed = run_command("pack in.png out --limit {limit}")
+    packed = run_command("pack in.png out map.png --limit {limit}")
     expect packed.exit_code == 0 and packed.stderr.ends_with(ending)
     expect packed.stderr.starts_with("tiles: 2 flat, 2 text, 1 repeated, 1 photographic\n")
     expect saved("out").size <= limit
+    expect saved("map.png") == choice_map.draw(page(), packing.unpack(saved("out")).layout)
   })
 }
 
@@ -55,8 +56,9 @@ test "if the exact tiles exceed the limit, it says so and writes nothing" with s
   with_screenshot(page(), () => {
     write_file("old", "before")
     message = "the exact tiles alone need {needed} bytes and the limit is {needed - 1}, so nothing was written"
-    expect run_command("pack in.png out --limit {needed - 1}") == refusal(1, message)
-    expect run_command("pack in.png old --limit {needed - 1}") == refusal(1, message)
+    expect run_command("pack in.png out map.png --limit {needed - 1}") == refusal(1, message)
+    expect run_command("pack in.png old map.png --limit {needed - 1}") == refusal(1, message)
+    expect read_file_bytes("map.png") is none
     expect read_file_bytes("out") is none and saved("old") == "before".bytes
   })
 }
@@ -64,21 +66,24 @@ test "if the exact tiles exceed the limit, it says so and writes nothing" with s
 test "bad input is reported, and nothing is written" with scenarios {
   with_screenshot(page(), () => {
     write_file("notes", "hello")
-    expect run_command("pack x out -l 1M") == refusal(2, "x: no such file or folder")
-    expect run_command("pack notes out -l 1M") == refusal(2, "notes: it isn't a PNG")
-    expect run_command("pack in.png out -l lots")
+    expect run_command("pack x out map.png -l 1M") == refusal(2, "x: no such file or folder")
+    expect run_command("pack notes out map.png -l 1M") == refusal(2, "notes: it isn't a PNG")
+    expect run_command("pack in.png out map.png -l lots")
       == refusal(2, "--limit needs a size, such as 250000, 250K or 1MiB")
-    expect run_command("pack in.png out").exit_code == 2
+    expect run_command("pack in.png out map.png").exit_code == 2
     expect run_command("unpack in.png out")
       == refusal(2, "in.png: it isn't a file that this version of sharpshot packed")
     expect read_file_bytes("out") is none
   })
 }
 
-test "an input is never overwritten" with scenarios {
+test "no output overwrites an input, or the other output" with scenarios {
   with_screenshot(page(), () => {
-    expect run_command("pack in.png ./in.png -l 1M")
+    expect run_command("pack in.png ./in.png map.png -l 1M")
       == refusal(2, "./in.png would overwrite in.png")
+    expect run_command("pack in.png out in.png -l 1M")
+      == refusal(2, "in.png would overwrite in.png")
+    expect run_command("pack in.png out ./out -l 1M") == refusal(2, "./out would overwrite out")
     expect run_command("unpack in.png in.png") == refusal(2, "in.png would overwrite in.png")
     expect reader.read_png(saved("in.png")) == page()
   })
@@ -86,10 +91,14 @@ test "an input is never overwritten" with scenarios {
 
 test "an output that can't be written is reported" with scenarios {
   with_screenshot(page(), () => {
-    expect run_command("pack in.png no/out -l 1M") == refusal(3, "no/out: no such file or folder")
+    expect run_command("pack in.png no/out map.png -l 1M")
+      == refusal(3, "no/out: no such file or folder")
   })
 }
 
 test "whatever fails, the packed file is whole or isn't there" with scenarios {
-  with_screenshot(only_text(), () => check_all_or_nothing("pack in.png out -l 1M"))
+  with_screenshot(only_text(), () => {
+    // The map is saved second, so a crash can leave the packed file without it.
+    check_all_or_nothing("pack in.png out map.png -l 1M", reads: ["unpack out /dev/null"])
+  })
 }

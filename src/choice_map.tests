@@ -1,0 +1,27 @@
+import ./packing
+import ./png/reader { read_png }
+import ./samples { Patches, screenshot }
+
+// Reads a color as a person would, by its strongest channel.
+fn hue(color: Color) -> Str {
+  if red(color) == green(color) == blue(color) { return "gray" }
+  if red(color) > max(green(color), blue(color)) { return "orange" }
+  if green(color) > blue(color) { "green" } else { "blue" }
+}
+
+test "every pixel is tinted by the choice that's in the packed file" (patches: Patches, cut: u8) {
+  image = screenshot(patches, cut)
+  packed = packing.pack(image, 1 << 30)
+  map = read_png(draw(image, packed.layout))
+  expect map.grid == image.grid
+  for index, choice in packing.unpack(packed.file).layout.choices {
+    expected = match choice {
+      :flat(_) => "gray"
+      :text => "blue"
+      :repeated(_) => "green"
+      :photo => "orange"
+    }
+
+    expect map.tiles[index].all(pixel => hue(pixel) == expected)
+  }
+}
