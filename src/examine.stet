@@ -34,14 +34,14 @@ simd fn has_few_colors(tile: Tile) -> Bool {
 // Smoothed text has many colors, but unlike a photograph it has sharp edges on a level background.
 // One direction is enough, since a gradient behind the text is only level along the other.
 fn looks_drawn(tile: Tile, visible: Visible) -> Bool {
-  across = count_edges(tile, 1, visible.width - 2, visible.height)
+  across = count_edges(tile, 1, visible.width - 3, visible.height)
   across.look_drawn()
-    or count_edges(tile, tile_side, visible.width, visible.height - 2).look_drawn()
+    or count_edges(tile, tile_side, visible.width, visible.height - 3).look_drawn()
 }
 
-// Each of `total` pixels is compared with the next two along a line. It's `level` if all three are
-// the same, and otherwise any step to the next one is `soft` or `sharp`. It takes three to be level
-// so that a photograph whose pixels were doubled doesn't count.
+// Each of `total` pixels is compared with the next three along a line. It's `level` if it starts a
+// run of three, or a stipple of two colors that alternate. A run of two isn't enough, since a
+// photograph's pixels may have been doubled. Any step to the next pixel is `soft` or `sharp`.
 data Edges { total: Int, level: Int, soft: Int, sharp: Int }
 
 fn Edges.look_drawn(self) -> Bool {
@@ -51,18 +51,20 @@ fn Edges.look_drawn(self) -> Bool {
 }
 
 // Looks at the pixels in the first `width` columns and `height` rows. The rest are padding, which
-// would look level, or have no two pixels after them.
+// would look level, or have no three pixels after them.
 simd fn count_edges(tile: Tile, stride: Int, width: Int, height: Int) -> Edges {
-  require 1 <= stride <= tile_side, -1 <= width <= tile_side, -1 <= height <= tile_side
+  require 1 <= stride <= tile_side, -2 <= width <= tile_side, -2 <= height <= tile_side
 
-  var padded = [Color(0); tile_area + 2 * tile_side]
+  var padded = [Color(0); tile_area + 3 * tile_side]
   padded[..tile_area].copy_from(tile)
   var total = i32(0), level = i32(0), soft = i32(0), sharp = i32(0)
   for at in 0..tile_area {
     is_counted = (i32(at) % tile_side < i32(width)) & (i32(at) / tile_side < i32(height))
-    step = largest_step(padded[at], padded[at + stride])
+    (a, b, c, d) =
+      (padded[at], padded[at + stride], padded[at + 2 * stride], padded[at + 3 * stride])
+    step = largest_step(a, b)
     total += i32(is_counted)
-    level += i32(is_counted & (step == 0) & (padded[at] == padded[at + 2 * stride]))
+    level += i32(is_counted & (a == c) & ((a == b) | (b == d)))
     soft += i32(is_counted & (step > 0) & (step < sharp_step))
     sharp += i32(is_counted & (step >= sharp_step))
   }

@@ -28,6 +28,15 @@ test "smoothed text is text, on a plain background or on a gradient that runs ei
     == :text
 }
 
+// Older desktops draw a pressed button like this.
+test "smoothed text on a stipple is text" {
+  expect look((x, y) => if lettering(x, y) == gray(255) and (x + y) % 2 == 0 {
+    gray(208)
+  } else {
+    lettering(x, y)
+  }) == :text
+}
+
 test "photographs are photographs, even with doubled pixels" {
   expect look(photograph) == :photo
   expect look(noise) == :photo
