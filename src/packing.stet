@@ -10,12 +10,12 @@ import crc
 import cursor
 import ./coder { Damaged }
 import ./exact_tiles
+import ./fitting { Photos, fit_photos }
 import ./layout { Layout }
-import ./photo_coding { Quality, best_quality }
+import ./photo_coding { Quality }
 import ./photo_tiles
 import ./picture { Grid, Picture, Side }
 import ./sorting
-import ./transform { Spectrum }
 
 const signature: [u8; 5] = ['S', 'H', 'O', 'T', 1]
 const frame_size = 18  // the header and the checksum
@@ -33,20 +33,6 @@ pub fn pack(image: Picture, limit: Int) -> Packed fails OverLimit {
 
   photos = fit_photos(photo_tiles.spectra_of(image, layout), limit - exact_size)
   Packed { file: framed(image.grid, exact, photos), layout, quality: photos.quality, exact_size }
-}
-
-data Photos { quality: Quality, bytes: List<u8> }
-
-// Finds a quality that fits where the next one up doesn't, by halving the range.
-fn fit_photos(spectra: [Spectrum], room: Size) -> Photos {
-  var fitting = Photos { quality: 0, bytes: [] }, too_high = best_quality + 1
-  while fitting.quality + 1 < too_high {
-    quality = (fitting.quality + too_high) / 2
-    bytes = photo_tiles.encode(spectra, quality)
-    if bytes.size <= room { fitting = Photos { quality, bytes } } else { too_high = quality }
-  }
-
-  fitting
 }
 
 fn framed(grid: Grid, exact: [u8], photos: Photos) -> List<u8> {

@@ -1,0 +1,26 @@
+import ./samples { photograph, tile_of }
+
+fn spectra(count: Int) -> List<Spectrum> {
+  List.filled_by(count, i => transform.spectrum_of(tile_of((x, y) => photograph(16 * i + x, y))))
+}
+
+test "wherever the search starts, it ends on a quality that fits where the next doesn't" (
+  start: Quality,
+  room: u16,
+) {
+  tiles = spectra(3)
+  found = search(tiles, room % 600, start)
+  expect found.bytes == photo_tiles.encode(tiles, found.quality) and found.bytes.size <= room % 600
+  expect found.quality == 100 or photo_tiles.encode(tiles, found.quality + 1).size > room % 600
+}
+
+test "with many tiles, a sample leads to the quality that lowering it step by step would" {
+  tiles = spectra(140)
+  room = photo_tiles.encode(tiles, 96).size
+  expect List
+    .filled_by(4, i => 100 - i)
+    .all(quality => photo_tiles.encode(tiles, quality).size > room)
+  expect fit_photos(tiles, room).quality == 96
+}
+
+expect fit_photos([], 0) == Photos { quality: 100, bytes: [] }
