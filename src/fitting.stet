@@ -12,6 +12,8 @@ const sample_period = 16 * sample_run
 // Finds a quality that fits where the next one up doesn't. Coding all the tiles is the slow part,
 // so a search on a sample says where to start.
 pub fn fit_photos(spectra: [Spectrum], room: Size) -> Photos {
+  claim result.bytes.size <= room
+
   var sample = List<Spectrum>()
   for period in spectra.chunks(sample_period) { sample.extend(period.first_items(sample_run)) }
 
@@ -22,6 +24,8 @@ pub fn fit_photos(spectra: [Spectrum], room: Size) -> Photos {
 
 // Moves away from `start` in strides that double, and once it has overshot, halves what's left.
 fn search(spectra: [Spectrum], room: Size, start: Quality) -> Photos {
+  claim result.bytes.size <= room
+
   var fitting = Photos { quality: 0, bytes: [] }, too_high = best_quality + 1
   var next: Int = start, stride = 1
   while fitting.quality + 1 < too_high {

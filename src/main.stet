@@ -51,6 +51,13 @@ fn run(command: Command) {
 }
 
 fn pack_file(screenshot: cli.File, output: cli.File, map: cli.File, limit: Int) {
+  // Nothing is written unless the screenshot was packed.
+  claim before io.save(_, _) { packing.pack returned _ }
+  claim never uses files except [files.read, io.save]
+
+  // The first file that's saved is the packed one.
+  claim before io.save(_, bytes) { io.save.calls.size > 0 or bytes.size <= limit }
+
   require_different(screenshot, output)
   require_different(screenshot, map)
   require_different(output, map)

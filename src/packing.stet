@@ -26,6 +26,11 @@ pub data Packed { file: List<u8>, layout: Layout, quality: Quality, exact_size: 
 pub data OverLimit { exact_size: Size }
 
 pub fn pack(image: Picture, limit: Int) -> Packed fails OverLimit {
+  claim if succeeds { result.file.size <= limit }
+
+  // Photographs never cause a refusal.
+  claim fails == (frame_size + exact_tiles.encode(image, sorting.sort_tiles(image)).size > limit)
+
   layout = sorting.sort_tiles(image)
   exact = exact_tiles.encode(image, layout)
   exact_size = frame_size + exact.size
@@ -36,6 +41,8 @@ pub fn pack(image: Picture, limit: Int) -> Packed fails OverLimit {
 }
 
 fn framed(grid: Grid, exact: [u8], photos: Photos) -> List<u8> {
+  claim result.size == frame_size + exact.size + photos.bytes.size
+
   var file = signature.list()
   file.put_be32(u32(grid.width))
   file.put_be32(u32(grid.height))
