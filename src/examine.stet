@@ -9,21 +9,42 @@ const sharp_step = 16
 
 pub type Look = flat | text | photo
 
+// The tile has more than 16 different colors.
+pub spec fn has_many_colors(tile: Tile) -> Bool {
+  any colors: [Color] { are_many_colors_of(colors, tile) }
+}
+
+spec fn are_many_colors_of(colors: [Color], tile: Tile) -> Bool {
+  colors.size > 16
+    and colors.all_distinct(color => color)
+    and every color in colors { tile.has(color) }
+}
+
 pub fn look_of(tile: Tile, visible: Visible) -> Look {
+  claim (result is :flat) == every pixel in tile { pixel == tile[0] }
+  claim if result is :photo { has_many_colors(tile) }
+
   if is_flat(tile) { return :flat }
   if has_few_colors(tile) or looks_drawn(tile, visible) { :text } else { :photo }
 }
 
-simd fn is_flat(tile: Tile) -> Bool { tile.count(pixel => pixel != tile[0]) == 0 }
+simd fn is_flat(tile: Tile) -> Bool { tile.all(pixel => pixel == tile[0]) }
 
 simd fn has_few_colors(tile: Tile) -> Bool {
+  claim result or has_many_colors(tile)
+
   // The unused places hold the first color, so that a search can compare all of them at once.
   var palette = [tile[0]; few_colors], used = 1
   for pixel in tile {
-    var matches = u32(0)
-    for k in 0..few_colors { matches |= u32(palette[k] == pixel) }
-    if matches != 0 { continue }
-    if used == few_colors { return false }
+    invariant 1 <= used <= few_colors and palette[..used].all_distinct(color => color)
+    invariant every color in palette { tile.has(color) }
+
+    if palette.has(pixel) { continue }
+    if used == few_colors {
+      prove are_many_colors_of(palette[..] + [pixel], tile)
+      return false
+    }
+
     palette[used] = pixel
     used += 1
   }

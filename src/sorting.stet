@@ -1,13 +1,16 @@
 // Sorts a picture's tiles into flat, text, repeated and photographic ones.
 import parallel
 import ./examine { Look }
-import ./layout { Layout }
+import ./layout { Choice, Layout }
 import ./picture { Picture, Tile, tile_area }
 
 // Tiles with the same fingerprint are very likely the same.
 data Fingerprint { look: Look, hash: u64 }
 
 pub fn sort_tiles(image: Picture) -> Layout {
+  claim result.choices.size == image.tiles.size
+  claim every index, choice in result.choices { is_faithful(choice, index, image.tiles) }
+
   fingerprints = parallel.filled_by(image.tiles.size, index => {
     look = examine.look_of(image.tiles[index], image.grid.visible(index))
     Fingerprint { look, hash: if look is :flat { 0 } else { hash_of(image.tiles[index]) } }
@@ -15,6 +18,9 @@ pub fn sort_tiles(image: Picture) -> Layout {
 
   var layout = Layout.new(), first_seen = Map<Fingerprint, Size>()
   for index, fingerprint in fingerprints {
+    invariant layout.choices.size == index
+    invariant every done, choice in layout.choices { is_faithful(choice, done, image.tiles) }
+
     tile = image.tiles[index]
     if fingerprint.look is :flat {
       layout.push(:flat(tile[0]))
@@ -30,6 +36,17 @@ pub fn sort_tiles(image: Picture) -> Layout {
   }
 
   layout
+}
+
+// A fill or a copy changes no pixel, and a tile with few colors is never given up as a photograph.
+// Nor is it a copy of one, since it would then have the same pixels.
+spec fn is_faithful(choice: Choice, index: Int, tiles: [Tile]) -> Bool {
+  0 <= index < tiles.size and match choice {
+    :flat(color) => every pixel in tiles[index] { pixel == color }
+    :text => true
+    :repeated(source) => source < index and tiles[source] == tiles[index]
+    :photo => examine.has_many_colors(tiles[index])
+  }
 }
 
 simd fn hash_of(tile: Tile) -> u64 {
