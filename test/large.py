@@ -1,0 +1,102 @@
+#!/usr/bin/env python3
+"""Runs a 4K screenshot and some extreme shapes through the built program, and checks every tile."""
+import math
+import os
+import random
+import re
+import subprocess
+import sys
+import time
+
+sys.dont_write_bytecode = True
+import pngs
+
+rng = random.Random(1)
+
+
+def gray(level):
+    return bytes([level, level, level, 255])
+
+
+def text_rows(width, height):
+    """Lines of made-up letters, 9 by 19 pixels, with smoothed strokes on white."""
+    def stroke():
+        return b"".join(gray(rng.choice([255, 0, rng.randrange(256)])) for _ in range(6))
+
+    letters = [[stroke() + gray(255) * 3 for _ in range(12)] for _ in range(40)]
+    rows = []
+    while len(rows) < height:
+        line = rng.choices(letters, k=width // 9 + 1)
+        rows += [b"".join(letter[y] for letter in line)[: 4 * width] for y in range(12)]
+        rows += [gray(255) * width] * 7
+    return rows[:height]
+
+
+def photo_rows(width, height):
+    """Slanting waves of color, with grain."""
+    def pixel(x):
+        waves = [120 + 100 * math.sin(x / period) + rng.randrange(6) for period in (23, 29, 37)]
+        return bytes([*map(int, waves), 255])
+
+    strips = [b"".join(map(pixel, range(width + height))) for _ in range(32)]
+    return [rng.choice(strips)[4 * y : 4 * (y + width)] for y in range(height)]
+
+
+def run(*arguments, exit_code=0):
+    start = time.monotonic()
+    done = subprocess.run([os.environ["PROGRAM"], *map(str, arguments)], capture_output=True, text=True)
+    print(f"{arguments}: {time.monotonic() - start:.2f} s\n{done.stderr}")
+    assert done.returncode == exit_code
+    return done.stderr
+
+
+def tile_at(rows, x, y):
+    return b"".join(row[4 * x : 4 * x + 64] for row in rows[y : y + 16])
+
+
+def check(rows, room):
+    """Packs with `room` bytes for photographs. Returns the summary and the lossy tiles' mean error."""
+    pngs.write("in.png", rows)
+    for name in {"out", "map.png"} & set(os.listdir()):
+        os.remove(name)
+    before = set(os.listdir())
+    refusal = run("pack", "in.png", "out", "map.png", "--limit", 1, exit_code=1)
+    assert set(os.listdir()) == before
+    limit = int(re.search(r"need (\d+) bytes", refusal)[1]) + room
+
+    summary = run("pack", "in.png", "out", "map.png", "--limit", limit)
+    assert os.path.getsize("out") <= limit
+    run("unpack", "out", "back.png")
+    back, _ = pngs.read("back.png")
+    choices, palette = pngs.read("map.png")
+    assert len(back) == len(rows) and len(back[0]) == len(rows[0])
+
+    errors, first_decoded = [], {}
+    for y in range(0, len(rows), 16):
+        for x in range(0, len(rows[0]) // 4, 16):
+            tile, decoded = tile_at(rows, x, y), tile_at(back, x, y)
+            red, green, blue = palette[3 * choices[y][x] :][:3]
+            if green > max(red, blue) and len(tile) == 1024:
+                assert first_decoded[tile] == decoded, (x, y)
+            first_decoded.setdefault(tile, decoded)
+            if tile != decoded:
+                assert len(set(memoryview(tile).cast("I"))) > 16, (x, y)
+                assert blue < green, (x, y)  # The map calls it a photograph or a copy.
+                errors += [abs(a - b) for a, b in zip(tile[::13], decoded[::13])]
+    return summary, sum(errors) / max(len(errors), 1)
+
+
+# Text on the left, then a blank strip, and then the same photograph twice.
+text, photo = text_rows(2048, 2160), photo_rows(1536, 1088)
+desktop = [text[y] + gray(40) * 256 + photo[y % 1088] for y in range(2160)]
+summary, error = check(desktop, room=150_000)
+assert "2160 flat" in summary and "6528 photographic" in summary, summary
+assert 0 < error < 3, error
+assert [row[: 4 * 2048] for row in pngs.read("back.png")[0]] == text
+
+noise = [rng.randbytes(4 * 1000) for _ in range(1000)]
+assert "quality 100 of" in check(noise, room=10**9)[0]
+assert "come back gray" in check(noise, room=0)[0]
+assert "every pixel is exact" in check([gray(7)], room=0)[0]
+check([rng.randbytes(4 * 100_001)], room=100_000)
+check([rng.randbytes(8) for _ in range(100_001)], room=100_000)
