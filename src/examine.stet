@@ -55,10 +55,10 @@ simd fn has_few_colors(tile: Tile) -> Bool {
 // Smoothed text has many colors, but unlike a photograph it has sharp edges on a level background.
 // One direction is enough, since a gradient behind the text is only level along the other.
 fn looks_drawn(tile: Tile, visible: Visible) -> Bool {
-  across = count_edges(tile, 1, visible.width - 3, visible.height)
-  across.look_drawn()
-    or count_edges(tile, tile_side, visible.width, visible.height - 3).look_drawn()
+  count_edges(tile, visible, :across).look_drawn() or count_edges(tile, visible, :down).look_drawn()
 }
+
+type Direction = across | down
 
 // Each of `total` pixels is compared with the next three along a line. It's `level` if it starts a
 // run of three, or a stipple of two colors that alternate. A run of two isn't enough, since a
@@ -68,26 +68,29 @@ data Edges { total: Int, level: Int, soft: Int, sharp: Int }
 fn Edges.look_drawn(self) -> Bool {
   is_mostly_background = 2 * @level >= @total
   is_dense_text = 8 * @level >= @total and 2 * @sharp >= @soft
-  @sharp > 0 and (is_mostly_background or is_dense_text)
+  @sharp > 0 and @level > 0 and (is_mostly_background or is_dense_text)
 }
 
-// Looks at the pixels in the first `width` columns and `height` rows. The rest are padding, which
-// would look level, or have no three pixels after them.
-simd fn count_edges(tile: Tile, stride: Int, width: Int, height: Int) -> Edges {
-  require 1 <= stride <= tile_side, -2 <= width <= tile_side, -2 <= height <= tile_side
-
+// Padding is left out, since it would look level.
+simd fn count_edges(tile: Tile, visible: Visible, direction: Direction) -> Edges {
+  stride = if direction is :across { 1 } else { tile_side }
   var padded = [Color(0); tile_area + 3 * tile_side]
   padded[..tile_area].copy_from(tile)
   var total = i32(0), level = i32(0), soft = i32(0), sharp = i32(0)
   for at in 0..tile_area {
-    is_counted = (i32(at) % tile_side < i32(width)) & (i32(at) / tile_side < i32(height))
+    to_right_edge = i32(visible.width) - i32(at) % tile_side
+    to_bottom = i32(visible.height) - i32(at) / tile_side
+    along_line = if direction is :across { to_right_edge } else { to_bottom }
+    is_visible = (to_right_edge > 0) & (to_bottom > 0)
+    (has_next, has_next_three) = (is_visible & (along_line > 1), is_visible & (along_line > 3))
+
     (a, b, c, d) =
       (padded[at], padded[at + stride], padded[at + 2 * stride], padded[at + 3 * stride])
     step = largest_step(a, b)
-    total += i32(is_counted)
-    level += i32(is_counted & (a == c) & ((a == b) | (b == d)))
-    soft += i32(is_counted & (step > 0) & (step < sharp_step))
-    sharp += i32(is_counted & (step >= sharp_step))
+    total += i32(has_next_three)
+    level += i32(has_next_three & (a == c) & ((a == b) | (b == d)))
+    soft += i32(has_next & (step > 0) & (step < sharp_step))
+    sharp += i32(has_next & (step >= sharp_step))
   }
 
   Edges { total, level, soft, sharp }

@@ -28,6 +28,16 @@ test "smoothed text is text, on a plain background or on a gradient that runs ei
     == :text
 }
 
+test "the tip of a letter in the corner of a gradient is text" {
+  expect look((x, y) => if x == 15 and y == 15 {
+    gray(255)
+  } else if x == 15 and y == 14 {
+    gray(200)
+  } else {
+    gray(60 + y)
+  }) == :text
+}
+
 // Older desktops draw a pressed button like this.
 test "smoothed text on a stipple is text" {
   expect look((x, y) => if lettering(x, y) == gray(255) and (x + y) % 2 == 0 {

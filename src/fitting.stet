@@ -5,13 +5,15 @@ import ./transform { Spectrum }
 
 pub data Photos { quality: Quality, bytes: List<u8> }
 
+pub type Room = Int where it >= 0
+
 // A sample takes short runs of tiles, since each tile is predicted from the one before.
 const sample_run = 8
 const sample_period = 16 * sample_run
 
 // Finds a quality that fits where the next one up doesn't. Coding all the tiles is the slow part,
 // so a search on a sample says where to start.
-pub fn fit_photos(spectra: [Spectrum], room: Size) -> Photos {
+pub fn fit_photos(spectra: [Spectrum], room: Room) -> Photos {
   claim result.bytes.size <= room
 
   var sample = List<Spectrum>()
@@ -23,7 +25,7 @@ pub fn fit_photos(spectra: [Spectrum], room: Size) -> Photos {
 }
 
 // Moves away from `start` in strides that double, and once it has overshot, halves what's left.
-fn search(spectra: [Spectrum], room: Size, start: Quality) -> Photos {
+fn search(spectra: [Spectrum], room: Room, start: Quality) -> Photos {
   claim result.bytes.size <= room
 
   var fitting = Photos { quality: 0, bytes: [] }, too_high = best_quality + 1

@@ -117,16 +117,16 @@ fn over_limit(refusal: OverLimit, limit: Int) -> Failure {
 
 fn bad_input(take message: Text) -> Failure { Failure { outcome: :bad_input, message } }
 
-// `is_within` sees that two names are the same even if the file doesn't exist yet.
 fn require_different(first: cli.File, second: cli.File) {
-  is_same = (io.is_same_file(first.path(), second.path())
-      or io.is_within(first.path(), second.path())) catch e {
-    fail bad_input(e.unquoted())
-  }
-
+  is_same = is_same_place(first.path(), second.path()) catch e { fail bad_input(e.unquoted()) }
   if is_same {
     fail bad_input("{second.text()} would overwrite {first.text()}")
   }
+}
+
+// `is_within` sees that two names are the same even if the file doesn't exist yet.
+fn is_same_place(a: Path, b: Path) -> Bool {
+  io.is_same_file(a, b) or (io.is_within(a, b) and io.is_within(b, a))
 }
 
 fn read_file(file: cli.File) -> List<u8> {

@@ -91,6 +91,7 @@ test "no output overwrites an input, or the other output" with scenarios {
 
 test "an output that can't be written is reported" with scenarios {
   with_screenshot(page(), () => {
+    expect run_command("pack in.png . map.png -l 1M").exit_code == 3
     expect run_command("pack in.png no/out map.png -l 1M")
       == refusal(3, "no/out: no such file or folder")
   })

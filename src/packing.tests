@@ -50,6 +50,10 @@ test "the quality is lowered no further than it has to be" {
   expect (packed.quality > 0) == (room >= 40)
 }
 
+test "the largest limit there is can be given" {
+  expect pack(every_kind(), Int.max_value()).quality == 100
+}
+
 test "a file that's cut short, extended or changed is refused" {
   file = pack(every_kind(), no_limit).file
   expect unpack("\u{89}PNG") fails :not_packed
