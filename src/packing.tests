@@ -1,3 +1,4 @@
+import ./png/reader
 import ./samples { Patches, screenshot, worst_error }
 
 const no_limit = 1 << 40
@@ -74,4 +75,12 @@ test "damage behind a correct checksum can't crash unpacking" (position: u16, by
   contents[position % contents.size] = byte
   image = decode(contents).image catch _ { return }
   expect image.grid == Grid { width: contents.load_be32(0), height: contents.load_be32(4) }
+}
+
+const version1_file: [u8] = embed "../test/golden/version1.shot"
+const version1_picture: [u8] = embed "../test/golden/version1.png"
+
+// A round trip would still pass after a change to a model or a constant that broke people's files.
+test "a file that's already been packed still unpacks to the same pixels" {
+  expect unpack(version1_file).image == reader.read_png(version1_picture)
 }
