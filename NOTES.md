@@ -17,3 +17,14 @@
 5. I'm refused only if the exact tiles alone exceed the limit. Then I'm told, and nothing is written.
 6. The map shows the choices that are really in the file.
 7. A damaged file is reported. It doesn't crash the command, and my screenshot is never overwritten.
+
+## Other rules
+- A color includes its alpha, which is exact in exact tiles. An opaque photographic tile stays opaque.
+- A PNG with 16 bits a sample is refused, since its few-color tiles couldn't come back exactly.
+- Only pixels are kept. Color profiles, comments and any further frames of a PNG are dropped.
+- The limit covers the packed file, and not the map.
+- A tile of one color is always flat, and never a copy.
+- Quality 100 isn't exact: a photograph's color is always kept at half the resolution.
+- Existing outputs are replaced, each all at once. The packed file is saved first, so it stays if
+  the map then can't be written.
+- An output that is the input, or the other output, is refused before anything is written.
