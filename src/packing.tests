@@ -1,5 +1,6 @@
+import ./plain/packing as plain
 import ./png/reader
-import ./samples { Patches, screenshot, worst_error }
+import ./samples { Patches, desktop, screenshot, worst_error }
 
 const no_limit = 1 << 40
 
@@ -83,4 +84,41 @@ const version1_picture: [u8] = embed "../test/golden/version1.png"
 // A round trip would still pass after a change to a model or a constant that broke people's files.
 test "a file that's already been packed still unpacks to the same pixels" {
   expect unpack(version1_file).image == reader.read_png(version1_picture)
+}
+
+fn expect_same_as_plain(image: Picture, room: Int) {
+  limit = pack(image, no_limit).exact_size + room
+  file = pack(image, limit).file
+  expect file == plain.pack(image, limit).file
+  expect unpack(file).image == plain.unpack(file).image
+}
+
+test "generated desktops pack and unpack as in the plain version" (
+  width: u8,
+  height: u8,
+  seed: u16,
+  room: u16,
+) {
+  expect_same_as_plain(desktop(width % 100 + 1, height % 70 + 1, seed), room % 3000)
+}
+
+const desktop_png: [u8] = embed "../test/golden/desktop.png"
+
+test "smoothed fonts and a photograph pack and unpack as in the plain version" {
+  expect_same_as_plain(reader.read_png(desktop_png), each(0, 300, 1500, 100_000))
+}
+
+test "damage behind a correct checksum does what it does in the plain version" (
+  position: u16,
+  byte: u8,
+) {
+  var file = sample_file[..sample_file.size - 4].list()
+  file[position % file.size] = byte
+  file.put_be32(crc.crc32(0, file))
+  expected = plain.unpack(file).image catch _ {
+    expect unpack(file) fails _
+    return
+  }
+
+  expect unpack(file).image == expected
 }

@@ -61,7 +61,7 @@ fn patch_color(patch: Patch, x: Int, y: Int) -> Color {
     :speckles => noise(Int(noise(x, y) % 16), 0)  // 16 colors, of any opacity
     :photo => photograph(x, y)
     :static => noise(x, y)
-    :glass => photograph(x, y) - (u32(4 * x + 8 * y) << 24)
+    :glass => photograph(x, y) - (u32((4 * x + 8 * y) % 256) << 24)
   }
 }
 
@@ -75,3 +75,30 @@ pub fn worst_error(a: [Color], b: [Color]) -> Int {
 
   worst
 }
+
+// A desktop that's different for each seed: overlapping windows at any offset, whose text and
+// pictures run across the tiles.
+pub fn desktop(width: Int, height: Int, seed: u16) -> Picture {
+  windows = List.filled_by(5, i => {
+    pick = List.filled_by(4, k => Int(noise(4 * i + k, seed) >> 8))
+    Window {
+      left: if i == 0 { 0 } else { pick[0] % width },
+      top: if i == 0 { 0 } else { pick[1] % height },
+      size: if i == 0 { max(width, height) } else { 20 + pick[2] % max(width, height) },
+      patch: Patch.all[pick[3] % Patch.all.size],
+    }
+  })
+
+  drawn(width, height, (x, y) => {
+    window = windows.last_where(window => window.covers(x, y)) else panic("the first covers all")
+    if window.patch is :words {
+      patch_color(:words, x % 48, y % 32)
+    } else {
+      patch_color(window.patch, x - window.left, (y - window.top) % 20)
+    }
+  })
+}
+
+data Window { left: Int, top: Int, size: Int, patch: Patch }
+
+fn Window.covers(self, x: Int, y: Int) -> Bool { 0 <= x - @left < @size and 0 <= y - @top < @size }

@@ -1,0 +1,74 @@
+// The part of a packed file that depends on the quality. The photographic tiles are coded in groups
+// that each start afresh, so that cores can share the work.
+import cursor
+import parallel
+import ./coder { Decoder, Encoder }
+import ../layout { Layout }
+import ./photo_coding { Quality }
+import ../picture { Picture, Tile, rgba, tile_area }
+import ./transform { Spectrum }
+
+const default_group_size = 256
+
+// This stands in for a photograph that was left out.
+const placeholder: Tile = [rgba(128, 128, 128); tile_area]
+
+// The transform is done once, however many qualities are tried.
+pub fn spectra_of(image: Picture, layout: Layout) -> List<Spectrum> {
+  parallel.map(layout.indexes_of(:photo), index => transform.spectrum_of(image.tiles[index]))
+}
+
+pub fn encode(
+  spectra: [Spectrum],
+  quality: Quality,
+  group_size: Size = default_group_size,
+) -> List<u8> {
+  if quality == 0 { return [] }
+  streams = parallel.filled_by(spectra.size.ceil_div(group_size), group => {
+    var encoder = Encoder.new(), model = photo_coding.Model.new(quality)
+    for spectrum in spectra.chunk_up_to(group, group_size) {
+      model.encode_tile(edit encoder, spectrum)
+    }
+
+    encoder.finish()
+  })
+
+  var out = List<u8>()
+  for stream in streams { cursor.put_length_prefixed(edit out, stream) }
+  out
+}
+
+// Fills in the photographic tiles and their copies, and leaves the exact ones alone.
+pub fn decode(
+  edit input: cursor.Cursor,
+  layout: Layout,
+  quality: Quality,
+  edit image: Picture,
+  group_size: Size = default_group_size,
+) {
+  indexes = layout.indexes_of(:photo)
+  if quality == 0 {
+    for index in indexes { image.tiles[index] = placeholder }
+  } else {
+    var streams = List<[u8]>()
+    for _ in 0..indexes.size.ceil_div(group_size) { streams.push(input.length_prefixed()) }
+    groups = parallel.filled_by(streams.size, group => {
+      decode_group(streams[group], indexes.chunk_up_to(group, group_size).size, quality)
+    })
+
+    for i, index in indexes { image.tiles[index] = groups[i / group_size][i % group_size] }
+  }
+
+  for index, choice in layout.choices {
+    if choice is :repeated(source) and not layout.is_exact(index) {
+      image.tiles[index] = image.tiles[source]
+    }
+  }
+}
+
+fn decode_group(stream: [u8], count: Size, quality: Quality) -> List<Tile> {
+  var decoder = Decoder.new(stream), model = photo_coding.Model.new(quality)
+  tiles = List.filled_by(count, _ => transform.tile_of(model.decode_tile(edit decoder)))
+  decoder.check_at_end()
+  tiles
+}

@@ -1,0 +1,49 @@
+// Sorts a picture's tiles into flat, text, repeated and photographic ones.
+import parallel
+import ./examine { Look }
+import ../layout { Choice, Layout }
+import ../picture { Picture, Tile, tile_area }
+
+// Tiles with the same fingerprint are very likely the same.
+data Fingerprint { look: Look, hash: u64 }
+
+pub fn sort_tiles(image: Picture) -> Layout {
+  fingerprints = parallel.filled_by(image.tiles.size, index => {
+    look = examine.look_of(image.tiles[index], image.grid.visible(index))
+    Fingerprint { look, hash: if look is :flat { 0 } else { hash_of(image.tiles[index]) } }
+  })
+
+  var layout = Layout.new(), first_seen = Map<Fingerprint, Size>()
+  for index, fingerprint in fingerprints {
+    tile = image.tiles[index]
+    if fingerprint.look is :flat {
+      layout.push(:flat(tile[0]))
+      continue
+    }
+
+    source = first_seen.get_or_insert(fingerprint, index)
+    if layout.can_copy(source) and image.tiles[source] == tile {
+      layout.push(:repeated(source))
+    } else {
+      layout.push(if fingerprint.look is :text { :text } else { :photo })
+    }
+  }
+
+  layout
+}
+
+fn hash_of(tile: Tile) -> u64 {
+  var lanes = [u32(1); 32]
+  for start in 0..tile_area by 32 {
+    for k in 0..32 {
+      lanes[k] = ((lanes[k] ^ tile[start + k]) *% 0x9e37_79b1).rotate_left(15)
+    }
+  }
+
+  var hash = u64(0)
+  for lane in lanes {
+    hash = ((hash ^ u64(lane)) *% 0x9e37_79b9_7f4a_7c15).rotate_left(29)
+  }
+
+  hash
+}
