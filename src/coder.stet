@@ -5,6 +5,8 @@
 // Decoder ignores it and returns the one that was written. So such a function must only act on what
 // the coder has returned.
 
+import hint
+
 // A packed file doesn't follow the format.
 pub data Damaged {}
 
@@ -13,29 +15,65 @@ pub type Odds = u16
 
 pub const even_odds: Odds = 1 << 15
 
-pub trait Coder { code_bit(edit self, edit odds: Odds, bit: Bool) -> Bool }
+pub trait Coder {
+  // Whether the values that it's given are the real ones.
+  is_writing(self) -> Bool
+  code_bit(edit self, edit odds: Odds, bit: Bool) -> Bool
+  start_run(self) -> Run
+  end_run(edit self, run: Run)
 
-// Each bit narrows an interval, and a byte is final once both ends begin with it.
-data Interval { low: u32 = 0, high: u32 = 0xffff_ffff }
+  // Skips to the top `span` of the interval, as clear bits would. It refuses if a byte would be
+  // final, or if a decoder's bits aren't all clear.
+  take_clear_bits(edit self, span: u32) -> Bool
+}
 
-// A set bit keeps the numbers up to this one, and a clear bit keeps those above it.
-inline fn Interval.split(self, odds: Odds) -> u32 { @low + u32((u64(@high - @low) * odds) >> 16) }
+// A quick way through a run of set bits. These only shrink the span, and it's enough to know the
+// least that it can become before a byte is final, or before a decoder would read a clear bit.
+pub type Run { span: u32, least_span: u32 }
+
+// Codes a set bit, or else changes nothing and leaves that bit to `code_bit`.
+pub inline fn Run.take_set_bit(edit self, edit odds: Odds) -> Bool {
+  split = split_of(@span, odds)
+  if split < @least_span { return false }
+  @span = split
+  odds = raised(odds)
+  true
+}
+
+// A set bit keeps this much of the span, and a clear bit keeps what's above that.
+inline fn split_of(span: u32, odds: Odds) -> u32 { u32((u64(span) * odds) >> 16) }
+
+inline fn raised(odds: Odds) -> Odds { u16(u32(odds) + ((u32(odds) ^ 0xffff) >> 5)) }
+
+// Each bit narrows an interval, and a byte is final once both ends begin with it. The top end is
+// `low + span`, which never passes 32 bits. The operators wrap as a range coder's registers do.
+data Interval { low: u32 = 0, span: u32 = 0xffff_ffff }
 
 inline fn Interval.narrow(edit self, split: u32, edit odds: Odds, bit: Bool) {
   if bit {
-    @high = split
-    odds += (0xffff - odds) >> 5
+    @span = split
+    odds = raised(odds)
   } else {
-    @low = split + 1
+    @low +%= split +% 1
+    @span -%= split +% 1
     odds -= odds >> 5
   }
 }
 
-inline fn Interval.has_final_byte(self) -> Bool { (@low ^ @high) < (1 << 24) }
+inline fn Interval.has_final_byte(self) -> Bool { (@low ^ (@low +% @span)) < (1 << 24) }
+
+inline fn Interval.least_open_span(self) -> u32 { (1 << 24) - (@low & 0xff_ffff) }
+
+inline fn Interval.keep_top(edit self, span: u32) -> Bool {
+  top = Interval { low: @low +% (@span -% span), span }
+  if top.has_final_byte() { return false }
+  self = top
+  true
+}
 
 inline fn Interval.shift(edit self) {
   @low <<%= 8
-  @high = (@high <<% 8) | 0xff
+  @span = (@span <<% 8) | 0xff
 }
 
 pub type Encoder { interval: Interval = Interval {}, out: List<u8> = [] }
@@ -45,9 +83,18 @@ pub fn Encoder.new() -> Encoder { Encoder {} }
 pub fn Encoder.finish(take self) -> List<u8> { @out + @interval.low.be_bytes() }
 
 pub Encoder is Coder {
+  inline fn is_writing(self) -> Bool { true }
+  inline fn take_clear_bits(edit self, span: u32) -> Bool { @interval.keep_top(span) }
+  inline fn end_run(edit self, run: Run) { @interval.span = run.span }
+
+  inline fn start_run(self) -> Run {
+    Run { span: @interval.span, least_span: @interval.least_open_span() }
+  }
+
   inline fn code_bit(edit self, edit odds: Odds, bit: Bool) -> Bool {
-    @interval.narrow(@interval.split(odds), edit odds, bit)
+    @interval.narrow(split_of(@interval.span, odds), edit odds, bit)
     while @interval.has_final_byte() {
+      hint.cold_path()
       @out.push(u8(@interval.low >> 24))
       @interval.shift()
     }
@@ -57,10 +104,11 @@ pub Encoder is Coder {
 }
 
 // It reads zeros past the end, so that single bits can't fail. Callers check after each tile.
-pub type Decoder { interval: Interval = Interval {}, stream: [u8], position: Size, window: u32 }
+// `offset` is how far into the interval the stream's number lies.
+pub type Decoder { interval: Interval = Interval {}, stream: [u8], position: Size, offset: u32 }
 
 pub fn Decoder.new(stream: [u8]) -> Decoder {
-  Decoder { stream, position: 4, window: stream.be32(0) else 0 }
+  Decoder { stream, position: 4, offset: stream.be32(0) else 0 }
 }
 
 pub fn Decoder.check_not_past_end(self) {
@@ -72,12 +120,28 @@ pub fn Decoder.check_at_end(self) {
 }
 
 pub Decoder is Coder {
+  inline fn is_writing(self) -> Bool { false }
+  inline fn end_run(edit self, run: Run) { @interval.span = run.span }
+
+  inline fn start_run(self) -> Run {
+    Run { span: @interval.span, least_span: max(@interval.least_open_span(), @offset) }
+  }
+
+  inline fn take_clear_bits(edit self, span: u32) -> Bool {
+    skipped = @interval.span -% span
+    if @offset < skipped or not @interval.keep_top(span) { return false }
+    @offset -= skipped
+    true
+  }
+
   inline fn code_bit(edit self, edit odds: Odds, _bit: Bool) -> Bool {
-    split = @interval.split(odds)
-    bit = @window <= split
+    split = split_of(@interval.span, odds)
+    bit = @offset <= split
+    if not bit { @offset -= split + 1 }
     @interval.narrow(split, edit odds, bit)
     while @interval.has_final_byte() {
-      @window = (@window <<% 8) | u32(@stream.get(@position) else 0)
+      hint.cold_path()
+      @offset = (@offset <<% 8) | u32(@stream.get(@position) else 0)
       @position += 1
       @interval.shift()
     }
@@ -98,6 +162,20 @@ pub inline fn ByteModel.code(edit self, edit coder: any Coder, byte: u8) -> u8 {
   }
 
   u8(node - 256)
+}
+
+// The same as `code`, but quicker where the byte is nearly always 0.
+pub inline fn ByteModel.code_often_zero(edit self, edit coder: any Coder, byte: u8) -> u8 {
+  if @tree[128] < even_odds / 4 and (byte == 0 or not coder.is_writing()) {
+    var span = Int(coder.start_run().span)
+    for shift in 0..8 { span = span - 1 - ((span * @tree[1 << shift]) >> 16) }
+    if span > 0 and coder.take_clear_bits(u32(span)) {
+      for shift in 0..8 { @tree[1 << shift] -= @tree[1 << shift] >> 5 }
+      return 0
+    }
+  }
+
+  @code(edit coder, byte)
 }
 
 const max_digits = 56

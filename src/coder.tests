@@ -50,3 +50,37 @@ test "reading past the end is noticed" {
   _ = code_items(edit decoder, [:byte(0), :byte(0)], even_odds)
   expect decoder.check_not_past_end() fails Damaged {}
 }
+
+// `quickly` takes the shortcuts for runs of set bits and for zeros.
+fn code_pairs(edit coder: any Coder, pairs: [(Bool, u8)], quickly: Bool) -> List<(Bool, u8)> {
+  var odds = even_odds, bytes = ByteModel.new(), coded = List<(Bool, u8)>()
+  for (bit, byte) in pairs {
+    if quickly {
+      var run = coder.start_run()
+      is_taken = (bit or not coder.is_writing()) and run.take_set_bit(edit odds)
+      coder.end_run(run)
+      first = is_taken or coder.code_bit(edit odds, bit)
+      coded.push((first, bytes.code_often_zero(edit coder, byte)))
+    } else {
+      first = coder.code_bit(edit odds, bit)
+      coded.push((first, bytes.code(edit coder, byte)))
+    }
+  }
+
+  coded
+}
+
+test "the shortcuts write the same bytes" (rare: List<(Bool, u8)>) {
+  pairs = rare.first_items(8).flat_map(pair => List.filled(70, (true, u8(0))) + [pair])
+  var quick = Encoder.new(), slow = Encoder.new()
+  expect code_pairs(edit quick, pairs, true) == code_pairs(edit slow, pairs, false)
+  expect quick.finish() == slow.finish()
+}
+
+test "the shortcuts read the same values from any bytes" (stream: List<u8>, run: u8) {
+  bytes = List.filled(run % 64, u8(0xff)) + stream
+  blanks = List.filled(300, (false, u8(0)))
+  var quick = Decoder.new(bytes), slow = Decoder.new(bytes)
+  expect code_pairs(edit quick, blanks, true) == code_pairs(edit slow, blanks, false)
+  expect quick.position == slow.position
+}

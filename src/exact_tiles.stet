@@ -7,7 +7,7 @@ import ./coder { Decoder, Encoder }
 import ./layout { Layout }
 import ./layout_coding
 import ./picture { Grid, Picture, tile_area }
-import ./text_coding
+import ./text_coding { Margin }
 
 const default_group_size = 4096
 
@@ -23,9 +23,7 @@ pub fn encode(image: Picture, layout: Layout, group_size: Size = default_group_s
   streams = parallel.map(text_groups(layout, group_size), group => {
     var encoder = Encoder.new(), model = text_coding.Model.new()
     for index in group {
-      _ = model.code_tile(edit encoder, image, layout, index) catch _ {
-        panic("an encoder only names places that the palette has")
-      }
+      model.encode_tile(edit encoder, margin_of(image, layout, index), image.tiles[index])
     }
 
     encoder.finish()
@@ -50,7 +48,8 @@ pub fn decode(
     var decoder = Decoder.new(input.length_prefixed()), model = text_coding.Model.new()
     for index in group {
       fill_and_copy(edit image, layout, done, index)
-      image.tiles[index] = model.code_tile(edit decoder, image, layout, index)
+      margin = margin_of(image, layout, index)
+      model.decode_tile(edit decoder, margin, edit image.tiles[index])
       done = index + 1
     }
 
@@ -70,4 +69,16 @@ fn fill_and_copy(edit image: Picture, layout: Layout, start: Size, end: Size) {
       :text | :photo => {}
     }
   }
+}
+
+// Photographs count as blank, so that no exact pixel depends on a lossy one.
+fn margin_of(image: Picture, layout: Layout, index: Size) -> Margin {
+  var margin = Margin.blank()
+  columns = image.grid.columns()
+  if index % columns > 0 and layout.is_exact(index - 1) { margin.set_left(image.tiles[index - 1]) }
+  if index >= columns and layout.is_exact(index - columns) {
+    margin.set_above(image.tiles[index - columns])
+  }
+
+  margin
 }
