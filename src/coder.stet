@@ -60,6 +60,14 @@ inline fn Interval.narrow(edit self, split: u32, edit odds: Odds, bit: Bool) {
   }
 }
 
+// Narrows the interval without a branch, and returns how far its low end moved.
+inline fn Interval.choose(edit self, split: u32, bit: Bool) -> u32 {
+  skipped = (split +% 1) & (u32(bit) -% 1)
+  @span = if bit { split } else { @span +% ~split }
+  @low +%= skipped
+  skipped
+}
+
 inline fn Interval.has_final_byte(self) -> Bool { (@low ^ (@low +% @span)) < (1 << 24) }
 
 inline fn Interval.least_open_span(self) -> u32 { (1 << 24) - (@low & 0xff_ffff) }
@@ -81,6 +89,61 @@ pub type Encoder { interval: Interval = Interval {}, out: List<u8> = [] }
 pub fn Encoder.new() -> Encoder { Encoder {} }
 
 pub fn Encoder.finish(take self) -> List<u8> { @out + @interval.low.be_bytes() }
+
+pub fn Encoder.size(self) -> Size { @out.size + 4 }
+
+// A bit to be coded later. It's four times the slot that has its odds, plus one of these kinds.
+pub type Decision = u16
+
+pub const clear_bit = 0
+pub const set_bit = 1
+pub const plus_sign = 2  // A sign leaves its odds as they are, so they must be even.
+pub const minus_sign = 3
+
+pub type OddsTable = [Odds; 1 << 14]
+
+// Odds move a 32nd of the way to the target of their bit's kind, rounded down.
+const targets: [Int; 4] = [31, 0xffff, Int(even_odds), Int(even_odds)]
+
+const decisions_at_once = 255
+
+// Codes bits that are hard to predict, without branching on them.
+pub simd fn Encoder.code_all(edit self, edit table: OddsTable, decisions: [Decision]) {
+  hint.no_inline()
+  var bytes = [u8(0); 4 * decisions_at_once]
+  for part in decisions.chunks(decisions_at_once) {
+    size = @interval.code_part(edit table, part, edit bytes)
+    @out.extend(bytes[..size])
+  }
+}
+
+// Returns how many bytes became final.
+simd fn Interval.code_part(
+  edit self,
+  edit table: OddsTable,
+  decisions: [Decision],
+  edit bytes: [u8],
+) -> Size {
+  hint.no_inline()
+  var low = u64(@low), span = u64(@span), size: Size = 0
+  for decision in decisions {
+    odds = table[decision / 4]
+    table[decision / 4] = u16.wrap(Int(odds) + ((targets[decision % 4] - Int(odds)) >> 5))
+    split = (span *% u64(odds)) >> 16
+    (clear_low, clear_span) = (low +% split +% 1, span -% 1 -% split)
+    is_set = decision % 2 == 1
+    (low, span) = (if is_set { low } else { clear_low }, if is_set { split } else { clear_span })
+    while (low ^ (low +% span)) < (1 << 24) {
+      hint.cold_path()
+      bytes[size] = u8.wrap(low >> 24)
+      size += 1
+      (low, span) = (u64(u32.wrap(low <<% 8)), (span <<% 8) | 0xff)
+    }
+  }
+
+  (@low, @span) = (u32(low), u32(span))
+  size
+}
 
 pub Encoder is Coder {
   inline fn is_writing(self) -> Bool { true }
@@ -139,15 +202,29 @@ pub Decoder is Coder {
     bit = @offset <= split
     if not bit { @offset -= split + 1 }
     @interval.narrow(split, edit odds, bit)
-    while @interval.has_final_byte() {
-      hint.cold_path()
-      @offset = (@offset <<% 8) | u32(@stream.get(@position) else 0)
-      @position += 1
-      @interval.shift()
-    }
-
+    @refill()
     bit
   }
+}
+
+inline fn Decoder.refill(edit self) {
+  while @interval.has_final_byte() {
+    hint.cold_path()
+    @offset = (@offset <<% 8) | u32(@stream.get(@position) else 0)
+    @position += 1
+    @interval.shift()
+  }
+}
+
+// Signs can't be predicted, so their odds are always even, and reading one takes no branch.
+pub inline fn Decoder.read_sign(edit self, size: Int) -> Int {
+  require size >= 0
+
+  split = split_of(@interval.span, even_odds)
+  is_negative = @offset <= split
+  @offset -%= @interval.choose(split, is_negative)
+  @refill()
+  size * (1 - 2 * Int(is_negative))
 }
 
 // Learns how often each value of a byte comes up.

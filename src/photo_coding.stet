@@ -1,7 +1,11 @@
 // Rounds a photograph's frequencies to whole steps, which is where quality is lost, and codes them.
-import masks
-import ./coder { Coder, Damaged, Decoder, Encoder, NumberModel, Odds, even_odds }
-import ./transform { Block, Spectrum, block_area, max_coefficient }
+//
+// A block has the change in its average, how many levels of detail come before the trailing zeros,
+// and then those levels. photo_encoding.stet writes that, and this module reads it.
+import hint
+import ./coder { Damaged, Decoder, NumberModel, Odds, even_odds }
+import ./picture { Tile }
+import ./transform { ColorWaves, Position, Waves, max_coefficient }
 
 pub const best_quality = 100
 
@@ -10,11 +14,11 @@ pub type Quality = Int where 0 <= it <= best_quality
 
 // The size of a step, in a Block's eighths. A block's average gets finer steps than its detail, so
 // that the worst photographs are blurred but still have their colors.
-data Steps { average: Step, detail: Step }
+pub data Steps { average: Step, detail: Step }
 
-type Step = Int where 16 <= it <= max_coefficient
+pub type Step = Int where 16 <= it <= max_coefficient
 
-fn steps_at(quality: Quality) -> Steps {
+pub fn steps_at(quality: Quality) -> Steps {
   Steps { average: step_at(quality, 18.0), detail: step_at(quality, 12.0) }
 }
 
@@ -23,31 +27,18 @@ fn step_at(quality: Quality, doubling: F64) -> Step {
   (16.0 * F64(2.0).pow(F64(best_quality - quality) / doubling)).to_int() else panic("it's small")
 }
 
-// A Block, counted in steps.
-type Levels = [i16; block_area]
+// Each plane learns its own odds.
+pub type Plane = Int where 0 <= it < 4
 
-// Detail is rounded up only from two thirds of a step, since a zero is much cheaper than a one.
-simd fn rounded(block: Block, steps: Steps) -> Levels {
-  per_step = i32((1 << 16) / steps.detail)
-  var levels = [i16(0); block_area]
-  for i, coefficient in block {
-    size = i16((i32(coefficient.abs()) * per_step + (1 << 16) / 3) >> 16)
-    levels[i] = if coefficient < 0 { -size } else { size }
-  }
+pub const brightness = 0
+pub const blueness = 1
+pub const redness = 2
+pub const opacity = 3
 
-  levels[0] = i16((Int(block[0]) + steps.average / 2).floor_div(steps.average))
-  levels
-}
+// How large the last few levels were, from 0 to `busiest`, says much about the next.
+pub const busiest = 7
 
-simd fn restored(levels: Levels, steps: Steps) -> Block {
-  var block = [i16(0); block_area]
-  for i, level in levels {
-    block[i] = i16.of(Int(level) * if i == 0 { steps.average } else { steps.detail })
-      else fail Damaged {}
-  }
-
-  block
-}
+pub inline fn busyness(recent: u32) -> Int { min(recent.bit_width(), busiest) }
 
 // What has been learned from the tiles so far.
 pub type Model {
@@ -56,100 +47,53 @@ pub type Model {
   planes: [PlaneModel; 4] = [PlaneModel {}; 4],
 }
 
-const brightness = 0
-const blueness = 1
-const redness = 2
-const opacity = 3
-
 pub fn Model.new(quality: Quality) -> Model { Model { steps: steps_at(quality) } }
 
-pub fn Model.encode_tile(edit self, edit encoder: Encoder, spectrum: Spectrum) {
-  for block in spectrum.brightness { @encode_block(edit encoder, brightness, block) }
-  @encode_block(edit encoder, blueness, spectrum.blueness)
-  @encode_block(edit encoder, redness, spectrum.redness)
-  _ = encoder.code_bit(edit @is_opaque, spectrum.opacity is none)
-  if spectrum.opacity is some(blocks) {
-    for block in blocks { @encode_block(edit encoder, opacity, block) }
-  }
-}
-
-pub fn Model.decode_tile(edit self, edit decoder: Decoder) -> Spectrum fails Damaged {
-  var spectrum = Spectrum {
-    brightness: @decode_quarters(edit decoder, brightness),
-    blueness: @decode_block(edit decoder, blueness),
-    redness: @decode_block(edit decoder, redness),
-    opacity: none,
+pub simd fn Model.decode_tile(edit self, edit decoder: Decoder, edit tile: Tile) fails Damaged {
+  var waves: ColorWaves = [Waves.new(); 6]
+  for i, edit block in waves {
+    @planes[max(i - 3, brightness)].decode(edit decoder, @steps, edit block)
   }
 
+  transform.paint(waves, edit tile)
   if not decoder.code_bit(edit @is_opaque, false) {
-    spectrum.opacity = Box.of(@decode_quarters(edit decoder, opacity))
-  }
-
-  spectrum
-}
-
-fn Model.encode_block(edit self, edit encoder: Encoder, plane: Int, block: Block) {
-  var levels = rounded(block, @steps)
-  @planes[plane].code_levels(edit encoder, edit levels) catch _ {
-    panic("rounded levels are in range")
+    var quarters = [Waves.new(); 4]
+    for edit block in quarters { @planes[opacity].decode(edit decoder, @steps, edit block) }
+    transform.paint_opacity(quarters, edit tile)
   }
 }
-
-fn Model.decode_block(edit self, edit decoder: Decoder, plane: Int) -> Block {
-  var levels = [i16(0); block_area]
-  @planes[plane].code_levels(edit decoder, edit levels)
-  restored(levels, @steps)
-}
-
-fn Model.decode_quarters(edit self, edit decoder: Decoder, plane: Int) -> [Block; 4] {
-  var blocks = [[i16(0); block_area]; 4]
-  for edit block in blocks { block = @decode_block(edit decoder, plane) }
-  blocks
-}
-
-// How large the last few levels were, from 0 to `busiest`, says much about the next.
-const busiest = 7
 
 type PlaneModel {
   last_average: i16 = 0,
-  last_count: u8 = 0,
+  last_count: Position = 0,
   average_change: NumberModel = NumberModel.new(),
   count: [NumberModel; 7] = [NumberModel.new(); 7],  // by the bit width of the last one
   is_zero: [[Odds; busiest + 1]; 7] = [[even_odds; busiest + 1]; 7],  // by the position's bit width
   size: [NumberModel; busiest + 1] = [NumberModel.new(); busiest + 1],
 }
 
-// Codes the change in the average, how many levels of detail come before the trailing zeros, and
-// then those levels. A decoder starts with zeros.
-simd fn PlaneModel.code_levels(edit self, edit coder: any Coder, edit levels: Levels) {
-  change = Int(levels[0]) - @last_average
-  change_size = @average_change.code(edit coder, change.abs())
-  signed = if change_size == 0 { 0 } else { code_sign(edit coder, change_size, change < 0) }
-  @last_average = i16.of(@last_average + signed) else fail Damaged {}
-  levels[0] = @last_average
-
-  nonzero = masks.bitmask_x64(i => levels[i] != 0)
-  count = @count[u64(@last_count).bit_width()].code(edit coder, (nonzero >> 1).bit_width())
-  if count >= block_area { fail Damaged {} }
-  @last_count = u8(count)
-
-  var recent: Size = count / 2
-  for i in 1..=count {
-    busy = min(u64(recent).bit_width(), busiest)
-    level = Int(levels[i])
-    recent /= 2
-    if i < count and coder.code_bit(edit @is_zero[u64(i).bit_width()][busy], level == 0) {
-      continue
-    }
-
-    size = 1 + @size[busy].code(edit coder, max(level.abs() - 1, 0))
-    levels[i] = i16.of(code_sign(edit coder, size, level < 0)) else fail Damaged {}
-    recent += 4 * size
+simd fn PlaneModel.decode(edit self, edit shared: Decoder, steps: Steps, edit waves: Waves)
+    fails Damaged {
+  hint.no_inline()
+  var decoder = shared  // A local copy stays in registers.
+  change = @average_change.code(edit decoder, 0)
+  if change != 0 {
+    @last_average = i16.of(@last_average + decoder.read_sign(change)) else fail Damaged {}
   }
-}
 
-// Signs can't be predicted, so their odds are always even.
-inline fn code_sign(edit coder: any Coder, size: Int, is_negative: Bool) -> Int {
-  var odds = even_odds
-  if coder.code_bit(edit odds, is_negative) { -size } else { size }
+  waves.add(0, i16.of(Int(@last_average) * steps.average) else fail Damaged {})
+  count = Position.of(@count[@last_count.bit_width()].code(edit decoder, 0)) else fail Damaged {}
+  @last_count = count
+
+  var recent = u32(count / 2)
+  for i in 1..=count {
+    busy = busyness(recent)
+    recent /= 2
+    if i < count and decoder.code_bit(edit @is_zero[i.bit_width()][busy], false) { continue }
+    size = u16.of(1 + @size[busy].code(edit decoder, 0)) else fail Damaged {}
+    waves.add(i, i16.of(decoder.read_sign(size) * steps.detail) else fail Damaged {})
+    recent += 4 * u32(size)
+  }
+
+  shared = decoder
 }

@@ -2,10 +2,11 @@
 // that each start afresh, so that cores can share the work.
 import cursor
 import parallel
-import ./coder { Decoder, Encoder }
+import ./coder { Decoder }
 import ./layout { Layout }
 import ./photo_coding { Quality }
-import ./picture { Picture, Tile, rgba, tile_area }
+import ./photo_encoding
+import ./picture { Color, Picture, Tile, rgba, tile_area }
 import ./transform { Spectrum }
 
 const default_group_size = 256
@@ -25,12 +26,7 @@ pub fn encode(
 ) -> List<u8> {
   if quality == 0 { return [] }
   streams = parallel.filled_by(spectra.size.ceil_div(group_size), group => {
-    var encoder = Encoder.new(), model = photo_coding.Model.new(quality)
-    for spectrum in spectra.chunk_up_to(group, group_size) {
-      model.encode_tile(edit encoder, spectrum)
-    }
-
-    encoder.finish()
+    photo_encoding.encode(spectra.chunk_up_to(group, group_size), quality)
   })
 
   var out = List<u8>()
@@ -68,7 +64,8 @@ pub fn decode(
 
 fn decode_group(stream: [u8], count: Size, quality: Quality) -> List<Tile> {
   var decoder = Decoder.new(stream), model = photo_coding.Model.new(quality)
-  tiles = List.filled_by(count, _ => transform.tile_of(model.decode_tile(edit decoder)))
+  var tiles = List.filled(count, [Color(0); tile_area])
+  for edit tile in tiles { model.decode_tile(edit decoder, edit tile) }
   decoder.check_at_end()
   tiles
 }

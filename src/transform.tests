@@ -1,4 +1,40 @@
+import arrays
+import ./picture { tile_area }
+import ./plain/transform as plain
 import ./samples { gray, noise, photograph, worst_error }
+
+fn waves_of(block: Block) -> Waves {
+  var waves = Waves.new()
+  for position, coefficient in block { waves.add(position, coefficient) }
+  waves
+}
+
+fn tile_of(spectrum: Spectrum) -> Tile {
+  [a, b, c, d] = spectrum.brightness
+  var tile: Tile = [0; tile_area]
+  paint(arrays.map([a, b, c, d, spectrum.blueness, spectrum.redness], waves_of), edit tile)
+  if spectrum.opacity is some(blocks) {
+    paint_opacity(arrays.map(blocks.value, waves_of), edit tile)
+  }
+
+  tile
+}
+
+test "any tile gives the plain version's frequencies and pixels" (seed: u16, kept: u32, set: u32) {
+  tile = samples.tile_of((x, y) => (noise(x + seed, y) & kept) | set)
+  (spectrum, expected) = (spectrum_of(tile), plain.spectrum_of(tile))
+  expect spectrum.brightness == expected.brightness and spectrum.opacity == expected.opacity
+  expect spectrum.blueness == expected.blueness and spectrum.redness == expected.redness
+  expect tile_of(spectrum) == plain.tile_of(expected)
+}
+
+test "each cosine is exactly even or odd about the middle" {
+  for k, row in cosines {
+    for x in 0..4 {
+      expect row[7 - x] == if k % 2 == 0 { row[x] } else { -row[x] }
+    }
+  }
+}
 
 test "a block matches the textbook formula" (seed: u8) {
   block = block_of(matrix_of((y, x) => F32(noise(x + seed, y) % 256) - 128.0))
