@@ -1,11 +1,12 @@
 // Decides from a tile's colors and edges whether it's flat, text or a photograph.
-import ./picture { Color, Tile, Visible, alpha, blue, green, red, tile_area, tile_side }
+import masks
+import ./picture { Color, Tile, Visible, tile_area, tile_side }
 
 // A tile with no more colors than this is always kept exact.
 pub const few_colors = 16
 
-// Neighbors that differ by this much in some channel make a sharp edge.
-const sharp_step = 16
+// Neighbors that differ by 16 or more in some channel make a sharp edge.
+const sharp_bits: u32 = 0xf0f0_f0f0
 
 pub type Look = flat | text | photo
 
@@ -25,7 +26,7 @@ pub fn look_of(tile: Tile, visible: Visible) -> Look {
   claim if result is :photo { has_many_colors(tile) }
 
   if is_flat(tile) { return :flat }
-  if has_few_colors(tile) or looks_drawn(tile, visible) { :text } else { :photo }
+  if looks_drawn(tile, visible) or has_few_colors(tile) { :text } else { :photo }
 }
 
 simd fn is_flat(tile: Tile) -> Bool { tile.all(pixel => pixel == tile[0]) }
@@ -54,53 +55,93 @@ simd fn has_few_colors(tile: Tile) -> Bool {
 
 // Smoothed text has many colors, but unlike a photograph it has sharp edges on a level background.
 // One direction is enough, since a gradient behind the text is only level along the other.
-fn looks_drawn(tile: Tile, visible: Visible) -> Bool {
-  count_edges(tile, visible, :across).look_drawn() or count_edges(tile, visible, :down).look_drawn()
+simd fn looks_drawn(tile: Tile, visible: Visible) -> Bool {
+  var padded: Padded = [0; tile_area + 2 * tile_side]
+  for i in 0..tile_area { padded[i] = tile[i] }
+  looks_drawn_along<1>(padded, visible) or looks_drawn_along<tile_side>(padded, visible)
 }
 
-type Direction = across | down
+type Padded = [Color; tile_area + 2 * tile_side]
 
-// Each of `total` pixels is compared with the next three along a line. It's `level` if it starts a
-// run of three, or a stipple of two colors that alternate. A run of two isn't enough, since a
-// photograph's pixels may have been doubled. Any step to the next pixel is `soft` or `sharp`.
-data Edges { total: Int, level: Int, soft: Int, sharp: Int }
+// A bit for each pixel of a tile.
+type Marks = [u64; 4]
 
-fn Edges.look_drawn(self) -> Bool {
-  is_mostly_background = 2 * @level >= @total
-  is_dense_text = 8 * @level >= @total and 2 * @sharp >= @soft
-  @sharp > 0 and @level > 0 and (is_mostly_background or is_dense_text)
-}
+// Each pixel is compared with the next three along a line, which are `stride` apart. It's `level`
+// if it starts a run of three, or a stipple of two colors that alternate. A run of two isn't
+// enough, since a photograph's pixels may have been doubled. Any step to the next pixel is soft or
+// sharp. Padding is left out, since it would look level.
+inline fn looks_drawn_along<stride>(tile: Padded, visible: Visible) -> Bool {
+  require stride == 1 or stride == tile_side
 
-// Padding is left out, since it would look level.
-simd fn count_edges(tile: Tile, visible: Visible, direction: Direction) -> Edges {
-  stride = if direction is :across { 1 } else { tile_side }
-  var padded = [Color(0); tile_area + 3 * tile_side]
-  padded[..tile_area].copy_from(tile)
-  var total = i32(0), level = i32(0), soft = i32(0), sharp = i32(0)
-  for at in 0..tile_area {
-    to_right_edge = i32(visible.width) - i32(at) % tile_side
-    to_bottom = i32(visible.height) - i32(at) / tile_side
-    along_line = if direction is :across { to_right_edge } else { to_bottom }
-    is_visible = (to_right_edge > 0) & (to_bottom > 0)
-    (has_next, has_next_three) = (is_visible & (along_line > 1), is_visible & (along_line > 3))
-
-    (a, b, c, d) =
-      (padded[at], padded[at + stride], padded[at + 2 * stride], padded[at + 3 * stride])
-    step = largest_step(a, b)
-    total += i32(has_next_three)
-    level += i32(has_next_three & (a == c) & ((a == b) | (b == d)))
-    soft += i32(has_next & (step > 0) & (step < sharp_step))
-    sharp += i32(has_next & (step >= sharp_step))
+  (has_next, has_next_three) = (followed_by<stride>(visible, 1), followed_by<stride>(visible, 3))
+  var same_as_next: Marks = [0; 4], same_as_second = [u64(0); 5], total = 0, level = 0
+  for q in 0..4 {
+    same_as_next[q] = same_as<stride>(tile, q, 1)
+    same_as_second[q] = same_as<stride>(tile, q, 2)
   }
 
-  Edges { total, level, soft, sharp }
+  for q in 0..4 {
+    next_alternates = (same_as_second[q] >> stride) | (same_as_second[q + 1] <<% (64 - stride))
+    total += has_next_three[q].count_ones()
+    level += (has_next_three[q]
+      & same_as_second[q]
+      & (same_as_next[q] | next_alternates)).count_ones()
+  }
+
+  if level == 0 or 8 * level < total { return false }
+
+  var sharp = 0, steps = 0
+  for q in 0..4 {
+    var is_sharp = u64(0)
+    for line in 0..4 {
+      is_sharp |= u64(sharp_steps<stride>(tile, 4 * q + line)) << (tile_side * line)
+    }
+
+    sharp += (has_next[q] & is_sharp).count_ones()
+    steps += (has_next[q] & ~same_as_next[q]).count_ones()
+  }
+
+  is_mostly_background = 2 * level >= total
+  sharp > 0 and (is_mostly_background or 2 * sharp >= steps - sharp)
 }
 
-inline fn largest_step(a: Color, b: Color) -> u8 {
-  max(
-    max(step_between(red(a), red(b)), step_between(green(a), green(b))),
-    max(step_between(blue(a), blue(b)), step_between(alpha(a), alpha(b))),
-  )
+// The pixels in a quarter of the tile that are the same as the one `count` further along their
+// line.
+inline fn same_as<stride>(tile: Padded, quarter: Int, count: Int) -> u64 {
+  require 0 <= quarter < 4, 1 <= count <= 2, stride == 1 or stride == tile_side
+
+  var marks = u64(0)
+  for line in 0..4 {
+    start = (4 * quarter + line) * tile_side
+    same = masks.bitmask_x16(x => tile[start + x] == tile[start + x + count * stride])
+    marks |= u64(same) << (tile_side * line)
+  }
+
+  marks
 }
 
-inline fn step_between(a: u8, b: u8) -> u8 { max(a, b) - min(a, b) }
+// The visible pixels that have `count` more after them on their line.
+inline fn followed_by<stride>(visible: Visible, count: Size) -> Marks {
+  width = max(visible.width - if stride == 1 { count } else { 0 }, 0)
+  height = visible.height - if stride == 1 { 0 } else { count }
+  columns = ((u64(1) << width) - 1) * 0x0001_0001_0001_0001
+  var marks: Marks = [0; 4]
+  for q in 0..4 {
+    lines = (height - 4 * q).clamp(0, 4)
+    marks[q] = if lines == 0 { 0 } else { columns >> (tile_side * (4 - lines)) }
+  }
+
+  marks
+}
+
+inline fn sharp_steps<stride>(tile: Padded, y: Int) -> u16 {
+  require 0 <= y < tile_side, stride == 1 or stride == tile_side
+
+  var from = [Color(0); tile_side], to = [Color(0); tile_side], steps = [u8(0); 4 * tile_side]
+  for x in 0..tile_side { from[x] = tile[y * tile_side + x] }
+  for x in 0..tile_side { to[x] = tile[y * tile_side + x + stride] }
+  (a, b) = (picture.bytes_of(from), picture.bytes_of(to))
+  for k in 0..4 * tile_side { steps[k] = max(a[k], b[k]) - min(a[k], b[k]) }
+  words = picture.colors_of(steps)
+  masks.bitmask_x16(x => (words[x] & sharp_bits) != 0)
+}

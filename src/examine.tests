@@ -1,3 +1,4 @@
+import ./plain/examine as plain
 import ./samples { drawn, gray, lettering, noise, photograph, tile_of }
 
 fn look(color_at: pure fn(Int, Int) -> Color) -> Look { look_of(tile_of(color_at), Visible {}) }
@@ -57,4 +58,20 @@ test "padding doesn't make a photograph look drawn" {
   (width, height) = each((16, 2), (2, 16), (5, 5))
   image = drawn(width, height, noise)
   expect look_of(image.tiles[0], image.grid.visible(0)) == :photo
+}
+
+test "any part of any tile looks as it does to the plain version" (
+  seed: u16,
+  visible: Visible,
+  kept: u32,
+  run: u8,
+  ink: u8,
+) {
+  tile = tile_of((x, y) => if noise(x / (run % 4 + 1), y / (run / 64 + 1) + seed) % 256 < ink {
+    noise(x + seed, y) & kept
+  } else {
+    gray(run % 2 * ((x + y) % 2))
+  })
+
+  expect look_of(tile, visible).name == plain.look_of(tile, visible).name
 }

@@ -22,6 +22,25 @@ pub fn green(color: Color) -> u8 { u8.wrap(color >> 8) }
 pub fn blue(color: Color) -> u8 { u8.wrap(color >> 16) }
 pub fn alpha(color: Color) -> u8 { u8.wrap(color >> 24) }
 
+// A tile's row, as colors or as their channels. In vector code, these conversions cost nothing.
+pub type Line = [Color; tile_side]
+pub type LineBytes = [u8; 4 * tile_side]
+
+pub inline fn bytes_of(line: Line) -> LineBytes {
+  var bytes: LineBytes = [0; 4 * tile_side]
+  for k in 0..4 * tile_side { bytes[k] = u8.wrap(line[k / 4] >> (8 * (k % 4))) }
+  bytes
+}
+
+pub inline fn colors_of(bytes: LineBytes) -> Line {
+  var line: Line = [0; tile_side]
+  for x in 0..tile_side {
+    line[x] = rgba(bytes[4 * x], bytes[4 * x + 1], bytes[4 * x + 2], bytes[4 * x + 3])
+  }
+
+  line
+}
+
 // A picture's size in pixels. Its tiles are numbered in reading order.
 pub data Grid { width: Side, height: Side }
 

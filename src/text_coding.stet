@@ -65,7 +65,7 @@ type Patch = [Color; patch_size]
 const patch_width = 2 * tile_side
 const patch_size = (3 + tile_side) * patch_width
 
-type Line = Int where 0 <= it < tile_side
+type Index = Int where 0 <= it < tile_side
 type Column = Int where 0 <= it <= tile_side
 
 inline fn row_start(y: Int) -> Int { (2 + y) * patch_width + 8 }
@@ -129,7 +129,7 @@ pub simd fn Model.decode_tile(edit self, edit decoder: Decoder, margin: Margin, 
 inline fn Model.code_repeats(
   edit self,
   edit coder: any Coder,
-  y: Line,
+  y: Index,
   repeated: Bool,
   repeats: Bool,
 ) -> Bool {
@@ -138,7 +138,7 @@ inline fn Model.code_repeats(
 }
 
 // All of the row's hashes are known beforehand, so they're worked out side by side.
-inline fn Model.encode_row(edit self, edit encoder: Encoder, y: Line) {
+inline fn Model.encode_row(edit self, edit encoder: Encoder, y: Index) {
   start = row_start(y)
   var hashes = [u32(0); tile_side], likenesses = [u8(0); tile_side]
   from_above = sums_from_above(@patch, y)
@@ -176,7 +176,7 @@ inline fn Model.encode_row(edit self, edit encoder: Encoder, y: Line) {
   @palette.note_changes(@patch, y, tile_side)
 }
 
-inline fn Model.decode_row(edit self, edit decoder: Decoder, y: Line) {
+inline fn Model.decode_row(edit self, edit decoder: Decoder, y: Index) {
   start = row_start(y)
   from_above = sums_from_above(@patch, y)
   var x: Column = 0
@@ -217,7 +217,7 @@ const corner_factor: u64 = 0xc2b2_ae3d_27d4_eb4f  // above to the left and to th
 const far_factor: u64 = 0x1656_67b1_9e37_79f9     // two to the left and two above
 
 // The part of each pixel's sum that's known before its row begins.
-inline fn sums_from_above(patch: Patch, y: Line) -> [u64; tile_side] {
+inline fn sums_from_above(patch: Patch, y: Index) -> [u64; tile_side] {
   above = row_start(y - 1)
   var high = [u32(0); tile_side], sums = [u64(0); tile_side]
   for x in 0..tile_side {
@@ -241,7 +241,7 @@ inline fn sum_of(from_above: u64, left: Color, two_left: Color) -> u64 {
 inline fn slot_of(hash: u32) -> Int { Int(hash >> (32 - guess_bits)) }
 
 // Codes any pixel, where the rows' own loops only code those that are as expected.
-simd fn Model.code_pixel<C: Coder>(edit self, edit coder: C, y: Line, x: Line, hash: u32)
+simd fn Model.code_pixel<C: Coder>(edit self, edit coder: C, y: Index, x: Index, hash: u32)
     fails Damaged {
   hint.no_inline()
   at = row_start(y) + x
@@ -262,8 +262,8 @@ simd fn Model.code_pixel<C: Coder>(edit self, edit coder: C, y: Line, x: Line, h
 inline fn Model.code_surprise(
   edit self,
   edit coder: any Coder,
-  y: Line,
-  x: Line,
+  y: Index,
+  x: Index,
   wrong: Color?,
 ) -> Color {
   at = row_start(y) + x
@@ -295,7 +295,7 @@ inline fn Model.code_surprise(
   color
 }
 
-simd fn Model.code_by_palette<C: Coder>(edit self, edit coder: C, y: Line, x: Line) -> Color
+simd fn Model.code_by_palette<C: Coder>(edit self, edit coder: C, y: Index, x: Index) -> Color
     fails Damaged {
   hint.no_inline()
   (pixel, left) = (@patch[row_start(y) + x], @patch[row_start(y) + x - 1])
@@ -345,7 +345,7 @@ inline fn Palette.clear(edit self) {
 }
 
 // Notes that a row has been coded up to `end`. The tile's first coded pixel always counts.
-inline fn Palette.note_changes(edit self, patch: Patch, y: Line, end: Column) {
+inline fn Palette.note_changes(edit self, patch: Patch, y: Index, end: Column) {
   start = row_start(y)
   differing = u64(masks.bitmask_x16(x => patch[start + x] != patch[start + x - 1]))
   @changes[y / 4] |= ((differing | u64(not @has_pixels)) & ((1 << end) - 1)) << (y % 4 * tile_side)
