@@ -1,5 +1,5 @@
 import random
-import ./inflate { inflate }
+import ../plain/png/inflate { inflate }
 
 test "any bytes come back, however they're cut into pieces" (
   part: List<u8>,

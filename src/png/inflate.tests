@@ -1,4 +1,7 @@
+import arrays
 import codec
+import ../plain/png/inflate as plain
+import ./chunks
 
 // CPython's zlib made these streams.
 const stored = "7801010500faff7368617270065b021f"
@@ -10,40 +13,85 @@ const dynamic =
 
 fn bytes_of(hex: Str) -> List<u8> { codec.from_hex(hex) else panic("it's hex") }
 
+fn inflated(stream: [u8], size: Size) -> List<u8> {
+  inflate(stream + [u8(0xaa); scanner.padding], size)[expander.lead..][..size].list()
+}
+
 test "each kind of block" {
-  expect inflate(bytes_of(stored), 5) == "sharp".bytes
-  expect inflate(bytes_of(fixed), 301) == ("ab".repeat(150) + "c").bytes
-  expect inflate(bytes_of(dynamic), 200) == List.filled_by(200, i => {
+  expect inflated(bytes_of(stored), 5) == "sharp".bytes
+  expect inflated(bytes_of(fixed), 301) == ("ab".repeat(150) + "c").bytes
+  expect inflated(bytes_of(dynamic), 200) == List.filled_by(200, i => {
     u8(97 + if i % 3 == 0 { 0 } else { u64((i * i * 7 + i) % 251).bit_width() })
   })
 }
 
-test "codes that are too long for the quick table" {
-  lengths = List.filled_by(16, symbol => u8(min(symbol + 1, 15)))
-  code = Code.of(lengths)
-  for symbol, bits in zlib.canonical_codes(lengths) {
-    stream = bits.le_bytes()
-    var input = low_bits.reader(stream)
-    expect code.read(edit input) == symbol and input.position == lengths[symbol]
-  }
-}
-
-test "more codes than there's room for are refused" { expect Code.of([1, 1, 1]) fails Corrupt {} }
-
 test "a stream that's cut short, or holds another size, is refused" {
   (hex, size) = each((stored, 5), (fixed, 301), (dynamic, 200))
   stream = bytes_of(hex)
-  for end in 0..stream.size { expect inflate(stream[..end], size) fails Corrupt {} }
-  for wrong in [0, size - 1, size + 1, 1 << 50] { expect inflate(stream, wrong) fails Corrupt {} }
+  for end in 0..stream.size { expect inflated(stream[..end], size) fails Corrupt {} }
+  for wrong in [0, size - 1, size + 1, 1 << 50] { expect inflated(stream, wrong) fails Corrupt {} }
 }
 
 test "a flipped bit is refused, or changes nothing" {
   (hex, size) = each((stored, 5), (fixed, 301), (dynamic, 200))
-  original = inflate(bytes_of(hex), size)
+  original = inflated(bytes_of(hex), size)
   for bit in 0..hex.size * 4 {
     var stream = bytes_of(hex)
     stream[bit / 8] ^= u8(1) << (bit % 8)
-    bytes = inflate(stream, size) catch _ { continue }
+    bytes = inflated(stream, size) catch _ { continue }
     expect bytes == original
   }
+}
+
+// CPython's zlib wrote this picture, in dozens of small blocks.
+const desktop_png: [u8] = embed "../../test/golden/desktop.png"
+const desktop_size = (1 + 251 * 3) * 150
+
+fn desktop_stream() -> List<u8> {
+  parts = chunks.split(desktop_png[8..]) else panic("it's whole")
+  parts.filter(part => part.name == "IDAT".bytes).flat_map(part => part.body.list())
+}
+
+test "a real stream gives what the plain version gives" {
+  expect inflated(desktop_stream(), desktop_size) == plain.inflate(desktop_stream(), desktop_size)
+}
+
+test "a changed stream is refused just when the plain version refuses it" (
+  position: u16,
+  byte: u8,
+) {
+  (hex, size) = each((stored, 5), (fixed, 301), (dynamic, 200))
+  var stream = bytes_of(hex)
+  stream[position % stream.size] = byte
+  expected = plain.inflate(stream, size) catch _ {
+    expect inflated(stream, size) fails Corrupt {}
+    return
+  }
+
+  expect inflated(stream, size) == expected
+}
+
+test "the search finds each landmark, and two scans together give what each gives alone" {
+  stream = desktop_stream() + [u8(0); scanner.padding]
+  var at = start(stream, desktop_size), tasks = List<Task>()
+  while not at.is_at_end() {
+    task = Task { from: at, goal: at.position + 1, limit: 1 << 30 }
+    at = (scanner.scan(stream, task) else panic("it's valid")).after
+    found = scanner.find_landmark(stream, task.goal, 1 << 30)
+    expect found == if at.is_at_end() { none } else { at.position }
+    tasks.push(task)
+  }
+
+  expect tasks.size > 10
+  for i in 1..tasks.size {
+    pair = [tasks[i - 1], tasks[i]]
+    expect scanner.scan_both(stream, pair) == arrays.map(pair, task => scanner.scan(stream, task))
+  }
+}
+
+test "a scan from anywhere can't crash" (position: u16, noise: List<u8>) {
+  stream = noise + desktop_stream()[..2000] + [u8(0xff); scanner.padding]
+  from = Scanner.at_block(position % scanner.end_of(stream))
+  scanned = scanner.scan(stream, Task { from, goal: 1 << 30, limit: 1 << 30 }) else return
+  expect scanned.after.is_at_end()
 }

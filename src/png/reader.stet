@@ -1,8 +1,10 @@
 // Reads a PNG of any color type, interlaced or not, with up to 8 bits a sample.
 import ../picture { Color, Grid, Picture, Side, rgba }
 import ./chunks { Chunk }
+import ./expander
 import ./filters
 import ./inflate
+import ./scanner
 
 pub table Problem | message: Str {
   not_png         | "it isn't a PNG"
@@ -49,8 +51,10 @@ pub fn read_png(file: [u8]) -> Picture fails Problem {
   header = read_header(body_of(parts, "IHDR"))
   colors = read_colors(header, body_of(parts, "PLTE"), body_of(parts, "tRNS"))
   stretches = stretches_of(header)
-  size = stretches.last()?.end else panic("the first pass always has a pixel")
-  var samples = inflate.inflate(body_of(parts, "IDAT"), size) catch _ { fail Problem.damaged }
+  size = (stretches.last()?.end else panic("the first pass always has a pixel")) - expander.lead
+  var samples = inflate.inflate(body_of(parts, "IDAT") + [u8(0); scanner.padding], size) catch _ {
+    fail Problem.damaged
+  }
 
   step = (header.depth * header.color_type.samples).ceil_div(8)
   for stretch in stretches {
@@ -123,7 +127,7 @@ fn read_colors(header: Header, palette: [u8], transparency: [u8]) -> Colors {
 
 // Leaves out any pass that has no pixels, as the file does.
 fn stretches_of(header: Header) -> List<Stretch> {
-  var stretches = List<Stretch>(), start: Size = 0
+  var stretches = List<Stretch>(), start: Size = expander.lead
   for pass in if header.is_interlaced { interlaced_passes[..] } else { only_pass[..] } {
     width = (header.grid.width - pass.left).ceil_div(pass.x_step)
     height = (header.grid.height - pass.top).ceil_div(pass.y_step)
