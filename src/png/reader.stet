@@ -1,10 +1,11 @@
 // Reads a PNG of any color type, interlaced or not, with up to 8 bits a sample.
-import ../picture { Color, Grid, Picture, Side, rgba }
+import ../picture { Color, Grid, Picture, Side, Tile, rgba, tile_area }
 import ./chunks { Chunk }
 import ./expander
 import ./filters
 import ./inflate
 import ./scanner
+import ./wavefront { Wavefront }
 
 pub table Problem | message: Str {
   not_png         | "it isn't a PNG"
@@ -56,6 +57,21 @@ pub fn read_png(file: [u8]) -> Picture fails Problem {
     fail Problem.damaged
   }
 
+  if header.depth == 8 and header.color_type is :rgb | :rgb_alpha and not header.is_interlaced {
+    var tiles = List.filled(header.grid.tile_count(), [Color(0); tile_area])
+    var front = Wavefront.new(header.grid.width)
+    valid = front.fill_bands(
+      header.color_type.samples,
+      edit samples,
+      expander.lead,
+      header.grid.height,
+      edit tiles,
+    )
+    if not valid { fail Problem.damaged }
+    if colors.transparent is some(color) { make_transparent(edit tiles, color) }
+    return Picture { grid: header.grid, tiles }
+  }
+
   step = (header.depth * header.color_type.samples).ceil_div(8)
   for stretch in stretches {
     rows_are_valid =
@@ -77,6 +93,14 @@ pub fn read_png(file: [u8]) -> Picture fails Problem {
       }
     }
   })
+}
+
+simd fn make_transparent(edit tiles: [Tile], color: Color) {
+  for edit tile in tiles {
+    for edit pixel in tile {
+      pixel = if pixel == color { color & 0x00ff_ffff } else { pixel }
+    }
+  }
 }
 
 // Joins the bodies of all the chunks that have this name.

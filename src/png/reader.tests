@@ -1,4 +1,5 @@
-import ../samples { pixels_of }
+import ../plain/png/reader as plain
+import ../samples { noise, pixels_of }
 import ./zlib
 
 fn header_of(width: u32, height: u32, depth: u8, color_type: u8, interlace: u8 = 0) -> List<u8> {
@@ -87,3 +88,27 @@ test "a file that's cut short or has a changed byte is refused" {
     expect read_png(file[..at]) fails :damaged
   }
 }
+
+// Few levels make ties, and many make sums that overflow a byte.
+test "rows with any mix of filters read as in the plain version" (
+  width: u16,
+  height: u8,
+  seed: u16,
+  levels: u8,
+  has_alpha: Bool,
+) {
+  (columns, lines) = (Int(width) % 300 + 1, Int(height) % 40 + 1)
+  rows = List.filled_by(lines, y => {
+    samples = List.filled_by(
+      columns * if has_alpha { 4 } else { 3 },
+      x => u8.wrap(noise(x + seed, y)) & levels,
+    )
+    [u8(noise(seed, y) % if seed % 2 == 0 { 5 } else { 3 }) * u8(seed % 2 + 1)] + samples
+  })
+
+  file =
+    png_of(header_of(u32(columns), u32(lines), 8, if has_alpha { 6 } else { 2 }), rows.flatten())
+  expect read_png(file) == plain.read_png(file)
+}
+
+expect read_png(png_of(header_of(1, 1, 8, 2), [5, 1, 2, 3])) fails :damaged

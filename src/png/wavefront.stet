@@ -1,0 +1,269 @@
+// Undoes the filters of 16 rows of RGB or RGBA at once, and cuts the pixels into tiles.
+//
+// A pixel is predicted from those to its left and above. So each row gets a lane of a vector, and
+// runs one pixel behind the row above it.
+import hint
+import masks
+import ../picture { Color, LineBytes, Tile, colors_of, tile_side }
+
+// The pixels are worked out a segment at a time, in rows that have a tile's room for the lag.
+const segment = 16 * tile_side
+const scratch_width = tile_side + segment
+
+// It reads this many bytes after the rows, which can be anything.
+const slack = 4 * 3 * tile_side + 16
+
+const up_filter = 2
+
+type Front {
+  pixels: LineBytes = [0; 64],
+  corners: LineBytes = [0; 64],
+
+  // Paeth's predictor serves for every filter but Average, if what a row doesn't use is zero.
+  uses_left: LineBytes = [0; 64],
+  uses_above: LineBytes = [0; 64],
+  uses_corner: LineBytes = [0; 64],
+  uses_average: LineBytes = [0; 64],
+  has_average: Bool = false,
+}
+
+pub type Wavefront {
+  width: Size,
+  above: List<Color>,  // the last row that was done
+  scratch: List<Color> = List.filled(tile_side * scratch_width, 0),
+}
+
+pub fn Wavefront.new(width: Size) -> Wavefront {
+  Wavefront { width, above: List.filled(width.round_up(tile_side) + 2 * tile_side, 0) }
+}
+
+// Fills in the tiles for `height` rows at `start`, each of which is a filter byte and then pixels
+// of `step` bytes. Returns false if a row names a filter that doesn't exist. Only the picture's
+// last rows may be too few for a whole band.
+pub fn Wavefront.fill_bands(
+  edit self,
+  step: Size,
+  edit bytes: List<u8>,
+  start: Size,
+  height: Size,
+  edit tiles: [Tile],
+) -> Bool {
+  require step is 3 | 4
+
+  // A row of zeros with the Up filter repeats the row above.
+  row_size = 1 + step * @width
+  bytes.truncate(start + height * row_size)
+  for _ in height..height.round_up(tile_side) {
+    bytes.push(up_filter)
+    bytes.grow_by(row_size - 1, 0)
+  }
+
+  bytes.grow_by(slack, 0)
+  for band in 0..height.ceil_div(tile_side) {
+    at = start + band * tile_side * row_size
+    edit part = tiles.chunk(band, @width.ceil_div(tile_side))
+    is_valid = if step == 3 {
+      @fill_band<3>(bytes, at, edit part)
+    } else {
+      @fill_band<4>(bytes, at, edit part)
+    }
+
+    if not is_valid { return false }
+  }
+
+  true
+}
+
+simd fn Wavefront.fill_band<step>(edit self, bytes: [u8], start: Size, edit tiles: [Tile]) -> Bool {
+  row_size = 1 + step * @width
+  var front = Front {}
+
+  // A row's first turns come before its first pixel, and have to find zeros there.
+  var heads = [u8(0); (tile_side + 1) * head_size]
+  for y in 0..tile_side {
+    row = bytes[start + y * row_size..]
+    if row[0] > 4 { return false }
+    front.set_filter(y, row[0])
+    heads[y * head_size + step * tile_side..][..step * tile_side].copy_from(
+      row[1..1 + step * tile_side]
+    )
+  }
+
+  front.run<step>(heads, head_size, @above[tile_side..2 * tile_side], edit @scratch)
+  padded_width = @width.round_up(tile_side)
+  var done = tile_side
+  for left in 0..padded_width by segment {
+    for y in 0..tile_side { move_to_front(edit @scratch.chunk(y, scratch_width), done) }
+    done = min(segment, padded_width - left)
+    ahead = left + 2 * tile_side
+    front.run<step>(
+      bytes[start + 1 + step * left..],
+      row_size,
+      @above[ahead..ahead + done],
+      edit @scratch,
+    )
+    for column in 0..done / tile_side {
+      cut_tile<step>(@scratch, column, edit tiles[left / tile_side + column])
+    }
+
+    @above[tile_side + left..][..done].copy_from(
+      @scratch[(tile_side - 1) * scratch_width..][..done]
+    )
+  }
+
+  last_width = @width - (padded_width - tile_side)
+  if last_width < tile_side {
+    edit tile = tiles[tiles.size - 1]
+    for y in 0..tile_side {
+      last = tile[y * tile_side + last_width - 1]
+      tile.chunk(y, tile_side)[last_width..].fill(last)
+    }
+  }
+
+  true
+}
+
+inline fn move_to_front(edit row: [Color], from: Size) {
+  require from + tile_side <= row.size
+
+  var line = [Color(0); tile_side]
+  for x in 0..tile_side { line[x] = row[from + x] }
+  for x in 0..tile_side { row[x] = line[x] }
+}
+
+const head_size = 4 * 2 * tile_side
+
+inline fn cut_tile<step>(scratch: [Color], column: Size, edit tile: Tile) {
+  require column < segment / tile_side, scratch.size == tile_side * scratch_width
+
+  for y in 0..tile_side {
+    for x in 0..tile_side {
+      tile[y * tile_side + x] = scratch[y * scratch_width + column * tile_side + x]
+        | if step == 3 { 0xff00_0000 } else { 0 }
+    }
+  }
+}
+
+inline fn Front.set_filter(edit self, y: Size, filter: u8) {
+  @uses_left.chunk(y, 4).fill(if filter is 1 | 3 | 4 { 0xff } else { 0 })
+  @uses_above.chunk(y, 4).fill(if filter >= 2 { 0xff } else { 0 })
+  @uses_corner.chunk(y, 4).fill(if filter == 4 { 0xff } else { 0 })
+  @uses_average.chunk(y, 4).fill(if filter == 3 { 0xff } else { 0 })
+  @has_average |= filter == 3
+}
+
+// `bytes` begins a tile's width to the left of the first row's next pixel, and so does `scratch`.
+inline fn Front.run<step>(
+  edit self,
+  bytes: [u8],
+  stride: Size,
+  above: [Color],
+  edit scratch: [Color],
+) {
+  if @has_average {
+    @advance<step, 1>(bytes, stride, above, edit scratch)
+  } else {
+    @advance<step, 0>(bytes, stride, above, edit scratch)
+  }
+}
+
+type Stride = Int where 0 <= it < 1 << 34
+
+// Each pass takes four pixels of each row, and transposes them to give four turns.
+simd fn Front.advance<step, averages>(
+  edit self,
+  bytes: [u8],
+  stride: Stride,
+  above: [Color],
+  edit scratch: [Color],
+) {
+  require above.size <= segment, scratch.size == tile_side * scratch_width
+  require 15 * stride + step * above.size + 16 * step + 16 <= bytes.size
+
+  hint.no_inline()
+  var pixels = @pixels, corners = @corners
+  for pass in 0..above.size / 4 {
+    var quads = [[u8(0); 64]; 4]
+    for i in 0..4 {
+      var parts = [[u8(0); 16]; 4]
+      for part in 0..4 {
+        y = 4 * part + i
+        for k in 0..16 {
+          parts[part][k] = bytes[y * stride + step * (4 * pass + tile_side - y) + k]
+        }
+      }
+
+      low = half_of(k => if k < 16 { parts[0][k % 16] } else { parts[1][k % 16] })
+      high = half_of(k => if k < 16 { parts[2][k % 16] } else { parts[3][k % 16] })
+      joined = vector_of(k => if k < 32 { low[k % 32] } else { high[k % 32] })
+      quads[i] = vector_of(k => joined[k / 16 * 16 + (k % 16 / 4 * step + k % 4) % 16])
+    }
+
+    var turns = transposed(quads)
+    for turn in 0..4 {
+      top = above[4 * pass + turn]
+      up = vector_of(k => if k < 4 { u8.wrap(top >> (8 * (k % 4))) } else { pixels[(k + 60) % 64] })
+      pixels = vector_of(k => {
+        nearest =
+          paeth(pixels[k] & @uses_left[k], up[k] & @uses_above[k], corners[k] & @uses_corner[k])
+        average = (pixels[k] & up[k]) +% ((pixels[k] ^ up[k]) >> 1)
+        turns[turn][k] +% if averages == 1 and @uses_average[k] != 0 { average } else { nearest }
+      })
+
+      (corners, turns[turn]) = (up, pixels)
+    }
+
+    rows = transposed(turns)
+    for i in 0..4 {
+      colors = colors_of(rows[i])
+      for part in 0..4 {
+        y = 4 * part + i
+        for k in 0..4 {
+          scratch[y * scratch_width + 4 * pass + tile_side - y + k] = colors[4 * part + k]
+        }
+      }
+    }
+  }
+
+  (@pixels, @corners) = (pixels, corners)
+}
+
+// Returns the neighbor that's nearest to left + up - corner, without leaving a byte's range.
+inline fn paeth(left: u8, up: u8, corner: u8) -> u8 {
+  (low, high) = (min(left, up), max(left, up))
+  (below, above) = (corner.saturating_sub(low), high.saturating_sub(corner))
+  if below <= above.saturating_sub(below) {
+    high
+  } else if above <= below.saturating_sub(above) {
+    low
+  } else {
+    corner
+  }
+}
+
+inline fn vector_of(byte_at: fn(masks.Lane64) -> u8) -> LineBytes {
+  var vector: LineBytes = [0; 64]
+  for k in 0..64 { vector[k] = byte_at(k) }
+  vector
+}
+
+inline fn half_of(byte_at: fn(masks.Lane32) -> u8) -> [u8; 32] {
+  var half = [u8(0); 32]
+  for k in 0..32 { half[k] = byte_at(k) }
+  half
+}
+
+// Transposes each of the four squares of 4 by 4 pixels.
+inline fn transposed(rows: [LineBytes; 4]) -> [LineBytes; 4] {
+  (a, b) = (zipped<4, 0>(rows[0], rows[1]), zipped<4, 8>(rows[0], rows[1]))
+  (c, d) = (zipped<4, 0>(rows[2], rows[3]), zipped<4, 8>(rows[2], rows[3]))
+  [zipped<8, 0>(a, c), zipped<8, 8>(a, c), zipped<8, 0>(b, d), zipped<8, 8>(b, d)]
+}
+
+// In each 16 bytes, takes `size` of them from a and b in turn, starting at `first`.
+inline fn zipped<size, first>(a: LineBytes, b: LineBytes) -> LineBytes {
+  vector_of(k => {
+    at = (k / 16 * 16 + first + k % 16 / (2 * size) * size + k % size) % 64
+    if k / size % 2 == 0 { a[at] } else { b[at] }
+  })
+}
