@@ -1,8 +1,9 @@
 // Draws the map of choices: a faint copy of the screenshot, with each tile tinted by how it's
 // stored.
-import ./layout { Choice, Layout }
-import ./picture { Color, Picture, blue, green, red, rgba }
+import ./layout { Choice }
+import ./picture { Color, blue, green, red, rgba, tile_side }
 import ./png/writer
+import ./sorting { Sorted }
 
 table Tint | darkest: Color {
   gray     | rgba(130, 130, 130)
@@ -28,20 +29,23 @@ const palette: List<Color> = Tint.all.flat_map(tint => List.filled_by(shades, sh
 
 fn lightened(channel: u8, shade: Int) -> u8 { u8(Int(channel) + (255 - Int(channel)) * shade / 5) }
 
-pub fn draw(image: Picture, layout: Layout) -> List<u8> {
-  writer.write_indexed_png(
-    image.grid,
-    palette,
-    (y, edit row) => draw_row(image, layout, y, edit row),
-  )
+pub fn draw(sorted: Sorted) -> List<u8> {
+  writer.write_indexed_png(sorted.grid, palette, (y, edit row) => draw_row(sorted, y, edit row))
 }
 
-simd fn draw_row(image: Picture, layout: Layout, y: Int, edit row: [u8]) {
-  var at: Size = 0
-  image.each_span(y, (index, span) => {
-    first_shade = u8(Int(tint_of(layout.choices[index])) * shades)
-    edit out = row[at..at + span.size]
-    for x, pixel in span { out[x] = first_shade + green(pixel) / (256 / shades) }
-    at += span.size
-  })
+simd fn draw_row(sorted: Sorted, y: Int, edit row: [u8]) {
+  for column in 0..sorted.grid.columns() {
+    index = y / tile_side * sorted.grid.columns() + column
+    first_shade = u8(Int(tint_of(sorted.layout.choices[index])) * shades)
+    edit out = row.chunk_up_to(column, tile_side)
+    match sorted.view(index) {
+      :flat(color) => out.fill(first_shade + green(color) / (256 / shades))
+      :exact(tile) | :photo(tile) => for x, pixel in tile.chunk(
+        y % tile_side,
+        tile_side,
+      )[..out.size] {
+        out[x] = first_shade + green(pixel) / (256 / shades)
+      }
+    }
+  }
 }

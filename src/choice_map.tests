@@ -1,6 +1,6 @@
 import ./packing
 import ./png/reader { read_png }
-import ./samples { Patches, screenshot }
+import ./samples { Patches, screenshot, sort_tiles }
 
 // Reads a color as a person would, by its strongest channel.
 fn hue(color: Color) -> Str {
@@ -11,8 +11,8 @@ fn hue(color: Color) -> Str {
 
 test "every pixel is tinted by the choice that's in the packed file" (patches: Patches, cut: u8) {
   image = screenshot(patches, cut)
-  packed = packing.pack(image, 1 << 30)
-  map = read_png(draw(image, packed.layout))
+  packed = packing.pack(sort_tiles(image), 1 << 30)
+  map = read_png(draw(sort_tiles(image)))
   expect map.grid == image.grid
   for index, choice in packing.unpack(packed.file).layout.choices {
     expected = match choice {

@@ -7,6 +7,7 @@ import ./coder { Decoder, Encoder }
 import ./layout { Layout }
 import ./layout_coding
 import ./picture { Grid, Picture, tile_area }
+import ./sorting { Sorted }
 import ./text_coding { Margin }
 
 const default_group_size = 4096
@@ -19,20 +20,34 @@ fn text_groups(layout: Layout, group_size: Size) -> List<List<Size>> {
     .map(group => group.list())
 }
 
-pub fn encode(image: Picture, layout: Layout, group_size: Size = default_group_size) -> List<u8> {
-  streams = parallel.map(text_groups(layout, group_size), group => {
-    var encoder = Encoder.new(), model = text_coding.Model.new()
-    for index in group {
-      model.encode_tile(edit encoder, margin_of(image, layout, index), image.tiles[index])
-    }
+pub fn encode(sorted: Sorted, group_size: Size = default_group_size) -> List<u8> {
+  groups = text_groups(sorted.layout, group_size)
 
-    encoder.finish()
+  // The layout is quicker than a group, so it goes last, to whichever core is free.
+  streams = parallel.filled_by(groups.size + 1, i => if groups.get(i) is some(group) {
+    encode_group(sorted, group)
+  } else {
+    layout_coding.encode(sorted.grid, sorted.layout)
   })
 
   var out = List<u8>()
-  cursor.put_length_prefixed(edit out, layout_coding.encode(image.grid, layout))
-  for stream in streams { cursor.put_length_prefixed(edit out, stream) }
+  cursor.put_length_prefixed(edit out, streams[groups.size])
+  for stream in streams[..groups.size] { cursor.put_length_prefixed(edit out, stream) }
   out
+}
+
+simd fn encode_group(sorted: Sorted, group: [Size]) -> List<u8> {
+  var encoder = Encoder.new(), model = text_coding.Model.new()
+  columns = sorted.grid.columns()
+  for index in group {
+    var margin = Margin.blank()
+    if index % columns > 0 { margin.set_left(sorted.view(index - 1)) }
+    if index >= columns { margin.set_above(sorted.view(index - columns)) }
+    :exact(tile) = sorted.view(index) else panic("a group has only text")
+    model.encode_tile(edit encoder, margin, tile)
+  }
+
+  encoder.finish()
 }
 
 // Returns a picture that has its flat tiles, text tiles and their copies. The rest are blank.
@@ -75,9 +90,12 @@ fn fill_and_copy(edit image: Picture, layout: Layout, start: Size, end: Size) {
 fn margin_of(image: Picture, layout: Layout, index: Size) -> Margin {
   var margin = Margin.blank()
   columns = image.grid.columns()
-  if index % columns > 0 and layout.is_exact(index - 1) { margin.set_left(image.tiles[index - 1]) }
+  if index % columns > 0 and layout.is_exact(index - 1) {
+    margin.set_left(:exact(image.tiles[index - 1]))
+  }
+
   if index >= columns and layout.is_exact(index - columns) {
-    margin.set_above(image.tiles[index - columns])
+    margin.set_above(:exact(image.tiles[index - columns]))
   }
 
   margin

@@ -1,8 +1,8 @@
-import ./samples { Patches, drawn, lettering, noise, screenshot }
-import ./sorting { sort_tiles }
+import ./samples { Patches, drawn, lettering, noise, screenshot, sort_tiles }
 
-fn expect_round_trip(image: Picture, layout: Layout, group_size: Size) {
-  bytes = encode(image, layout, group_size)
+fn expect_round_trip(image: Picture, group_size: Size) {
+  layout = sort_tiles(image).layout
+  bytes = encode(sort_tiles(image), group_size)
   var input = cursor.new(bytes)
   (decoded, decoded_layout) = decode(edit input, image.grid, group_size)
   expect input.is_at_end() and decoded_layout == layout
@@ -17,20 +17,27 @@ test "exact tiles come back, beside photographs and across groups" (
   group: u8,
 ) {
   image = screenshot(patches, cut)
-  expect_round_trip(image, sort_tiles(image), group % 4 + 2)
+  expect_round_trip(image, group % 4 + 2)
 }
 
 test "a text tile may have any number of colors" {
   colors = u32(each(2, 17, 200, 1 << 31))
   image = drawn(32, 32, (x, y) => noise(x, y) % colors *% 0x0123_4567)
-  var layout = Layout.new()
-  for _ in 0..4 { layout.push(:text) }
-  expect_round_trip(image, layout, 3)
+  var encoder = Encoder.new(), model = text_coding.Model.new()
+  for tile in image.tiles { model.encode_tile(edit encoder, Margin.blank(), tile) }
+  stream = encoder.finish()
+
+  var decoder = Decoder.new(stream), decoded = [u32(0); tile_area]
+  model = text_coding.Model.new()
+  for tile in image.tiles {
+    model.decode_tile(edit decoder, Margin.blank(), edit decoded)
+    expect decoded == tile
+  }
 }
 
 test "letters that recur take under a bit a pixel, though the tiles differ" {
   image = drawn(256, 128, lettering)
-  layout = sort_tiles(image)
-  expect layout.indexes_of(:text).size > 120
-  expect encode(image, layout).size * 8 < 256 * 128
+  sorted = sort_tiles(image)
+  expect sorted.text.size > 120
+  expect encode(sorted).size * 8 < 256 * 128
 }

@@ -21,9 +21,13 @@ spec fn are_many_colors_of(colors: [Color], tile: Tile) -> Bool {
     and every color in colors { tile.has(color) }
 }
 
+pub spec fn is_fair(look: Look, tile: Tile) -> Bool {
+  (look is :flat) == (every pixel in tile { pixel == tile[0] })
+    and (look is not :photo or has_many_colors(tile))
+}
+
 pub fn look_of(tile: Tile, visible: Visible) -> Look {
-  claim (result is :flat) == every pixel in tile { pixel == tile[0] }
-  claim if result is :photo { has_many_colors(tile) }
+  claim is_fair(result, tile)
 
   if is_flat(tile) { return :flat }
   if looks_drawn(tile, visible) or has_few_colors(tile) { :text } else { :photo }

@@ -1,12 +1,15 @@
 // The sharpshot command. Only this module touches files, and the rest work on bytes.
 import cli
 import io
+import parallel
 import settings
 import system
 import ./choice_map
+import ./layout { Choice }
 import ./packing { OverLimit, Packed }
 import ./png/reader
 import ./png/writer
+import ./sorting { Band, Sorted }
 
 // Packs a screenshot under a byte limit, keeping its text exact.
 type Command =
@@ -66,10 +69,20 @@ fn pack_file(screenshot: cli.File, output: cli.File, map: cli.File, limit: Int) 
     fail bad_input("{screenshot.text()}: {problem.message}")
   }
 
-  packed = packing.pack(image, limit) catch e { fail over_limit(e, limit) }
+  var sorted = Sorted.new(image.grid)
+  bands = parallel.filled_by(image.grid.rows(), row => {
+    Band.of(
+      image.grid,
+      row * image.grid.columns(),
+      image.tiles.chunk(row, image.grid.columns()).list(),
+    )
+  })
+
+  for band in bands { sorted.add(band) }
+  packed = packing.pack(sorted, limit) catch e { fail over_limit(e, limit) }
   save_file(output, packed.file)
-  save_file(map, choice_map.draw(image, packed.layout))
-  io.print_error(summary(packed, limit))
+  save_file(map, choice_map.draw(sorted))
+  io.print_error(summary(sorted.layout.choices, packed, limit))
 }
 
 fn unpack_file(packed: cli.File, output: cli.File) {
@@ -87,8 +100,7 @@ fn parse_limit(text: Str) -> Int {
     else fail bad_input("--limit needs a size, such as 250000, 250K or 1MiB")
 }
 
-fn summary(packed: Packed, limit: Int) -> Text {
-  choices = packed.layout.choices
+fn summary(choices: [Choice], packed: Packed, limit: Int) -> Text {
   photo_count = choices.count(choice => choice is :photo)
   tiles = [
     "{choices.count(choice => choice is :flat(_))} flat",

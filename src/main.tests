@@ -3,7 +3,7 @@ import server/scenarios {
   CommandResult, check_all_or_nothing, read_file_bytes, run_command, write_file,
 }
 import ./picture { Picture }
-import ./samples { screenshot }
+import ./samples { screenshot, sort_tiles }
 
 fn page() -> Picture {
   screenshot([:white, :words, :photo, :white, :words, :speckles])
@@ -20,7 +20,7 @@ fn with_screenshot(image: Picture, scene: fn()) {
 }
 
 fn saved(name: Str) -> List<u8> { read_file_bytes(name) else panic("{name} wasn't written") }
-fn exact_size(image: Picture) -> Int { packing.pack(image, 1 << 30).exact_size }
+fn exact_size(image: Picture) -> Int { packing.pack(sort_tiles(image), 1 << 30).exact_size }
 
 fn refusal(exit_code: u8, message: Str) -> CommandResult {
   CommandResult { exit_code, stderr: "sharpshot: {message}\n" }
@@ -47,7 +47,8 @@ test "photographs get what room is left, and the summary says how they fared" wi
     expect packed.exit_code == 0 and packed.stderr.ends_with(ending)
     expect packed.stderr.starts_with("tiles: 2 flat, 2 text, 1 repeated, 1 photographic\n")
     expect saved("out").size <= limit
-    expect saved("map.png") == choice_map.draw(page(), packing.unpack(saved("out")).layout)
+    expect saved("map.png") == choice_map.draw(sort_tiles(page()))
+    expect packing.unpack(saved("out")).layout == sort_tiles(page()).layout
   })
 }
 

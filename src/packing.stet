@@ -8,6 +8,7 @@
 //   4 bytes  a CRC-32 of all that, highest byte first
 import crc
 import cursor
+import parallel
 import ./coder { Damaged }
 import ./exact_tiles
 import ./fitting { Photos, fit_photos }
@@ -15,29 +16,31 @@ import ./layout { Layout }
 import ./photo_coding { Quality }
 import ./photo_tiles
 import ./picture { Grid, Picture, Side }
-import ./sorting
+import ./sorting { Sorted }
 
 const signature: [u8; 5] = ['S', 'H', 'O', 'T', 1]
 const frame_size = 18  // the header and the checksum
 
-pub data Packed { file: List<u8>, layout: Layout, quality: Quality, exact_size: Size }
+pub data Packed { file: List<u8>, quality: Quality, exact_size: Size }
 
 // The exact tiles alone need `exact_size` bytes, with the header and the checksum.
 pub data OverLimit { exact_size: Size }
 
-pub fn pack(image: Picture, limit: Int) -> Packed fails OverLimit {
+pub fn pack(sorted: Sorted, limit: Int) -> Packed fails OverLimit {
   claim if succeeds { result.file.size <= limit }
 
   // Photographs never cause a refusal.
-  claim fails == (frame_size + exact_tiles.encode(image, sorting.sort_tiles(image)).size > limit)
+  claim fails == (frame_size + exact_tiles.encode(sorted).size > limit)
 
-  layout = sorting.sort_tiles(image)
-  exact = exact_tiles.encode(image, layout)
+  (exact, spectra) = parallel.both_complete(
+    () => exact_tiles.encode(sorted),
+    () => photo_tiles.spectra_of(sorted.photos),
+  )
   exact_size = frame_size + exact.size
   if exact_size > limit { fail OverLimit { exact_size } }
 
-  photos = fit_photos(photo_tiles.spectra_of(image, layout), limit - exact_size)
-  Packed { file: framed(image.grid, exact, photos), layout, quality: photos.quality, exact_size }
+  photos = fit_photos(spectra, limit - exact_size)
+  Packed { file: framed(sorted.grid, exact, photos), quality: photos.quality, exact_size }
 }
 
 fn framed(grid: Grid, exact: [u8], photos: Photos) -> List<u8> {

@@ -1,6 +1,6 @@
 import ./plain/packing as plain
 import ./png/reader
-import ./samples { Patches, desktop, screenshot, worst_error }
+import ./samples { Patches, desktop, screenshot, sort_tiles, worst_error }
 
 const no_limit = 1 << 40
 
@@ -10,19 +10,19 @@ fn every_kind() -> Picture {
 
 test "the limit is kept, and only photographs pay for it" (patches: Patches, cut: u8, spare: u16) {
   image = screenshot(patches, cut)
-  limit = pack(image, no_limit).exact_size + spare % 1000
-  packed = pack(image, limit)
+  limit = pack(sort_tiles(image), no_limit).exact_size + spare % 1000
+  packed = pack(sort_tiles(image), limit)
   expect packed.file.size <= limit
 
-  unpacked = unpack(packed.file)
-  expect unpacked.layout == packed.layout and unpacked.quality == packed.quality
+  (unpacked, layout) = (unpack(packed.file), sort_tiles(image).layout)
+  expect unpacked.layout == layout and unpacked.quality == packed.quality
   expect unpacked.image.grid == image.grid
   for index, tile in image.tiles {
-    if Set.of(tile).size <= 16 or packed.layout.is_exact(index) {
+    if Set.of(tile).size <= 16 or layout.is_exact(index) {
       expect unpacked.image.tiles[index] == tile
     }
 
-    if packed.layout.choices[index] is :repeated(source) {
+    if layout.choices[index] is :repeated(source) {
       expect source < index and unpacked.image.tiles[index] == unpacked.image.tiles[source]
     }
   }
@@ -32,32 +32,32 @@ test "it's refused one byte below what the exact tiles need, and not at that siz
   patches: Patches,
 ) {
   image = screenshot(patches)
-  exact_size = pack(image, no_limit).exact_size
-  expect pack(image, exact_size).file.size == exact_size
-  expect pack(image, exact_size - 1) fails OverLimit { exact_size }
-  expect pack(image, 0) fails OverLimit { exact_size }
+  exact_size = pack(sort_tiles(image), no_limit).exact_size
+  expect pack(sort_tiles(image), exact_size).file.size == exact_size
+  expect pack(sort_tiles(image), exact_size - 1) fails OverLimit { exact_size }
+  expect pack(sort_tiles(image), 0) fails OverLimit { exact_size }
 }
 
 test "the quality is lowered no further than it has to be" {
   image = every_kind()
-  best = pack(image, no_limit)
+  best = pack(sort_tiles(image), no_limit)
   expect best.quality == 100
   expect worst_error(unpack(best.file).image.tiles[3], image.tiles[3]) <= 4
-  expect pack(image, best.file.size).quality == 100
+  expect pack(sort_tiles(image), best.file.size).quality == 100
 
   room = each(0, 10, 40, 100, 200)
-  packed = pack(image, best.exact_size + room)
-  spectra = photo_tiles.spectra_of(image, packed.layout)
+  packed = pack(sort_tiles(image), best.exact_size + room)
+  spectra = photo_tiles.spectra_of(sort_tiles(image).photos)
   expect photo_tiles.encode(spectra, packed.quality + 1).size > room
   expect (packed.quality > 0) == (room >= 40)
 }
 
 test "the largest limit there is can be given" {
-  expect pack(every_kind(), Int.max_value()).quality == 100
+  expect pack(sort_tiles(every_kind()), Int.max_value()).quality == 100
 }
 
 test "a file that's cut short, extended or changed is refused" {
-  file = pack(every_kind(), no_limit).file
+  file = pack(sort_tiles(every_kind()), no_limit).file
   expect unpack("\u{89}PNG") fails :not_packed
   expect unpack(file + [0]) fails :damaged
   for at in signature.size..file.size {
@@ -68,7 +68,9 @@ test "a file that's cut short, extended or changed is refused" {
   }
 }
 
-const sample_file: List<u8> = pack(every_kind(), no_limit).file catch _ { panic("it fits") }
+const sample_file: List<u8> = pack(sort_tiles(every_kind()), no_limit).file catch _ {
+  panic("it fits")
+}
 
 // A panic fails this test, and a refusal doesn't.
 test "damage behind a correct checksum can't crash unpacking" (position: u16, byte: u8) {
@@ -87,8 +89,8 @@ test "a file that's already been packed still unpacks to the same pixels" {
 }
 
 fn expect_same_as_plain(image: Picture, room: Int) {
-  limit = pack(image, no_limit).exact_size + room
-  file = pack(image, limit).file
+  limit = pack(sort_tiles(image), no_limit).exact_size + room
+  file = pack(sort_tiles(image), limit).file
   expect file == plain.pack(image, limit).file
   expect unpack(file).image == plain.unpack(file).image
 }

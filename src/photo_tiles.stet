@@ -15,9 +15,7 @@ const default_group_size = 256
 const placeholder: Tile = [rgba(128, 128, 128); tile_area]
 
 // The transform is done once, however many qualities are tried.
-pub fn spectra_of(image: Picture, layout: Layout) -> List<Spectrum> {
-  parallel.map(layout.indexes_of(:photo), index => transform.spectrum_of(image.tiles[index]))
-}
+pub fn spectra_of(photos: [Tile]) -> List<Spectrum> { parallel.map(photos, transform.spectrum_of) }
 
 pub fn encode(
   spectra: [Spectrum],

@@ -1,10 +1,9 @@
-import ./samples { drawn, photograph, pixels_of, screenshot, worst_error }
-import ./sorting { sort_tiles }
+import ./samples { drawn, photograph, pixels_of, screenshot, sort_tiles, worst_error }
 
 // Decodes the photographs over a picture that's all zeros.
 fn round_trip(image: Picture, quality: Quality) -> Picture {
-  layout = sort_tiles(image)
-  bytes = encode(spectra_of(image, layout), quality, group_size: 4)
+  layout = sort_tiles(image).layout
+  bytes = encode(spectra_of(sort_tiles(image).photos), quality, group_size: 4)
   var input = cursor.new(bytes), decoded = drawn(image.grid.width, image.grid.height, (_, _) => 0)
   decode(edit input, layout, quality, edit decoded, group_size: 4)
   expect input.is_at_end()
@@ -13,7 +12,7 @@ fn round_trip(image: Picture, quality: Quality) -> Picture {
 
 test "a lower quality takes fewer bytes, and is further from the photograph" {
   image = drawn(48, 48, photograph)
-  spectra = spectra_of(image, sort_tiles(image))
+  spectra = spectra_of(sort_tiles(image).photos)
   qualities = [100, 70, 40, 1]
   sizes = qualities.map(quality => encode(spectra, quality).size)
   errors =
@@ -31,6 +30,6 @@ test "copies of photographs are filled in, and exact tiles are left alone" {
 
 test "at quality 0, photographs take no bytes and come back gray" {
   image = screenshot([:photo])
-  expect encode(spectra_of(image, sort_tiles(image)), 0).is_empty()
+  expect encode(spectra_of(sort_tiles(image).photos), 0).is_empty()
   expect round_trip(image, 0).tiles[0] == [0xff80_8080; tile_area]
 }

@@ -58,6 +58,16 @@ pub fn Grid.visible(self, index: Size) -> Visible {
   }
 }
 
+// The pixels that a tile shows, wherever they're kept.
+pub type View = flat(Color) | exact(read Tile) | photo(read Tile)
+
+pub inline fn View.shows(self, tile: Tile) -> Bool {
+  match self {
+    :flat(color) => tile.all(pixel => pixel == color)
+    :exact(own) | :photo(own) => own == tile
+  }
+}
+
 pub data Picture { grid: Grid, tiles: List<Tile> } where tiles.size == grid.tile_count()
 
 // Makes a picture on all cores, by asking `fill_row` for each row of pixels. Tiles that overhang

@@ -1,5 +1,6 @@
 // Pictures for the other tests to work on.
 import ./picture { Color, Grid, Picture, Tile, rgba }
+import ./sorting { Band, Sorted }
 
 pub fn drawn(width: Int, height: Int, color_at: pure fn(Int, Int) -> Color) -> Picture {
   Picture.from_rows(Grid { width, height }, (y, edit row) => {
@@ -12,6 +13,15 @@ pub fn pixels_of(image: Picture) -> List<Color> {
   var pixels = List<Color>()
   for y in 0..image.grid.height { image.each_span(y, (_, span) => pixels.extend(span)) }
   pixels
+}
+
+pub fn sort_tiles(image: Picture) -> Sorted {
+  var sorted = Sorted.new(image.grid)
+  for band in image.tiles.chunks(image.grid.columns()) {
+    sorted.add(Band.of(image.grid, sorted.layout.choices.size, band.list()))
+  }
+
+  sorted
 }
 
 pub fn tile_of(color_at: pure fn(Int, Int) -> Color) -> Tile { drawn(16, 16, color_at).tiles[0] }

@@ -1,52 +1,86 @@
-// Sorts a picture's tiles into flat, text, repeated and photographic ones.
-import parallel
+// Sorts a picture's tiles into flat, text, repeated and photographic ones, a band at a time. Only
+// the pixels that have to be stored are kept.
 import ./examine { Look }
 import ./layout { Choice, Layout }
-import ./picture { Picture, Tile, tile_area }
+import ./picture { Grid, Tile, View, tile_area }
 
 // Tiles with the same fingerprint are very likely the same.
 data Fingerprint { look: Look, hash: u64 }
 
-pub fn sort_tiles(image: Picture) -> Layout {
-  claim result.choices.size == image.tiles.size
-  claim every index, choice in result.choices { is_faithful(choice, index, image.tiles) }
+// Some tiles that have been examined. Any core can do that, in any order.
+pub type Band { pub readonly tiles: List<Tile>, fingerprints: List<Fingerprint> }
+  where fingerprints.size == tiles.size
+  claim every i, tile in @tiles { examine.is_fair(@fingerprints[i].look, tile) }
 
-  fingerprints = parallel.filled_by(image.tiles.size, index => {
-    look = examine.look_of(image.tiles[index], image.grid.visible(index))
-    Fingerprint { look, hash: if look is :flat { 0 } else { hash_of(image.tiles[index]) } }
+// `first` is the number of the first tile.
+pub fn Band.of(grid: Grid, first: Size, take tiles: List<Tile>) -> Band {
+  claim result.tiles == old tiles
+
+  fingerprints = List.filled_by(tiles.size, i => {
+    look = examine.look_of(tiles[i], grid.visible(first + i))
+    Fingerprint { look, hash: if look is :flat { 0 } else { hash_of(tiles[i]) } }
   })
 
-  var layout = Layout.new(), first_seen = Map<Fingerprint, Size>()
-  for index, fingerprint in fingerprints {
-    invariant layout.choices.size == index
-    invariant every done, choice in layout.choices { is_faithful(choice, done, image.tiles) }
-
-    tile = image.tiles[index]
-    if fingerprint.look is :flat {
-      layout.push(:flat(tile[0]))
-      continue
-    }
-
-    source = first_seen.get_or_insert(fingerprint, index)
-    if layout.can_copy(source) and image.tiles[source] == tile {
-      layout.push(:repeated(source))
-    } else {
-      layout.push(if fingerprint.look is :text { :text } else { :photo })
-    }
-  }
-
-  layout
+  Band { tiles, fingerprints }
 }
 
-// A fill or a copy changes no pixel, and a tile with few colors is never given up as a photograph.
-// Nor is it a copy of one, since it would then have the same pixels.
-spec fn is_faithful(choice: Choice, index: Int, tiles: [Tile]) -> Bool {
-  0 <= index < tiles.size and match choice {
-    :flat(color) => every pixel in tiles[index] { pixel == color }
-    :text => true
-    :repeated(source) => source < index and tiles[source] == tiles[index]
-    :photo => examine.has_many_colors(tiles[index])
+pub type Sorted {
+  pub readonly grid: Grid,
+  pub readonly layout: Layout = Layout.new(),
+  pub readonly text: List<Tile> = [],
+  pub readonly photos: List<Tile> = [],
+  places: List<Size> = [],  // where each text or photographic tile is in its list
+  first_seen: Map<Fingerprint, Size> = Map(),
+}
+  // A tile with few colors is never given up as a photograph.
+  claim every tile in @photos { examine.has_many_colors(tile) }
+
+pub fn Sorted.new(grid: Grid) -> Sorted {
+  var sorted = Sorted { grid }
+
+  // Room that isn't used takes no memory, and lists that grew would be copied.
+  sorted.text.reserve(grid.tile_count())
+  sorted.photos.reserve(grid.tile_count())
+  sorted
+}
+
+// The pixels that a tile shows.
+pub inline fn Sorted.view(self, index: Size) -> View {
+  original = @layout.original(index)
+  match @layout.choices[original] {
+    :flat(color) => :flat(color)
+    :text => :exact(@text[@places[original]])
+    :photo => :photo(@photos[@places[original]])
+    :repeated(_) => panic("a source is never a copy")
   }
+}
+
+pub simd fn Sorted.add(edit self, band: Band) {
+  for i, tile in band.tiles { @add_tile(tile, band.fingerprints[i]) }
+}
+
+inline fn Sorted.add_tile(edit self, tile: Tile, fingerprint: Fingerprint) {
+  // A fill or a copy changes no pixel.
+  tested claim @view((old @layout).choices.size).shows(tile)
+
+  if fingerprint.look is :flat { return @push(:flat(tile[0]), 0) }
+  source = @first_seen.get_or_insert(fingerprint, @layout.choices.size)
+  if @layout.can_copy(source) and @view(source).shows(tile) {
+    @push(:repeated(source), 0)
+  } else if fingerprint.look is :text {
+    @push(:text, @text.size)
+    @text.push(tile)
+  } else {
+    @push(:photo, @photos.size)
+    @photos.push(tile)
+  }
+}
+
+inline fn Sorted.push(edit self, choice: Choice, place: Size) {
+  proved require if choice is :repeated(source) { @layout.can_copy(source) }
+
+  @layout.push(choice)
+  @places.push(place)
 }
 
 simd fn hash_of(tile: Tile) -> u64 {

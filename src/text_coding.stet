@@ -6,7 +6,7 @@
 import hint
 import masks
 import ./coder { ByteModel, Coder, Damaged, Decoder, Encoder, NumberModel, Odds, even_odds }
-import ./picture { Color, Tile, alpha, blue, green, red, rgba, tile_area, tile_side }
+import ./picture { Color, Tile, View, alpha, blue, green, red, rgba, tile_area, tile_side }
 
 // The earlier pixels around a tile: two columns to its left, and two rows above it.
 pub type Margin {
@@ -16,14 +16,23 @@ pub type Margin {
 
 pub fn Margin.blank() -> Margin { Margin {} }
 
-pub inline fn Margin.set_left(edit self, tile: Tile) {
-  for y in 0..tile_side {
-    for x in 0..2 { @left[y][x] = tile[(y + 1) * tile_side - 2 + x] }
+// Photographs count as blank, so that no exact pixel depends on a lossy one.
+pub inline fn Margin.set_left(edit self, view: View) {
+  match view {
+    :flat(color) => @left = [[color; 2]; tile_side]
+    :photo(_) => @left = [[0; 2]; tile_side]
+    :exact(tile) => for y in 0..tile_side {
+      for x in 0..2 { @left[y][x] = tile[(y + 1) * tile_side - 2 + x] }
+    }
   }
 }
 
-pub inline fn Margin.set_above(edit self, tile: Tile) {
-  for i in 0..2 * tile_side { @above[i] = tile[tile_area - 2 * tile_side + i] }
+pub inline fn Margin.set_above(edit self, view: View) {
+  match view {
+    :flat(color) => @above = [color; 2 * tile_side]
+    :photo(_) => @above = [0; 2 * tile_side]
+    :exact(tile) => for i in 0..2 * tile_side { @above[i] = tile[tile_area - 2 * tile_side + i] }
+  }
 }
 
 // The color that last followed some neighbors. `check` is more of their hash, and `streak` counts
