@@ -1,6 +1,5 @@
 import ./packing
-import ./png/reader { read_png }
-import ./samples { Patches, screenshot, sort_tiles }
+import ./samples { Patches, read_png, screenshot, sort_tiles }
 
 // Reads a color as a person would, by its strongest channel.
 fn hue(color: Color) -> Str {

@@ -1,7 +1,6 @@
 // The sharpshot command. Only this module touches files, and the rest work on bytes.
 import cli
 import io
-import parallel
 import settings
 import system
 import ./choice_map
@@ -64,25 +63,24 @@ fn pack_file(screenshot: cli.File, output: cli.File, map: cli.File, limit: Int) 
   require_different(screenshot, output)
   require_different(screenshot, map)
   require_different(output, map)
-  png = read_file(screenshot)
-  image = reader.read_png(png) catch problem {
+  sorted = sort_tiles(read_file(screenshot)) catch reader.Problem(problem) {
     fail bad_input("{screenshot.text()}: {problem.message}")
   }
 
-  var sorted = Sorted.new(image.grid)
-  bands = parallel.filled_by(image.grid.rows(), row => {
-    Band.of(
-      image.grid,
-      row * image.grid.columns(),
-      image.tiles.chunk(row, image.grid.columns()).list(),
-    )
-  })
-
-  for band in bands { sorted.add(band) }
   packed = packing.pack(sorted, limit) catch e { fail over_limit(e, limit) }
   save_file(output, packed.file)
   save_file(map, choice_map.draw(sorted))
   io.print_error(summary(sorted.layout.choices, packed, limit))
+}
+
+fn sort_tiles(take file: List<u8>) -> Sorted {
+  png = reader.open(file)
+  grid = png.grid()
+  png.read(
+    Sorted.new(grid),
+    (first, take tiles) => Band.of(grid, first, tiles),
+    (edit sorted, take band) => sorted.add(band),
+  )
 }
 
 fn unpack_file(packed: cli.File, output: cli.File) {

@@ -3,7 +3,7 @@ import server/scenarios {
   CommandResult, check_all_or_nothing, read_file_bytes, run_command, write_file,
 }
 import ./picture { Picture }
-import ./samples { screenshot, sort_tiles }
+import ./samples { screenshot }
 
 fn page() -> Picture {
   screenshot([:white, :words, :photo, :white, :words, :speckles])
@@ -20,7 +20,7 @@ fn with_screenshot(image: Picture, scene: fn()) {
 }
 
 fn saved(name: Str) -> List<u8> { read_file_bytes(name) else panic("{name} wasn't written") }
-fn exact_size(image: Picture) -> Int { packing.pack(sort_tiles(image), 1 << 30).exact_size }
+fn exact_size(image: Picture) -> Int { packing.pack(samples.sort_tiles(image), 1 << 30).exact_size }
 
 fn refusal(exit_code: u8, message: Str) -> CommandResult {
   CommandResult { exit_code, stderr: "sharpshot: {message}\n" }
@@ -35,7 +35,7 @@ test "a screenshot without photographs comes back pixel for pixel" with scenario
     }
 
     expect run_command("unpack out back.png") == CommandResult {}
-    expect reader.read_png(saved("back.png")) == only_text()
+    expect samples.read_png(saved("back.png")) == only_text()
   })
 }
 
@@ -47,8 +47,8 @@ test "photographs get what room is left, and the summary says how they fared" wi
     expect packed.exit_code == 0 and packed.stderr.ends_with(ending)
     expect packed.stderr.starts_with("tiles: 2 flat, 2 text, 1 repeated, 1 photographic\n")
     expect saved("out").size <= limit
-    expect saved("map.png") == choice_map.draw(sort_tiles(page()))
-    expect packing.unpack(saved("out")).layout == sort_tiles(page()).layout
+    expect saved("map.png") == choice_map.draw(samples.sort_tiles(page()))
+    expect packing.unpack(saved("out")).layout == samples.sort_tiles(page()).layout
   })
 }
 
@@ -86,7 +86,7 @@ test "no output overwrites an input, or the other output" with scenarios {
       == refusal(2, "in.png would overwrite in.png")
     expect run_command("pack in.png out ./out -l 1M") == refusal(2, "./out would overwrite out")
     expect run_command("unpack in.png in.png") == refusal(2, "in.png would overwrite in.png")
-    expect reader.read_png(saved("in.png")) == page()
+    expect samples.read_png(saved("in.png")) == page()
   })
 }
 

@@ -1,5 +1,4 @@
 import ./plain/packing as plain
-import ./png/reader
 import ./samples { Patches, desktop, screenshot, sort_tiles, worst_error }
 
 const no_limit = 1 << 40
@@ -85,7 +84,7 @@ const version1_picture: [u8] = embed "../test/golden/version1.png"
 
 // A round trip would still pass after a change to a model or a constant that broke people's files.
 test "a file that's already been packed still unpacks to the same pixels" {
-  expect unpack(version1_file).image == reader.read_png(version1_picture)
+  expect unpack(version1_file).image == samples.read_png(version1_picture)
 }
 
 fn expect_same_as_plain(image: Picture, room: Int) {
@@ -107,7 +106,7 @@ test "generated desktops pack and unpack as in the plain version" (
 const desktop_png: [u8] = embed "../test/golden/desktop.png"
 
 test "smoothed fonts and a photograph pack and unpack as in the plain version" {
-  expect_same_as_plain(reader.read_png(desktop_png), each(0, 300, 1500, 100_000))
+  expect_same_as_plain(samples.read_png(desktop_png), each(0, 300, 1500, 100_000))
 }
 
 test "damage behind a correct checksum does what it does in the plain version" (

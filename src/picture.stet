@@ -70,27 +70,35 @@ pub inline fn View.shows(self, tile: Tile) -> Bool {
 
 pub data Picture { grid: Grid, tiles: List<Tile> } where tiles.size == grid.tile_count()
 
-// Makes a picture on all cores, by asking `fill_row` for each row of pixels. Tiles that overhang
-// the picture repeat its last column and row, so padding never adds a color.
-pub fn Picture.from_rows<E>(grid: Grid, fill_row: pure fn(Int, edit [Color]) fails E) -> Picture {
-  var tiles = List.filled(grid.tile_count(), [Color(0); tile_area])
-  tiles.parallel_chunks(grid.columns(), (first, edit band) => {
-    top = first / grid.columns() * tile_side
-    var row = List.filled(band.size * tile_side, Color(0))
-    for y in 0..tile_side {
-      if top + y < grid.height {
-        fill_row(top + y, edit row[..grid.width])
-        last = row[grid.width - 1]
-        row[grid.width..].fill(last)
-      }
-
-      for column, edit tile in band {
-        tile.chunk(y, tile_side).copy_from(row.chunk(column, tile_side))
-      }
+// Makes a row of tiles, by asking `fill_row` for each row of pixels. Tiles that overhang the
+// picture repeat its last column and row, so padding never adds a color.
+pub fn Grid.band_from_rows<E>(
+  self,
+  number: Size,
+  fill_row: pure fn(Int, edit [Color]) fails E,
+) -> List<Tile> {
+  var tiles = List.filled(@columns(), [Color(0); tile_area])
+  var row = List.filled(tiles.size * tile_side, Color(0))
+  for y in 0..tile_side {
+    if number * tile_side + y < @height {
+      fill_row(number * tile_side + y, edit row[..@width])
+      last = row[@width - 1]
+      row[@width..].fill(last)
     }
-  })
 
-  Picture { grid, tiles }
+    for column, edit tile in tiles {
+      tile.chunk(y, tile_side).copy_from(row.chunk(column, tile_side))
+    }
+  }
+
+  tiles
+}
+
+pub fn Picture.from_rows<E>(grid: Grid, fill_row: pure fn(Int, edit [Color]) fails E) -> Picture {
+  Picture {
+    grid,
+    tiles: List.filled_by(grid.rows(), number => grid.band_from_rows(number, fill_row)).flatten(),
+  }
 }
 
 // Calls `visit` with each tile's number and its share of row y, from left to right.

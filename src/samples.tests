@@ -1,5 +1,7 @@
 // Pictures for the other tests to work on.
 import ./picture { Color, Grid, Picture, Tile, rgba }
+import ./png/pipeline { Sizes }
+import ./png/reader
 import ./sorting { Band, Sorted }
 
 pub fn drawn(width: Int, height: Int, color_at: pure fn(Int, Int) -> Color) -> Picture {
@@ -22,6 +24,18 @@ pub fn sort_tiles(image: Picture) -> Sorted {
   }
 
   sorted
+}
+
+pub fn read_png(file: [u8], sizes: Sizes = Sizes {}) -> Picture {
+  png = reader.open(file.list())
+  grid = png.grid()
+  tiles = png.read(
+    List<Tile>(),
+    (_, take tiles) => tiles,
+    (edit all, take tiles) => all.append(tiles),
+    sizes,
+  )
+  Picture { grid, tiles }
 }
 
 pub fn tile_of(color_at: pure fn(Int, Int) -> Color) -> Tile { drawn(16, 16, color_at).tiles[0] }

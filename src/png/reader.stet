@@ -1,11 +1,12 @@
 // Reads a PNG of any color type, interlaced or not, with up to 8 bits a sample.
-import ../picture { Color, Grid, Picture, Side, Tile, rgba, tile_area }
+import parallel
+import ../picture { Color, Grid, Side, Tile, rgba }
 import ./chunks { Chunk }
 import ./expander
 import ./filters
 import ./inflate
+import ./pipeline { Rows, Sizes }
 import ./scanner
-import ./wavefront { Wavefront }
 
 pub table Problem | message: Str {
   not_png         | "it isn't a PNG"
@@ -46,40 +47,96 @@ data Stretch { pass: Pass, width: Size, row_size: Size, start: Size, end: Size }
 // that stands for a transparent pixel.
 data Colors { palette: List<Color> = [], transparent: Color? = none }
 
-pub fn read_png(file: [u8]) -> Picture fails Problem {
+// A PNG whose header has been read. Its stream is followed by `scanner.padding` bytes.
+pub type Png { header: Header, colors: Colors, stream: List<u8> }
+
+pub fn open(take file: List<u8>) -> Png fails Problem {
   rest = file.strip_prefix(chunks.signature) else fail Problem.not_png
   parts = chunks.split(rest) else fail Problem.damaged
   header = read_header(body_of(parts, "IHDR"))
   colors = read_colors(header, body_of(parts, "PLTE"), body_of(parts, "tRNS"))
-  stretches = stretches_of(header)
-  size = (stretches.last()?.end else panic("the first pass always has a pixel")) - expander.lead
-  var samples = inflate.inflate(body_of(parts, "IDAT") + [u8(0); scanner.padding], size) catch _ {
-    fail Problem.damaged
+
+  // The stream's parts are joined where they are, since they're nearly all of the file.
+  spans = parts.map(part => (part.name == "IDAT".bytes, part.body.size))
+  var stream = file, from = chunks.signature.size, size = 0
+  for (is_wanted, body_size) in spans {
+    if is_wanted {
+      stream.copy_items(from + 8, size, body_size)
+      size += body_size
+    }
+
+    from += body_size + 12
   }
 
+  stream.truncate(size)
+  stream.grow_by(scanner.padding, 0)
+  png = Png { header, colors, stream }
+
+  // Callers may set memory aside for the picture, so the stream has to be able to fill it.
+  _ = inflate.start(png.stream, png.inflated_size()) catch _ { fail Problem.damaged }
+  png
+}
+
+pub fn Png.grid(self) -> Grid { @header.grid }
+
+fn Png.inflated_size(self) -> Size {
+  (stretches_of(@header).last()?.end else panic("the first pass always has a pixel"))
+    - expander.lead
+}
+
+// Calls `prepare`, on any core, with some whole bands of tiles and the first tile's number. Then it
+// calls `add` with those results, in order.
+pub fn Png.read<T: Owned, B: Owned>(
+  take self,
+  take total: T,
+  prepare: pure fn(Size, take List<Tile>) -> B,
+  add: pure fn(edit T, take B),
+  sizes: Sizes = Sizes {},
+) -> T fails Problem {
+  (header, colors) = (@header, @colors)
   if header.depth == 8 and header.color_type is :rgb | :rgb_alpha and not header.is_interlaced {
-    var tiles = List.filled(header.grid.tile_count(), [Color(0); tile_area])
-    var front = Wavefront.new(header.grid.width)
-    valid = front.fill_bands(
-      header.color_type.samples,
-      edit samples,
-      expander.lead,
-      header.grid.height,
-      edit tiles,
-    )
-    if not valid { fail Problem.damaged }
-    if colors.transparent is some(color) { make_transparent(edit tiles, color) }
-    return Picture { grid: header.grid, tiles }
+    rows = Rows { grid: header.grid, step: header.color_type.samples }
+    transparent = colors.transparent
+    return pipeline.read(@stream, rows, sizes, total, (first, take tiles) => {
+      prepare(
+        first,
+        if transparent is some(color) { with_transparent(tiles, color) } else { tiles },
+      )
+    }, add) catch _ {
+      fail Problem.damaged
+    }
   }
 
-  step = (header.depth * header.color_type.samples).ceil_div(8)
-  for stretch in stretches {
+  samples = @unfiltered_samples()
+  var sum = total
+  for top in 0..header.grid.rows() by bands_at_once {
+    bands = parallel.filled_by(min(bands_at_once, header.grid.rows() - top), i => {
+      prepare((top + i) * header.grid.columns(), band_of(header, colors, samples, top + i))
+    })
+
+    for band in take bands { add(edit sum, band) }
+  }
+
+  sum
+}
+
+const bands_at_once = 32
+
+fn Png.unfiltered_samples(self) -> List<u8> {
+  var samples = inflate.inflate(@stream, @inflated_size()) catch _ { fail Problem.damaged }
+  step = (@header.depth * @header.color_type.samples).ceil_div(8)
+  for stretch in stretches_of(@header) {
     rows_are_valid =
       filters.unfilter(edit samples[stretch.start..stretch.end], stretch.row_size, step)
     if not rows_are_valid { fail Problem.damaged }
   }
 
-  Picture.from_rows(header.grid, (y, edit row) => {
+  samples
+}
+
+fn band_of(header: Header, colors: Colors, samples: [u8], number: Size) -> List<Tile> {
+  stretches = stretches_of(header)
+  header.grid.band_from_rows(number, (y, edit row) => {
     for stretch in stretches {
       pass = stretch.pass
       if y % pass.y_step != pass.top { continue }
@@ -95,12 +152,15 @@ pub fn read_png(file: [u8]) -> Picture fails Problem {
   })
 }
 
-simd fn make_transparent(edit tiles: [Tile], color: Color) {
+simd fn with_transparent(take opaque: List<Tile>, color: Color) -> List<Tile> {
+  var tiles = opaque
   for edit tile in tiles {
     for edit pixel in tile {
       pixel = if pixel == color { color & 0x00ff_ffff } else { pixel }
     }
   }
+
+  tiles
 }
 
 // Joins the bodies of all the chunks that have this name.

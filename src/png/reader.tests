@@ -1,5 +1,5 @@
 import ../plain/png/reader as plain
-import ../samples { noise, pixels_of }
+import ../samples { noise, pixels_of, read_png }
 import ./zlib
 
 fn header_of(width: u32, height: u32, depth: u8, color_type: u8, interlace: u8 = 0) -> List<u8> {
@@ -108,7 +108,7 @@ test "rows with any mix of filters read as in the plain version" (
 
   file =
     png_of(header_of(u32(columns), u32(lines), 8, if has_alpha { 6 } else { 2 }), rows.flatten())
-  expect read_png(file) == plain.read_png(file)
+  expect read_png(file, Sizes { stretch: Int(seed) + 1 }) == plain.read_png(file)
 }
 
 expect read_png(png_of(header_of(1, 1, 8, 2), [5, 1, 2, 3])) fails :damaged
