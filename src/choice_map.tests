@@ -22,5 +22,8 @@ test "every pixel is tinted by the choice that's in the packed file" (patches: P
     }
 
     expect map.tiles[index].all(pixel => hue(pixel) == expected)
+    for i, pixel in image.tiles[index] {
+      expect map.tiles[index][i] == palette[Int(tint_of(choice)) * 4 + green(pixel) / 64]
+    }
   }
 }

@@ -61,6 +61,23 @@ pub fn Grid.visible(self, index: Size) -> Visible {
 // The pixels that a tile shows, wherever they're kept.
 pub type View = flat(Color) | exact(read Tile) | photo(read Tile)
 
+pub inline fn line_of(tile: Tile, y: Int) -> Line {
+  require 0 <= y < tile_side
+
+  var line: Line = [0; tile_side]
+  for x in 0..tile_side { line[x] = tile[y * tile_side + x] }
+  line
+}
+
+pub inline fn View.line(self, y: Int) -> Line {
+  require 0 <= y < tile_side
+
+  match self {
+    :flat(color) => [color; tile_side]
+    :exact(tile) | :photo(tile) => line_of(tile, y)
+  }
+}
+
 pub inline fn View.shows(self, tile: Tile) -> Bool {
   match self {
     :flat(color) => tile.all(pixel => pixel == color)
