@@ -13,7 +13,7 @@ test "every pixel is tinted by the choice that's in the packed file" (patches: P
   packed = packing.pack(sort_tiles(image), 1 << 30)
   map = read_png(draw(sort_tiles(image)))
   expect map.grid == image.grid
-  for index, choice in packing.unpack(packed.file).layout.choices {
+  for index, choice in packing.open(packed.file).layout.choices {
     expected = match choice {
       :flat(_) => "gray"
       :text => "blue"

@@ -1,14 +1,22 @@
+import ./plain/exact_tiles as plain
+import ./plain/picture as whole { Picture }
 import ./samples { Patches, drawn, lettering, noise, screenshot, sort_tiles }
 
 fn expect_round_trip(image: Picture, group_size: Size) {
   layout = sort_tiles(image).layout
   bytes = encode(sort_tiles(image), group_size)
   var input = cursor.new(bytes)
-  (decoded, decoded_layout) = decode(edit input, image.grid, group_size)
+  (decoded_layout, groups) = read(edit input, image.grid, group_size)
   expect input.is_at_end() and decoded_layout == layout
+  var decoded = List<Tile>(), expected = List<Tile>()
+  decode(image.grid, layout, groups, image.grid.columns(), (take tiles) => decoded.append(tiles))
   for index, tile in image.tiles {
-    expect decoded.tiles[index] == if layout.is_exact(index) { tile } else { [0; tile_area] }
+    if layout.choices[layout.original(index)] is :text { expected.push(tile) }
+    if layout.choices[index] is :flat(color) { expect tile == [color; tile_area] }
   }
+
+  expect decoded == expected
+  expect bytes == plain.encode(image, layout, group_size)
 }
 
 test "exact tiles come back, beside photographs and across groups" (

@@ -1,14 +1,17 @@
 // The sharpshot command. Only this module touches files, and the rest work on bytes.
 import cli
+import cores
+import file_changes
 import io
 import settings
 import system
 import ./choice_map
+import ./coder { Damaged }
 import ./layout { Choice }
-import ./packing { OverLimit, Packed }
+import ./packing { Contents, OverLimit, Packed }
 import ./png/reader
-import ./png/writer
 import ./sorting { Band, Sorted }
+import ./unpacking { Board, Progress }
 
 // Packs a screenshot under a byte limit, keeping its text exact.
 type Command =
@@ -86,11 +89,51 @@ fn sort_tiles(take file: List<u8>) -> Sorted {
 fn unpack_file(packed: cli.File, output: cli.File) {
   require_different(packed, output)
   file = read_file(packed)
-  unpacked = packing.unpack(file) catch problem {
+  contents = packing.open(file) catch problem {
     fail bad_input("{packed.text()}: {problem.message}")
   }
 
-  save_file(output, writer.write_png(unpacked.image))
+  path = output.path()
+  with Board = Progress.new(contents) {
+    cores.each(1 + min(cores.count(), max_workers), core => if core == 0 {
+      save_picture(contents, path)
+    } else {
+      unpacking.work(contents, decodes_text: core == 1)
+    })
+  } catch e {
+    fail match e {
+      Damaged(_) => bad_input("{packed.text()}: {packing.Problem.damaged.message}")
+      io.Error(error) => write_failed(error)
+    }
+  }
+}
+
+// The text keeps no more cores than this busy.
+const max_workers = 16
+
+// Syncing as it goes leaves little for the last sync to wait for.
+const bytes_between_syncs = 1 << 20
+
+fn save_picture(contents: Contents, path: Path) {
+  var has_begun = false
+  file_changes.save_by_writer(path, (edit out) => {
+    has_begun = true
+    var synced = 0
+    unpacking.pass_on(contents, piece => {
+      out.add(piece)
+      if out.position() - synced >= bytes_between_syncs {
+        out.sync()
+        synced = out.position()
+      }
+    })
+  }) catch io.Error(error) {
+    // Damage is reported first, so the rest is unpacked either way. And a device such as
+    // /dev/stdout only takes a whole file.
+    var whole = List<u8>()
+    unpacking.pass_on(contents, piece => if not has_begun { whole.extend(piece) })
+    if has_begun { fail error }
+    io.save(path, whole)
+  }
 }
 
 fn parse_limit(text: Str) -> Int {
@@ -144,7 +187,9 @@ fn read_file(file: cli.File) -> List<u8> {
 }
 
 fn save_file(file: cli.File, bytes: [u8]) {
-  io.save(file.path(), bytes) catch e {
-    fail Failure { outcome: :write_failed, message: e.unquoted() }
-  }
+  io.save(file.path(), bytes) catch e { fail write_failed(e) }
+}
+
+fn write_failed(error: io.Error) -> Failure {
+  Failure { outcome: :write_failed, message: error.unquoted() }
 }

@@ -1,8 +1,9 @@
 // These tests run the real main on a simulated machine.
+import crc
 import server/scenarios {
   CommandResult, check_all_or_nothing, read_file_bytes, run_command, write_file,
 }
-import ./picture { Picture }
+import ./plain/picture { Picture }
 import ./samples { screenshot }
 
 fn page() -> Picture {
@@ -14,7 +15,7 @@ fn only_text() -> Picture { screenshot([:white, :words, :more_words], 0x23) }
 // Runs a test's commands on a machine that has the picture in in.png.
 fn with_screenshot(image: Picture, scene: fn()) {
   scenarios.run(main, autostart: false, () => {
-    write_file("in.png", writer.write_png(image))
+    write_file("in.png", samples.write_png(image))
     scene()
   })
 }
@@ -48,7 +49,7 @@ test "photographs get what room is left, and the summary says how they fared" wi
     expect packed.stderr.starts_with("tiles: 2 flat, 2 text, 1 repeated, 1 photographic\n")
     expect saved("out").size <= limit
     expect saved("map.png") == choice_map.draw(samples.sort_tiles(page()))
-    expect packing.unpack(saved("out")).layout == samples.sort_tiles(page()).layout
+    expect samples.unpack(saved("out")).layout == samples.sort_tiles(page()).layout
   })
 }
 
@@ -78,6 +79,23 @@ test "bad input is reported, and nothing is written" with scenarios {
   })
 }
 
+test "damage that's found late is reported, and leaves the output alone" with scenarios {
+  var file = packing.pack(samples.sort_tiles(page()), 1 << 30).file
+  file.truncate(file.size - 4)
+  file[file.size - 40..].fill(0)
+  file.put_be32(crc.crc32(0, file))
+  expect packing.open(file) succeeds
+  with_screenshot(page(), () => {
+    write_file("bad", file)
+    write_file("old", "before")
+    for output in ["old", "no/folder"] {
+      expect run_command("unpack bad {output}") == refusal(2, "bad: the packed file is damaged")
+    }
+
+    expect saved("old") == "before".bytes
+  })
+}
+
 test "no output overwrites an input, or the other output" with scenarios {
   with_screenshot(page(), () => {
     expect run_command("pack in.png ./in.png map.png -l 1M")
@@ -95,6 +113,8 @@ test "an output that can't be written is reported" with scenarios {
     expect run_command("pack in.png . map.png -l 1M").exit_code == 3
     expect run_command("pack in.png no/out map.png -l 1M")
       == refusal(3, "no/out: no such file or folder")
+    expect run_command("pack in.png out map.png -l 1M").exit_code == 0
+    expect run_command("unpack out no/back") == refusal(3, "no/back: no such file or folder")
   })
 }
 
@@ -102,5 +122,12 @@ test "whatever fails, the packed file is whole or isn't there" with scenarios {
   with_screenshot(only_text(), () => {
     // The map is saved second, so a crash can leave the packed file without it.
     check_all_or_nothing("pack in.png out map.png -l 1M", reads: ["unpack out /dev/null"])
+  })
+}
+
+test "whatever fails, the unpacked picture is whole or isn't there" with scenarios {
+  with_screenshot(only_text(), () => {
+    expect run_command("pack in.png out map.png -l 1M").exit_code == 0
+    check_all_or_nothing("unpack out back.png")
   })
 }

@@ -1,4 +1,4 @@
-// Packs a picture into a file of limited size, and unpacks it. The file has:
+// Packs a picture into a file of limited size, and opens such a file. The file has:
 //
 //   5 bytes  "SHOT" and the format's version
 //   8 bytes  the width and the height, highest byte first
@@ -10,15 +10,16 @@ import crc
 import cursor
 import parallel
 import ./coder { Damaged }
-import ./exact_tiles
+import ./exact_tiles { TextGroup }
 import ./fitting { Photos, fit_photos }
 import ./layout { Layout }
 import ./photo_coding { Quality }
 import ./photo_tiles
-import ./picture { Grid, Picture, Side }
+import ./picture { Grid, Side, Tile }
 import ./sorting { Sorted }
 
 const signature: [u8; 5] = ['S', 'H', 'O', 'T', 1]
+const photo_group_size = photo_tiles.default_group_size
 const frame_size = 18  // the header and the checksum
 
 pub data Packed { file: List<u8>, quality: Quality, exact_size: Size }
@@ -61,24 +62,54 @@ pub table Problem | message: Str {
   damaged         | "the packed file is damaged"
 }
 
-pub data Unpacked { image: Picture, layout: Layout, quality: Quality }
+// A file whose layout has been decoded, and whose tiles haven't.
+pub type Contents {
+  pub readonly grid: Grid,
+  pub readonly quality: Quality,
+  pub readonly layout: Layout,
+  pub readonly text_streams: List<TextGroup>,
+  pub readonly photo_streams: List<[u8]>,
+  photo_count: Size,
+  photos_before: List<Size>,  // for each tile
+}
 
-pub fn unpack(file: [u8]) -> Unpacked fails Problem {
+pub fn open(file: [u8]) -> Contents fails Problem {
   if not file.starts_with(signature) { fail Problem.not_packed }
   if file.size < frame_size { fail Problem.damaged }
   end = file.size - 4
   if file.load_be32(end) != crc.crc32(0, file[..end]) { fail Problem.damaged }
-  decode(file[signature.size..end]) catch _ { fail Problem.damaged }
+  read(file[signature.size..end]) catch _ { fail Problem.damaged }
 }
 
-fn decode(contents: [u8]) -> Unpacked {
-  var input = cursor.new(contents)
+fn read(bytes: [u8]) -> Contents {
+  var input = cursor.new(bytes)
   width = Side.of(input.be32()) else fail Damaged {}
   height = Side.of(input.be32()) else fail Damaged {}
   quality = Quality.of(input.u8()) else fail Damaged {}
-  (exact, layout) = exact_tiles.decode(edit input, Grid { width, height })
-  var image = take exact
-  photo_tiles.decode(edit input, layout, quality, edit image)
+  grid = Grid { width, height }
+  (layout, text_streams) = exact_tiles.read(edit input, grid)
+  var photo_count: Size = 0, photos_before = List<Size>.filled(layout.choices.size, 0)
+  for index, choice in layout.choices {
+    photos_before[index] = photo_count
+    photo_count += Int(choice is :photo)
+  }
+
+  photo_streams = photo_tiles.read(edit input, photo_count, quality)
   if not input.is_at_end() { fail Damaged {} }
-  Unpacked { image, layout, quality }
+  Contents { grid, quality, layout, text_streams, photo_streams, photo_count, photos_before }
+}
+
+// The group of photographs that has a tile's pixels, if any does.
+pub inline fn Contents.photo_group_of(self, index: Size) -> Size? {
+  if @quality == 0 or @layout.is_exact(index) { return none }
+  @photos_before[@layout.original(index)] / photo_group_size
+}
+
+pub inline fn Contents.place_in_group(self, index: Size) -> Size {
+  @photos_before[@layout.original(index)] % photo_group_size
+}
+
+pub fn Contents.decode_photos(self, group: Size) -> List<Tile> fails Damaged {
+  count = min(@photo_count - group * photo_group_size, photo_group_size)
+  photo_tiles.decode_group(@photo_streams[group], count, @quality)
 }

@@ -1,5 +1,6 @@
 import ./plain/packing as plain
-import ./samples { Patches, desktop, screenshot, sort_tiles, worst_error }
+import ./plain/picture as whole { Picture }
+import ./samples { Patches, desktop, pixels_of, screenshot, sort_tiles, unpack, worst_error }
 
 const no_limit = 1 << 40
 
@@ -22,7 +23,13 @@ test "the limit is kept, and only photographs pay for it" (patches: Patches, cut
     }
 
     if layout.choices[index] is :repeated(source) {
-      expect source < index and unpacked.image.tiles[index] == unpacked.image.tiles[source]
+      expect source < index
+      (a, b) = (image.grid.visible(index), image.grid.visible(source))
+      for y in 0..min(a.height, b.height) {
+        for at in 16 * y..16 * y + min(a.width, b.width) {
+          expect unpacked.image.tiles[index][at] == unpacked.image.tiles[source][at]
+        }
+      }
     }
   }
 }
@@ -75,7 +82,9 @@ const sample_file: List<u8> = pack(sort_tiles(every_kind()), no_limit).file catc
 test "damage behind a correct checksum can't crash unpacking" (position: u16, byte: u8) {
   var contents = sample_file[signature.size..sample_file.size - 4].list()
   contents[position % contents.size] = byte
-  image = decode(contents).image catch _ { return }
+  var file = signature + contents
+  file.put_be32(crc.crc32(0, file))
+  image = unpack(file).image catch _ { return }
   expect image.grid == Grid { width: contents.load_be32(0), height: contents.load_be32(4) }
 }
 
@@ -91,7 +100,7 @@ fn expect_same_as_plain(image: Picture, room: Int) {
   limit = pack(sort_tiles(image), no_limit).exact_size + room
   file = pack(sort_tiles(image), limit).file
   expect file == plain.pack(image, limit).file
-  expect unpack(file).image == plain.unpack(file).image
+  expect pixels_of(unpack(file).image) == pixels_of(plain.unpack(file).image)
 }
 
 test "generated desktops pack and unpack as in the plain version" (
@@ -121,5 +130,5 @@ test "damage behind a correct checksum does what it does in the plain version" (
     return
   }
 
-  expect unpack(file).image == expected
+  expect pixels_of(unpack(file).image) == pixels_of(expected)
 }

@@ -3,16 +3,15 @@
 import cursor
 import parallel
 import ./coder { Decoder }
-import ./layout { Layout }
 import ./photo_coding { Quality }
 import ./photo_encoding
-import ./picture { Color, Picture, Tile, rgba, tile_area }
+import ./picture { Color, Tile, rgba, tile_area }
 import ./transform { Spectrum }
 
-const default_group_size = 256
+pub const default_group_size = 256
 
 // This stands in for a photograph that was left out.
-const placeholder: Tile = [rgba(128, 128, 128); tile_area]
+pub const placeholder: Color = rgba(128, 128, 128)
 
 // The transform is done once, however many qualities are tried.
 pub fn spectra_of(photos: [Tile]) -> List<Spectrum> { parallel.map(photos, transform.spectrum_of) }
@@ -32,35 +31,20 @@ pub fn encode(
   out
 }
 
-// Fills in the photographic tiles and their copies, and leaves the exact ones alone.
-pub fn decode(
+// Splits off the streams of the groups.
+pub fn read(
   edit input: cursor.Cursor,
-  layout: Layout,
+  count: Size,
   quality: Quality,
-  edit image: Picture,
   group_size: Size = default_group_size,
-) {
-  indexes = layout.indexes_of(:photo)
-  if quality == 0 {
-    for index in indexes { image.tiles[index] = placeholder }
-  } else {
-    var streams = List<[u8]>()
-    for _ in 0..indexes.size.ceil_div(group_size) { streams.push(input.length_prefixed()) }
-    groups = parallel.filled_by(streams.size, group => {
-      decode_group(streams[group], indexes.chunk_up_to(group, group_size).size, quality)
-    })
-
-    for i, index in indexes { image.tiles[index] = groups[i / group_size][i % group_size] }
-  }
-
-  for index, choice in layout.choices {
-    if choice is :repeated(source) and not layout.is_exact(index) {
-      image.tiles[index] = image.tiles[source]
-    }
-  }
+) -> List<[u8]> {
+  var streams = List<[u8]>()
+  if quality == 0 { return streams }
+  for _ in 0..count.ceil_div(group_size) { streams.push(input.length_prefixed()) }
+  streams
 }
 
-fn decode_group(stream: [u8], count: Size, quality: Quality) -> List<Tile> {
+pub fn decode_group(stream: [u8], count: Size, quality: Quality) -> List<Tile> {
   var decoder = Decoder.new(stream), model = photo_coding.Model.new(quality)
   var tiles = List.filled(count, [Color(0); tile_area])
   for edit tile in tiles { model.decode_tile(edit decoder, edit tile) }

@@ -1,13 +1,17 @@
-import ./samples { drawn, photograph, pixels_of, screenshot, sort_tiles, worst_error }
+import ./packing
+import ./plain/picture as whole { Picture }
+import ./samples { drawn, photograph, pixels_of, screenshot, sort_tiles, unpack, worst_error }
 
-// Decodes the photographs over a picture that's all zeros.
+// The picture must be all photograph.
 fn round_trip(image: Picture, quality: Quality) -> Picture {
-  layout = sort_tiles(image).layout
-  bytes = encode(spectra_of(sort_tiles(image).photos), quality, group_size: 4)
-  var input = cursor.new(bytes), decoded = drawn(image.grid.width, image.grid.height, (_, _) => 0)
-  decode(edit input, layout, quality, edit decoded, group_size: 4)
+  bytes = encode(spectra_of(image.tiles), quality, group_size: 4)
+  var input = cursor.new(bytes), tiles = List<Tile>()
+  for stream in read(edit input, image.tiles.size, quality, group_size: 4) {
+    tiles.append(decode_group(stream, min(image.tiles.size - tiles.size, 4), quality))
+  }
+
   expect input.is_at_end()
-  decoded
+  Picture { grid: image.grid, tiles }
 }
 
 test "a lower quality takes fewer bytes, and is further from the photograph" {
@@ -22,14 +26,17 @@ test "a lower quality takes fewer bytes, and is further from the photograph" {
 }
 
 test "copies of photographs are filled in, and exact tiles are left alone" {
-  tiles =
-    round_trip(screenshot([:photo, :words, :photo, :words, :white, :glass]), each(0, 50)).tiles
+  image = screenshot([:photo, :words, :photo, :words, :white, :glass])
+  exact_size = packing.pack(sort_tiles(image), 1 << 30).exact_size
+  tiles = unpack(packing.pack(sort_tiles(image), exact_size + each(0, 100)).file).image.tiles
   expect tiles[2] == tiles[0] and tiles[0][0] != 0 and tiles[5][0] != 0
-  for index in [1, 3, 4] { expect tiles[index] == [0; tile_area] }
+  for index in [1, 3, 4] { expect tiles[index] == image.tiles[index] }
 }
 
 test "at quality 0, photographs take no bytes and come back gray" {
   image = screenshot([:photo])
   expect encode(spectra_of(sort_tiles(image).photos), 0).is_empty()
-  expect round_trip(image, 0).tiles[0] == [0xff80_8080; tile_area]
+  exact_size = packing.pack(sort_tiles(image), 1 << 30).exact_size
+  expect unpack(packing.pack(sort_tiles(image), exact_size).file).image.tiles[0]
+    == [0xff80_8080; tile_area]
 }

@@ -1,5 +1,4 @@
-// A picture in memory. It's kept as square tiles, since nearly all the work is done a tile at a
-// time.
+// Colors, and the square tiles that a picture is cut into.
 
 pub const tile_side = 16
 pub const tile_area = tile_side * tile_side
@@ -85,8 +84,6 @@ pub inline fn View.shows(self, tile: Tile) -> Bool {
   }
 }
 
-pub data Picture { grid: Grid, tiles: List<Tile> } where tiles.size == grid.tile_count()
-
 // Makes a row of tiles, by asking `fill_row` for each row of pixels. Tiles that overhang the
 // picture repeat its last column and row, so padding never adds a color.
 pub fn Grid.band_from_rows<E>(
@@ -109,22 +106,4 @@ pub fn Grid.band_from_rows<E>(
   }
 
   tiles
-}
-
-pub fn Picture.from_rows<E>(grid: Grid, fill_row: pure fn(Int, edit [Color]) fails E) -> Picture {
-  Picture {
-    grid,
-    tiles: List.filled_by(grid.rows(), number => grid.band_from_rows(number, fill_row)).flatten(),
-  }
-}
-
-// Calls `visit` with each tile's number and its share of row y, from left to right.
-pub inline fn Picture.each_span(self, y: Int, visit: fn(Int, [Color])) {
-  require 0 <= y < @grid.height
-
-  first = y / tile_side * @grid.columns()
-  for column in 0..@grid.columns() {
-    span = @tiles[first + column].chunk(y % tile_side, tile_side)
-    visit(first + column, span.first_items(@grid.width - column * tile_side))
-  }
 }

@@ -1,8 +1,15 @@
 // Pictures for the other tests to work on.
-import ./picture { Color, Grid, Picture, Tile, rgba }
+import cores
+import ./coder { Damaged }
+import ./layout { Layout }
+import ./packing
+import ./picture { Color, Grid, Tile, View, rgba }
+import ./plain/picture as whole { Picture }
 import ./png/pipeline { Sizes }
 import ./png/reader
+import ./png/writer
 import ./sorting { Band, Sorted }
+import ./unpacking { Board, Progress }
 
 pub fn drawn(width: Int, height: Int, color_at: pure fn(Int, Int) -> Color) -> Picture {
   Picture.from_rows(Grid { width, height }, (y, edit row) => {
@@ -36,6 +43,44 @@ pub fn read_png(file: [u8], sizes: Sizes = Sizes {}) -> Picture {
     sizes,
   )
   Picture { grid, tiles }
+}
+
+pub fn write_png(image: Picture) -> List<u8> {
+  grid = image.grid
+  strips = List.filled_by(grid.rows().ceil_div(2), i => {
+    views = List.filled_by(min(2, grid.rows() - 2 * i) * grid.columns(), k => {
+      View.exact(image.tiles[2 * i * grid.columns() + k])
+    })
+
+    writer.strip_of(grid, min(32, grid.height - 32 * i), views)
+  })
+
+  writer.file_of(writer.head(grid), strips)
+}
+
+pub data Unpacked { image: Picture, layout: Layout, quality: Int }
+
+locked port Output = Collected { add, all }
+type Collected { bytes: List<u8> = [] }
+
+fn Collected.add(edit self, piece: [u8]) { @bytes.extend(piece) }
+fn Collected.all(self) -> List<u8> { @bytes }
+
+// Unpacks as the command does, and reads the PNG back.
+pub fn unpack(file: [u8], workers: Size = 2) -> Unpacked {
+  contents = packing.open(file)
+  with Board = Progress.new(contents, strip_tiles: 4), Output = Collected {} {
+    cores.each(1 + workers, core => if core == 0 {
+      unpacking.pass_on(contents, piece => Output.add(piece))
+    } else {
+      unpacking.work(contents, decodes_text: core == 1)
+    }) catch Damaged(_) {
+      fail packing.Problem.damaged
+    }
+
+    image = read_png(Output.all()) catch _ { panic("it writes a valid PNG") }
+    Unpacked { image, layout: contents.layout, quality: contents.quality }
+  }
 }
 
 pub fn tile_of(color_at: pure fn(Int, Int) -> Color) -> Tile { drawn(16, 16, color_at).tiles[0] }

@@ -6,7 +6,8 @@ import parallel
 import ./coder { Decoder, Encoder }
 import ../layout { Layout }
 import ./layout_coding
-import ../picture { Grid, Picture, tile_area }
+import ../picture { Grid, tile_area }
+import ./picture as whole { Picture }
 import ./text_coding
 
 const default_group_size = 4096

@@ -8,7 +8,8 @@ import ./fitting { Photos, fit_photos }
 import ../layout { Layout }
 import ./photo_coding { Quality }
 import ./photo_tiles
-import ../picture { Grid, Picture, Side }
+import ../picture { Grid, Side }
+import ./picture as whole { Picture }
 import ./sorting
 
 const signature: [u8; 5] = ['S', 'H', 'O', 'T', 1]

@@ -5,7 +5,8 @@ import parallel
 import ./coder { Decoder, Encoder }
 import ../layout { Layout }
 import ./photo_coding { Quality }
-import ../picture { Picture, Tile, rgba, tile_area }
+import ../picture { Tile, rgba, tile_area }
+import ./picture as whole { Picture }
 import ./transform { Spectrum }
 
 const default_group_size = 256

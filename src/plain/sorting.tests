@@ -2,7 +2,8 @@
 import parallel
 import ./examine { Look }
 import ../layout { Choice, Layout }
-import ../picture { Picture, Tile, tile_area }
+import ../picture { Tile, tile_area }
+import ./picture as whole { Picture }
 
 // Tiles with the same fingerprint are very likely the same.
 data Fingerprint { look: Look, hash: u64 }

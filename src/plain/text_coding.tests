@@ -5,7 +5,8 @@
 // name a place in the palette, or spell out a new color.
 import ./coder { ByteModel, Coder, Damaged, NumberModel, Odds, even_odds }
 import ../layout { Layout }
-import ../picture { Color, Picture, Tile, alpha, blue, green, red, rgba, tile_side }
+import ../picture { Color, Tile, alpha, blue, green, red, rgba, tile_side }
+import ./picture as whole { Picture }
 
 // A tile, with a margin of the earlier pixels around it: two rows above, two columns to the left,
 // and a column to the right.

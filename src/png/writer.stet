@@ -1,7 +1,6 @@
 // Writes PNG files in strips of rows. Each is compressed by itself, so any core can do that.
-import parallel
 import ../picture {
-  Color, Grid, Line, Picture, Tile, View, alpha, blue, bytes_of, green, red, rgba, tile_side,
+  Color, Grid, Line, Tile, View, alpha, blue, bytes_of, green, red, rgba, tile_side,
 }
 import ./chunks
 import ./codebook { Codebook }
@@ -189,17 +188,4 @@ pub fn file_of(take first: List<u8>, strips: [Strip]) -> List<u8> {
 
   file.extend(tail(sums))
   file
-}
-
-pub fn write_png(image: Picture) -> List<u8> {
-  grid = image.grid
-  strips = parallel.filled_by(grid.rows(), row => {
-    views = List.filled_by(
-      grid.columns(),
-      column => View.exact(image.tiles[row * grid.columns() + column]),
-    )
-    strip_of(grid, min(tile_side, grid.height - row * tile_side), views)
-  })
-
-  file_of(head(grid), strips)
 }

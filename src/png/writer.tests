@@ -1,4 +1,4 @@
-import ../samples { drawn, read_png }
+import ../samples { drawn, read_png, write_png }
 
 test "a picture reads back as it was written" (width: u8, height: u8, seed: u32) {
   image = drawn(width % 40 + 1, height % 40 + 1, (x, y) => seed *% u32(x / 3 + 7 * y))

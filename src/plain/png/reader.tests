@@ -1,5 +1,6 @@
 // Reads a PNG of any color type, interlaced or not, with up to 8 bits a sample.
-import ../../picture { Color, Grid, Picture, Side, rgba }
+import ../../picture { Color, Grid, Side, rgba }
+import ../picture as whole { Picture }
 import ../../png/chunks { Chunk }
 import ./filters
 import ./inflate

@@ -1,0 +1,231 @@
+// Turns a packed file into a PNG on all cores, and holds only a few strips of it at a time.
+//
+// Text is the slow part, since each tile depends on those before it. So one core decodes all of it,
+// while the others decode photographs and compress strips, and one more passes those on in order.
+import tasks
+import ./coder { Damaged }
+import ./exact_tiles
+import ./packing { Contents }
+import ./photo_tiles
+import ./picture { Tile, View, tile_side }
+import ./png/writer { Strip }
+import ./png/zlib { Adler }
+
+// A strip has about this many tiles, unless one band has more.
+const default_strip_tiles = 200
+
+// These limit how far each stage gets ahead of the next.
+const max_text_tiles_waiting = 2048
+const max_groups_ahead = 5
+const max_strips_waiting = 48
+
+// The groups of photographs that a strip shows, and how many groups have begun by its end.
+type Need { groups: List<Size>, groups_so_far: Size }
+
+type Photos = Frozen<List<Tile>>
+
+type Job =
+  | decode_photos(group: Size)
+  | compress(number: Size, text: List<Tile>, photos: Map<Size, Photos>)
+
+pub type Progress {
+  strip_size: Size,
+  needs: List<Need>,
+  last_uses: List<Size>,  // the last strip that needs each group of photographs
+  text: Deque<List<Tile>> = Deque(),
+  text_tiles_waiting: Size = 0,
+  photos: Map<Size, Photos> = Map(),
+  next_group: Size = 0,
+  next_strip: Size = 0,
+  finished: Map<Size, Strip> = Map(),
+  passed_on: Size = 0,
+  is_damaged: Bool = false,
+}
+
+pub locked port Board = Progress {
+  tiles_per_strip,
+  add_text,
+  add_photos,
+  add_strip,
+  give_up,
+  next_step,
+  next_strips,
+}
+
+const has_work = tasks.Notify.new()
+const has_strips = tasks.Notify.new()
+
+pub fn Progress.new(contents: Contents, strip_tiles: Size = default_strip_tiles) -> Progress {
+  strip_size = strip_tiles.round_up(contents.grid.columns())
+  var needs = List<Need>()
+  var last_uses = List<Size>.filled(contents.photo_streams.size, 0)
+  var started = 0
+  for first in 0..contents.layout.choices.size by strip_size {
+    var groups = List<Size>()
+    for index in first..min(first + strip_size, contents.layout.choices.size) {
+      group = contents.photo_group_of(index) else continue
+      if group >= started or last_uses[group] < needs.size { groups.push(group) }
+      (last_uses[group], started) = (needs.size, max(started, group + 1))
+    }
+
+    needs.push(Need { groups, groups_so_far: started })
+  }
+
+  Progress { strip_size, needs, last_uses }
+}
+
+fn Progress.tiles_per_strip(self) -> Size { @strip_size }
+
+fn Progress.add_text(edit self, take tiles: List<Tile>) {
+  @text_tiles_waiting += tiles.size
+  @text.push_back(tiles)
+  has_work.wake_one()
+}
+
+fn Progress.add_photos(edit self, group: Size, take tiles: Photos) { @photos[group] = tiles }
+
+fn Progress.add_strip(edit self, number: Size, take strip: Strip) {
+  @finished[number] = strip
+  if number == @passed_on { has_strips.wake_all() }
+}
+
+fn Progress.give_up(edit self) {
+  @is_damaged = true
+  has_work.wake_all()
+  has_strips.wake_all()
+}
+
+type Step = run(Job) | stop
+
+// Returns none if there's nothing to do yet. The core that decodes text only helps when it's ahead.
+fn Progress.next_step(edit self, is_helping: Bool) -> Step? {
+  if @is_damaged or @next_strip == @needs.size { return :stop }
+  if is_helping and @text_tiles_waiting <= max_text_tiles_waiting { return :stop }
+  job = if @can_compress() {
+    @start_strip()
+  } else if @can_decode_photos() {
+    @next_group += 1
+    Job.decode_photos(@next_group - 1)
+  } else {
+    return none
+  }
+
+  if @next_strip == @needs.size or @can_compress() or @can_decode_photos() { has_work.wake_all() }
+  :run(job)
+}
+
+fn Progress.can_compress(self) -> Bool {
+  not @text.is_empty()
+    and @next_strip < @passed_on + max_strips_waiting
+    and @needs[@next_strip].groups.all(group => @photos.has(group))
+}
+
+fn Progress.can_decode_photos(self) -> Bool {
+  @next_group < min(@needs[@next_strip].groups_so_far + max_groups_ahead, @last_uses.size)
+}
+
+fn Progress.start_strip(edit self) -> Job {
+  text = @text.pop_front() else panic("it can be compressed")
+  if @text_tiles_waiting > max_text_tiles_waiting { has_work.wake_all() }
+  @text_tiles_waiting -= text.size
+  var photos = Map<Size, Photos>()
+  for group in @needs[@next_strip].groups {
+    photos[group] = @photos.get(group) else panic("it can be compressed")
+    if @last_uses[group] == @next_strip { _ = @photos.swap_remove(group) }
+  }
+
+  @next_strip += 1
+  :compress(@next_strip - 1, text, photos)
+}
+
+type Delivery = strips(List<Strip>) | all_done | damaged
+
+fn Progress.next_strips(edit self) -> Delivery? {
+  if @is_damaged { return :damaged }
+  if @passed_on == @needs.size { return :all_done }
+  if @next_strip >= @passed_on + max_strips_waiting and @finished.has(@passed_on) {
+    has_work.wake_all()
+  }
+
+  var strips = List<Strip>()
+  while @finished.swap_remove(@passed_on) is some(strip) {
+    strips.push(strip)
+    @passed_on += 1
+  }
+
+  if strips.is_empty() { none } else { :strips(strips) }
+}
+
+// Each core but one calls this, and just one of them decodes the text.
+pub fn work(contents: Contents, decodes_text: Bool) {
+  {
+    if decodes_text {
+      exact_tiles.decode(
+        contents.grid,
+        contents.layout,
+        contents.text_streams,
+        Board.tiles_per_strip(),
+        (take tiles) => {
+          Board.add_text(tiles)
+          do_jobs(contents, is_helping: true)
+        },
+      )
+    }
+
+    do_jobs(contents, is_helping: false)
+  } catch Damaged(_) {
+    Board.give_up()
+  }
+}
+
+fn do_jobs(contents: Contents, is_helping: Bool) {
+  while has_work.wait_for_item(() => Board.next_step(is_helping)) is :ok(:run(job)) {
+    match job {
+      :decode_photos(group) => Board.add_photos(group, Frozen.of(contents.decode_photos(group)))
+      :compress(number, text, photos) =>
+        Board.add_strip(number, strip_of(contents, number, text, photos))
+    }
+  }
+}
+
+fn strip_of(contents: Contents, number: Size, text: [Tile], photos: Map<Size, Photos>) -> Strip {
+  (grid, layout, strip_size) = (contents.grid, contents.layout, Board.tiles_per_strip())
+  first = number * strip_size
+  var views = List<View>(), text_done = 0
+  for index in first..min(first + strip_size, layout.choices.size) {
+    views.push(match layout.choices[layout.original(index)] {
+      :flat(color) => :flat(color)
+      :photo if contents.photo_group_of(index) is some(group) => {
+        :photo(
+          (photos.get(group) else panic("the strip needs it")).value[contents.place_in_group(index)]
+        )
+      }
+      :photo => :flat(photo_tiles.placeholder)
+      :text | :repeated(_) => {
+        text_done += 1
+        :exact(text[text_done - 1])
+      }
+    })
+  }
+
+  top = first / grid.columns() * tile_side
+  writer.strip_of(grid, min(views.size / grid.columns() * tile_side, grid.height - top), views)
+}
+
+// The one other core calls this, which passes `add` the PNG a piece at a time.
+pub fn pass_on<E>(contents: Contents, add: fn([u8]) fails E | Damaged) {
+  var sums = Adler.new()
+  add(writer.head(contents.grid))
+  loop {
+    :ok(delivery) =
+      has_strips.wait_for_item(() => Board.next_strips()) else panic("nothing cancels it")
+    match delivery {
+      :damaged => fail Damaged {}
+      :all_done => return add(writer.tail(sums))
+      :strips(strips) => for strip in strips {
+        sums.append(strip.sums)
+        add(strip.chunks)
+      }
+    }
+  }
+}
