@@ -1,4 +1,8 @@
+import ./plain/fitting as plain
+import ./plain/transform as plain_transform
 import ./samples { photograph, tile_of }
+
+fn fit_photos(tiles: [Spectrum], room: Room) -> Photos { Fitter.new(tiles.list(), room).fit(room) }
 
 fn spectra(count: Int) -> List<Spectrum> {
   List.filled_by(count, i => transform.spectrum_of(tile_of((x, y) => photograph(16 * i + x, y))))
@@ -24,3 +28,14 @@ test "with many tiles, a sample leads to the quality that lowering it step by st
 }
 
 expect fit_photos([], 0) == Photos { quality: 100, bytes: [] }
+
+test "whatever was measured beforehand, it ends where the plain version does" (
+  room: u16,
+  spare: u16,
+  count: u8,
+) {
+  tiles = List.filled_by(count % 12, i => tile_of((x, y) => photograph(16 * i + x, y)))
+  found = Fitter.new(tiles.map(transform.spectrum_of), Int(room % 1000) + spare).fit(room % 1000)
+  expected = plain.fit_photos(tiles.map(plain_transform.spectrum_of), room % 1000)
+  expect found.quality == expected.quality and found.bytes == expected.bytes
+}

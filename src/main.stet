@@ -3,6 +3,7 @@ import cli
 import cores
 import file_changes
 import io
+import parallel
 import settings
 import system
 import ./choice_map
@@ -70,9 +71,15 @@ fn pack_file(screenshot: cli.File, output: cli.File, map: cli.File, limit: Int) 
     fail bad_input("{screenshot.text()}: {problem.message}")
   }
 
-  packed = packing.pack(sorted, limit) catch e { fail over_limit(e, limit) }
+  (packed, map_png) = parallel.both_complete(
+    () => packing.pack(sorted, limit),
+    () => choice_map.draw(sorted),
+  ) catch e {
+    fail over_limit(e, limit)
+  }
+
   save_file(output, packed.file)
-  save_file(map, choice_map.draw(sorted))
+  save_file(map, map_png)
   io.print_error(summary(sorted.layout.choices, packed, limit))
 }
 

@@ -11,7 +11,7 @@ import cursor
 import parallel
 import ./coder { Damaged }
 import ./exact_tiles { TextGroup }
-import ./fitting { Photos, fit_photos }
+import ./fitting { Fitter, Photos }
 import ./layout { Layout }
 import ./photo_coding { Quality }
 import ./photo_tiles
@@ -33,14 +33,14 @@ pub fn pack(sorted: Sorted, limit: Int) -> Packed fails OverLimit {
   // Photographs never cause a refusal.
   claim fails == (frame_size + exact_tiles.encode(sorted).size > limit)
 
-  (exact, spectra) = parallel.both_complete(
+  (exact, fitter) = parallel.both_complete(
     () => exact_tiles.encode(sorted),
-    () => photo_tiles.spectra_of(sorted.photos),
+    () => Fitter.new(photo_tiles.spectra_of(sorted.photos), max(limit, 0)),
   )
   exact_size = frame_size + exact.size
   if exact_size > limit { fail OverLimit { exact_size } }
 
-  photos = fit_photos(spectra, limit - exact_size)
+  photos = fitter.fit(limit - exact_size)
   Packed { file: framed(sorted.grid, exact, photos), quality: photos.quality, exact_size }
 }
 

@@ -87,12 +87,18 @@ type Lister {
   size: Size = 0,
 }
 
-pub simd fn encode(spectra: [Spectrum], quality: Quality) -> List<u8> {
+pub fn encode(spectra: [Spectrum], quality: Quality) -> List<u8> {
+  encode_up_to(spectra, quality, Int.max_value()).0
+}
+
+// It may stop once the stream is longer than `enough`. Returns the stream, and whether it's whole.
+pub simd fn encode_up_to(spectra: [Spectrum], quality: Quality, enough: Int) -> (List<u8>, Bool) {
   steps = photo_coding.steps_at(quality)
   var lister = Lister { steps, per_detail_step: u16((1 << 16) / steps.detail) }
   var encoder = Encoder.new(), odds: OddsTable = [even_odds; 1 << 14]
   var list: DecisionList = [0; list_size]
   for spectrum in spectra {
+    if encoder.size() > enough { return (encoder.finish(), false) }
     for block in spectrum.brightness { lister.add_block(edit list, brightness, block) }
     lister.add_block(edit list, blueness, spectrum.blueness)
     lister.add_block(edit list, redness, spectrum.redness)
@@ -108,7 +114,7 @@ pub simd fn encode(spectra: [Spectrum], quality: Quality) -> List<u8> {
   }
 
   encoder.code_all(edit odds, list[..lister.size])
-  encoder.finish()
+  (encoder.finish(), true)
 }
 
 type DecisionList = [Decision; list_size]

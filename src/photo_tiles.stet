@@ -31,6 +31,31 @@ pub fn encode(
   out
 }
 
+// The size that `encode` would give. If it isn't whole, the real one is at least this.
+pub data Measure { size: Size, is_whole: Bool }
+
+// It stops early if the size is clearly more than `enough`.
+pub fn measure(
+  spectra: [Spectrum],
+  quality: Quality,
+  enough: Int,
+  group_size: Size = default_group_size,
+) -> Measure {
+  require quality > 0, enough >= 0
+
+  streams = parallel.filled_by(spectra.size.ceil_div(group_size), group => {
+    part = spectra.chunk_up_to(group, group_size)
+    share = i128(enough) * part.size / spectra.size
+    photo_encoding.encode_up_to(part, quality, Int(min(share + share / 4, Int.max_value())))
+  })
+
+  var out = List<u8>()
+  for (stream, _) in streams { cursor.put_length_prefixed(edit out, stream) }
+  is_whole = streams.all(((_, is_whole)) => is_whole)
+  if is_whole or out.size > enough { return Measure { size: out.size, is_whole } }
+  Measure { size: encode(spectra, quality, group_size).size, is_whole: true }
+}
+
 // Splits off the streams of the groups.
 pub fn read(
   edit input: cursor.Cursor,

@@ -40,3 +40,14 @@ test "at quality 0, photographs take no bytes and come back gray" {
   expect unpack(packing.pack(sort_tiles(image), exact_size).file).image.tiles[0]
     == [0xff80_8080; tile_area]
 }
+
+test "a measure is the real size, or else is between that and what's enough" {
+  spectra = spectra_of(
+    drawn(64, 64, (x, y) => if y < 32 { samples.noise(x, y) } else { photograph(x, y) }).tiles
+  )
+  size = encode(spectra, 90, group_size: 8).size
+  enough = each(0, size / 10, size - 1, size, Int.max_value())
+  found = measure(spectra, 90, enough, group_size: 8)
+  expect if found.is_whole { found.size == size } else { enough < found.size <= size }
+  expect enough > size / 10 or not found.is_whole
+}
