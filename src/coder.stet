@@ -19,6 +19,9 @@ pub trait Coder {
   // Whether the values that it's given are the real ones.
   is_writing(self) -> Bool
   code_bit(edit self, edit odds: Odds, bit: Bool) -> Bool
+
+  // The same, without a branch, for a bit that's hard to predict.
+  code_noisy_bit(edit self, edit odds: Odds, bit: Bool) -> Bool
   start_run(self) -> Run
   end_run(edit self, run: Run)
 
@@ -44,6 +47,11 @@ pub inline fn Run.take_set_bit(edit self, edit odds: Odds) -> Bool {
 inline fn split_of(span: u32, odds: Odds) -> u32 { u32((u64(span) * odds) >> 16) }
 
 inline fn raised(odds: Odds) -> Odds { u16(u32(odds) + ((u32(odds) ^ 0xffff) >> 5)) }
+
+inline fn moved(odds: Odds, bit: Bool) -> Odds {
+  target = if bit { targets[set_bit] } else { targets[clear_bit] }
+  u16.wrap(Int(odds) + ((target - Int(odds)) >> 5))
+}
 
 // Each bit narrows an interval, and a byte is final once both ends begin with it. The top end is
 // `low + span`, which never passes 32 bits. The operators wrap as a range coder's registers do.
@@ -156,13 +164,23 @@ pub Encoder is Coder {
 
   inline fn code_bit(edit self, edit odds: Odds, bit: Bool) -> Bool {
     @interval.narrow(split_of(@interval.span, odds), edit odds, bit)
-    while @interval.has_final_byte() {
-      hint.cold_path()
-      @out.push(u8(@interval.low >> 24))
-      @interval.shift()
-    }
-
+    @flush()
     bit
+  }
+
+  inline fn code_noisy_bit(edit self, edit odds: Odds, bit: Bool) -> Bool {
+    _ = @interval.choose(split_of(@interval.span, odds), bit)
+    odds = moved(odds, bit)
+    @flush()
+    bit
+  }
+}
+
+inline fn Encoder.flush(edit self) {
+  while @interval.has_final_byte() {
+    hint.cold_path()
+    @out.push(u8(@interval.low >> 24))
+    @interval.shift()
   }
 }
 
@@ -205,6 +223,15 @@ pub Decoder is Coder {
     @refill()
     bit
   }
+
+  inline fn code_noisy_bit(edit self, edit odds: Odds, _bit: Bool) -> Bool {
+    split = split_of(@interval.span, odds)
+    bit = @offset <= split
+    @offset -%= @interval.choose(split, bit)
+    odds = moved(odds, bit)
+    @refill()
+    bit
+  }
 }
 
 inline fn Decoder.refill(edit self) {
@@ -235,7 +262,7 @@ pub fn ByteModel.new() -> ByteModel { ByteModel {} }
 pub inline fn ByteModel.code(edit self, edit coder: any Coder, byte: u8) -> u8 {
   var node = 1
   for shift in reverse 0..8 {
-    node = 2 * node + Int(coder.code_bit(edit @tree[node], (byte >> shift) & 1 == 1))
+    node = 2 * node + Int(coder.code_noisy_bit(edit @tree[node], (byte >> shift) & 1 == 1))
   }
 
   u8(node - 256)
@@ -275,7 +302,7 @@ pub inline fn NumberModel.code(edit self, edit coder: any Coder, number: Size) -
 
   var coded = 1
   for shift in reverse 0..count {
-    coded = 2 * coded + Int(coder.code_bit(edit @digits[shift], (shifted >> shift) & 1 == 1))
+    coded = 2 * coded + Int(coder.code_noisy_bit(edit @digits[shift], (shifted >> shift) & 1 == 1))
   }
 
   coded - 1
