@@ -36,6 +36,7 @@ table Outcome  | exit_code: u8 {
 data Failure { outcome: Outcome, message: Text }
 
 fn main() -> u8 {
+  cores.use_huge_pages()  // A run is so short that page faults are a good part of it.
   command = cli.read<Command>("sharpshot") catch e { return cli.report(e) }
   run(command) catch failure {
     return io.report(
