@@ -59,7 +59,7 @@ fn run(command: Command) {
 
 fn pack_file(screenshot: cli.File, output: cli.File, map: cli.File, limit: Int) {
   // Nothing is written unless the screenshot was packed.
-  claim before io.save(_, _) { packing.pack returned _ }
+  claim before io.save(_, _) { pack_and_draw returned _ }
   claim never uses files except [files.read, io.save]
 
   // The first file that's saved is the packed one.
@@ -72,16 +72,18 @@ fn pack_file(screenshot: cli.File, output: cli.File, map: cli.File, limit: Int) 
     fail bad_input("{screenshot.text()}: {problem.message}")
   }
 
-  (packed, map_png) = parallel.both_complete(
-    () => packing.pack(sorted, limit),
-    () => choice_map.draw(sorted),
-  ) catch e {
-    fail over_limit(e, limit)
-  }
-
+  (packed, map_png) = pack_and_draw(sorted, limit) catch e { fail over_limit(e, limit) }
   save_file(output, packed.file)
   save_file(map, map_png)
   io.print_error(summary(sorted.layout.choices, packed, limit))
+}
+
+// Returns the map's PNG too.
+fn pack_and_draw(sorted: Sorted, limit: Int) -> (Packed, List<u8>) fails OverLimit {
+  claim if succeeds { result.0.file.size <= limit }
+  claim fails == packing.is_over_limit(sorted, limit)
+
+  parallel.both_complete(() => packing.pack(sorted, limit), () => choice_map.draw(sorted))
 }
 
 fn sort_tiles(take file: List<u8>) -> Sorted {

@@ -27,11 +27,15 @@ pub data Packed { file: List<u8>, quality: Quality, exact_size: Size }
 // The exact tiles alone need `exact_size` bytes, with the header and the checksum.
 pub data OverLimit { exact_size: Size }
 
+pub spec fn is_over_limit(sorted: Sorted, limit: Int) -> Bool {
+  frame_size + exact_tiles.encode(sorted).size > limit
+}
+
 pub fn pack(sorted: Sorted, limit: Int) -> Packed fails OverLimit {
   claim if succeeds { result.file.size <= limit }
 
   // Photographs never cause a refusal.
-  claim fails == (frame_size + exact_tiles.encode(sorted).size > limit)
+  claim fails == is_over_limit(sorted, limit)
 
   (exact, fitter) = parallel.both_complete(
     () => exact_tiles.encode(sorted),

@@ -32,6 +32,8 @@ pub type Sorted {
   places: List<Size> = [],  // where each text or photographic tile is in its list
   first_seen: Map<Fingerprint, Size> = Map(),
 }
+  claim @places.size == @layout.choices.size
+
   // A tile with few colors is never given up as a photograph.
   claim every tile in @photos { examine.has_many_colors(tile) }
 
@@ -55,13 +57,48 @@ pub inline fn Sorted.view(self, index: Size) -> View {
   }
 }
 
+// The tile at `index` has these pixels. So a fill or a copy has changed none.
+spec fn Sorted.shows(self, index: Int, tile: Tile) -> Bool {
+  0 <= index < @layout.choices.size and match @layout.choices[index] {
+    :flat(color) => every pixel in tile { pixel == color }
+    :repeated(source) => @stores(source, tile)
+    :text | :photo => @stores(index, tile)
+  }
+}
+
+spec fn Sorted.stores(self, index: Int, tile: Tile) -> Bool {
+  0 <= index < @layout.choices.size and index < @places.size and match @layout.choices[index] {
+    :text => @places[index] < @text.size and @text[@places[index]] == tile
+    :photo => @places[index] < @photos.size and @photos[@places[index]] == tile
+    :flat(_) | :repeated(_) => false
+  }
+}
+
 pub simd fn Sorted.add(edit self, band: Band) {
-  for i, tile in band.tiles { @add_tile(tile, band.fingerprints[i]) }
+  claim @layout.choices.size == (old @layout).choices.size + band.tiles.size
+  claim every i, tile in band.tiles { @shows((old @layout).choices.size + i, tile) }
+  claim every index: Int, tile: Tile {
+    if (old self).shows(index, tile) { @shows(index, tile) }
+  }
+
+  for i, tile in band.tiles {
+    invariant @layout.choices.size == (old @layout).choices.size + i
+    invariant every done in 0..i { @shows((old @layout).choices.size + done, band.tiles[done]) }
+    invariant every index: Int, earlier: Tile {
+      if (old self).shows(index, earlier) { @shows(index, earlier) }
+    }
+
+    @add_tile(tile, band.fingerprints[i])
+  }
 }
 
 inline fn Sorted.add_tile(edit self, tile: Tile, fingerprint: Fingerprint) {
-  // A fill or a copy changes no pixel.
-  tested claim @view((old @layout).choices.size).shows(tile)
+  proved require examine.is_fair(fingerprint.look, tile)
+  claim @layout.choices.size == (old @layout).choices.size + 1
+  claim @shows((old @layout).choices.size, tile)
+  claim every index: Int, earlier: Tile {
+    if (old self).shows(index, earlier) { @shows(index, earlier) }
+  }
 
   if fingerprint.look is :flat { return @push(:flat(tile[0]), 0) }
   source = @first_seen.get_or_insert(fingerprint, @layout.choices.size)
