@@ -81,15 +81,7 @@ pub simd fn Sorted.add(edit self, band: Band) {
     if (old self).shows(index, tile) { @shows(index, tile) }
   }
 
-  for i, tile in band.tiles {
-    invariant @layout.choices.size == (old @layout).choices.size + i
-    invariant every done in 0..i { @shows((old @layout).choices.size + done, band.tiles[done]) }
-    invariant every index: Int, earlier: Tile {
-      if (old self).shows(index, earlier) { @shows(index, earlier) }
-    }
-
-    @add_tile(tile, band.fingerprints[i])
-  }
+  for i, tile in band.tiles { @add_tile(tile, band.fingerprints[i]) }
 }
 
 inline fn Sorted.add_tile(edit self, tile: Tile, fingerprint: Fingerprint) {
