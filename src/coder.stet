@@ -105,8 +105,9 @@ pub type Decision = u16
 
 pub const clear_bit = 0
 pub const set_bit = 1
-pub const plus_sign = 2  // A sign leaves its odds as they are, so they must be even.
-pub const minus_sign = 3
+
+// A minus sign is one more. A sign leaves its odds as they are, so they must be even.
+pub const plus_sign = 2
 
 pub type OddsTable = [Odds; 1 << 14]
 
