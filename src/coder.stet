@@ -5,8 +5,6 @@
 // Decoder ignores it and returns the one that was written. So such a function must only act on what
 // the coder has returned.
 
-import hint
-
 // A packed file doesn't follow the format.
 pub data Damaged {}
 
@@ -118,7 +116,6 @@ const decisions_at_once = 255
 
 // Codes bits that are hard to predict, without branching on them.
 pub simd fn Encoder.code_all(edit self, edit table: OddsTable, decisions: [Decision]) {
-  hint.no_inline()
   var bytes = [u8(0); 4 * decisions_at_once]
   for part in decisions.chunks(decisions_at_once) {
     size = @interval.code_part(edit table, part, edit bytes)
@@ -133,7 +130,6 @@ simd fn Interval.code_part(
   decisions: [Decision],
   edit bytes: [u8],
 ) -> Size {
-  hint.no_inline()
   var low = u64(@low), span = u64(@span), size: Size = 0
   for decision in decisions {
     odds = table[decision / 4]
@@ -143,7 +139,6 @@ simd fn Interval.code_part(
     is_set = decision % 2 == 1
     (low, span) = (if is_set { low } else { clear_low }, if is_set { split } else { clear_span })
     while (low ^ (low +% span)) < (1 << 24) {
-      hint.cold_path()
       bytes[size] = u8.wrap(low >> 24)
       size += 1
       (low, span) = (u64(u32.wrap(low <<% 8)), (span <<% 8) | 0xff)
@@ -179,7 +174,6 @@ pub Encoder is Coder {
 
 inline fn Encoder.flush(edit self) {
   while @interval.has_final_byte() {
-    hint.cold_path()
     @out.push(u8(@interval.low >> 24))
     @interval.shift()
   }
@@ -237,7 +231,6 @@ pub Decoder is Coder {
 
 inline fn Decoder.refill(edit self) {
   while @interval.has_final_byte() {
-    hint.cold_path()
     @offset = (@offset <<% 8) | u32(@stream.get(@position) else 0)
     @position += 1
     @interval.shift()

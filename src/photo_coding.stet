@@ -2,7 +2,6 @@
 //
 // A block has the change in its average, how many levels of detail come before the trailing zeros,
 // and then those levels. photo_encoding.stet writes that, and this module reads it.
-import hint
 import ./coder { Damaged, Decoder, NumberModel, Odds, even_odds }
 import ./picture { Tile }
 import ./transform { ColorWaves, Position, Waves, max_coefficient }
@@ -74,7 +73,6 @@ type PlaneModel {
 
 simd fn PlaneModel.decode(edit self, edit shared: Decoder, steps: Steps, edit waves: Waves)
     fails Damaged {
-  hint.no_inline()
   var decoder = shared  // A local copy stays in registers.
   change = @average_change.code(edit decoder, 0)
   if change != 0 {

@@ -1,6 +1,5 @@
 // Writes what photo_coding.stet reads. The bits are close to random, so a branch on each would
 // often be mispredicted. Instead they're listed with the help of tables, and then coded together.
-import hint
 import masks
 import ./coder { Decision, Encoder, OddsTable, clear_bit, even_odds, plus_sign, set_bit }
 import ./photo_coding { Plane, Quality, Steps, blueness, brightness, busyness, opacity, redness }
@@ -120,7 +119,6 @@ pub simd fn encode_up_to(spectra: [Spectrum], quality: Quality, enough: Int) -> 
 type DecisionList = [Decision; list_size]
 
 simd fn Lister.add_block(edit self, edit list: DecisionList, plane: Plane, block: Block) {
-  hint.no_inline()
   first = plane * plane_slots
   average = i16((i32(block[0]) + i32(@steps.average / 2)).floor_div(i32(@steps.average)))
   change = Int(average) - replace(edit @last_averages[plane], average)
@@ -168,7 +166,6 @@ simd fn Lister.add_block(edit self, edit list: DecisionList, plane: Plane, block
 
       end += spelling[15]
     } else {
-      hint.cold_path()
       for k, decision in decisions_for_level(Int(levels[i]) / 8 - spelled_size, busy) {
         list[end] = decision + level_offsets[plane * block_area + i][min(k, 1)]
         end += 1
@@ -195,7 +192,6 @@ inline fn add_number(edit list: DecisionList, at: Size, first: Slot, number: Siz
     edit out = list[at..at + 16]
     for k in 0..16 { out[k] = number_spellings[number][k] +% u16(4 * first) }
   } else {
-    hint.cold_path()
     for k, decision in decisions_for(number) { list[at + k] = decision + u16(4 * first) }
   }
 

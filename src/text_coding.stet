@@ -3,7 +3,6 @@
 // A color joins its tile's palette where it first appears. Since letters recur, most pixels are
 // what followed the same neighbors last time, and those take a fraction of a bit. Only the others
 // name a place in the palette, or spell out a new color.
-import hint
 import masks
 import ./coder { ByteModel, Coder, Damaged, Decoder, Encoder, NumberModel, Odds, even_odds }
 import ./picture { Color, Tile, View, alpha, blue, green, red, rgba, tile_area, tile_side }
@@ -252,7 +251,6 @@ inline fn slot_of(hash: u32) -> Int { Int(hash >> (32 - guess_bits)) }
 // Codes any pixel, where the rows' own loops only code those that are as expected.
 simd fn Model.code_pixel<C: Coder>(edit self, edit coder: C, y: Index, x: Index, hash: u32)
     fails Damaged {
-  hint.no_inline()
   at = row_start(y) + x
   (pixel, left, above) = (@patch[at], @patch[at - 1], @patch[at - patch_width])
   guess = @wide_guesses[slot_of(hash)]
@@ -306,7 +304,6 @@ inline fn Model.code_surprise(
 
 simd fn Model.code_by_palette<C: Coder>(edit self, edit coder: C, y: Index, x: Index) -> Color
     fails Damaged {
-  hint.no_inline()
   (pixel, left) = (@patch[row_start(y) + x], @patch[row_start(y) + x - 1])
   @palette.note_changes(@patch, y, x)
   @palette.catch_up(@patch)
@@ -373,7 +370,7 @@ inline fn Palette.catch_up(edit self, patch: Patch) {
       var difference =
         entry ^ replace(edit @seen[Int((color *% 0x9e37_79b1) >> (32 - seen_bits))], entry)
       if difference -% 1 < 0xffff_ffff {
-        hint.cold_path()  // Another of this tile's colors was in the slot.
+        // Another of this tile's colors was in the slot.
         difference = u64(not @colors[..size].has(color))
       }
 

@@ -2,7 +2,6 @@
 // by 8, and blueness and redness at half the resolution, in one block each.
 //
 // The sums are added in one fixed order, since another would round differently and change files.
-import hint
 import math { pi }
 import ./picture { Color, Tile, alpha, tile_side }
 
@@ -142,7 +141,6 @@ simd fn opacity_of(tile: Tile) -> Box<[Block; 4]> {
 }
 
 simd fn block_of(samples: Matrix) -> Block {
-  hint.no_inline()
   frequencies = product(cosines, product(samples, cosines_transposed))
   var eighths = [i16(0); block_area], block = copy eighths
   for y in 0..block_side {

@@ -1,4 +1,3 @@
-import arrays
 import ./picture { tile_area }
 import ./plain/transform as plain
 import ./samples { gray, noise, photograph, worst_error }
@@ -9,13 +8,17 @@ fn waves_of(block: Block) -> Waves {
   waves
 }
 
+fn waves_of_each<n>(blocks: [Block; n]) -> [Waves; n] {
+  var waves = [Waves.new(); n]
+  for i, block in blocks { waves[i] = waves_of(block) }
+  waves
+}
+
 fn tile_of(spectrum: Spectrum) -> Tile {
   [a, b, c, d] = spectrum.brightness
   var tile: Tile = [0; tile_area]
-  paint(arrays.map([a, b, c, d, spectrum.blueness, spectrum.redness], waves_of), edit tile)
-  if spectrum.opacity is some(blocks) {
-    paint_opacity(arrays.map(blocks.value, waves_of), edit tile)
-  }
+  paint(waves_of_each([a, b, c, d, spectrum.blueness, spectrum.redness]), edit tile)
+  if spectrum.opacity is some(blocks) { paint_opacity(waves_of_each(blocks.value), edit tile) }
 
   tile
 }

@@ -1,7 +1,6 @@
 // Compresses filtered rows to a piece of a deflate stream. The PNGs that we write are only for
 // looking at, so this favors speed: it works on words of four bytes, and tries one match at each,
 // from the same row.
-import hint
 import masks
 import ./codebook { Bits, Codebook, max_distance_words, max_match_words }
 import ./zlib
@@ -89,7 +88,6 @@ simd fn Writer.put_words(
 ) {
   require 4 * words + line_size <= row.size
 
-  hint.no_inline()
   var writer = self, at: Size = 0, previous = u32(1)
   while at < words {
     if noisy[at / line_words] and at % line_words == 0 and at + line_words <= words {

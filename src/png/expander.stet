@@ -1,5 +1,4 @@
 // The second half of decompressing: copies literals and matches to the output, a stretch at a time.
-import hint
 import ./huffman { Corrupt }
 import ./scanner { Batch, Value }
 import ./zlib
@@ -100,7 +99,6 @@ simd fn expand_short(
   edit out: [u8],
   start: Size,
 ) -> (Size, Size, Size) {
-  hint.no_inline()
   var at = start, literal = literals_done, value = values_done
   (last_at, last_literal, last_value) = (out.size - spare_room, literals.size - 32, values.size - 2)
   while value <= last_value and at <= last_at and literal <= last_literal {

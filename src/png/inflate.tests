@@ -1,4 +1,3 @@
-import arrays
 import codec
 import ../plain/png/inflate as plain
 import ./chunks
@@ -85,7 +84,8 @@ test "the search finds each landmark, and two scans together give what each give
   expect tasks.size > 10
   for i in 1..tasks.size {
     pair = [tasks[i - 1], tasks[i]]
-    expect scanner.scan_both(stream, pair) == arrays.map(pair, task => scanner.scan(stream, task))
+    expect scanner.scan_both(stream, pair)
+      == [scanner.scan(stream, pair[0]), scanner.scan(stream, pair[1])]
   }
 }
 

@@ -1,6 +1,5 @@
 // The first half of decompressing: turns a deflate stream's bits into literals and matches. That
 // needs none of the earlier output, so it can start at any block.
-import hint
 import masks
 import ./huffman { Code, Codes, Corrupt, Entry, Mask, literal_mask }
 import ./zlib
@@ -287,14 +286,12 @@ inline fn Progress.has_room(self, stream: [u8]) -> Bool {
 }
 
 simd fn run_one(stream: [u8], edit lane: Lane) {
-  hint.no_inline()
   var done = lane.progress()
   while done.has_room(stream) and lane.take_three_symbols(stream, edit done) {}
   lane.keep(done)
 }
 
 simd fn run_both(stream: [u8], edit first: Lane, edit second: Lane) {
-  hint.no_inline()
   var a = first.progress(), b = second.progress()
   while a.has_room(stream)
     and first.take_three_symbols(stream, edit a)

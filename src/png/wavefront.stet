@@ -2,7 +2,6 @@
 //
 // A pixel is predicted from those to its left and above. So each row gets a lane of a vector, and
 // runs one pixel behind the row above it.
-import hint
 import masks
 import ../picture { Color, LineBytes, Tile, colors_of, tile_side }
 
@@ -180,7 +179,6 @@ simd fn Front.advance<step, averages>(
   require above.size <= segment, scratch.size == tile_side * scratch_width
   require 15 * stride + step * above.size + 16 * step + 16 <= bytes.size
 
-  hint.no_inline()
   var pixels = @pixels, corners = @corners
   for pass in 0..above.size / 4 {
     var quads = [[u8(0); 64]; 4]
