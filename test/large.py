@@ -1,62 +1,22 @@
 #!/usr/bin/env python3
 """Runs a 4K screenshot and some extreme shapes through the built program, and checks every tile."""
-import math
 import os
-import random
 import re
-import subprocess
 import sys
-import time
+import zlib
 
 sys.dont_write_bytecode = True
 import pngs
-
-rng = random.Random(1)
-
-
-def gray(level):
-    return bytes([level, level, level, 255])
-
-
-def text_rows(width, height):
-    """Lines of made-up letters, 9 by 19 pixels, with smoothed strokes on white."""
-    def stroke():
-        return b"".join(gray(rng.choice([255, 0, rng.randrange(256)])) for _ in range(6))
-
-    letters = [[stroke() + gray(255) * 3 for _ in range(12)] for _ in range(40)]
-    rows = []
-    while len(rows) < height:
-        line = rng.choices(letters, k=width // 9 + 1)
-        rows += [b"".join(letter[y] for letter in line)[: 4 * width] for y in range(12)]
-        rows += [gray(255) * width] * 7
-    return rows[:height]
-
-
-def photo_rows(width, height):
-    """Slanting waves of color, with grain."""
-    def pixel(x):
-        waves = [120 + 100 * math.sin(x / period) + rng.randrange(6) for period in (23, 29, 37)]
-        return bytes([*map(int, waves), 255])
-
-    strips = [b"".join(map(pixel, range(width + height))) for _ in range(32)]
-    return [rng.choice(strips)[4 * y : 4 * (y + width)] for y in range(height)]
-
-
-def run(*arguments, exit_code=0):
-    start = time.monotonic()
-    done = subprocess.run([os.environ["PROGRAM"], *map(str, arguments)], capture_output=True, text=True)
-    print(f"{arguments}: {time.monotonic() - start:.2f} s\n{done.stderr}")
-    assert done.returncode == exit_code
-    return done.stderr
+from screens import gray, photo_rows, rng, run, text_rows
 
 
 def tile_at(rows, x, y):
     return b"".join(row[4 * x : 4 * x + 64] for row in rows[y : y + 16])
 
 
-def check(rows, room):
+def check(rows, room, png=None):
     """Packs with `room` bytes for photographs. Returns the summary and the lossy tiles' mean error."""
-    pngs.write("in.png", rows)
+    pngs.write("in.png", rows, png)
     for name in {"out", "map.png"} & set(os.listdir()):
         os.remove(name)
     before = set(os.listdir())
@@ -86,13 +46,20 @@ def check(rows, room):
     return summary, sum(errors) / max(len(errors), 1)
 
 
+def mixed(rows, step):
+    """The rows as most programs would save them, with a choice of filter for each."""
+    data = pngs.filtered(rows, step, lambda: rng.randrange(5))
+    return pngs.file_of(rows, step, zlib.compress(data, 6))
+
+
 # Text on the left, then a blank strip, and then the same photograph twice.
 text, photo = text_rows(2048, 2160), photo_rows(1536, 1088)
 desktop = [text[y] + gray(40) * 256 + photo[y % 1088] for y in range(2160)]
-summary, error = check(desktop, room=150_000)
-assert "2160 flat" in summary and "6528 photographic" in summary, summary
-assert 0 < error < 3, error
-assert [row[: 4 * 2048] for row in pngs.read("back.png")[0]] == text
+for png in None, mixed(desktop, step=3):
+    summary, error = check(desktop, room=150_000, png=png)
+    assert "2160 flat" in summary and "6528 photographic" in summary, summary
+    assert 0 < error < 3, error
+    assert [row[: 4 * 2048] for row in pngs.read("back.png")[0]] == text
 
 noise = [rng.randbytes(4 * 1000) for _ in range(1000)]
 assert "quality 100 of" in check(noise, room=10**9)[0]
@@ -100,3 +67,8 @@ assert "come back gray" in check(noise, room=0)[0]
 assert "every pixel is exact" in check([gray(7)], room=0)[0]
 check([rng.randbytes(4 * 100_001)], room=100_000)
 check([rng.randbytes(8) for _ in range(100_001)], room=100_000)
+
+# Few colors, so that every pixel has to come back.
+for width, height in (100_001, 3), (2, 100_001):
+    rows = [b"".join(rng.choices([gray(0), gray(90), b"\1\2\3\xff"], k=width)) for _ in range(height)]
+    assert "every pixel is exact" in check(rows, room=0, png=mixed(rows, step=3))[0]

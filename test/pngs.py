@@ -3,18 +3,57 @@ import struct
 import zlib
 
 SIGNATURE = b"\x89PNG\r\n\x1a\n"
+NEGATED = bytes(-byte % 256 for byte in range(256))
 
 
 def chunk(name, body):
     return struct.pack(">I", len(body)) + name + body + struct.pack(">I", zlib.crc32(name + body))
 
 
-def write(path, rows):
-    """Saves rows of RGBA bytes."""
-    header = struct.pack(">IIBBBBB", len(rows[0]) // 4, len(rows), 8, 6, 0, 0, 0)
-    data = zlib.compress(b"".join(b"\0" + row for row in rows), 3)
+def write(path, rows, png=None):
+    """Saves rows of RGBA bytes, in the plainest way unless their PNG is given."""
     with open(path, "wb") as file:
-        file.write(SIGNATURE + chunk(b"IHDR", header) + chunk(b"IDAT", data) + chunk(b"IEND", b""))
+        file.write(png or file_of(rows, 4, zlib.compress(filtered(rows, 4, lambda: 0), 3)))
+
+
+def file_of(rows, step, stream, chunk_size=1 << 30, is_interlaced=False):
+    """`step` is 3 for RGB, and 4 for RGBA."""
+    color_type = {3: 2, 4: 6}[step]
+    header = struct.pack(">IIBBBBB", len(rows[0]) // 4, len(rows), 8, color_type, 0, 0, is_interlaced)
+    parts = [chunk(b"IDAT", stream[at : at + chunk_size]) for at in range(0, len(stream), chunk_size)]
+    return b"".join([SIGNATURE, chunk(b"IHDR", header), *parts, chunk(b"IEND", b"")])
+
+
+def paeth(left, up, corner):
+    from_left, from_up, from_corner = abs(up - corner), abs(left - corner), abs(left + up - 2 * corner)
+    return left if from_up >= from_left <= from_corner else up if from_up <= from_corner else corner
+
+
+def filtered(rows, step, next_filter):
+    """Turns rows of RGBA bytes into what a PNG compresses. A `step` of 3 drops their alpha."""
+    lines, up = [], bytes(len(rows[0]) // 4 * step)
+    for row in map(bytearray, rows):
+        if step == 3:
+            del row[3::4]
+        kind, left, corner = next_filter(), bytes(step) + row[:-step], bytes(step) + up[:-step]
+        if kind == 3:
+            guess = bytes([(a + b) // 2 for a, b in zip(left, up)])
+        elif kind == 4:
+            guess = bytes(map(paeth, left, up, corner))
+        else:
+            guess = [bytes(len(row)), left, up][kind]
+        lines.append(bytes([kind]) + added(row, guess.translate(NEGATED)))
+        up = row
+    return b"".join(lines)
+
+
+def interlaced(rows, step, next_filter):
+    """The same as `filtered`, in Adam7's passes."""
+    passes = (0, 0, 8, 8), (4, 0, 8, 8), (0, 4, 4, 8), (2, 0, 4, 4), (0, 2, 2, 4), (1, 0, 2, 2), (0, 1, 1, 2)
+    return b"".join(
+        filtered([memoryview(row).cast("I")[x::across].tobytes() for row in rows[y::down]], step, next_filter)
+        for x, y, across, down in passes
+    )
 
 
 def added(a, b):
