@@ -2,6 +2,7 @@
 import cli
 import cores
 import file_changes
+import file_details
 import io
 import parallel
 import settings
@@ -35,6 +36,12 @@ table Outcome  | exit_code: u8 {
 
 data Failure { outcome: Outcome, message: Text }
 
+// Only these two write files, and each says that it leaves its input alone.
+claim never uses files except [files.read, pack_file, unpack_file]
+
+// The file system has said that two paths don't lead to the same file.
+spec fn are_apart(a: Path, b: Path) -> Bool { io.is_same_file(a, b) returned false }
+
 fn main() -> u8 {
   cores.use_huge_pages()  // A run is so short that page faults are a good part of it.
   command = cli.read<Command>("sharpshot") catch e { return cli.report(e) }
@@ -61,6 +68,9 @@ fn pack_file(screenshot: cli.File, output: cli.File, map: cli.File, limit: Int) 
   // Nothing is written unless the screenshot was packed.
   claim before io.save(_, _) { pack_and_draw returned _ }
   claim never uses files except [files.read, io.save]
+
+  // The screenshot is never overwritten.
+  claim before io.save(path, _) { are_apart(screenshot.path(), path) }
 
   // The first file that's saved is the packed one.
   claim before io.save(_, bytes) { io.save.calls.size > 0 or bytes.size <= limit }
@@ -97,6 +107,17 @@ fn sort_tiles(take file: List<u8>) -> Sorted {
 }
 
 fn unpack_file(packed: cli.File, output: cli.File) {
+  // The packed file is never overwritten.
+  claim before io.save(path, _) { are_apart(packed.path(), path) }
+  claim before file_changes.save_by_writer(path, _, _) { are_apart(packed.path(), path) }
+  claim never uses files except [
+    files.read,
+    io.save,
+    file_changes.save_by_writer,
+    file_changes.Writer.add,
+    file_changes.Writer.sync,
+  ]
+
   require_different(packed, output)
   file = read_file(packed)
   contents = packing.open(file) catch problem {
@@ -189,7 +210,14 @@ fn require_different(first: cli.File, second: cli.File) {
 
 // `is_within` sees that two names are the same even if the file doesn't exist yet.
 fn is_same_place(a: Path, b: Path) -> Bool {
-  io.is_same_file(a, b) or (io.is_within(a, b) and io.is_within(b, a))
+  if io.is_same_file(a, b) { return true }
+  (first, second) = (destination_of(a), destination_of(b))
+  io.is_within(first, second) and io.is_within(second, first)
+}
+
+// A save follows a link even if it leads to nothing yet, and `is_within` doesn't.
+fn destination_of(path: Path) -> Path {
+  if io.stat(path) is not none { path } else { file_details.resolve_link(path) }
 }
 
 fn read_file(file: cli.File) -> List<u8> {
