@@ -19,7 +19,6 @@ import ./picture { Grid, Side, Tile }
 import ./sorting { Sorted }
 
 const signature: [u8; 5] = ['S', 'H', 'O', 'T', 1]
-const photo_group_size = photo_tiles.default_group_size
 const frame_size = 18  // the header and the checksum
 
 pub data Packed { file: List<u8>, quality: Quality, exact_size: Size }
@@ -73,19 +72,22 @@ pub type Contents {
   pub readonly layout: Layout,
   pub readonly text_streams: List<TextGroup>,
   pub readonly photo_streams: List<[u8]>,
+  photo_group_size: Size,
   photo_count: Size,
   photos_before: List<Size>,  // for each tile
 }
 
-pub fn open(file: [u8]) -> Contents fails Problem {
+// The format's groups of photographs have the default size, and only tests choose another.
+pub fn open(file: [u8], photo_group_size: Size = photo_tiles.default_group_size) -> Contents
+    fails Problem {
   if not file.starts_with(signature) { fail Problem.not_packed }
   if file.size < frame_size { fail Problem.damaged }
   end = file.size - 4
   if file.load_be32(end) != crc.crc32(0, file[..end]) { fail Problem.damaged }
-  read(file[signature.size..end]) catch _ { fail Problem.damaged }
+  read(file[signature.size..end], photo_group_size) catch _ { fail Problem.damaged }
 }
 
-fn read(bytes: [u8]) -> Contents {
+fn read(bytes: [u8], photo_group_size: Size) -> Contents {
   var input = cursor.new(bytes)
   width = Side.of(input.be32()) else fail Damaged {}
   height = Side.of(input.be32()) else fail Damaged {}
@@ -98,22 +100,31 @@ fn read(bytes: [u8]) -> Contents {
     photo_count += Int(choice is :photo)
   }
 
-  photo_streams = photo_tiles.read(edit input, photo_count, quality)
+  photo_streams = photo_tiles.read(edit input, photo_count, quality, photo_group_size)
   if not input.is_at_end() { fail Damaged {} }
-  Contents { grid, quality, layout, text_streams, photo_streams, photo_count, photos_before }
+  Contents {
+    grid,
+    quality,
+    layout,
+    text_streams,
+    photo_streams,
+    photo_group_size,
+    photo_count,
+    photos_before,
+  }
 }
 
 // The group of photographs that has a tile's pixels, if any does.
 pub inline fn Contents.photo_group_of(self, index: Size) -> Size? {
   if @quality == 0 or @layout.is_exact(index) { return none }
-  @photos_before[@layout.original(index)] / photo_group_size
+  @photos_before[@layout.original(index)] / @photo_group_size
 }
 
 pub inline fn Contents.place_in_group(self, index: Size) -> Size {
-  @photos_before[@layout.original(index)] % photo_group_size
+  @photos_before[@layout.original(index)] % @photo_group_size
 }
 
 pub fn Contents.decode_photos(self, group: Size) -> List<Tile> fails Damaged {
-  count = min(@photo_count - group * photo_group_size, photo_group_size)
+  count = min(@photo_count - group * @photo_group_size, @photo_group_size)
   photo_tiles.decode_group(@photo_streams[group], count, @quality)
 }

@@ -1,15 +1,16 @@
 // Pictures for the other tests to work on.
 import cores
+import tasks
 import ./coder { Damaged }
 import ./layout { Layout }
-import ./packing
+import ./packing { Contents }
 import ./picture { Color, Grid, Tile, View, rgba }
 import ./plain/picture as whole { Picture }
 import ./png/pipeline { Sizes }
 import ./png/reader
 import ./png/writer
 import ./sorting { Band, Sorted }
-import ./unpacking { Board, Progress }
+import ./unpacking { Board, Limits, Progress }
 
 pub fn drawn(width: Int, height: Int, color_at: pure fn(Int, Int) -> Color) -> Picture {
   Picture.from_rows(Grid { width, height }, (y, edit row) => {
@@ -69,17 +70,32 @@ fn Collected.all(self) -> List<u8> { @bytes }
 // Unpacks as the command does, and reads the PNG back.
 pub fn unpack(file: [u8], workers: Size = 2) -> Unpacked {
   contents = packing.open(file)
-  with Board = Progress.new(contents, strip_tiles: 4), Output = Collected {} {
+  png = png_of(contents, workers, Limits { strip_tiles: 4 }) catch Damaged(_) {
+    fail packing.Problem.damaged
+  }
+
+  image = read_png(png) catch _ { panic("it writes a valid PNG") }
+  Unpacked { image, layout: contents.layout, quality: contents.quality }
+}
+
+// Each piece of the PNG takes `write_time` to write.
+pub fn png_of(
+  contents: Contents,
+  workers: Size,
+  limits: Limits,
+  write_time: Duration? = none,
+) -> List<u8> {
+  with Board = Progress.new(contents, limits), Output = Collected {} {
     cores.each(1 + workers, core => if core == 0 {
-      unpacking.pass_on(contents, piece => Output.add(piece))
+      unpacking.pass_on(contents, piece => {
+        if write_time is some(time) { _ = tasks.sleep(time) }
+        Output.add(piece)
+      })
     } else {
       unpacking.work(contents, decodes_text: core == 1)
-    }) catch Damaged(_) {
-      fail packing.Problem.damaged
-    }
+    })
 
-    image = read_png(Output.all()) catch _ { panic("it writes a valid PNG") }
-    Unpacked { image, layout: contents.layout, quality: contents.quality }
+    Output.all()
   }
 }
 

@@ -11,13 +11,15 @@ import ./picture { Tile, View, tile_side }
 import ./png/writer { Strip }
 import ./png/zlib { Adler }
 
-// A strip has about this many tiles, unless one band has more.
-const default_strip_tiles = 200
+// Tests make these small.
+pub data Limits {
+  strip_tiles: Size = 200,  // A strip has about this many, unless one band has more.
 
-// These limit how far each stage gets ahead of the next.
-const max_text_tiles_waiting = 2048
-const max_groups_ahead = 5
-const max_strips_waiting = 48
+  // These limit how far each stage gets ahead of the next.
+  max_text_tiles_waiting: Size = 2048,
+  max_groups_ahead: Size = 5,
+  max_strips_waiting: Size = 48,
+} where strip_tiles > 0, max_strips_waiting > 0
 
 // The groups of photographs that a strip shows, and how many groups have begun by its end.
 type Need { groups: List<Size>, groups_so_far: Size }
@@ -29,6 +31,7 @@ type Job =
   | compress(number: Size, text: List<Tile>, photos: Map<Size, Photos>)
 
 pub type Progress {
+  limits: Limits,
   strip_size: Size,
   needs: List<Need>,
   last_uses: List<Size>,  // the last strip that needs each group of photographs
@@ -55,8 +58,8 @@ pub locked port Board = Progress {
 const has_work = tasks.Notify.new()
 const has_strips = tasks.Notify.new()
 
-pub fn Progress.new(contents: Contents, strip_tiles: Size = default_strip_tiles) -> Progress {
-  strip_size = strip_tiles.round_up(contents.grid.columns())
+pub fn Progress.new(contents: Contents, limits: Limits = Limits {}) -> Progress {
+  strip_size = limits.strip_tiles.round_up(contents.grid.columns())
   var needs = List<Need>()
   var last_uses = List<Size>.filled(contents.photo_streams.size, 0)
   var started = 0
@@ -71,15 +74,18 @@ pub fn Progress.new(contents: Contents, strip_tiles: Size = default_strip_tiles)
     needs.push(Need { groups, groups_so_far: started })
   }
 
-  Progress { strip_size, needs, last_uses }
+  Progress { limits, strip_size, needs, last_uses }
 }
 
 fn Progress.tiles_per_strip(self) -> Size { @strip_size }
 
-fn Progress.add_text(edit self, take tiles: List<Tile>) {
+// Returns false if damage has been found, since nothing would take the text away then.
+fn Progress.add_text(edit self, take tiles: List<Tile>) -> Bool {
+  if @is_damaged { return false }
   @text_tiles_waiting += tiles.size
   @text.push_back(tiles)
   has_work.wake_one()
+  true
 }
 
 fn Progress.add_photos(edit self, group: Size, take tiles: Photos) { @photos[group] = tiles }
@@ -100,7 +106,7 @@ type Step = run(Job) | stop
 // Returns none if there's nothing to do yet. The core that decodes text only helps when it's ahead.
 fn Progress.next_step(edit self, is_helping: Bool) -> Step? {
   if @is_damaged or @next_strip == @needs.size { return :stop }
-  if is_helping and @text_tiles_waiting <= max_text_tiles_waiting { return :stop }
+  if is_helping and @text_tiles_waiting <= @limits.max_text_tiles_waiting { return :stop }
   job = if @can_compress() {
     @start_strip()
   } else if @can_decode_photos() {
@@ -116,17 +122,17 @@ fn Progress.next_step(edit self, is_helping: Bool) -> Step? {
 
 fn Progress.can_compress(self) -> Bool {
   not @text.is_empty()
-    and @next_strip < @passed_on + max_strips_waiting
+    and @next_strip < @passed_on + @limits.max_strips_waiting
     and @needs[@next_strip].groups.all(group => @photos.has(group))
 }
 
 fn Progress.can_decode_photos(self) -> Bool {
-  @next_group < min(@needs[@next_strip].groups_so_far + max_groups_ahead, @last_uses.size)
+  @next_group < min(@needs[@next_strip].groups_so_far + @limits.max_groups_ahead, @last_uses.size)
 }
 
 fn Progress.start_strip(edit self) -> Job {
   text = @text.pop_front() else panic("it can be compressed")
-  if @text_tiles_waiting > max_text_tiles_waiting { has_work.wake_all() }
+  if @text_tiles_waiting > @limits.max_text_tiles_waiting { has_work.wake_all() }
   @text_tiles_waiting -= text.size
   var photos = Map<Size, Photos>()
   for group in @needs[@next_strip].groups {
@@ -143,7 +149,7 @@ type Delivery = strips(List<Strip>) | all_done | damaged
 fn Progress.next_strips(edit self) -> Delivery? {
   if @is_damaged { return :damaged }
   if @passed_on == @needs.size { return :all_done }
-  if @next_strip >= @passed_on + max_strips_waiting and @finished.has(@passed_on) {
+  if @next_strip >= @passed_on + @limits.max_strips_waiting and @finished.has(@passed_on) {
     has_work.wake_all()
   }
 
@@ -166,7 +172,7 @@ pub fn work(contents: Contents, decodes_text: Bool) {
         contents.text_streams,
         Board.tiles_per_strip(),
         (take tiles) => {
-          Board.add_text(tiles)
+          if not Board.add_text(tiles) { fail Damaged {} }
           do_jobs(contents, is_helping: true)
         },
       )

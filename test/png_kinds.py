@@ -46,6 +46,9 @@ def packed(png, cores=None):
 expected = packed(None)
 run("unpack", "out", "back.png")
 assert [row[: 4 * 1024] for row in pngs.read("back.png")[0]] == text
+for cores in 1, 2, 3:
+    run("unpack", "out", "again.png", cores=cores)
+    assert Path("again.png").read_bytes() == Path("back.png").read_bytes()
 
 core_counts, chunk_sizes = itertools.cycle([None, 1, 2, None, 3]), itertools.cycle([8192, 1 << 30, 101])
 for step in 3, 4:
