@@ -6,6 +6,10 @@
 - **What if the exact tiles fit, but even the coarsest photographs don't?** The spec only refuses
   when the exact tiles alone are too large. So we write the file at quality 0, where photographs
   take no bytes and come back gray, and the command says so.
+- **How large may a picture be?** The spec sets no limit, but without one a forged file of 100 KB
+  can take gigabytes before it's found to be damaged, and a larger one all the memory there is. So
+  both commands refuse more than 2^22 tiles (32,768 by 32,768 pixels), or a width of more than 2^20
+  pixels, as a bad input. Rules 1 and 5 are about the pictures that can be read.
 - **Which picture format?** The spec names none. Screenshots are PNGs, so we read and write PNG.
 - **How is a file viewed?** The spec says that tiles come back, so there's a second command, `unpack`.
 
@@ -27,4 +31,5 @@
 - Quality 100 isn't exact: a photograph's color is always kept at half the resolution.
 - Existing outputs are replaced, each all at once. The packed file is saved first, so it stays if
   the map then can't be written.
-- An output that is the input, or the other output, is refused before anything is written.
+- An output that is the input, or the other output, is refused before anything is written. That
+  includes a link to it, even if the file doesn't exist yet.

@@ -63,6 +63,7 @@ fn framed(grid: Grid, exact: [u8], photos: Photos) -> List<u8> {
 pub table Problem | message: Str {
   not_packed      | "it isn't a file that this version of sharpshot packed"
   damaged         | "the packed file is damaged"
+  too_large       | "the picture is too large"
 }
 
 // A file whose layout has been decoded, and whose tiles haven't.
@@ -80,11 +81,18 @@ pub type Contents {
 // The format's groups of photographs have the default size, and only tests choose another.
 pub fn open(file: [u8], photo_group_size: Size = photo_tiles.default_group_size) -> Contents
     fails Problem {
+  claim if succeeds { not result.grid.is_too_large() }
+
+  // No memory is taken for the tiles of a picture that's too large.
+  claim before exact_tiles.read(_, grid, _) { not grid.is_too_large() }
+
   if not file.starts_with(signature) { fail Problem.not_packed }
   if file.size < frame_size { fail Problem.damaged }
   end = file.size - 4
   if file.load_be32(end) != crc.crc32(0, file[..end]) { fail Problem.damaged }
-  read(file[signature.size..end], photo_group_size) catch _ { fail Problem.damaged }
+  read(file[signature.size..end], photo_group_size) catch e {
+    fail if e is Problem(problem) { problem } else { :damaged }
+  }
 }
 
 fn read(bytes: [u8], photo_group_size: Size) -> Contents {
@@ -93,6 +101,7 @@ fn read(bytes: [u8], photo_group_size: Size) -> Contents {
   height = Side.of(input.be32()) else fail Damaged {}
   quality = Quality.of(input.u8()) else fail Damaged {}
   grid = Grid { width, height }
+  if grid.is_too_large() { fail Problem.too_large }
   (layout, text_streams) = exact_tiles.read(edit input, grid)
   var photo_count: Size = 0, photos_before = List<Size>.filled(layout.choices.size, 0)
   for index, choice in layout.choices {

@@ -132,3 +132,16 @@ test "damage behind a correct checksum does what it does in the plain version" (
 
   expect pixels_of(unpack(file).image) == pixels_of(expected)
 }
+
+// Zeros decode as black tiles, thousands to a byte.
+fn zeros_file(width: u32, height: u32) -> List<u8> {
+  var file = concat([signature, width.be_bytes(), height.be_bytes(), [0]])
+  cursor.put_length_prefixed(edit file, List.filled(100_000, u8(0)))
+  file.put_be32(crc.crc32(0, file))
+  file
+}
+
+test "a small file that describes a vast picture is refused before it's decoded" {
+  (width, height) = each((32_768, 32_769), (1_048_577, 1), (1, 67_108_865), (2_147_483_647, 9999))
+  expect open(zeros_file(u32(width), u32(height))) fails :too_large
+}

@@ -47,6 +47,13 @@ pub fn Grid.columns(self) -> Size { (@width + tile_side - 1) / tile_side }
 pub fn Grid.rows(self) -> Size { (@height + tile_side - 1) / tile_side }
 pub fn Grid.tile_count(self) -> Size { @columns() * @rows() }
 
+// A few kilobytes can describe a vast picture, so only these limit the memory that a file can ask
+// for. They allow a billion pixels, in rows as long as libpng allows.
+const max_tiles = 1 << 22
+const max_width = 1 << 20
+
+pub fn Grid.is_too_large(self) -> Bool { @tile_count() > max_tiles or @width > max_width }
+
 // The part of a tile that's inside the picture.
 pub data Visible { width: TileSpan = tile_side, height: TileSpan = tile_side }
 

@@ -18,3 +18,10 @@ test "a tile that overhangs the picture repeats its last column and row" {
 
 expect rgba(1, 2, 3, 4) == 0x04030201
 expect [red(0x04030201), green(0x04030201), blue(0x04030201), alpha(0x04030201)] == [1, 2, 3, 4]
+
+test "the largest pictures that are allowed" {
+  (width, height) = each((32_768, 32_768), (1_048_576, 1024), (16, 67_108_864))
+  expect not Grid { width, height }.is_too_large()
+  expect Grid { width: width + 1, height }.is_too_large()
+  expect Grid { width, height: height + 1 }.is_too_large()
+}

@@ -12,6 +12,7 @@ pub table Problem | message: Str {
   not_png         | "it isn't a PNG"
   damaged         | "the PNG is damaged"
   too_deep        | "the PNG has 16 bits a sample, and only 8 can be kept exactly"
+  too_large       | "the picture is too large"
 }
 
 table ColorType | number: u8 | samples: Size {
@@ -51,6 +52,8 @@ data Colors { palette: List<Color> = [], transparent: Color? = none }
 pub type Png { header: Header, colors: Colors, stream: List<u8> }
 
 pub fn open(take file: List<u8>) -> Png fails Problem {
+  claim if succeeds { not result.grid().is_too_large() }
+
   rest = file.strip_prefix(chunks.signature) else fail Problem.not_png
   parts = chunks.split(rest) else fail Problem.damaged
   header = read_header(body_of(parts, "IHDR"))
@@ -74,6 +77,7 @@ pub fn open(take file: List<u8>) -> Png fails Problem {
 
   // Callers may set memory aside for the picture, so the stream has to be able to fill it.
   _ = inflate.start(png.stream, png.inflated_size()) catch _ { fail Problem.damaged }
+  if header.grid.is_too_large() { fail Problem.too_large }
   png
 }
 

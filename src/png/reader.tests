@@ -79,6 +79,10 @@ test "a size that the data can't fill is refused before memory is taken for it" 
   expect read_png(png_of(header_of(side, side, 8, 6), [0, 1])) fails :damaged
 }
 
+test "a picture that's too large is refused, even if the data could fill it" {
+  expect read_png(png_of(header_of(1_048_577, 1, 1, 0), List.filled(200, u8(0)))) fails :too_large
+}
+
 test "a file that's cut short or has a changed byte is refused" {
   file = png_of(header_of(2, 1, 8, 2), [0, 1, 2, 3, 4, 5, 6])
   for at in 8..file.size {
