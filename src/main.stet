@@ -12,7 +12,7 @@ import ./coder { Damaged }
 import ./layout { Choice }
 import ./packing { Contents, OverLimit, Packed }
 import ./png/reader
-import ./sorting { Band, Sorted }
+import ./sorting { Sorted, Sorter }
 import ./unpacking { Board, Progress }
 
 // Packs a screenshot under a byte limit, keeping its text exact.
@@ -78,7 +78,7 @@ fn pack_file(screenshot: cli.File, output: cli.File, map: cli.File, limit: Int) 
   require_different(screenshot, output)
   require_different(screenshot, map)
   require_different(output, map)
-  sorted = sort_tiles(read_file(screenshot)) catch reader.Problem(problem) {
+  sorted: Sorted = sort_tiles(read_file(screenshot)) catch reader.Problem(problem) {
     fail bad_input("{screenshot.text()}: {problem.message}")
   }
 
@@ -96,14 +96,18 @@ fn pack_and_draw(sorted: Sorted, limit: Int) -> (Packed, List<u8>) fails OverLim
   parallel.both_complete(() => packing.pack(sorted, limit), () => choice_map.draw(sorted))
 }
 
-fn sort_tiles(take file: List<u8>) -> Sorted {
+fn sort_tiles(take file: List<u8>) -> Sorter {
+  // There's one choice for each tile of the grid, and it's faithful to the tile in that place.
+  claim if succeeds {
+    result.layout.choices.size == result.tiles.size == result.grid.tile_count()
+      and every index, choice in result.layout.choices {
+        sorting.is_faithful(choice, index, result.tiles)
+      }
+  }
+
   png = reader.open(file)
-  grid = png.grid()
-  png.read(
-    Sorted.new(grid),
-    (first, take tiles) => Band.of(grid, first, tiles),
-    (edit sorted, take band) => sorted.add(band),
-  )
+  sorter = Sorter.new(png.grid())
+  png.read(sorter)
 }
 
 fn unpack_file(packed: cli.File, output: cli.File) {

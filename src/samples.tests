@@ -6,10 +6,11 @@ import ./layout { Layout }
 import ./packing { Contents }
 import ./picture { Color, Grid, Tile, View, rgba }
 import ./plain/picture as whole { Picture }
+import ./png/collector { Collector, Part }
 import ./png/pipeline { Sizes }
 import ./png/reader
 import ./png/writer
-import ./sorting { Band, Sorted }
+import ./sorting { Sorted, Sorter }
 import ./unpacking { Board, Limits, Progress }
 
 pub fn drawn(width: Int, height: Int, color_at: pure fn(Int, Int) -> Color) -> Picture {
@@ -26,24 +27,37 @@ pub fn pixels_of(image: Picture) -> List<Color> {
 }
 
 pub fn sort_tiles(image: Picture) -> Sorted {
-  var sorted = Sorted.new(image.grid)
+  var sorter = Sorter.new(image.grid)
   for band in image.tiles.chunks(image.grid.columns()) {
-    sorted.add(Band.of(image.grid, sorted.layout.choices.size, band.list()))
+    sorter.add(Sorter.prepare(image.grid, sorter.count(), band.list()))
   }
 
-  sorted
+  sorter
+}
+
+// Collects tiles as they are.
+pub data Tiles { grid: Grid, all: List<Tile> = [] }
+pub data Numbered { first: Size, tiles: List<Tile> }
+
+pub Numbered is Part {
+  fn first(self) -> Size { @first }
+  fn count(self) -> Size { @tiles.size }
+}
+
+pub Tiles is Collector {
+  fn prepare(_grid: Grid, first: Size, take tiles: List<Tile>) -> Numbered {
+    Numbered { first, tiles }
+  }
+
+  fn count(self) -> Size { @all.size }
+  fn wanted(self) -> Size { @grid.tile_count() }
+  fn add(edit self, take part: Numbered) { @all.extend(part.tiles) }
 }
 
 pub fn read_png(file: [u8], sizes: Sizes = Sizes {}) -> Picture {
   png = reader.open(file.list())
   grid = png.grid()
-  tiles = png.read(
-    List<Tile>(),
-    (_, take tiles) => tiles,
-    (edit all, take tiles) => all.append(tiles),
-    sizes,
-  )
-  Picture { grid, tiles }
+  Picture { grid, tiles: png.read(Tiles { grid }, sizes).all }
 }
 
 pub fn write_png(image: Picture) -> List<u8> {

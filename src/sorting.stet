@@ -3,51 +3,76 @@
 import ./examine { Look }
 import ./layout { Choice, Layout }
 import ./picture { Grid, Tile, View, tile_area }
+import ./png/collector { Collector, Part }
 
 // Tiles with the same fingerprint are very likely the same.
 data Fingerprint { look: Look, hash: u64 }
 
-// Some tiles that have been examined. Any core can do that, in any order.
-pub type Band { pub readonly tiles: List<Tile>, fingerprints: List<Fingerprint> }
-  where fingerprints.size == tiles.size
+// Some tiles that have been examined. Any core can do that, in any order. `first` is the number of
+// the first.
+pub type Band {
+  pub readonly first: Size,
+  pub readonly tiles: List<Tile>,
+  fingerprints: List<Fingerprint>,
+} where fingerprints.size == tiles.size
   claim every i, tile in @tiles { examine.is_fair(@fingerprints[i].look, tile) }
 
-// `first` is the number of the first tile.
-pub fn Band.of(grid: Grid, first: Size, take tiles: List<Tile>) -> Band {
-  claim result.tiles == old tiles
-
-  fingerprints = List.filled_by(tiles.size, i => {
-    look = examine.look_of(tiles[i], grid.visible(first + i))
-    Fingerprint { look, hash: if look is :flat { 0 } else { hash_of(tiles[i]) } }
-  })
-
-  Band { tiles, fingerprints }
+pub Band is Part {
+  fn first(self) -> Size { @first }
+  fn count(self) -> Size { @tiles.size }
 }
 
-pub type Sorted {
+// A picture that's being sorted. `tiles` are all that it has been given, for claims to speak of.
+pub type Sorter {
   pub readonly grid: Grid,
+  pub readonly tiles: ProofOnly<List<Tile>> = proof_only([]),
   pub readonly layout: Layout = Layout.new(),
   pub readonly text: List<Tile> = [],
   pub readonly photos: List<Tile> = [],
   places: List<Size> = [],  // where each text or photographic tile is in its list
   first_seen: Map<Fingerprint, Size> = Map(),
 }
-  claim @places.size == @layout.choices.size
+  claim @places.size == @layout.choices.size == @tiles.size
+  claim every index, choice in @layout.choices { is_faithful(choice, index, @tiles) }
+  claim every index, choice in @layout.choices {
+    if choice is :text { @text.get(@places[index]) == @tiles[index] }
+  }
+  claim every index, choice in @layout.choices {
+    if choice is :photo { @photos.get(@places[index]) == @tiles[index] }
+  }
 
   // A tile with few colors is never given up as a photograph.
   claim every tile in @photos { examine.has_many_colors(tile) }
 
-pub fn Sorted.new(grid: Grid) -> Sorted {
-  var sorted = Sorted { grid }
+// A whole picture, with one choice for each tile of its grid.
+pub type Sorted = Sorter where it.layout.choices.size == it.grid.tile_count()
+
+// A fill or a copy changes no pixel, and a tile with few colors is never given up as a photograph.
+// Nor is it a copy of one, since it would then have the same pixels.
+pub spec fn is_faithful(choice: Choice, index: Int, tiles: [Tile]) -> Bool {
+  0 <= index < tiles.size and match choice {
+    :flat(color) => every pixel in tiles[index] { pixel == color }
+    :text => true
+    :repeated(source) => source < index and tiles[source] == tiles[index]
+    :photo => examine.has_many_colors(tiles[index])
+  }
+}
+
+pub fn Sorter.new(grid: Grid) -> Sorter {
+  claim result.grid == grid and result.tiles.is_empty()
+
+  var sorter = Sorter { grid }
 
   // Room that isn't used takes no memory, and lists that grew would be copied.
-  sorted.text.reserve(grid.tile_count())
-  sorted.photos.reserve(grid.tile_count())
-  sorted
+  sorter.text.reserve(grid.tile_count())
+  sorter.photos.reserve(grid.tile_count())
+  sorter
 }
 
 // The pixels that a tile shows.
-pub inline fn Sorted.view(self, index: Size) -> View {
+pub inline fn Sorter.view(self, index: Size) -> View {
+  claim result.shows(@tiles[index])
+
   original = @layout.original(index)
   match @layout.choices[original] {
     :flat(color) => :flat(color)
@@ -57,59 +82,56 @@ pub inline fn Sorted.view(self, index: Size) -> View {
   }
 }
 
-// The tile at `index` has these pixels. So a fill or a copy has changed none.
-spec fn Sorted.shows(self, index: Int, tile: Tile) -> Bool {
-  0 <= index < @layout.choices.size and match @layout.choices[index] {
-    :flat(color) => every pixel in tile { pixel == color }
-    :repeated(source) => @stores(source, tile)
-    :text | :photo => @stores(index, tile)
+pub Sorter is Collector {
+  fn prepare(grid: Grid, first: Size, take tiles: List<Tile>) -> Band {
+    claim result.tiles == old tiles
+
+    fingerprints = List.filled_by(tiles.size, i => {
+      look = examine.look_of(tiles[i], grid.visible(first + i))
+      Fingerprint { look, hash: if look is :flat { 0 } else { hash_of(tiles[i]) } }
+    })
+
+    Band { first, tiles, fingerprints }
+  }
+
+  fn count(self) -> Size { @layout.choices.size }
+  fn wanted(self) -> Size { @grid.tile_count() }
+
+  fn add(edit self, take band: Band) {
+    claim @tiles == old @tiles + band.tiles
+
+    @add_band(band)
   }
 }
 
-spec fn Sorted.stores(self, index: Int, tile: Tile) -> Bool {
-  0 <= index < @layout.choices.size and index < @places.size and match @layout.choices[index] {
-    :text => @places[index] < @text.size and @text[@places[index]] == tile
-    :photo => @places[index] < @photos.size and @photos[@places[index]] == tile
-    :flat(_) | :repeated(_) => false
+simd fn Sorter.add_band(edit self, band: Band) {
+  proved require band.first == @tiles.size
+  claim @tiles == old @tiles + band.tiles and @grid == old @grid
+
+  for i, tile in band.tiles {
+    invariant @tiles == old @tiles + band.tiles[..i]
+
+    @add_tile(tile, band.fingerprints[i])
   }
 }
 
-pub simd fn Sorted.add(edit self, band: Band) {
-  claim @layout.choices.size == (old @layout).choices.size + band.tiles.size
-  claim every i, tile in band.tiles { @shows((old @layout).choices.size + i, tile) }
-  claim every index: Int, tile: Tile {
-    if (old self).shows(index, tile) { @shows(index, tile) }
-  }
-
-  for i, tile in band.tiles { @add_tile(tile, band.fingerprints[i]) }
-}
-
-inline fn Sorted.add_tile(edit self, tile: Tile, fingerprint: Fingerprint) {
+inline fn Sorter.add_tile(edit self, tile: Tile, fingerprint: Fingerprint) {
   proved require examine.is_fair(fingerprint.look, tile)
-  claim @layout.choices.size == (old @layout).choices.size + 1
-  claim @shows((old @layout).choices.size, tile)
-  claim every index: Int, earlier: Tile {
-    if (old self).shows(index, earlier) { @shows(index, earlier) }
-  }
+  claim @tiles == old @tiles + [tile]
 
-  if fingerprint.look is :flat { return @push(:flat(tile[0]), 0) }
-  source = @first_seen.get_or_insert(fingerprint, @layout.choices.size)
-  if @layout.can_copy(source) and @view(source).shows(tile) {
-    @push(:repeated(source), 0)
-  } else if fingerprint.look is :text {
-    @push(:text, @text.size)
-    @text.push(tile)
-  } else {
-    @push(:photo, @photos.size)
-    @photos.push(tile)
-  }
+  choice = @choice_for(tile, fingerprint)
+  @places.push(if choice is :text { @text.size } else { @photos.size })
+  if choice is :text { @text.push(tile) }
+  if choice is :photo { @photos.push(tile) }
+  @layout.push(choice)
+  @tiles = proof_only(@tiles + [tile])
 }
 
-inline fn Sorted.push(edit self, choice: Choice, place: Size) {
-  proved require if choice is :repeated(source) { @layout.can_copy(source) }
-
-  @layout.push(choice)
-  @places.push(place)
+inline fn Sorter.choice_for(edit self, tile: Tile, fingerprint: Fingerprint) -> Choice {
+  if fingerprint.look is :flat { return :flat(tile[0]) }
+  source = @first_seen.get_or_insert(fingerprint, @layout.choices.size)
+  if @layout.can_copy(source) and @view(source).shows(tile) { return :repeated(source) }
+  if fingerprint.look is :text { :text } else { :photo }
 }
 
 simd fn hash_of(tile: Tile) -> u64 {

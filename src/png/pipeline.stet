@@ -6,6 +6,7 @@
 // cache.
 import parallel
 import ../picture { Color, Grid, Tile, tile_area, tile_side }
+import ./collector { Collector, Part }
 import ./expander { Expander }
 import ./huffman { Corrupt }
 import ./inflate
@@ -15,7 +16,8 @@ import ./wavefront { Wavefront }
 import ./zlib { Adler }
 
 // 8-bit RGB or RGBA rows, which aren't interlaced. `step` is the size of a pixel.
-pub data Rows { grid: Grid, step: Size } where 3 <= step <= 4
+// One color may stand for a transparent pixel.
+pub data Rows { grid: Grid, step: Size, transparent: Color? = none } where 3 <= step <= 4
 
 // Tests make these small.
 pub data Sizes { piece: Size = 128 << 10, stretch: Size = 160 << 10 }
@@ -24,23 +26,18 @@ const max_stretches_held = 6
 
 fn Rows.row_size(self) -> Size { 1 + @step * @grid.width }
 
-// Calls `prepare` with each stretch of tiles and the first one's number, and then `add` with those
-// results in order.
-pub fn read<T: Owned, B: Owned>(
-  stream: [u8],
-  rows: Rows,
-  sizes: Sizes,
-  take total: T,
-  prepare: pure fn(Size, take List<Tile>) -> B,
-  add: pure fn(edit T, take B),
-) -> T fails Corrupt {
+// Adds all the picture's tiles to `total`.
+pub fn read<T: Collector>(stream: [u8], rows: Rows, sizes: Sizes, take total: T) -> T
+    fails Corrupt {
+  claim if succeeds { result.count() == result.wanted() }
+
   row_size = rows.row_size()
   start = inflate.start(stream, Size.of(i128(row_size) * rows.grid.height) else fail Corrupt {})
   stretch_height = tile_side * sizes.stretch.ceil_div(tile_side * row_size)
   shape = Shape { rows, stretch_height, stretch_count: rows.grid.height.ceil_div(stretch_height) }
   piece_bits = 8 * sizes.piece
   var done = parallel.work_through(
-    Agenda<T, B> {
+    Agenda<T> {
       count: shape.stretch_count,
       plan: Plan.new(start, sizes.piece),
       expander: Expander.new(),
@@ -49,16 +46,18 @@ pub fn read<T: Owned, B: Owned>(
     },
     at_once: 16,
     next: (edit agenda) => agenda.next_job(stream),
-    run: (take job) => run(job, stream, piece_bits, shape, prepare, add),
+    run: (take job) => run(job, stream, piece_bits, shape),
     finish: (edit agenda, take outcome) => {
       agenda.finish(stream, outcome) catch _ { agenda.is_corrupt = true }
     },
   )
 
-  if done.is_corrupt or done.added < shape.stretch_count { fail Corrupt {} }
+  if done.is_corrupt { fail Corrupt {} }
+  collected = done.total.take() else panic("no job is running")
+  if collected.count() != collected.wanted() { fail Corrupt {} }
   end = done.plan.finished() else panic("it scans until the end")
   if done.sums.checksum() != inflate.checksum_after(stream, end) { fail Corrupt {} }
-  done.total.take() else panic("no job is running")
+  collected
 }
 
 data Shape { rows: Rows, stretch_height: Size, stretch_count: Size }
@@ -68,22 +67,26 @@ fn Shape.height_of(self, number: Size) -> Size {
 }
 
 // A job takes what it works with out of the agenda, and its outcome brings that back.
-type Job<T, B> =
+type Job<T: Collector> =
   | scan(scan_plan.Job)
   | expand(Size, Expander, List<Batch>)
   | unfilter(Size, Wavefront, List<u8>)
   | prepare(Size, List<u8>, List<Tile>)
-  | add(T, B)
+  | add(Turn<T>)
 
-type Outcome<T, B> =
+// The total, and the part that comes next in it.
+type Turn<T: Collector> { total: T, part: T.Prepared }
+  claim @part.first() == @total.count()
+
+type Outcome<T: Collector> =
   | scanned(scan_plan.Outcome)
   | expanded(Expander, List<u8>?)
   | unfiltered(Size, Wavefront, List<u8>, List<Tile>)
-  | prepared(Size, Adler, B)
+  | prepared(Adler, T.Prepared)
   | added(T)
   | corrupt
 
-type Agenda<T: Owned, B: Owned> {
+type Agenda<T: Collector> {
   count: Size,
   plan: Plan,
   expander: Expander?,
@@ -91,19 +94,20 @@ type Agenda<T: Owned, B: Owned> {
   total: T?,
   to_unfilter: Deque<List<u8>> = Deque(),
   to_prepare: Deque<(Size, List<u8>, List<Tile>)> = Deque(),
-  to_add: Map<Size, (Adler, B)> = Map(),
+  to_add: Map<Size, (Adler, T.Prepared)> = Map(),  // by the first tile's number
   expanded: Size = 0,
   unfiltered: Size = 0,
   added: Size = 0,
   sums: Adler = Adler.new(),
   is_corrupt: Bool = false,
 }
+  claim every first, entry in @to_add { entry.1.first() == first }
 
-fn Agenda.next_job(edit self, stream: [u8]) -> Job<T, B>? {
+fn Agenda.next_job(edit self, stream: [u8]) -> Job<T>? {
   if @is_corrupt { return none }
-  if @total is not none and @to_add.swap_remove(@added) is some((sums, band)) {
+  if @total is some(idle) and @to_add.swap_remove(idle.count()) is some((sums, part)) {
     @sums.append(sums)
-    return :add(@total.take() else panic("it's there"), band)
+    return :add(Turn { total: @total.take() else panic("it's there"), part })
   }
 
   if @to_prepare.pop_front() is some((number, bytes, tiles)) {
@@ -127,14 +131,7 @@ fn Agenda.next_job(edit self, stream: [u8]) -> Job<T, B>? {
   :scan(try @plan.next_job(stream))
 }
 
-fn run<T: Owned, B: Owned>(
-  take job: Job<T, B>,
-  stream: [u8],
-  piece_bits: Size,
-  shape: Shape,
-  prepare: pure fn(Size, take List<Tile>) -> B,
-  add: pure fn(edit T, take B),
-) -> Outcome<T, B> {
+fn run<T: Collector>(take job: Job<T>, stream: [u8], piece_bits: Size, shape: Shape) -> Outcome<T> {
   rows = shape.rows
   match take job {
     :scan(scan) => :scanned(scan_plan.run(stream, piece_bits, scan))
@@ -165,17 +162,30 @@ fn run<T: Owned, B: Owned>(
     :prepare(number, bytes, tiles) => {
       sums = Adler.of(bytes[expander.lead..][..shape.height_of(number) * rows.row_size()])
       first = number * shape.stretch_height / tile_side * rows.grid.columns()
-      :prepared(number, sums, prepare(first, tiles))
+      colored = if rows.transparent is some(color) { with_transparent(tiles, color) } else { tiles }
+      :prepared(sums, T.prepare(rows.grid, first, colored))
     }
-    :add(idle, band) => {
+    :add(turn) => {
+      Turn { total: idle, part } = take turn
       var total = idle
-      add(edit total, band)
+      total.add(part)
       :added(total)
     }
   }
 }
 
-fn Agenda.finish(edit self, stream: [u8], take outcome: Outcome<T, B>) {
+simd fn with_transparent(take opaque: List<Tile>, color: Color) -> List<Tile> {
+  var tiles = opaque
+  for edit tile in tiles {
+    for edit pixel in tile {
+      pixel = if pixel == color { color & 0x00ff_ffff } else { pixel }
+    }
+  }
+
+  tiles
+}
+
+fn Agenda.finish(edit self, stream: [u8], take outcome: Outcome<T>) {
   match take outcome {
     :scanned(scanned) => @plan.finish(stream, scanned)
     :expanded(idle, stretch) => {
@@ -187,7 +197,10 @@ fn Agenda.finish(edit self, stream: [u8], take outcome: Outcome<T, B>) {
       (@wavefront, @unfiltered) = (idle, number + 1)
       @to_prepare.push_back((number, bytes, tiles))
     }
-    :prepared(number, sums, band) => @to_add[number] = (sums, band)
+    :prepared(sums, part) => {
+      first = part.first()
+      @to_add[first] = (sums, part)
+    }
     :added(total) => (@total, @added) = (total, @added + 1)
     :corrupt => fail Corrupt {}
   }

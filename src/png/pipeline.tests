@@ -1,6 +1,7 @@
 import random
 import ../plain/png/inflate as plain_inflate
 import ../plain/png/reader as plain
+import ../samples { Tiles }
 import ./chunks
 import ./scanner
 
@@ -15,14 +16,7 @@ fn desktop_stream() -> List<u8> {
 }
 
 fn tiles_of(stream: [u8], rows: Rows, sizes: Sizes) -> List<Tile> {
-  read(
-    stream + [u8(0); scanner.padding],
-    rows,
-    sizes,
-    List<Tile>(),
-    (_, take tiles) => tiles,
-    (edit all, take tiles) => all.append(tiles),
-  )
+  read(stream + [u8(0); scanner.padding], rows, sizes, Tiles { grid: rows.grid }).all
 }
 
 test "pieces may be smaller or larger than the stream's blocks" {
@@ -34,31 +28,24 @@ test "pieces may be smaller or larger than the stream's blocks" {
 test "several jobs may run at once, and finish in any order" (seed: u32, piece: u16) {
   stream = desktop_stream() + [u8(0); scanner.padding]
   shape = Shape { rows: desktop, stretch_height: 16, stretch_count: 10 }
-  var agenda = Agenda<List<Tile>, List<Tile>> {
+  var agenda = Agenda<Tiles> {
     count: 10,
     plan: Plan.new(inflate.start(stream, 1), piece % 3000 + 100),
     expander: Expander.new(),
     wavefront: Wavefront.new(251),
-    total: List<Tile>(),
+    total: Tiles { grid: desktop.grid },
   }
 
-  var rng = random.new(seed), running = List<Job<List<Tile>, List<Tile>>>()
+  var rng = random.new(seed), running = List<Job<Tiles>>()
   loop {
     while running.size < 4 and agenda.next_job(stream) is some(job) { running.push(job) }
     if running.is_empty() { break }
     job = running.swap_remove(rng.below(running.size))
-    outcome = run(
-      job,
-      stream,
-      agenda.plan.piece_bits,
-      shape,
-      (_, take tiles) => tiles,
-      (edit all, take tiles) => all.append(tiles),
-    )
+    outcome = run(job, stream, agenda.plan.piece_bits, shape)
     agenda.finish(stream, outcome)
   }
 
-  expect agenda.total == desktop_tiles and agenda.plan.finished() is not none
+  expect agenda.total?.all == desktop_tiles and agenda.plan.finished() is not none
 }
 
 // Every guess here finds a real block, which is only data in a stored one.

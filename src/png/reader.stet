@@ -2,6 +2,7 @@
 import parallel
 import ../picture { Color, Grid, Side, Tile, rgba }
 import ./chunks { Chunk }
+import ./collector { Collector, Part }
 import ./expander
 import ./filters
 import ./inflate
@@ -88,40 +89,65 @@ fn Png.inflated_size(self) -> Size {
     - expander.lead
 }
 
-// Calls `prepare`, on any core, with some whole bands of tiles and the first tile's number. Then it
-// calls `add` with those results, in order.
-pub fn Png.read<T: Owned, B: Owned>(
-  take self,
-  take total: T,
-  prepare: pure fn(Size, take List<Tile>) -> B,
-  add: pure fn(edit T, take B),
-  sizes: Sizes = Sizes {},
-) -> T fails Problem {
+// Adds all the picture's tiles to `total`, which starts empty.
+pub fn Png.read<T: Collector>(take self, take total: T, sizes: Sizes = Sizes {}) -> T
+    fails Problem {
+  proved require total.count() == 0 and total.wanted() == @grid().tile_count()
+  claim if succeeds { result.count() == result.wanted() }
+
   (header, colors) = (@header, @colors)
   if header.depth == 8 and header.color_type is :rgb | :rgb_alpha and not header.is_interlaced {
-    rows = Rows { grid: header.grid, step: header.color_type.samples }
-    transparent = colors.transparent
-    return pipeline.read(@stream, rows, sizes, total, (first, take tiles) => {
-      prepare(
-        first,
-        if transparent is some(color) { with_transparent(tiles, color) } else { tiles },
-      )
-    }, add) catch _ {
-      fail Problem.damaged
+    rows = Rows {
+      grid: header.grid,
+      step: header.color_type.samples,
+      transparent: colors.transparent,
     }
+
+    return pipeline.read(@stream, rows, sizes, total) catch _ { fail Problem.damaged }
   }
 
   samples = @unfiltered_samples()
-  var sum = total
-  for top in 0..header.grid.rows() by bands_at_once {
-    bands = parallel.filled_by(min(bands_at_once, header.grid.rows() - top), i => {
-      prepare((top + i) * header.grid.columns(), band_of(header, colors, samples, top + i))
-    })
+  var sum = total, top: Size = 0
+  while top < header.grid.rows() {
+    invariant top <= header.grid.rows() and sum.count() == top * header.grid.columns()
+    invariant sum.wanted() == header.grid.tile_count()
 
-    for band in take bands { add(edit sum, band) }
+    count = min(bands_at_once, header.grid.rows() - top)
+    add_bands(edit sum, header, colors, samples, top, count)
+    top += count
   }
 
   sum
+}
+
+fn add_bands<T: Collector>(
+  edit total: T,
+  header: Header,
+  colors: Colors,
+  samples: [u8],
+  top: Size,
+  count: Size,
+) {
+  proved require total.count() == top * header.grid.columns()
+  claim total.wanted() == (old total).wanted()
+  claim if succeeds {
+    total.count() == (old total).count() + count * header.grid.columns()
+  }
+
+  (first, columns) = (total.count(), header.grid.columns())
+  bands = parallel.filled_by(count, i => {
+    T.prepare(header.grid, first + i * columns, band_of(header, colors, samples, top + i))
+  })
+
+  prove every i, band in bands {
+    band.first() == first + i * columns and band.count() == columns
+  }
+
+  for i, band in take bands {
+    invariant total.count() == first + i * columns and total.wanted() == (old total).wanted()
+
+    total.add(band)
+  }
 }
 
 const bands_at_once = 32
@@ -139,6 +165,8 @@ fn Png.unfiltered_samples(self) -> List<u8> {
 }
 
 fn band_of(header: Header, colors: Colors, samples: [u8], number: Size) -> List<Tile> {
+  claim if succeeds { result.size == header.grid.columns() }
+
   stretches = stretches_of(header)
   header.grid.band_from_rows(number, (y, edit row) => {
     for stretch in stretches {
@@ -154,17 +182,6 @@ fn band_of(header: Header, colors: Colors, samples: [u8], number: Size) -> List<
       }
     }
   })
-}
-
-simd fn with_transparent(take opaque: List<Tile>, color: Color) -> List<Tile> {
-  var tiles = opaque
-  for edit tile in tiles {
-    for edit pixel in tile {
-      pixel = if pixel == color { color & 0x00ff_ffff } else { pixel }
-    }
-  }
-
-  tiles
 }
 
 // Joins the bodies of all the chunks that have this name.
