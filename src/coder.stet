@@ -4,6 +4,10 @@
 // whose name begins with `code` takes a value and returns it. An Encoder writes the value, and a
 // Decoder ignores it and returns the one that was written. So such a function must only act on what
 // the coder has returned.
+//
+// Each such function claims that a stream which the coder `follows` reads as the value that it
+// returned. For an Encoder, that's any stream that it could go on to write.
+part format/coder
 
 // A packed file doesn't follow the format.
 pub data Damaged {}
@@ -16,24 +20,85 @@ pub const even_odds: Odds = 1 << 15
 pub trait Coder {
   // Whether the values that it's given are the real ones.
   is_writing(self) -> Bool
+
+  // Whether a stream agrees with all that has been coded, and the place that a reader of it is at.
+  spec follows(self, stream: [u8]) -> Bool
+  spec reading(self, stream: [u8]) -> Reading
+
   code_bit(edit self, edit odds: Odds, bit: Bool) -> Bool
+    claim if @is_writing() { result == bit }
+    claim every stream: List<u8> {
+      if @follows(stream) {
+        (old self).follows(stream)
+          and read_bit(old odds, (old self).reading(stream)) == (result, odds, @reading(stream))
+      }
+    }
 
   // The same, without a branch, for a bit that's hard to predict.
   code_noisy_bit(edit self, edit odds: Odds, bit: Bool) -> Bool
+    claim if @is_writing() { result == bit }
+    claim every stream: List<u8> {
+      if @follows(stream) {
+        (old self).follows(stream)
+          and read_bit(old odds, (old self).reading(stream)) == (result, odds, @reading(stream))
+      }
+    }
+
+  // Whether a run began here.
+  spec allows(self, run: Run) -> Bool
+
   start_run(self) -> Run
+    claim @allows(result)
+    claim every stream: List<u8> { result.reading(@reading(stream)) == @reading(stream) }
+
   end_run(edit self, run: Run)
+    proved require @allows(run)
+    claim every stream: List<u8> {
+      @follows(stream) == ((old self).follows(stream) and run.keeps((old self).reading(stream)))
+        and @reading(stream) == run.reading((old self).reading(stream))
+    }
 
   // Skips to the top `span` of the interval, as clear bits would. It refuses if a byte would be
   // final, or if a decoder's bits aren't all clear.
   take_clear_bits(edit self, span: u32) -> Bool
+    proved require every stream: List<u8> { span <= @reading(stream).high - @reading(stream).low }
+    claim if not result { self == old self }
+    claim every stream: List<u8> {
+      if result and @follows(stream) {
+        (old self).follows(stream) and @reading(stream).is_top_of((old self).reading(stream), span)
+      }
+    }
 }
 
 // A quick way through a run of set bits. These only shrink the span, and it's enough to know the
 // least that it can become before a byte is final, or before a decoder would read a clear bit.
 pub type Run { span: u32, least_span: u32 }
 
+// Where the run has got to, if it began at `start`.
+pub spec fn Run.reading(self, start: Reading) -> Reading {
+  Reading { ..start, high: start.low + @span }
+}
+
+// The stream has a set bit for each that the run has taken.
+pub spec fn Run.keeps(self, start: Reading) -> Bool { start.window <= start.low + @span }
+
+pub spec fn Run.suits(self, start: Reading) -> Bool {
+  start.low >= 0 and @least_span >= (1 << 24) - start.low % (1 << 24)
+}
+
 // Codes a set bit, or else changes nothing and leaves that bit to `code_bit`.
 pub inline fn Run.take_set_bit(edit self, edit odds: Odds) -> Bool {
+  claim if not result { self == old self and odds == old odds }
+  claim if result {
+    @least_span == old @least_span and @least_span <= @span <= old @span
+  }
+
+  claim every start: Reading {
+    if result and @suits(start) and @keeps(start) {
+      read_bit(old odds, (old self).reading(start)) == (true, odds, @reading(start))
+    }
+  }
+
   split = split_of(@span, odds)
   if split < @least_span { return false }
   @span = split
@@ -42,11 +107,21 @@ pub inline fn Run.take_set_bit(edit self, edit odds: Odds) -> Bool {
 }
 
 // A set bit keeps this much of the span, and a clear bit keeps what's above that.
-inline fn split_of(span: u32, odds: Odds) -> u32 { u32((u64(span) * odds) >> 16) }
+inline fn split_of(span: u32, odds: Odds) -> u32 {
+  claim result == Int(span) * odds / 65_536 and (result < span or result == 0)
 
-inline fn raised(odds: Odds) -> Odds { u16(u32(odds) + ((u32(odds) ^ 0xffff) >> 5)) }
+  u32((u64(span) * odds) >> 16)
+}
+
+inline fn raised(odds: Odds) -> Odds {
+  claim result == learned(odds, true)
+
+  u16(u32(odds) + ((u32(odds) ^ 0xffff) >> 5))
+}
 
 inline fn moved(odds: Odds, bit: Bool) -> Odds {
+  claim result == learned(odds, bit)
+
   target = if bit { targets[set_bit] } else { targets[clear_bit] }
   u16.wrap(Int(odds) + ((target - Int(odds)) >> 5))
 }
@@ -55,7 +130,25 @@ inline fn moved(odds: Odds, bit: Bool) -> Odds {
 // `low + span`, which never passes 32 bits. The operators wrap as a range coder's registers do.
 data Interval { low: u32 = 0, span: u32 = 0xffff_ffff }
 
+spec fn Interval.high(self) -> Int { Int(@low) + @span }
+
+// It has no final byte.
+spec fn Interval.is_open(self) -> Bool {
+  @high() < 1 << 32 and @low / (1 << 24) != @high() / (1 << 24)
+}
+
+spec fn Interval.is_side_of(self, whole: Interval, split: u32, bit: Bool) -> Bool {
+  if bit {
+    @low == whole.low and @span == split
+  } else {
+    @low == Int(whole.low) + split + 1 and @high() == whole.high()
+  }
+}
+
 inline fn Interval.narrow(edit self, split: u32, edit odds: Odds, bit: Bool) {
+  proved require split < @span and @high() < 1 << 32
+  claim @is_side_of(old self, split, bit) and odds == learned(old odds, bit)
+
   if bit {
     @span = split
     odds = raised(odds)
@@ -68,15 +161,26 @@ inline fn Interval.narrow(edit self, split: u32, edit odds: Odds, bit: Bool) {
 
 // Narrows the interval without a branch, and returns how far its low end moved.
 inline fn Interval.choose(edit self, split: u32, bit: Bool) -> u32 {
+  proved require split < @span and @high() < 1 << 32
+  claim @is_side_of(old self, split, bit) and result == @low - old @low
+
   skipped = (split +% 1) & (u32(bit) -% 1)
   @span = if bit { split } else { @span +% ~split }
   @low +%= skipped
   skipped
 }
 
-inline fn Interval.has_final_byte(self) -> Bool { (@low ^ (@low +% @span)) < (1 << 24) }
+inline fn Interval.has_final_byte(self) -> Bool {
+  claim if @high() < 1 << 32 { result == not @is_open() }
 
-inline fn Interval.least_open_span(self) -> u32 { (1 << 24) - (@low & 0xff_ffff) }
+  (@low ^ (@low +% @span)) < (1 << 24)
+}
+
+inline fn Interval.least_open_span(self) -> u32 {
+  claim result == (1 << 24) - @low % (1 << 24)
+
+  (1 << 24) - (@low & 0xff_ffff)
+}
 
 inline fn Interval.keep_top(edit self, span: u32) -> Bool {
   top = Interval { low: @low +% (@span -% span), span }
@@ -86,15 +190,43 @@ inline fn Interval.keep_top(edit self, span: u32) -> Bool {
 }
 
 inline fn Interval.shift(edit self) {
+  claim @low == old @low % (1 << 24) * 256 and @span == old @span % (1 << 24) * 256 + 255
+
   @low <<%= 8
   @span = (@span <<% 8) | 0xff
 }
 
 pub type Encoder { interval: Interval = Interval {}, out: List<u8> = [] }
+  claim @interval.is_open()
 
-pub fn Encoder.new() -> Encoder { Encoder {} }
+// The stream begins with what has been written, and goes on with a number in the interval.
+spec fn leads_to(out: [u8], interval: Interval, stream: [u8]) -> Bool {
+  out.size + 4 <= stream.size
+    and stream.starts_with(out)
+    and interval.low <= window_at(stream, out.size) <= interval.high()
+}
 
-pub fn Encoder.finish(take self) -> List<u8> { @out + @interval.low.be_bytes() }
+spec fn reading_after(size: Int, interval: Interval, stream: [u8]) -> Reading {
+  Reading {
+    stream,
+    position: size + 4,
+    low: interval.low,
+    high: interval.high(),
+    window: window_at(stream, size),
+  }
+}
+
+pub fn Encoder.new() -> Encoder {
+  claim every stream: List<u8> { result.reading(stream) == Reading.start(stream) }
+
+  Encoder {}
+}
+
+pub fn Encoder.finish(take self) -> List<u8> {
+  claim @follows(result) and @reading(result).is_at_end()
+
+  @out + @interval.low.be_bytes()
+}
 
 pub fn Encoder.size(self) -> Size { @out.size + 4 }
 
@@ -130,8 +262,13 @@ simd fn Interval.code_part(
   decisions: [Decision],
   edit bytes: [u8],
 ) -> Size {
+  proved require @is_open()
+  claim @is_open()
+
   var low = u64(@low), span = u64(@span), size: Size = 0
   for decision in decisions {
+    invariant low + span < 1 << 32 and low / (1 << 24) != (low + span) / (1 << 24)
+
     odds = table[decision / 4]
     table[decision / 4] = u16.wrap(Int(odds) + ((targets[decision % 4] - Int(odds)) >> 5))
     split = (span *% u64(odds)) >> 16
@@ -139,6 +276,8 @@ simd fn Interval.code_part(
     is_set = decision % 2 == 1
     (low, span) = (if is_set { low } else { clear_low }, if is_set { split } else { clear_span })
     while (low ^ (low +% span)) < (1 << 24) {
+      invariant low + span < 1 << 32
+
       bytes[size] = u8.wrap(low >> 24)
       size += 1
       (low, span) = (u64(u32.wrap(low <<% 8)), (span <<% 8) | 0xff)
@@ -150,6 +289,13 @@ simd fn Interval.code_part(
 }
 
 pub Encoder is Coder {
+  spec fn follows(self, stream: [u8]) -> Bool { leads_to(@out, @interval, stream) }
+  spec fn reading(self, stream: [u8]) -> Reading { reading_after(@out.size, @interval, stream) }
+
+  spec fn allows(self, run: Run) -> Bool {
+    @interval.least_open_span() <= run.least_span <= run.span <= @interval.span
+  }
+
   inline fn is_writing(self) -> Bool { true }
   inline fn take_clear_bits(edit self, span: u32) -> Bool { @interval.keep_top(span) }
   inline fn end_run(edit self, run: Run) { @interval.span = run.span }
@@ -160,30 +306,62 @@ pub Encoder is Coder {
 
   inline fn code_bit(edit self, edit odds: Odds, bit: Bool) -> Bool {
     @interval.narrow(split_of(@interval.span, odds), edit odds, bit)
-    @flush()
+    @interval.flush(edit @out)
     bit
   }
 
   inline fn code_noisy_bit(edit self, edit odds: Odds, bit: Bool) -> Bool {
     _ = @interval.choose(split_of(@interval.span, odds), bit)
     odds = moved(odds, bit)
-    @flush()
+    @interval.flush(edit @out)
     bit
   }
 }
 
-inline fn Encoder.flush(edit self) {
-  while @interval.has_final_byte() {
-    @out.push(u8(@interval.low >> 24))
-    @interval.shift()
+inline fn Interval.flush(edit self, edit out: List<u8>) {
+  proved require @high() < 1 << 32
+  claim @is_open()
+  claim every stream: List<u8> {
+    if leads_to(out, self, stream) {
+      leads_to(old out, old self, stream)
+        and reading_after(old out.size, old self, stream).settled()
+          == reading_after(out.size, self, stream)
+    }
+  }
+
+  while @has_final_byte() {
+    invariant @high() < 1 << 32
+    invariant every stream: List<u8> {
+      if leads_to(out, self, stream) {
+        leads_to(old out, old self, stream)
+          and reading_after(old out.size, old self, stream).settled()
+            == reading_after(out.size, self, stream).settled()
+      }
+    }
+
+    out.push(u8(@low >> 24))
+    @shift()
   }
 }
 
 // It reads zeros past the end, so that single bits can't fail. Callers check after each tile.
 // `offset` is how far into the interval the stream's number lies.
 pub type Decoder { interval: Interval = Interval {}, stream: [u8], position: Size, offset: u32 }
+  claim @interval.is_open() and @offset <= @interval.span
+
+spec fn reading_at(stream: [u8], position: Int, interval: Interval, offset: Int) -> Reading {
+  Reading {
+    stream,
+    position,
+    low: interval.low,
+    high: interval.high(),
+    window: interval.low + offset,
+  }
+}
 
 pub fn Decoder.new(stream: [u8]) -> Decoder {
+  claim result.follows(stream) and result.reading(stream) == Reading.start(stream)
+
   Decoder { stream, position: 4, offset: stream.be32(0) else 0 }
 }
 
@@ -196,6 +374,16 @@ pub fn Decoder.check_at_end(self) {
 }
 
 pub Decoder is Coder {
+  spec fn follows(self, stream: [u8]) -> Bool { stream == @stream }
+
+  spec fn reading(self, stream: [u8]) -> Reading {
+    reading_at(stream, @position, @interval, @offset)
+  }
+
+  spec fn allows(self, run: Run) -> Bool {
+    max(@interval.least_open_span(), @offset) <= run.least_span <= run.span <= @interval.span
+  }
+
   inline fn is_writing(self) -> Bool { false }
   inline fn end_run(edit self, run: Run) { @interval.span = run.span }
 
@@ -215,7 +403,7 @@ pub Decoder is Coder {
     bit = @offset <= split
     if not bit { @offset -= split + 1 }
     @interval.narrow(split, edit odds, bit)
-    @refill()
+    @interval.refill(@stream, edit @position, edit @offset)
     bit
   }
 
@@ -224,16 +412,25 @@ pub Decoder is Coder {
     bit = @offset <= split
     @offset -%= @interval.choose(split, bit)
     odds = moved(odds, bit)
-    @refill()
+    @interval.refill(@stream, edit @position, edit @offset)
     bit
   }
 }
 
-inline fn Decoder.refill(edit self) {
-  while @interval.has_final_byte() {
-    @offset = (@offset <<% 8) | u32(@stream.get(@position) else 0)
-    @position += 1
-    @interval.shift()
+inline fn Interval.refill(edit self, stream: [u8], edit position: Size, edit offset: u32) {
+  proved require @high() < 1 << 32 and offset <= @span
+  claim @is_open() and offset <= @span
+  claim reading_at(stream, position, self, offset)
+    == reading_at(stream, old position, old self, old offset).settled()
+
+  while @has_final_byte() {
+    invariant @high() < 1 << 32 and offset <= @span
+    invariant reading_at(stream, position, self, offset).settled()
+      == reading_at(stream, old position, old self, old offset).settled()
+
+    offset = (offset <<% 8) | u32(stream.get(position) else 0)
+    position += 1
+    @shift()
   }
 }
 
@@ -244,7 +441,7 @@ pub inline fn Decoder.read_sign(edit self, size: Int) -> Int {
   split = split_of(@interval.span, even_odds)
   is_negative = @offset <= split
   @offset -%= @interval.choose(split, is_negative)
-  @refill()
+  @interval.refill(@stream, edit @position, edit @offset)
   size * (1 - 2 * Int(is_negative))
 }
 
