@@ -451,8 +451,25 @@ pub type ByteModel { tree: [Odds; 256] = [even_odds; 256] }
 pub fn ByteModel.new() -> ByteModel { ByteModel {} }
 
 pub inline fn ByteModel.code(edit self, edit coder: any Coder, byte: u8) -> u8 {
+  claim if coder.is_writing() { result == byte }
+  claim every stream: List<u8> {
+    if coder.follows(stream) {
+      (old coder).follows(stream)
+        and (old self).read((old coder).reading(stream)) == (result, self, coder.reading(stream))
+    }
+  }
+
   var node = 1
   for shift in reverse 0..8 {
+    invariant if coder.is_writing() { node == (256 + Int(byte)) >> shift }
+    invariant every stream: List<u8> {
+      if coder.follows(stream) {
+        (old coder).follows(stream)
+          and (old self).read_bits(8 - shift, (old coder).reading(stream))
+            == (node, self, coder.reading(stream))
+      }
+    }
+
     node = 2 * node + Int(coder.code_noisy_bit(edit @tree[node], (byte >> shift) & 1 == 1))
   }
 
@@ -461,11 +478,38 @@ pub inline fn ByteModel.code(edit self, edit coder: any Coder, byte: u8) -> u8 {
 
 // The same as `code`, but quicker where the byte is nearly always 0.
 pub inline fn ByteModel.code_often_zero(edit self, edit coder: any Coder, byte: u8) -> u8 {
+  claim if coder.is_writing() { result == byte }
+  claim every stream: List<u8> {
+    if coder.follows(stream) {
+      (old coder).follows(stream)
+        and (old self).read((old coder).reading(stream)) == (result, self, coder.reading(stream))
+    }
+  }
+
   if @tree[128] < even_odds / 4 and (byte == 0 or not coder.is_writing()) {
     var span = Int(coder.start_run().span)
-    for shift in 0..8 { span = span - 1 - ((span * @tree[1 << shift]) >> 16) }
+    spec whole = span
+    for shift in 0..8 {
+      invariant span == @clear_span(shift, whole)
+
+      span = span - 1 - ((span * @tree[1 << shift]) >> 16)
+    }
+
     if span > 0 and coder.take_clear_bits(u32(span)) {
-      for shift in 0..8 { @tree[1 << shift] -= @tree[1 << shift] >> 5 }
+      for shift in 0..8 {
+        invariant self == (old self).cleared(shift)
+
+        @tree[1 << shift] -= @tree[1 << shift] >> 5
+      }
+
+      prove every stream: List<u8> {
+        if coder.follows(stream) {
+          (old self).read_bits(8, (old coder).reading(stream)) == (256, self, coder.reading(stream))
+        }
+      } by {
+        reads_clear_bits(old self, 8, (old coder).reading(stream), coder.reading(stream))
+      }
+
       return 0
     }
   }
@@ -485,14 +529,40 @@ pub type NumberModel {
 pub fn NumberModel.new() -> NumberModel { NumberModel {} }
 
 pub inline fn NumberModel.code(edit self, edit coder: any Coder, number: Size) -> Int {
+  claim result >= 0 and if coder.is_writing() { result == number } else { true }
+  claim every stream: List<u8> {
+    if coder.follows(stream) {
+      (old coder).follows(stream)
+        and (old self).read((old coder).reading(stream)) == (result, self, coder.reading(stream))
+    }
+  }
+
   shifted = number + 1
   var count = 0
   while count < max_digits and coder.code_bit(edit @has_more[count], shifted >> (count + 1) != 0) {
+    invariant if coder.is_writing() { shifted >> count != 0 }
+    invariant every stream: List<u8> {
+      if coder.follows(stream) {
+        (old coder).follows(stream)
+          and (old self).read_count(0, (old coder).reading(stream))
+            == @read_count(count, coder.reading(stream))
+      }
+    }
+
     count += 1
   }
 
   var coded = 1
   for shift in reverse 0..count {
+    invariant coded >= 1 and if coder.is_writing() { coded == shifted >> shift } else { true }
+    invariant every stream: List<u8> {
+      if coder.follows(stream) {
+        (old coder).follows(stream)
+          and (old self).read((old coder).reading(stream))
+            == @read_digits(shift, coded, coder.reading(stream))
+      }
+    }
+
     coded = 2 * coded + Int(coder.code_noisy_bit(edit @digits[shift], (shifted >> shift) & 1 == 1))
   }
 
