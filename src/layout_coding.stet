@@ -1,12 +1,26 @@
 // Stores the layout: each tile's kind, a flat tile's color and a copy's source. Each is predicted
 // from the tiles to the left and above.
-import ./coder { ByteModel, Coder, Damaged, Decoder, Encoder, NumberModel, Odds, even_odds }
+part format/layout_coding
+
+import ./coder {
+  ByteModel, Coder, Damaged, Decoder, Encoder, NumberModel, Odds, Reading, even_odds, read_bit,
+}
 import ./layout { Choice, Layout }
 import ./picture { Color, Grid }
 
 pub fn encode(grid: Grid, layout: Layout) -> List<u8> {
+  proved require layout.choices.size == grid.tile_count()
+  claim choices_in(result, grid) == layout.choices
+
   var encoder = Encoder.new(), model = Model {}
   for index, choice in layout.choices {
+    invariant every stream: List<u8> {
+      if encoder.follows(stream) {
+        choices_in(stream, grid)
+          == model.read_rest(grid, layout.choices[..index], encoder.reading(stream))
+      }
+    }
+
     _ = model.code_choice(edit encoder, neighbors_of(grid, layout, index), choice) catch _ {
       panic("a Layout's sources are earlier tiles")
     }
@@ -18,9 +32,14 @@ pub fn encode(grid: Grid, layout: Layout) -> List<u8> {
 // The layout grows as it's read, so a size that the stream doesn't back up takes no memory.
 pub fn decode(grid: Grid, stream: [u8]) -> Layout fails Damaged {
   claim if succeeds { result.choices.size == grid.tile_count() }
+  claim choices_in(stream, grid) == if succeeds { result.choices } else { none }
 
   var decoder = Decoder.new(stream), model = Model {}, layout = Layout.new()
   for index in 0..grid.tile_count() {
+    invariant layout.choices.size == index and decoder.follows(stream)
+    invariant choices_in(stream, grid)
+      == model.read_rest(grid, layout.choices, decoder.reading(stream))
+
     choice = model.code_choice(edit decoder, neighbors_of(grid, layout, index), :text)
     decoder.check_not_past_end()
     if choice is :repeated(source) and not layout.can_copy(source) { fail Damaged {} }
@@ -35,6 +54,9 @@ data Neighbors { index: Size, left: Choice, above: Choice, likely_sources: [Size
 
 // At the picture's edges, the previous tile stands in for a missing neighbor.
 fn neighbors_of(grid: Grid, layout: Layout, index: Size) -> Neighbors {
+  proved require index <= layout.choices.size and index < grid.tile_count()
+  claim result == neighbors_after(grid, layout.choices[..index])
+
   if index == 0 {
     return Neighbors { index, left: :text, above: :text, likely_sources: [0; 3] }
   }
@@ -69,6 +91,15 @@ type Model {
 }
 
 fn Model.code_choice(edit self, edit coder: any Coder, near: Neighbors, choice: Choice) -> Choice {
+  claim if coder.is_writing() { succeeds and result == choice }
+  claim every stream: List<u8> {
+    if coder.follows(stream) {
+      (old coder).follows(stream)
+        and (old self).read_choice(near, (old coder).reading(stream))
+          == if succeeds { (result, self, coder.reading(stream)) } else { none }
+    }
+  }
+
   context = 4 * kind_number(near.left) + kind_number(near.above)
   if coder.code_bit(edit @kinds[context][0], choice is :flat(_)) {
     @last_color = @code_color(edit coder, near, if choice is :flat(color) { color } else { 0 })
@@ -80,6 +111,14 @@ fn Model.code_choice(edit self, edit coder: any Coder, near: Neighbors, choice: 
 
   source = if choice is :repeated(source) { source } else { 0 }
   for i, likely in near.likely_sources {
+    invariant every stream: List<u8> {
+      if coder.follows(stream) {
+        (old coder).follows(stream)
+          and (old self).read_choice(near, (old coder).reading(stream))
+            == @read_source(near, context, i, coder.reading(stream))
+      }
+    }
+
     if coder.code_bit(edit @is_likely_source[context][i], source == likely) {
       return :repeated(likely)
     }
@@ -90,12 +129,33 @@ fn Model.code_choice(edit self, edit coder: any Coder, near: Neighbors, choice: 
 }
 
 fn Model.code_color(edit self, edit coder: any Coder, near: Neighbors, color: Color) -> Color {
+  claim if coder.is_writing() { result == color }
+  claim every stream: List<u8> {
+    if coder.follows(stream) {
+      (old coder).follows(stream)
+        and (old self).read_color(near, (old coder).reading(stream))
+          == (result, self, coder.reading(stream))
+    }
+  }
+
   if near.above is :flat(above) and above != @last_color {
     if coder.code_bit(edit @is_likely_color[0], color == above) { return above }
   }
 
   if coder.code_bit(edit @is_likely_color[1], color == @last_color) { return @last_color }
   var bytes = color.le_bytes()
-  for i, edit byte in bytes { byte = @channels[i].code(edit coder, byte) }
+  for i, edit byte in bytes {
+    invariant if coder.is_writing() { bytes == color.le_bytes() }
+    invariant every stream: List<u8> {
+      if coder.follows(stream) {
+        (old coder).follows(stream)
+          and (old self).read_color(near, (old coder).reading(stream))
+            == @read_channels(bytes[..i], coder.reading(stream))
+      }
+    }
+
+    byte = @channels[i].code(edit coder, byte)
+  }
+
   bytes.load_le32(0)
 }
