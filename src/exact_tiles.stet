@@ -1,54 +1,109 @@
 // The part of a packed file that doesn't depend on the quality: the layout, and then the text
 // tiles. These are coded in groups that each start afresh, so that cores can share the work of
 // packing.
+part format/exact_tiles
+
 import cursor
+import leb128
 import parallel
-import ./coder { Damaged, Decoder, Encoder }
-import ./layout { Layout }
+import ./coder { Damaged, Decoder, Encoder, Reading }
+import ./layout { Choice, Layout }
 import ./layout_coding
-import ./picture { Color, Grid, Tile, View, tile_area }
+import ./picture { Color, Grid, Tile, View, blank_tile, tile_area }
 import ./sorting { Sorted }
-import ./text_coding { Margin }
+import ./text_coding { Margin, Predictor }
 
-const default_group_size = 4096
+pub const default_group_size = 4096
 
-// The groups are as even as they can be.
-fn group_sizes(count: Size, group_size: Size) -> List<Size> {
-  if count == 0 { return [] }
-  size = count.ceil_div(count.ceil_div(group_size))
-  List.filled_by(count.ceil_div(size), i => min(size, count - i * size))
+// How many tiles each group has, apart from the last.
+fn share_of(count: Size, group_size: Size) -> Size {
+  require group_size > 0
+  claim result == even_share(count, group_size)
+
+  if count == 0 { 1 } else { count.ceil_div(count.ceil_div(group_size)) }
+}
+
+// The bytes begin with the picture's choices and its exact tiles, and then comes `rest`.
+pub spec fn holds(bytes: [u8], sorted: Sorted, group_size: Size, rest: [u8]) -> Bool {
+  group_size > 0
+    and parts_in(bytes, sorted.grid, group_size) is some(parts)
+    and parts.choices == sorted.layout.choices
+    and tiles_in(parts.choices, parts.groups, sorted.grid) == sorted.exact_tiles()
+    and parts.rest == rest
 }
 
 pub fn encode(sorted: Sorted, group_size: Size = default_group_size) -> List<u8> {
+  require group_size > 0
+  claim every rest: List<u8> { holds(result + rest, sorted, group_size, rest) }
+
   indexes = sorted.layout.indexes_of(:text)
-  sizes = group_sizes(indexes.size, group_size)
-  groups = List.filled_by(sizes.size, i => indexes.chunk_up_to(i, sizes[0]))
+  size = share_of(indexes.size, group_size)
+  count = indexes.size.ceil_div(size)
 
   // The layout is quicker than a group, so it goes last, to whichever core is free.
-  streams = parallel.filled_by(groups.size + 1, i => if groups.get(i) is some(group) {
-    encode_group(sorted, group)
+  streams = parallel.filled_by(count + 1, i => if i < count {
+    encode_group(sorted, indexes.chunk_up_to(i, size))
   } else {
     layout_coding.encode(sorted.grid, sorted.layout)
   })
 
+  spec (tiles, columns, text) = (sorted.exact_tiles(), sorted.grid.columns(), streams[..count])
+  prove every i, stream in text {
+    stream_has(stream, tiles, columns, chunk_of(indexes, i, size))
+  }
+
+  proof chunks_join(text, size, tiles, columns, indexes, 0)
+
   var out = List<u8>()
-  cursor.put_length_prefixed(edit out, streams[groups.size])
-  for stream in streams[..groups.size] { cursor.put_length_prefixed(edit out, stream) }
+  cursor.put_length_prefixed(edit out, streams[count])
+  for i, stream in streams[..count] {
+    invariant out == prefixed(streams[count]) + text[..i].flat_map(stream => prefixed(stream))
+
+    cursor.put_length_prefixed(edit out, stream)
+  }
+
+  prove every rest: List<u8> { holds(out + rest, sorted, group_size, rest) } by {
+    all_reads_back(sorted, group_size, streams[count], text, rest)
+  }
+
   out
 }
 
 simd fn encode_group(sorted: Sorted, group: [Size]) -> List<u8> {
+  spec tiles = sorted.exact_tiles()
+  claim stream_has(result, tiles, sorted.grid.columns(), group)
+
   var encoder = Encoder.new(), model = text_coding.Model.new()
   columns = sorted.grid.columns()
-  for index in group {
-    var margin = Margin.blank()
-    if index % columns > 0 { margin.set_left(sorted.view(index - 1)) }
-    if index >= columns { margin.set_above(sorted.view(index - columns)) }
+  for done, index in group {
+    invariant every stream: List<u8> {
+      if encoder.follows(stream) {
+        stream_has(stream, tiles, columns, group)
+          == reads_as(model.predictor, encoder.reading(stream), tiles, columns, group[done..])
+      }
+    }
+
     :exact(tile) = sorted.view(index) else panic("a group has only text")
-    model.encode_tile(edit encoder, margin, tile)
+    model.encode_tile(edit encoder, margin_in(sorted, columns, index), tile)
   }
 
   encoder.finish()
+}
+
+inline fn margin_in(sorted: Sorted, columns: Size, index: Size) -> Margin {
+  proved require columns > 0 and index < sorted.tiles.size
+  spec tiles = sorted.exact_tiles()
+  claim result == margin_of(tiles, columns, index)
+
+  var margin = Margin.blank()
+  if index % columns > 0 { margin.set_left(sorted.view(index - 1)) }
+  if index >= columns { margin.set_above(sorted.view(index - columns)) }
+  proof text_coding.margin_is_decided(
+    margin,
+    left_of(tiles, columns, index),
+    above_of(tiles, columns, index),
+  )
+  margin
 }
 
 // Splits off the layout, and the streams of the text groups.
@@ -57,13 +112,37 @@ pub fn read(
   grid: Grid,
   group_size: Size = default_group_size,
 ) -> (Layout, List<TextGroup>) {
-  layout = layout_coding.decode(grid, input.length_prefixed())
-  var groups = List<TextGroup>()
-  for size in group_sizes(layout.choices.count(choice => choice is :text), group_size) {
-    groups.push(TextGroup { stream: input.length_prefixed(), size })
+  require group_size > 0
+  claim if succeeds {
+    result.0.choices.size == grid.tile_count()
+      and parts_in(old input.rest, grid, group_size)
+        == Parts { choices: result.0.choices, groups: groups_of(result.1), rest: input.rest }
   }
 
-  (layout, groups)
+  layout = layout_coding.decode(grid, input.length_prefixed())
+  (layout, read_groups(edit input, layout.choices.count(choice => choice is :text), group_size))
+}
+
+fn read_groups(edit input: cursor.Cursor, count: Size, group_size: Size) -> List<TextGroup> {
+  require group_size > 0
+  spec whole = groups_in(old input.rest, count, even_share(count, group_size))
+  claim whole == if succeeds { (groups_of(result), input.rest) } else { none }
+
+  size = share_of(count, group_size)
+  var groups = List<TextGroup>(), left = count
+  while left > 0 {
+    invariant whole
+      == if groups_in(input.rest, left, size) is some((later, rest)) {
+        (groups_of(groups) + later, rest)
+      } else {
+        none
+      }
+
+    groups.push(TextGroup { stream: input.length_prefixed(), size: min(size, left) })
+    left -= min(size, left)
+  }
+
+  groups
 }
 
 pub type TextGroup { stream: [u8], size: Size }

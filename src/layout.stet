@@ -32,10 +32,25 @@ pub fn Layout.original(self, index: Size) -> Size {
 pub fn Layout.is_exact(self, index: Size) -> Bool { @choices[@original(index)] is not :photo }
 
 pub fn Layout.indexes_of(self, wanted: Choice) -> List<Size> {
+  claim result == @indexes_from(0, wanted)
+
   var indexes = List<Size>()
   for index, choice in @choices {
+    invariant indexes + @indexes_from(index, wanted) == @indexes_from(0, wanted)
+
     if choice == wanted { indexes.push(index) }
   }
 
   indexes
+}
+
+pub spec fn Layout.indexes_from(self, first: Size, wanted: Choice) -> [Size] {
+  require first <= @choices.size
+  claim result.size == @choices[first..].count_of(wanted)
+  claim every index in result { index < @choices.size and @choices[index] == wanted }
+  decreases @choices.size - first
+
+  if first == @choices.size { return [] }
+  later = @indexes_from(first + 1, wanted)
+  if @choices[first] == wanted { [first] + later } else { later }
 }

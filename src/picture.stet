@@ -9,6 +9,8 @@ pub type Color = u32
 // A tile's pixels, row by row.
 pub type Tile = [Color; tile_area]
 
+pub const blank_tile: Tile = [0; tile_area]
+
 pub type Side = Int where 1 <= it < 1 << 31  // This is PNG's limit.
 pub type TileSpan = Int where 1 <= it <= tile_side
 
@@ -66,6 +68,15 @@ pub fn Grid.visible(self, index: Size) -> Visible {
 
 // The pixels that a tile shows, wherever they're kept.
 pub type View = flat(Color) | exact(read Tile) | photo(read Tile)
+
+// Photographs count as blank.
+pub spec fn View.exact_pixels(self) -> Tile {
+  match self {
+    :flat(color) => [color; tile_area]
+    :exact(tile) => tile
+    :photo(_) => blank_tile
+  }
+}
 
 pub inline fn line_of(tile: Tile, y: Int) -> Line {
   require 0 <= y < tile_side

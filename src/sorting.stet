@@ -2,7 +2,7 @@
 // the pixels that have to be stored are kept.
 import ./examine { Look }
 import ./layout { Choice, Layout }
-import ./picture { Grid, Tile, View, tile_area }
+import ./picture { Grid, Tile, View, blank_tile, tile_area }
 import ./png/collector { Collector, Part }
 
 // Tiles with the same fingerprint are very likely the same.
@@ -69,9 +69,38 @@ pub fn Sorter.new(grid: Grid) -> Sorter {
   sorter
 }
 
+// The picture with its photographs blank. A tile with few colors is as it was given.
+pub spec fn Sorter.exact_tiles(self) -> [Tile] {
+  opaque
+
+  claim result.size == @tiles.size
+  claim every index, tile in @tiles { result[index] == tile or examine.has_many_colors(tile) }
+  claim every index, choice in @layout.choices {
+    result[index] == match choice {
+      :flat(color) => [color; tile_area]
+      :text => @tiles[index]
+      :repeated(source) => result[source]
+      :photo => blank_tile
+    }
+  }
+
+  claim every index, tile in @tiles {
+    result[index] == if @is_photo(index) { blank_tile } else { tile }
+  }
+
+  range_list(0, @tiles.size).map(index => if @is_photo(index) { blank_tile } else { @tiles[index] })
+}
+
+// The tile is a photograph, or a copy of one.
+spec fn Sorter.is_photo(self, index: Int) -> Bool {
+  @layout.choices.get(
+    if @layout.choices.get(index) is some(:repeated(source)) { source } else { index }
+  ) is some(:photo)
+}
+
 // The pixels that a tile shows.
 pub inline fn Sorter.view(self, index: Size) -> View {
-  claim result.shows(@tiles[index])
+  claim result.shows(@tiles[index]) and result.exact_pixels() == @exact_tiles()[index]
 
   original = @layout.original(index)
   match @layout.choices[original] {

@@ -9,7 +9,9 @@ import masks
 import ./coder {
   ByteModel, Coder, Damaged, Decoder, Encoder, NumberModel, Odds, Reading, even_odds, read_bit,
 }
-import ./picture { Color, Tile, View, alpha, blue, green, red, rgba, tile_area, tile_side }
+import ./picture {
+  Color, Tile, View, alpha, blank_tile, blue, green, red, rgba, tile_area, tile_side,
+}
 
 // The earlier pixels around a tile: two columns to its left, and two rows above it.
 pub type Margin {
@@ -17,10 +19,16 @@ pub type Margin {
   above: [Color; 2 * tile_side] = [0; 2 * tile_side],
 }
 
-pub fn Margin.blank() -> Margin { Margin {} }
+pub fn Margin.blank() -> Margin {
+  claim result.has_left(blank_tile) and result.has_above(blank_tile)
+
+  Margin {}
+}
 
 // Photographs count as blank, so that no exact pixel depends on a lossy one.
 pub inline fn Margin.set_left(edit self, view: View) {
+  claim @has_left(view.exact_pixels()) and @above == old @above
+
   match view {
     :flat(color) => @left = [[color; 2]; tile_side]
     :photo(_) => @left = [[0; 2]; tile_side]
@@ -31,6 +39,8 @@ pub inline fn Margin.set_left(edit self, view: View) {
 }
 
 pub inline fn Margin.set_above(edit self, view: View) {
+  claim @has_above(view.exact_pixels()) and @left == old @left
+
   match view {
     :flat(color) => @above = [color; 2 * tile_side]
     :photo(_) => @above = [0; 2 * tile_side]
@@ -114,7 +124,7 @@ pub simd fn Model.encode_tile(edit self, edit encoder: Encoder, margin: Margin, 
     if encoder.follows(stream) {
       (old encoder).follows(stream)
         and (old @predictor).read_tile(margin, (old encoder).reading(stream))
-          == (tile[..], @predictor, encoder.reading(stream))
+          == (tile, @predictor, encoder.reading(stream))
     }
   }
 
@@ -145,7 +155,7 @@ pub simd fn Model.decode_tile(edit self, edit decoder: Decoder, margin: Margin, 
     if decoder.follows(stream) {
       (old decoder).follows(stream)
         and (old @predictor).read_tile(margin, (old decoder).reading(stream))
-          == if succeeds { (tile[..], @predictor, decoder.reading(stream)) } else { none }
+          == if succeeds { (tile, @predictor, decoder.reading(stream)) } else { none }
     }
   }
 
@@ -189,7 +199,7 @@ inline fn fill_inside(edit patch: Patch, tile: Tile) {
 }
 
 inline fn copy_inside(patch: Patch, edit tile: Tile) {
-  claim tile[..] == pixels_in(patch[..row_start(tile_side)])
+  claim tile == pixels_in(patch[..row_start(tile_side)])
 
   for y in 0..tile_side {
     invariant every i in 0..y * tile_side { tile[i] == patch[place_of(i)] }
@@ -713,7 +723,7 @@ const seen_bits = 10
 
 inline fn Palette.clear(edit self) {
   (@size, @changes, @sifted, @has_pixels) = (0, [0; 4], [0; 4], false)
-  @stamp += 1 << 32
+  @stamp +%= 1 << 32
 }
 
 // Notes that a row has been coded up to `end`. The tile's first coded pixel always counts.

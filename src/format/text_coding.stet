@@ -2,11 +2,7 @@
 // each function returns none if the stream is damaged.
 part of text_coding
 
-pub spec fn Predictor.read_tile(
-  self,
-  margin: Margin,
-  at: Reading,
-) -> ([Color], Predictor, Reading)? {
+pub spec fn Predictor.read_tile(self, margin: Margin, at: Reading) -> (Tile, Predictor, Reading)? {
   opaque
 
   var predictor = self
@@ -15,16 +11,49 @@ pub spec fn Predictor.read_tile(
   predictor.read_rows(frame, frame[..row_start(0)], 0, false, at)
 }
 
-spec fn pixels_in(patch: [Color]) -> [Color] {
+spec fn pixels_in(patch: [Color]) -> Tile {
+  opaque
+
   require patch.size == row_start(tile_side)
-  claim result.size == tile_area
   claim every i in 0..tile_area { result[i] == patch[place_of(i)] }
 
-  range_list(0, tile_area).map(i => patch[place_of(i)])
+  var tile = blank_tile
+  for i in 0..tile_area { tile[i] = patch[place_of(i)] }
+  tile
 }
 
 spec fn place_of(pixel: Int) -> Int {
   (2 + pixel / tile_side) * patch_width + 8 + pixel % tile_side
+}
+
+// The margin of a tile that has these beside it.
+pub spec fn Margin.of(left: Tile, above: Tile) -> Margin {
+  opaque
+
+  claim result.has_left(left) and result.has_above(above)
+
+  var margin = Margin {}
+  for y in 0..tile_side {
+    margin.left[y] = [left[y * tile_side + 14], left[y * tile_side + 15]]
+  }
+
+  for i in 0..2 * tile_side { margin.above[i] = above[14 * tile_side + i] }
+  margin
+}
+
+pub spec fn Margin.has_left(self, tile: Tile) -> Bool {
+  every y in 0..tile_side {
+    @left[y] == [tile[y * tile_side + 14], tile[y * tile_side + 15]]
+  }
+}
+
+pub spec fn Margin.has_above(self, tile: Tile) -> Bool {
+  every i in 0..2 * tile_side { @above[i] == tile[14 * tile_side + i] }
+}
+
+pub proof fn margin_is_decided(margin: Margin, left: Tile, above: Tile) {
+  require margin.has_left(left), margin.has_above(above)
+  claim margin == Margin.of(left, above)
 }
 
 // A patch that has only its margin.
@@ -70,7 +99,7 @@ spec fn Predictor.read_rows(
   y: Int,
   repeated: Bool,
   at: Reading,
-) -> ([Color], Predictor, Reading)? {
+) -> (Tile, Predictor, Reading)? {
   require 0 <= y <= tile_side, frame.size == patch_size, known.size == row_start(y)
   decreases tile_side - y
 
@@ -318,7 +347,7 @@ spec fn Model.tile_from(
   y: Int,
   repeated: Bool,
   at: Reading,
-) -> ([Color], Predictor, Reading)? {
+) -> (Tile, Predictor, Reading)? {
   require 0 <= y <= tile_side
 
   @predictor.read_rows(frame_of(margin), @patch[..row_start(y)], y, repeated, at)

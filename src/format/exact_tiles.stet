@@ -1,0 +1,306 @@
+// What the exact tiles' part of a file means. None of this runs. Each function returns none if that
+// part is damaged.
+part of exact_tiles
+
+pub spec data Group { stream: [u8], size: Int }
+pub spec data Parts { choices: [Choice], groups: [Group], rest: [u8] }
+
+pub spec fn parts_in(bytes: [u8], grid: Grid, group_size: Size) -> Parts? {
+  opaque
+
+  require group_size > 0
+
+  (stream, after) = try split_off(bytes)
+  choices = try layout_coding.choices_in(stream, grid)
+  count = choices.count_of(:text)
+  (groups, rest) = try groups_in(after, count, even_share(count, group_size))
+  Parts { choices, groups, rest }
+}
+
+// The groups are as even as they can be.
+spec fn even_share(count: Int, group_size: Int) -> Int {
+  opaque
+
+  require group_size > 0
+  claim result > 0
+
+  if count <= 0 { 1 } else { count.ceil_div(count.ceil_div(group_size)) }
+}
+
+spec fn groups_in(bytes: [u8], count: Int, size: Int) -> ([Group], [u8])? {
+  require size > 0
+  decreases max(count, 0)
+
+  if count <= 0 { return ([], bytes) }
+  (stream, after) = try split_off(bytes)
+  (later, rest) = try groups_in(after, count - min(size, count), size)
+  ([Group { stream, size: min(size, count) }] + later, rest)
+}
+
+// A stream has its size before it.
+spec fn split_off(bytes: [u8]) -> ([u8], [u8])? {
+  start = leb128.end(bytes, 0)
+  end = start + Int(leb128.first(bytes))
+  if 0 < start <= end <= bytes.size { (bytes[start..end], bytes[end..]) } else { none }
+}
+
+// The whole picture, with its photographs blank.
+pub spec fn tiles_in(choices: [Choice], groups: [Group], grid: Grid) -> [Tile]? {
+  Place { groups, begun: none }.read_rest(choices, grid.columns(), [])
+}
+
+// How far the text has been read. `groups` are those that haven't begun.
+spec data Place { groups: [Group], begun: Begun? }
+spec data Begun { left: Int, predictor: Predictor, at: Reading }
+
+spec fn Place.read_rest(self, choices: [Choice], columns: Int, done: [Tile]) -> [Tile]? {
+  require columns > 0
+  claim if result is some(all) { all.size >= choices.size and done.is_prefix_of(all) }
+  decreases max(choices.size - done.size, 0)
+
+  if done.size >= choices.size { return done }
+  (tile, place) = try @read_next(choices[done.size], columns, done)
+  place.read_rest(choices, columns, done + [tile])
+}
+
+spec fn Place.read_next(self, choice: Choice, columns: Int, done: [Tile]) -> (Tile, Place)? {
+  require columns > 0
+
+  match choice {
+    :flat(color) => ([color; tile_area], self)
+    :photo => (blank_tile, self)
+    :repeated(source) => (try done.get(source), self)
+    :text => @read_text(margin_of(done, columns, done.size))
+  }
+}
+
+spec fn margin_of(tiles: [Tile], columns: Int, index: Int) -> Margin {
+  require columns > 0, 0 <= index <= tiles.size
+
+  Margin.of(left_of(tiles, columns, index), above_of(tiles, columns, index))
+}
+
+spec fn left_of(tiles: [Tile], columns: Int, index: Int) -> Tile {
+  require columns > 0, 0 <= index <= tiles.size
+
+  if index % columns > 0 { tiles[index - 1] } else { blank_tile }
+}
+
+spec fn above_of(tiles: [Tile], columns: Int, index: Int) -> Tile {
+  require columns > 0, index < tiles.size + columns
+
+  if index >= columns { tiles[index - columns] } else { blank_tile }
+}
+
+spec fn Place.read_text(self, margin: Margin) -> (Tile, Place)? {
+  opaque
+
+  (begun, groups) = if @begun is some(begun) {
+    (begun, @groups)
+  } else {
+    (Begun.at_start(try @groups.first()), @groups[1..])
+  }
+
+  (tile, predictor, at) = try begun.predictor.read_tile(margin, begun.at)
+  if begun.left > 1 {
+    return (tile, Place { groups, begun: Begun { left: begun.left - 1, predictor, at } })
+  }
+
+  if at.is_at_end() { (tile, Place { groups, begun: none }) } else { none }
+}
+
+spec fn Begun.at_start(group: Group) -> Begun {
+  Begun { left: group.size, predictor: Predictor.new(), at: Reading.start(group.stream) }
+}
+
+pub spec fn groups_of(groups: [TextGroup]) -> [Group] {
+  groups.map(group => Group { stream: group.stream, size: group.size })
+}
+
+// ## Why what's encoded is read back
+
+// The rest of a group is the tiles at these indexes.
+spec fn reads_as(
+  predictor: Predictor,
+  at: Reading,
+  tiles: [Tile],
+  columns: Int,
+  indexes: [Size],
+) -> Bool {
+  require columns > 0
+
+  index = indexes.first() else return at.is_at_end()
+  index < tiles.size
+    and predictor.read_tile(margin_of(tiles, columns, index), at) is some((tile, taught, after))
+    and tile == tiles[index]
+    and reads_as(taught, after, tiles, columns, indexes[1..])
+}
+
+spec fn stream_has(stream: [u8], tiles: [Tile], columns: Int, indexes: [Size]) -> Bool {
+  require columns > 0
+
+  reads_as(Predictor.new(), Reading.start(stream), tiles, columns, indexes)
+}
+
+spec fn groups_have(groups: [Group], tiles: [Tile], columns: Int, indexes: [Size]) -> Bool {
+  require columns > 0
+
+  group = groups.first() else return indexes.is_empty()
+  0 < group.size <= indexes.size
+    and stream_has(group.stream, tiles, columns, indexes[..group.size])
+    and groups_have(groups[1..], tiles, columns, indexes[group.size..])
+}
+
+spec fn Place.has(self, tiles: [Tile], columns: Int, indexes: [Size]) -> Bool {
+  require columns > 0
+
+  begun = @begun else return groups_have(@groups, tiles, columns, indexes)
+  0 < begun.left <= indexes.size
+    and reads_as(begun.predictor, begun.at, tiles, columns, indexes[..begun.left])
+    and groups_have(@groups, tiles, columns, indexes[begun.left..])
+}
+
+proof fn text_reads_back(place: Place, tiles: [Tile], columns: Int, index: Size, later: [Size]) {
+  require columns > 0, index < tiles.size, place.has(tiles, columns, [index] + later)
+  claim place.read_text(margin_of(tiles, columns, index)) is some((tile, next))
+    and tile == tiles[index]
+    and next.has(tiles, columns, later)
+
+  left = if place.begun is some(begun) { begun.left } else { place.groups[0].size }
+  prove ([index] + later)[..left][1..] == later[..left - 1]
+  prove ([index] + later)[left..] == later[left - 1..]
+  unfold place.read_text(margin_of(tiles, columns, index))
+}
+
+proof fn tiles_read_back(place: Place, sorted: Sorted, index: Size) {
+  spec (choices, columns, tiles) =
+    (sorted.layout.choices, sorted.grid.columns(), sorted.exact_tiles())
+
+  require index <= choices.size, place.has(tiles, columns, sorted.layout.indexes_from(index, :text))
+
+  claim place.read_rest(choices, columns, tiles[..index]) == tiles
+
+  decreases choices.size - index
+
+  if index == choices.size { return }
+  if choices[index] is :text {
+    text_reads_back(place, tiles, columns, index, sorted.layout.indexes_from(index + 1, :text))
+    prove margin_of(tiles[..index], columns, index) == margin_of(tiles, columns, index)
+  }
+
+  prove place.read_next(choices[index], columns, tiles[..index]) is some((tile, _))
+    and tile == tiles[index]
+  prove tiles[..index] + [tiles[index]] == tiles[..index + 1]
+  if place.read_next(choices[index], columns, tiles[..index]) is some((_, next)) {
+    tiles_read_back(next, sorted, index + 1)
+  }
+}
+
+spec fn prefixed(stream: [u8]) -> [u8] { leb128.encoding(stream.size) + stream }
+
+proof fn stream_reads_back(stream: List<u8>, more: [u8]) {
+  require stream.size < 1 << 56
+  claim split_off(prefixed(stream) + more) == (stream[..], more)
+}
+
+// Each stream has the next `size` of the indexes.
+spec fn streams_have(
+  streams: [List<u8>],
+  size: Int,
+  tiles: [Tile],
+  columns: Int,
+  indexes: [Size],
+) -> Bool {
+  require size > 0, columns > 0
+
+  stream = streams.first() else return indexes.is_empty()
+  0 < indexes.size
+    and stream.size < 1 << 56
+    and stream_has(stream, tiles, columns, indexes[..min(size, indexes.size)])
+    and streams_have(streams[1..], size, tiles, columns, indexes[min(size, indexes.size)..])
+}
+
+proof fn groups_read_back(
+  streams: [List<u8>],
+  size: Int,
+  tiles: [Tile],
+  columns: Int,
+  indexes: [Size],
+  more: [u8],
+) {
+  require size > 0, columns > 0, streams_have(streams, size, tiles, columns, indexes)
+  claim groups_in(streams.flat_map(stream => prefixed(stream)) + more, indexes.size, size)
+      is some((groups, rest))
+    and rest == more
+    and groups_have(groups, tiles, columns, indexes)
+
+  if streams.is_empty() { return }
+  later = streams[1..].flat_map(stream => prefixed(stream)) + more
+  prove streams.flat_map(stream => prefixed(stream)) + more == prefixed(streams[0]) + later
+  stream_reads_back(streams[0], later)
+  groups_read_back(streams[1..], size, tiles, columns, indexes[min(size, indexes.size)..], more)
+}
+
+proof fn chunks_join(
+  streams: [List<u8>],
+  size: Int,
+  tiles: [Tile],
+  columns: Int,
+  indexes: [Size],
+  first: Int,
+) {
+  require size > 0, columns > 0, 0 <= first <= streams.size
+  require (streams.size - 1) * size < indexes.size <= streams.size * size
+  require every i, stream in streams {
+    stream.size < 1 << 56 and stream_has(stream, tiles, columns, chunk_of(indexes, i, size))
+  }
+
+  claim streams_have(
+    streams[first..],
+    size,
+    tiles,
+    columns,
+    indexes[min(first * size, indexes.size)..],
+  )
+  decreases streams.size - first
+
+  if first == streams.size { return }
+  chunks_join(streams, size, tiles, columns, indexes, first + 1)
+  prove first * size < indexes.size
+  rest = indexes[first * size..]
+  prove rest[..min(size, rest.size)] == chunk_of(indexes, first, size)
+  prove rest[min(size, rest.size)..] == indexes[min((first + 1) * size, indexes.size)..]
+}
+
+spec fn chunk_of(indexes: [Size], number: Int, size: Int) -> [Size] {
+  require number >= 0, size > 0
+
+  indexes[min(number * size, indexes.size)..min(number * size + size, indexes.size)]
+}
+
+proof fn all_reads_back(
+  sorted: Sorted,
+  group_size: Size,
+  layout_stream: List<u8>,
+  streams: [List<u8>],
+  rest: [u8],
+) {
+  spec (tiles, columns, indexes) =
+    (sorted.exact_tiles(), sorted.grid.columns(), sorted.layout.indexes_from(0, :text))
+  spec later = streams.flat_map(stream => prefixed(stream)) + rest
+
+  require group_size > 0, layout_stream.size < 1 << 56
+  require layout_coding.choices_in(layout_stream, sorted.grid) == sorted.layout.choices
+  require streams_have(streams, even_share(indexes.size, group_size), tiles, columns, indexes)
+
+  claim holds(prefixed(layout_stream) + later, sorted, group_size, rest)
+
+  size = even_share(indexes.size, group_size)
+  stream_reads_back(layout_stream, later)
+  groups_read_back(streams, size, tiles, columns, indexes, rest)
+  if groups_in(later, indexes.size, size) is some((groups, _)) {
+    tiles_read_back(Place { groups, begun: none }, sorted, 0)
+  }
+
+  unfold parts_in(prefixed(layout_stream) + later, sorted.grid, group_size)
+}
