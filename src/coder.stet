@@ -365,6 +365,13 @@ pub fn Decoder.new(stream: [u8]) -> Decoder {
   Decoder { stream, position: 4, offset: stream.be32(0) else 0 }
 }
 
+// The place that it has reached in its own stream.
+pub spec fn Decoder.place(self) -> Reading {
+  claim @follows(@stream) and result == @reading(@stream)
+
+  reading_at(@stream, @position, @interval, @offset)
+}
+
 pub fn Decoder.check_not_past_end(self) {
   if @position > @stream.size { fail Damaged {} }
 }

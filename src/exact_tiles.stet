@@ -147,74 +147,131 @@ fn read_groups(edit input: cursor.Cursor, count: Size, group_size: Size) -> List
 
 pub type TextGroup { stream: [u8], size: Size }
 
-// Passes `add` the text tiles and their copies among each `strip_size` tiles.
-pub fn decode<E>(
-  grid: Grid,
-  layout: Layout,
-  groups: [TextGroup],
-  strip_size: Size,
-  add: fn(take List<Tile>) fails E | Damaged,
-) {
-  var reader = TextReader {
-    groups,
+// Decodes the text tiles and their copies, in order. Claims also know all the tiles so far.
+pub type TextReader {
+  streams: Streams,
+  sources: Sources,
+  margins: List<Margin>,  // for the next tile in each column
+  column: Size = 0,
+  pub readonly done: ProofOnly<List<Tile>> = proof_only([]),
+}
+
+pub fn TextReader.new(grid: Grid, layout: Layout, groups: [TextGroup]) -> TextReader {
+  claim result.is_ready(layout) and result.done.is_empty()
+  claim result.whole(layout) == tiles_in(layout.choices, groups_of(groups), grid)
+
+  TextReader {
+    streams: Streams { groups },
     sources: Sources.new(layout),
     margins: List.filled(grid.columns(), Margin.blank()),
   }
-
-  for first in 0..layout.choices.size by strip_size {
-    add(reader.read_strip(layout, first, min(first + strip_size, layout.choices.size)))
-  }
 }
 
-type TextReader {
-  groups: [TextGroup],  // those that haven't begun
-  left_in_group: Size = 0,
-  decoder: Decoder = Decoder.new([]),
-  model: text_coding.Model? = none,
-  sources: Sources,
-  margins: List<Margin>,  // for the next tile in each column
-}
-
-simd fn TextReader.read_strip(edit self, layout: Layout, first: Size, end: Size) -> List<Tile>
+// Returns the text tiles and their copies from `first` up to `end`.
+pub simd fn TextReader.read_strip(edit self, layout: Layout, first: Size, end: Size) -> List<Tile>
     fails Damaged {
-  var count = 0
-  for index in first..end {
-    count += Int(layout.choices[layout.original(index)] is :text)
+  spec whole = (old self).whole(layout)
+  proved require @is_ready(layout) and @done.size == first <= end <= layout.choices.size
+  claim if succeeds {
+    @is_ready(layout) and @done.size == end and @whole(layout) == whole
   }
 
-  var tiles = List.filled(count, [Color(0); tile_area]), done = 0
-  columns = @margins.size
-  for start in first..end by columns {
-    for column in 0..columns {
-      index = start + column
-      view: View = match layout.choices[layout.original(index)] {
-        :flat(color) => :flat(color)
-        :photo => :flat(0)
-        :text | :repeated(_) => {
-          if layout.choices[index] is :repeated(source) {
-            @sources.copy_to(edit tiles[done], source)
-          } else {
-            @read_tile(column, edit tiles[done])
-            @sources.keep(index, tiles[done])
-          }
+  claim if whole is some(tiles) {
+    succeeds and result == text_between(layout, tiles, first, end)
+  }
 
-          done += 1
-          :exact(tiles[done - 1])
-        }
-      }
+  var count = 0
+  for index in first..end { count += Int(layout.shows_text(index)) }
+  var tiles = List<Tile>()
+  tiles.reserve(count)
+  for index in first..end {
+    invariant @is_ready(layout) and @done.size == index and @whole(layout) == whole
+    invariant if whole is some(all) { tiles == text_between(layout, all, first, index) }
 
-      if column + 1 < columns and layout.choices[index + 1] is :text {
-        @margins[column + 1].set_left(view)
-      }
-
-      if layout.choices.get(index + columns) is some(:text) { @margins[column].set_above(view) }
+    if layout.shows_text(index) {
+      tiles.push(blank_tile)
+      @read_text(layout, index, edit tiles[tiles.size - 1])
+    } else {
+      @skip(layout, index)
     }
   }
 
   tiles
 }
 
-inline fn TextReader.read_tile(edit self, column: Size, edit tile: Tile) {
+inline fn TextReader.read_text(edit self, layout: Layout, index: Size, edit tile: Tile) {
+  proved require @is_ready(layout) and @done.size == index < layout.choices.size
+  proved require layout.shows_text(index)
+  claim if succeeds { @is_ready(layout) and @done == old @done + [tile] }
+  claim (old self).whole(layout) == if succeeds { @whole(layout) } else { none }
+
+  if layout.choices[index] is :repeated(source) {
+    @sources.copy_to(edit tile, source)
+  } else {
+    prove @margins[@column] == margin_of(@done, @margins.size, index) by {
+      text_coding.margin_is_decided(
+        @margins[@column],
+        left_of(@done, @margins.size, index),
+        above_of(@done, @margins.size, index),
+      )
+    }
+
+    @streams.read_tile(@margins[@column], edit tile)
+    @sources.keep(index, tile)
+  }
+
+  @column = note_margins(edit @margins, @column, layout, index, :exact(tile), @done)
+  @done = proof_only(@done + [tile])
+  proof sources_move_on(old @sources, @sources, layout, old @done, tile)
+}
+
+// Moves past a flat tile or a photograph.
+inline fn TextReader.skip(edit self, layout: Layout, index: Size) {
+  proved require @is_ready(layout) and @done.size == index < layout.choices.size
+  proved require not layout.shows_text(index)
+  claim @is_ready(layout) and @done.size == index + 1 and @whole(layout) == (old self).whole(layout)
+
+  color = if layout.choices[index] is :flat(color) { color } else { 0 }
+  @column = note_margins(edit @margins, @column, layout, index, :flat(color), @done)
+  @done = proof_only(@done + [[color; tile_area]])
+  proof sources_move_on(@sources, @sources, layout, old @done, [color; tile_area])
+}
+
+// Gives a tile's edges to the text that's next to it, and returns the next tile's column.
+inline fn note_margins(
+  edit margins: [Margin],
+  column: Size,
+  layout: Layout,
+  index: Size,
+  view: View,
+  done: ProofOnly<List<Tile>>,
+) -> Size {
+  proved require done.size == index < layout.choices.size
+    and are_ready(margins, column, layout, done)
+  claim are_ready(margins, result, layout, done + [view.exact_pixels()])
+
+  columns = margins.size
+  if column + 1 < columns and layout.choices.get(index + 1) is some(:text) {
+    margins[column + 1].set_left(view)
+  }
+
+  if layout.choices.get(index + columns) is some(:text) { margins[column].set_above(view) }
+  if column + 1 < columns { column + 1 } else { 0 }
+}
+
+// The streams of the text groups.
+type Streams {
+  groups: [TextGroup],  // those that haven't begun
+  left_in_group: Size = 0,
+  decoder: Decoder = Decoder.new([]),
+  model: text_coding.Model? = none,
+}
+
+inline fn Streams.read_tile(edit self, margin: Margin, edit tile: Tile) {
+  proved require @left_in_group == 0 or @model is not none
+  claim if succeeds { @left_in_group == 0 or @model is not none }
+  claim (old self).place().read_text(margin) == if succeeds { (tile, @place()) } else { none }
+
   if @left_in_group == 0 {
     (@decoder, @left_in_group) = (Decoder.new(@groups[0].stream), @groups[0].size)
     @groups = @groups[1..]
@@ -223,38 +280,76 @@ inline fn TextReader.read_tile(edit self, column: Size, edit tile: Tile) {
   }
 
   edit model = @model else panic("a group has begun")
-  model.decode_tile(edit @decoder, @margins[column], edit tile)
+  model.decode_tile(edit @decoder, margin, edit tile)
   @left_in_group -= 1
   if @left_in_group == 0 { @decoder.check_at_end() }
 }
 
-// The text tiles that are still to be copied.
-type Sources { uses: List<Use>, tiles: List<Tile>, free_slots: List<Size> = [] }
+// The text tiles that are still to be copied. `owners` says which one each slot has.
+type Sources {
+  uses: List<Use>,
+  tiles: List<Tile> = [],
+  free_slots: List<Size> = [],
+  owners: ProofOnly<List<Size?>> = proof_only([]),
+}
+  claim @owners.size == @tiles.size
+  claim every slot in @free_slots { slot < @tiles.size and @owners[slot] is none }
+  claim every j in 0..@free_slots.size {
+    every i in 0..j { @free_slots[i] != @free_slots[j] }
+  }
+
 data Use { copies_left: Size = 0, slot: Size = 0 }
 
 fn Sources.new(layout: Layout) -> Sources {
-  var sources = Sources { uses: List.filled(layout.choices.size, Use {}), tiles: [] }, count = 0
-  for choice in layout.choices {
+  claim result.are_ready(layout, [])
+
+  var uses = List.filled(layout.choices.size, Use {}), count = 0
+  for index, choice in layout.choices {
+    invariant uses.size == layout.choices.size
+    invariant every source in 0..uses.size {
+      uses[source].copies_left + copies_of(source, layout, index) == copies_of(source, layout, 0)
+    }
+
     if choice is :repeated(source) {
-      count += Int(sources.uses[source].copies_left == 0)
-      sources.uses[source].copies_left += 1
+      count += Int(uses[source].copies_left == 0)
+      uses[source].copies_left += 1
     }
   }
 
+  var sources = Sources { uses }
   sources.tiles.reserve(count)
   sources
 }
 
 inline fn Sources.keep(edit self, index: Size, tile: Tile) {
+  claim @follow(old self, index) and @uses[index].copies_left == (old @uses)[index].copies_left
+  claim if @uses[index].copies_left > 0 { @kept(index) == tile }
+
   if @uses[index].copies_left == 0 { return }
   slot = @free_slots.pop() else @tiles.size
-  if slot == @tiles.size { @tiles.push(tile) } else { @tiles[slot] = tile }
+  if slot == @tiles.size {
+    @tiles.push(tile)
+    @owners = proof_only(@owners + [index])
+  } else {
+    @tiles[slot] = tile
+    @owners = proof_only(@owners.with_item_at(slot, index))
+  }
+
   @uses[index].slot = slot
 }
 
 inline fn Sources.copy_to(edit self, edit tile: Tile, source: Size) {
+  proved require @kept(source) is not none
+  claim (old self).kept(source) == tile
+  claim @follow(old self, source)
+    and @uses[source].copies_left == (old @uses)[source].copies_left - 1
+  claim if @uses[source].copies_left > 0 { @kept(source) == tile }
+
   edit use = @uses[source]
   tile = @tiles[use.slot]
   use.copies_left -= 1
-  if use.copies_left == 0 { @free_slots.push(use.slot) }
+  if use.copies_left == 0 {
+    @free_slots.push(use.slot)
+    @owners = proof_only(@owners.with_item_at(use.slot, none))
+  }
 }

@@ -9,7 +9,11 @@ fn expect_round_trip(image: Picture, group_size: Size) {
   (decoded_layout, groups) = read(edit input, image.grid, group_size)
   expect input.is_at_end() and decoded_layout == layout
   var decoded = List<Tile>(), expected = List<Tile>()
-  decode(image.grid, layout, groups, image.grid.columns(), (take tiles) => decoded.append(tiles))
+  var reader = TextReader.new(image.grid, layout, groups)
+  for first in 0..image.tiles.size by 2 {
+    decoded.append(reader.read_strip(layout, first, min(first + 2, image.tiles.size)))
+  }
+
   for index, tile in image.tiles {
     if layout.choices[layout.original(index)] is :text { expected.push(tile) }
     if layout.choices[index] is :flat(color) { expect tile == [color; tile_area] }

@@ -31,6 +31,13 @@ pub fn Layout.original(self, index: Size) -> Size {
 // Whether a tile comes back pixel for pixel.
 pub fn Layout.is_exact(self, index: Size) -> Bool { @choices[@original(index)] is not :photo }
 
+// Whether a tile is text, or a copy of text.
+pub fn Layout.shows_text(self, index: Size) -> Bool {
+  require index < @choices.size
+
+  @choices[@original(index)] is :text
+}
+
 pub fn Layout.indexes_of(self, wanted: Choice) -> List<Size> {
   claim result == @indexes_from(0, wanted)
 

@@ -151,26 +151,16 @@ pub simd fn Model.encode_tile(edit self, edit encoder: Encoder, margin: Margin, 
 
 pub simd fn Model.decode_tile(edit self, edit decoder: Decoder, margin: Margin, edit tile: Tile)
     fails Damaged {
-  claim every stream: List<u8> {
-    if decoder.follows(stream) {
-      (old decoder).follows(stream)
-        and (old @predictor).read_tile(margin, (old decoder).reading(stream))
-          == if succeeds { (tile, @predictor, decoder.reading(stream)) } else { none }
-    }
-  }
+  claim (old @predictor).read_tile(margin, (old decoder).place())
+    == if succeeds { (tile, @predictor, decoder.place()) } else { none }
 
   fill_margin(edit @patch, margin)
   @predictor.palette.clear()
   var repeats = false
   for y in 0..tile_side {
     invariant has_frame(@patch, margin)
-    invariant every stream: List<u8> {
-      if decoder.follows(stream) {
-        (old decoder).follows(stream)
-          and (old @predictor).read_tile(margin, (old decoder).reading(stream))
-            == @tile_from(margin, y, repeats, decoder.reading(stream))
-      }
-    }
+    invariant (old @predictor).read_tile(margin, (old decoder).place())
+      == @tile_from(margin, y, repeats, decoder.place())
 
     repeats = @code_repeats(edit decoder, y, repeats, false)
     if repeats { copy_row_above(edit @patch, y) } else { @decode_row(edit decoder, y) }

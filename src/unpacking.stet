@@ -4,7 +4,7 @@
 // while the others decode photographs and compress strips, and one more passes those on in order.
 import tasks
 import ./coder { Damaged }
-import ./exact_tiles
+import ./exact_tiles { TextReader }
 import ./packing { Contents }
 import ./photo_tiles
 import ./picture { Tile, View, tile_side }
@@ -165,22 +165,23 @@ fn Progress.next_strips(edit self) -> Delivery? {
 // Each core but one calls this, and just one of them decodes the text.
 pub fn work(contents: Contents, decodes_text: Bool) {
   {
-    if decodes_text {
-      exact_tiles.decode(
-        contents.grid,
-        contents.layout,
-        contents.text_streams,
-        Board.tiles_per_strip(),
-        (take tiles) => {
-          if not Board.add_text(tiles) { fail Damaged {} }
-          do_jobs(contents, is_helping: true)
-        },
-      )
-    }
-
+    if decodes_text { decode_text(contents, Board.tiles_per_strip()) }
     do_jobs(contents, is_helping: false)
   } catch Damaged(_) {
     Board.give_up()
+  }
+}
+
+fn decode_text(contents: Contents, strip_size: Size) {
+  layout = contents.layout
+  var reader = TextReader.new(contents.grid, layout, contents.text_streams), first: Size = 0
+  while first < layout.choices.size {
+    invariant reader.is_ready(layout) and reader.done.size == first
+
+    end = min(first + strip_size, layout.choices.size)
+    if not Board.add_text(reader.read_strip(layout, first, end)) { fail Damaged {} }
+    do_jobs(contents, is_helping: true)
+    first = end
   }
 }
 

@@ -304,3 +304,125 @@ proof fn all_reads_back(
 
   unfold parts_in(prefixed(layout_stream) + later, sorted.grid, group_size)
 }
+
+// ## Where the decoding has got to
+
+// The text tiles and their copies in a stretch of the picture.
+pub spec fn text_between(layout: Layout, tiles: [Tile], first: Int, end: Size) -> [Tile] {
+  require 0 <= first <= end <= layout.choices.size <= tiles.size
+  decreases end - first
+
+  if end == first { return [] }
+  earlier = text_between(layout, tiles, first, end - 1)
+  if layout.shows_text(end - 1) { earlier + [tiles[end - 1]] } else { earlier }
+}
+
+// The picture that it will have read by the end.
+pub spec fn TextReader.whole(self, layout: Layout) -> [Tile]? {
+  claim if result is some(all) { all.size >= layout.choices.size and @done.is_prefix_of(all) }
+
+  if @margins.is_empty() {
+    none
+  } else {
+    @streams.place().read_rest(layout.choices, @margins.size, @done)
+  }
+}
+
+pub spec fn TextReader.is_ready(self, layout: Layout) -> Bool {
+  @done.size <= layout.choices.size
+    and (@streams.left_in_group == 0 or @streams.model is not none)
+    and are_ready(@margins, @column, layout, @done)
+    and @sources.are_ready(layout, @done)
+    and every index, tile in @done {
+      if layout.choices[index] is :photo { tile == blank_tile }
+    }
+}
+
+spec fn Streams.place(self) -> Place {
+  groups = groups_of(@groups)
+  if @left_in_group == 0 { return Place { groups, begun: none } }
+  model = @model else return Place { groups, begun: none }
+  Place {
+    groups,
+    begun: Begun { left: @left_in_group, predictor: model.predictor, at: @decoder.place() },
+  }
+}
+
+// Each column's next tile has its margin, if it's text.
+spec fn are_ready(margins: [Margin], column: Int, layout: Layout, done: [Tile]) -> Bool {
+  opaque
+
+  columns = margins.size
+  columns > 0
+    and column == done.size % columns
+    and margins[0].has_left(blank_tile)
+    and (layout.choices.get(done.size) is not some(:text)
+      or margins[column].has_left(left_of(done, columns, done.size)))
+    and every other, margin in margins {
+      index = done.size + other - column + if other < column { columns } else { 0 }
+      if layout.choices.get(index) is some(:text) {
+        margin.has_above(above_of(done, columns, index))
+      }
+    }
+}
+
+// How many copies of a tile there are from `first` on.
+spec fn copies_of(source: Int, layout: Layout, first: Int) -> Int {
+  claim result >= 0
+  decreases max(layout.choices.size - first, 0)
+
+  choice = layout.choices.get(first) else return 0
+  Int(choice is :repeated(other) and other == source) + copies_of(source, layout, first + 1)
+}
+
+spec fn Sources.kept(self, source: Int) -> Tile? {
+  slot = (try @uses.get(source)).slot
+  if @owners.get(slot) is some(some(owner)) and owner == source { @tiles.get(slot) } else { none }
+}
+
+// Each text tile is kept from when it's decoded until its last copy.
+spec fn Sources.are_ready(self, layout: Layout, done: [Tile]) -> Bool {
+  opaque
+
+  @uses.size == layout.choices.size and every source, choice in layout.choices {
+    if choice is :text {
+      @uses[source].copies_left == copies_of(source, layout, done.size)
+        and (source >= done.size or @uses[source].copies_left == 0 or @kept(source) == done[source])
+    }
+  }
+}
+
+// No other tile is lost or miscounted.
+spec fn Sources.follow(self, before: Sources, changed: Int) -> Bool {
+  @uses.size == before.uses.size and every source in 0..@uses.size {
+    if source != changed {
+      @uses[source] == before.uses[source]
+        and (before.kept(source) is none or @kept(source) == before.kept(source))
+    }
+  }
+}
+
+proof fn sources_move_on(
+  before: Sources,
+  after: Sources,
+  layout: Layout,
+  done: [Tile],
+  tile: Tile,
+) {
+  spec index = done.size
+  spec source = layout.original(index)
+
+  require index < layout.choices.size, before.are_ready(layout, done)
+  require if layout.shows_text(index) {
+    after.follow(before, source)
+      and after.uses[source].copies_left == before.uses[source].copies_left - Int(source != index)
+      and (after.uses[source].copies_left == 0 or after.kept(source) == (done + [tile])[source])
+  } else {
+    after == before
+  }
+
+  claim after.are_ready(layout, done + [tile])
+
+  unfold before.are_ready(layout, done)
+  unfold after.are_ready(layout, done + [tile])
+}
