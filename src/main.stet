@@ -75,6 +75,19 @@ fn pack_file(screenshot: cli.File, output: cli.File, map: cli.File, limit: Int) 
   // The first file that's saved is the packed one.
   claim before io.save(_, bytes) { io.save.calls.size > 0 or bytes.size <= limit }
 
+  // The file and the map are made from the one sorting, and each goes to its own path.
+  claim pack_and_draw.calls.size <= 1
+  claim before io.save(path, bytes) {
+    any pack_and_draw(sorted, _) returned made {
+      (any sort_tiles(_) returned found { identical(found, sorted) })
+        and if io.save.calls.size == 0 {
+          path == output.path() and bytes == made.0.file
+        } else {
+          path == map.path() and bytes == made.1
+        }
+    }
+  }
+
   require_different(screenshot, output)
   require_different(screenshot, map)
   require_different(output, map)
@@ -90,7 +103,11 @@ fn pack_file(screenshot: cli.File, output: cli.File, map: cli.File, limit: Int) 
 
 // Returns the map's PNG too.
 fn pack_and_draw(sorted: Sorted, limit: Int) -> (Packed, List<u8>) fails OverLimit {
-  claim if succeeds { result.0.file.size <= limit }
+  claim if succeeds {
+    result.0.file.size <= limit and packing.is_file_of(result.0.file, sorted)
+  }
+
+  claim if succeeds { result.1 == choice_map.draw(sorted) }
   claim fails == packing.is_over_limit(sorted, limit)
 
   parallel.both_complete(() => packing.pack(sorted, limit), () => choice_map.draw(sorted))

@@ -12,6 +12,7 @@ import parallel
 import ./coder { Damaged }
 import ./exact_tiles { TextGroup }
 import ./fitting { Fitter, Photos }
+import ./examine
 import ./layout { Layout }
 import ./photo_coding { Quality }
 import ./photo_tiles
@@ -19,6 +20,7 @@ import ./picture { Grid, Side, Tile }
 import ./sorting { Sorted }
 
 const signature: [u8; 5] = ['S', 'H', 'O', 'T', 1]
+const text_group_size = exact_tiles.default_group_size
 const frame_size = 18  // the header and the checksum
 
 pub data Packed { file: List<u8>, quality: Quality, exact_size: Size }
@@ -30,8 +32,39 @@ pub spec fn is_over_limit(sorted: Sorted, limit: Int) -> Bool {
   frame_size + exact_tiles.encode(sorted).size > limit
 }
 
+// The file has the picture's size, its choices and its exact tiles.
+pub spec fn is_file_of(file: [u8], sorted: Sorted) -> Bool {
+  file.size >= frame_size
+    and big_endian(file[5..9]) == sorted.grid.width
+    and big_endian(file[9..13]) == sorted.grid.height
+    and exact_tiles.parts_in(file[14..file.size - 4], sorted.grid, text_group_size) is some(parts)
+    and parts.choices == sorted.layout.choices
+    and exact_tiles.tiles_in(parts.choices, parts.groups, sorted.grid) == sorted.exact_tiles()
+}
+
+// Whatever the limit, the choices and every tile but the photographs come back from the file. And a
+// tile with few colors is never one of those.
+pub proof fn exact_tiles_come_back(sorted: Sorted, limit: Int) {
+  claim if pack(sorted, limit) returns packed {
+    if open(packed.file) returns contents {
+      contents.grid == sorted.grid
+        and contents.layout == sorted.layout
+        and contents.exact_tiles() is some(tiles)
+        and every index, tile in sorted.tiles {
+          if sorted.layout.is_exact(index) {
+            tiles[index] == tile
+          } else {
+            examine.has_many_colors(tile)
+          }
+        }
+    }
+  }
+}
+
 pub fn pack(sorted: Sorted, limit: Int) -> Packed fails OverLimit {
-  claim if succeeds { result.file.size <= limit }
+  claim if succeeds {
+    result.file.size <= limit and is_file_of(result.file, sorted)
+  }
 
   // Photographs never cause a refusal.
   claim fails == is_over_limit(sorted, limit)
@@ -49,6 +82,8 @@ pub fn pack(sorted: Sorted, limit: Int) -> Packed fails OverLimit {
 
 fn framed(grid: Grid, exact: [u8], photos: Photos) -> List<u8> {
   claim result.size == frame_size + exact.size + photos.bytes.size
+  claim big_endian(result[5..9]) == grid.width and big_endian(result[9..13]) == grid.height
+  claim result[14..result.size - 4] == exact + photos.bytes
 
   var file = signature.list()
   file.put_be32(u32(grid.width))
@@ -77,11 +112,24 @@ pub type Contents {
   photo_count: Size,
   photos_before: List<Size>,  // for each tile
 }
+  claim @layout.choices.size == @grid.tile_count()
+
+// The picture with its photographs blank, unless its text is damaged.
+pub spec fn Contents.exact_tiles(self) -> [Tile]? {
+  exact_tiles.tiles_in(@layout.choices, exact_tiles.groups_of(@text_streams), @grid)
+}
 
 // The format's groups of photographs have the default size, and only tests choose another.
 pub fn open(file: [u8], photo_group_size: Size = photo_tiles.default_group_size) -> Contents
     fails Problem {
   claim if succeeds { not result.grid.is_too_large() }
+  claim every sorted: Sorted {
+    if succeeds and is_file_of(file, sorted) {
+      result.grid == sorted.grid
+        and result.layout == sorted.layout
+        and result.exact_tiles() == sorted.exact_tiles()
+    }
+  }
 
   // No memory is taken for the tiles of a picture that's too large.
   claim before exact_tiles.read(_, grid, _) { not grid.is_too_large() }
@@ -96,6 +144,15 @@ pub fn open(file: [u8], photo_group_size: Size = photo_tiles.default_group_size)
 }
 
 fn read(bytes: [u8], photo_group_size: Size) -> Contents {
+  claim if succeeds {
+    bytes.size >= 9
+      and result.grid.width == big_endian(bytes[..4])
+      and result.grid.height == big_endian(bytes[4..8])
+      and exact_tiles.parts_in(bytes[9..], result.grid, text_group_size) is some(parts)
+      and parts.choices == result.layout.choices
+      and parts.groups == exact_tiles.groups_of(result.text_streams)
+  }
+
   var input = cursor.new(bytes)
   width = Side.of(input.be32()) else fail Damaged {}
   height = Side.of(input.be32()) else fail Damaged {}

@@ -162,15 +162,39 @@ pub simd fn Model.decode_tile(edit self, edit decoder: Decoder, margin: Margin, 
     invariant (old @predictor).read_tile(margin, (old decoder).place())
       == @tile_from(margin, y, repeats, decoder.place())
 
-    repeats = @code_repeats(edit decoder, y, repeats, false)
-    if repeats { copy_row_above(edit @patch, y) } else { @decode_row(edit decoder, y) }
-    spec with_row = @patch[..row_start(y) + tile_side]
-    @patch[row_start(y) + tile_side] = @patch[row_start(y) + tile_side - 1]
-    prove @patch[..row_start(y) + tile_side] == with_row
-    proof rows_join(@patch, margin, y)
+    repeats = @decode_next_row(edit decoder, proof_only(margin), y, repeats)
   }
 
   copy_inside(@patch, edit tile)
+}
+
+// Returns whether the row repeats the one above.
+inline fn Model.decode_next_row(
+  edit self,
+  edit decoder: Decoder,
+  margin: ProofOnly<Margin>,
+  y: Index,
+  repeated: Bool,
+) -> Bool {
+  proved require has_frame(@patch, margin)
+  claim if succeeds { has_frame(@patch, margin) }
+  claim (old self).tile_from(margin, y, repeated, (old decoder).place())
+    == if succeeds { @tile_from(margin, y + 1, result, decoder.place()) } else { none }
+
+  repeats = @code_repeats(edit decoder, y, repeated, false)
+  if repeats { copy_row_above(edit @patch, y) } else { @decode_row(edit decoder, y) }
+  repeat_last_pixel(edit @patch, margin, y)
+  repeats
+}
+
+inline fn repeat_last_pixel(edit patch: Patch, margin: ProofOnly<Margin>, y: Index) {
+  proved require has_frame(patch, margin)
+  claim has_frame(patch, margin)
+  claim patch[..row_start(y + 1)]
+    == up_to_next_row((old patch)[..row_start(y) + tile_side], frame_of(margin))
+
+  patch[row_start(y) + tile_side] = patch[row_start(y) + tile_side - 1]
+  proof rows_join(patch, margin, y)
 }
 
 inline fn fill_inside(edit patch: Patch, tile: Tile) {

@@ -46,6 +46,12 @@ spec fn split_off(bytes: [u8]) -> ([u8], [u8])? {
 
 // The whole picture, with its photographs blank.
 pub spec fn tiles_in(choices: [Choice], groups: [Group], grid: Grid) -> [Tile]? {
+  claim if result is some(all) {
+    all.size >= choices.size and every index, choice in choices {
+      if choice is :flat(color) { all[index] == [color; tile_area] }
+    }
+  }
+
   Place { groups, begun: none }.read_rest(choices, grid.columns(), [])
 }
 
@@ -56,6 +62,12 @@ spec data Begun { left: Int, predictor: Predictor, at: Reading }
 spec fn Place.read_rest(self, choices: [Choice], columns: Int, done: [Tile]) -> [Tile]? {
   require columns > 0
   claim if result is some(all) { all.size >= choices.size and done.is_prefix_of(all) }
+  claim if result is some(all) {
+    every index in done.size..choices.size {
+      if choices[index] is :flat(color) { all[index] == [color; tile_area] }
+    }
+  }
+
   decreases max(choices.size - done.size, 0)
 
   if done.size >= choices.size { return done }

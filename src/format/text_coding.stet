@@ -115,9 +115,17 @@ spec fn Predictor.read_rows(
     try predictor.read_row(known, y, 0, after_bit)
   }
 
-  next =
-    with_row + [with_row[start + tile_side - 1]] + frame[start + tile_side + 1..start + patch_width]
-  taught.read_rows(frame, next, y + 1, repeats, after)
+  taught.read_rows(frame, up_to_next_row(with_row, frame), y + 1, repeats, after)
+}
+
+// A row's last pixel is repeated to its right.
+spec fn up_to_next_row(known: [Color], frame: [Color]) -> [Color] {
+  opaque
+
+  require 0 < known.size <= frame.size - tile_side
+  claim result.size == known.size + tile_side
+
+  known + [known[known.size - 1]] + frame[known.size + 1..known.size + tile_side]
 }
 
 spec fn Predictor.read_row(
@@ -446,6 +454,7 @@ proof fn rows_join(patch: Patch, margin: Margin, y: Index) {
 
   require has_frame(patch, margin), patch[end] == patch[end - 1]
 
-  claim patch[..row_start(y + 1)]
-    == patch[..end] + [patch[end - 1]] + frame_of(margin)[end + 1..row_start(y + 1)]
+  claim patch[..row_start(y + 1)] == up_to_next_row(patch[..end], frame_of(margin))
+
+  unfold up_to_next_row(patch[..end], frame_of(margin))
 }
