@@ -329,6 +329,15 @@ pub spec fn text_between(layout: Layout, tiles: [Tile], first: Int, end: Size) -
   if layout.shows_text(end - 1) { earlier + [tiles[end - 1]] } else { earlier }
 }
 
+pub proof fn text_only_grows(layout: Layout, tiles: [Tile], first: Int, middle: Size, end: Size) {
+  require 0 <= first <= middle <= end <= layout.choices.size <= tiles.size
+  claim text_between(layout, tiles, first, middle)
+    .is_prefix_of(text_between(layout, tiles, first, end))
+  decreases end - middle
+
+  if middle < end { text_only_grows(layout, tiles, first, middle, end - 1) }
+}
+
 // The picture that it will have read by the end.
 pub spec fn TextReader.whole(self, layout: Layout) -> [Tile]? {
   claim if result is some(all) { all.size >= layout.choices.size and @done.is_prefix_of(all) }
