@@ -44,25 +44,76 @@ pub fn draw(sorted: Sorted) -> List<u8> {
 
 const line_size = tile_side / 2
 
-simd fn draw_strip(sorted: Sorted, first_band: Size, bands: Size) -> writer.Strip {
-  columns = sorted.grid.columns()
-  stride = columns * line_size
+// Both of a byte's pixels are shades of the tint.
+spec fn has_tint(pair: u8, tint: Tint) -> Bool {
+  pair / 16 / shades == Int(tint) and pair % 16 / shades == Int(tint)
+}
+
+// Each pixel of a band has the tint of its own tile's choice. `first` is the band's first tile.
+spec fn shows_choices(pixels: [u8], sorted: Sorted, first: Int, columns_done: Int) -> Bool {
+  stride = sorted.grid.columns() * line_size
+  every y in 0..tile_side {
+    every x in 0..columns_done * line_size {
+      pixels.get(y * stride + x) is some(pair)
+        and sorted.layout.choices.get(first + x / line_size) is some(choice)
+        and has_tint(pair, tint_of(choice))
+    }
+  }
+}
+
+fn draw_strip(sorted: Sorted, first_band: Size, bands: Size) -> writer.Strip {
+  spec columns = sorted.grid.columns()
+  claim before writer.indexed_strip_of(_, _, pixels, stride) {
+    stride == columns * line_size and are_drawn(pixels, sorted, first_band, bands)
+  }
+
+  stride = sorted.grid.columns() * line_size
   var pixels = List.filled(bands * tile_side * stride, u8(0))
   for band in 0..bands {
-    for column in 0..columns {
-      index = (first_band + band) * columns + column
-      lines = lines_of(sorted.view(index), tint_of(sorted.layout.choices[index]))
-      edit out = pixels[band * tile_side * stride + column * line_size..]
-      for y in 0..tile_side { out.store_le64(y * stride, lines.load_le64(y * line_size)) }
-    }
+    invariant are_drawn(pixels, sorted, first_band, band)
+
+    draw_band(
+      sorted,
+      (first_band + band) * sorted.grid.columns(),
+      edit pixels.chunk(band, tile_side * stride),
+    )
   }
 
   height = min(bands * tile_side, sorted.grid.height - first_band * tile_side)
   writer.indexed_strip_of(sorted.grid, height, pixels, stride)
 }
 
+spec fn are_drawn(pixels: [u8], sorted: Sorted, first_band: Int, bands: Int) -> Bool {
+  columns = sorted.grid.columns()
+  size = tile_side * (columns * line_size)
+  bands * size <= pixels.size and every band in 0..bands {
+    shows_choices(
+      pixels[band * size..band * size + size],
+      sorted,
+      (first_band + band) * columns,
+      columns,
+    )
+  }
+}
+
+simd fn draw_band(sorted: Sorted, first: Size, edit pixels: [u8]) {
+  claim shows_choices(pixels, sorted, first, sorted.grid.columns())
+
+  columns = sorted.grid.columns()
+  stride = columns * line_size
+  for column in 0..columns {
+    invariant shows_choices(pixels, sorted, first, column)
+
+    lines = lines_of(sorted.view(first + column), tint_of(sorted.layout.choices[first + column]))
+    edit out = pixels[column * line_size..]
+    for y in 0..tile_side { out.store_le64(y * stride, lines.load_le64(y * line_size)) }
+  }
+}
+
 // A tile's pixels on the map, two to a byte.
 inline fn lines_of(view: View, tint: Tint) -> [u8; tile_area / 2] {
+  claim every pair in result { has_tint(pair, tint) }
+
   first_shades = u8(Int(tint) * shades * 0x11)
   match view {
     :flat(color) => [first_shades | (u8(shade_of(color)) * 0x11); tile_area / 2]
