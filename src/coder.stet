@@ -436,14 +436,18 @@ inline fn Interval.refill(edit self, stream: [u8], edit position: Size, edit off
       == reading_at(stream, old position, old self, old offset).settled()
 
     offset = (offset <<% 8) | u32(stream.get(position) else 0)
-    position += 1
+    position = Size.of(position + 1) else ran_on_forever()
     @shift()
   }
 }
 
+// Reading this far would take years.
+pub fn ran_on_forever() -> never { panic("a decoder has read 2^56 bytes") }
+
 // Signs can't be predicted, so their odds are always even, and reading one takes no branch.
 pub inline fn Decoder.read_sign(edit self, size: Int) -> Int {
   require size >= 0
+  claim result == size or result == -size
 
   split = split_of(@interval.span, even_odds)
   is_negative = @offset <= split
@@ -536,7 +540,7 @@ pub type NumberModel {
 pub fn NumberModel.new() -> NumberModel { NumberModel {} }
 
 pub inline fn NumberModel.code(edit self, edit coder: any Coder, number: Size) -> Int {
-  claim result >= 0 and if coder.is_writing() { result == number } else { true }
+  claim 0 <= result < 2 << max_digits and if coder.is_writing() { result == number } else { true }
   claim every stream: List<u8> {
     if coder.follows(stream) {
       (old coder).follows(stream)
@@ -561,7 +565,8 @@ pub inline fn NumberModel.code(edit self, edit coder: any Coder, number: Size) -
 
   var coded = 1
   for shift in reverse 0..count {
-    invariant coded >= 1 and if coder.is_writing() { coded == shifted >> shift } else { true }
+    invariant 1 <= coded < 2 << (count - shift)
+      and if coder.is_writing() { coded == shifted >> shift } else { true }
     invariant every stream: List<u8> {
       if coder.follows(stream) {
         (old coder).follows(stream)

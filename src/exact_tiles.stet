@@ -115,6 +115,7 @@ pub fn read(
   require group_size > 0
   claim if succeeds {
     result.0.choices.size == grid.tile_count()
+      and cover(result.1, result.0.choices.count_of(:text))
       and parts_in(old input.rest, grid, group_size)
         == Parts { choices: result.0.choices, groups: groups_of(result.1), rest: input.rest }
   }
@@ -126,11 +127,13 @@ pub fn read(
 fn read_groups(edit input: cursor.Cursor, count: Size, group_size: Size) -> List<TextGroup> {
   require group_size > 0
   spec whole = groups_in(old input.rest, count, even_share(count, group_size))
+  claim if succeeds { cover(result, count) }
   claim whole == if succeeds { (groups_of(result), input.rest) } else { none }
 
   size = share_of(count, group_size)
   var groups = List<TextGroup>(), left = count
   while left > 0 {
+    invariant cover(groups, count - left)
     invariant whole
       == if groups_in(input.rest, left, size) is some((later, rest)) {
         (groups_of(groups) + later, rest)
@@ -147,6 +150,11 @@ fn read_groups(edit input: cursor.Cursor, count: Size, group_size: Size) -> List
 
 pub type TextGroup { stream: [u8], size: Size }
 
+// The groups have just this many tiles between them, and none is empty.
+pub spec fn cover(groups: [TextGroup], count: Int) -> Bool {
+  groups.sum(group => group.size) == count and every group in groups { group.size > 0 }
+}
+
 // Decodes the text tiles and their copies, in order. Claims also know all the tiles so far.
 pub type TextReader {
   streams: Streams,
@@ -157,6 +165,8 @@ pub type TextReader {
 }
 
 pub fn TextReader.new(grid: Grid, layout: Layout, groups: [TextGroup]) -> TextReader {
+  proved require cover(groups, layout.choices.count_of(:text))
+  claim never panics
   claim result.is_ready(layout) and result.done.is_empty()
   claim result.whole(layout) == tiles_in(layout.choices, groups_of(groups), grid)
 
@@ -172,6 +182,8 @@ pub simd fn TextReader.read_strip(edit self, layout: Layout, first: Size, end: S
     fails Damaged {
   spec whole = (old self).whole(layout)
   proved require @is_ready(layout) and @done.size == first <= end <= layout.choices.size
+  claim never panics except [coder.ran_on_forever]
+  claim terminates
   claim if succeeds {
     @is_ready(layout) and @done.size == end and @whole(layout) == whole
   }
@@ -205,6 +217,8 @@ inline fn TextReader.read_text(edit self, layout: Layout, index: Size, edit tile
   claim if succeeds { @is_ready(layout) and @done == old @done + [tile] }
   claim (old self).whole(layout) == if succeeds { @whole(layout) } else { none }
 
+  proof sources_have_it(@sources, layout, @done)
+  proof text_is_counted(layout, index)
   if layout.choices[index] is :repeated(source) {
     @sources.copy_to(edit tile, source)
   } else {
@@ -231,6 +245,7 @@ inline fn TextReader.skip(edit self, layout: Layout, index: Size) {
   proved require not layout.shows_text(index)
   claim @is_ready(layout) and @done.size == index + 1 and @whole(layout) == (old self).whole(layout)
 
+  proof text_is_counted(layout, index)
   color = if layout.choices[index] is :flat(color) { color } else { 0 }
   @column = note_margins(edit @margins, @column, layout, index, :flat(color), @done)
   @done = proof_only(@done + [[color; tile_area]])
@@ -268,10 +283,11 @@ type Streams {
 }
 
 inline fn Streams.read_tile(edit self, margin: Margin, edit tile: Tile) {
-  proved require @left_in_group == 0 or @model is not none
-  claim if succeeds { @left_in_group == 0 or @model is not none }
+  proved require @left() is some(count) and count > 0
+  claim if succeeds { (old self).left() is some(count) and @left() == count - 1 }
   claim (old self).place().read_text(margin) == if succeeds { (tile, @place()) } else { none }
 
+  proof unfold @left()
   if @left_in_group == 0 {
     (@decoder, @left_in_group) = (Decoder.new(@groups[0].stream), @groups[0].size)
     @groups = @groups[1..]
@@ -322,6 +338,7 @@ fn Sources.new(layout: Layout) -> Sources {
 }
 
 inline fn Sources.keep(edit self, index: Size, tile: Tile) {
+  proved require index < @uses.size
   claim @follow(old self, index) and @uses[index].copies_left == (old @uses)[index].copies_left
   claim if @uses[index].copies_left > 0 { @kept(index) == tile }
 
@@ -339,7 +356,7 @@ inline fn Sources.keep(edit self, index: Size, tile: Tile) {
 }
 
 inline fn Sources.copy_to(edit self, edit tile: Tile, source: Size) {
-  proved require @kept(source) is not none
+  proved require @kept(source) is not none and @uses[source].copies_left > 0
   claim (old self).kept(source) == tile
   claim @follow(old self, source)
     and @uses[source].copies_left == (old @uses)[source].copies_left - 1

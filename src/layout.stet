@@ -25,6 +25,8 @@ pub fn Layout.push(edit self, choice: Choice) {
 
 // The tile whose pixels this one shows: its source if it's a copy, or else itself.
 pub fn Layout.original(self, index: Size) -> Size {
+  require index < @choices.size
+
   if @choices[index] is :repeated(source) { source } else { index }
 }
 

@@ -91,6 +91,7 @@ type Model {
 }
 
 fn Model.code_choice(edit self, edit coder: any Coder, near: Neighbors, choice: Choice) -> Choice {
+  proved require if choice is :repeated(source) { source <= near.index }
   claim if coder.is_writing() { succeeds and result == choice }
   claim every stream: List<u8> {
     if coder.follows(stream) {

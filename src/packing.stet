@@ -113,6 +113,8 @@ pub type Contents {
   photos_before: List<Size>,  // for each tile
 }
   claim @layout.choices.size == @grid.tile_count()
+  claim exact_tiles.cover(@text_streams, @layout.choices.count_of(:text))
+  claim @photo_group_size > 0 and @photo_streams.size <= @photo_count.ceil_div(@photo_group_size)
 
 // The picture with its photographs blank, unless its text is damaged.
 pub spec fn Contents.exact_tiles(self) -> [Tile]? {
@@ -122,6 +124,11 @@ pub spec fn Contents.exact_tiles(self) -> [Tile]? {
 // The format's groups of photographs have the default size, and only tests choose another.
 pub fn open(file: [u8], photo_group_size: Size = photo_tiles.default_group_size) -> Contents
     fails Problem {
+  require photo_group_size > 0
+
+  // No file can crash it or hang it.
+  claim never panics except [coder.ran_on_forever]
+  claim terminates
   claim if succeeds { not result.grid.is_too_large() }
   claim every sorted: Sorted {
     if succeeds and is_file_of(file, sorted) {
@@ -144,6 +151,7 @@ pub fn open(file: [u8], photo_group_size: Size = photo_tiles.default_group_size)
 }
 
 fn read(bytes: [u8], photo_group_size: Size) -> Contents {
+  require photo_group_size > 0
   claim if succeeds {
     bytes.size >= 9
       and result.grid.width == big_endian(bytes[..4])
@@ -191,6 +199,10 @@ pub inline fn Contents.place_in_group(self, index: Size) -> Size {
 }
 
 pub fn Contents.decode_photos(self, group: Size) -> List<Tile> fails Damaged {
+  require group < @photo_streams.size
+  claim never panics except [coder.ran_on_forever]
+  claim terminates
+
   count = min(@photo_count - group * @photo_group_size, @photo_group_size)
   photo_tiles.decode_group(@photo_streams[group], count, @quality)
 }

@@ -17,9 +17,11 @@ pub data Steps { average: Step, detail: Step }
 
 pub type Step = Int where 16 <= it <= max_coefficient
 
-pub fn steps_at(quality: Quality) -> Steps {
+pub fn steps_at(quality: Quality) -> Steps { steps_by_quality[quality] }
+
+const steps_by_quality: List<Steps> = List.filled_by(best_quality + 1, quality => {
   Steps { average: step_at(quality, 18.0), detail: step_at(quality, 12.0) }
-}
+})
 
 // A step doubles each time the quality falls by `doubling`.
 fn step_at(quality: Quality, doubling: F64) -> Step {

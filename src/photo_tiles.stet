@@ -63,6 +63,9 @@ pub fn read(
   quality: Quality,
   group_size: Size = default_group_size,
 ) -> List<[u8]> {
+  require group_size > 0
+  claim if succeeds { result.size <= count.ceil_div(group_size) }
+
   var streams = List<[u8]>()
   if quality == 0 { return streams }
   for _ in 0..count.ceil_div(group_size) { streams.push(input.length_prefixed()) }

@@ -7,7 +7,8 @@ part format/text_coding
 
 import masks
 import ./coder {
-  ByteModel, Coder, Damaged, Decoder, Encoder, NumberModel, Odds, Reading, even_odds, read_bit,
+  ran_on_forever, ByteModel, Coder, Damaged, Decoder, Encoder, NumberModel, Odds, Reading,
+  even_odds, read_bit,
 }
 import ./picture {
   Color, Tile, View, alpha, blank_tile, blue, green, red, rgba, tile_area, tile_side,
@@ -134,7 +135,7 @@ pub simd fn Model.encode_tile(edit self, edit encoder: Encoder, margin: Margin, 
   var repeats = false
   spec filled = @patch
   for y in 0..tile_side {
-    invariant @patch == filled
+    invariant @patch == filled and @predictor.palette.ends_before(y, 0)
     invariant every stream: List<u8> {
       if encoder.follows(stream) {
         (old encoder).follows(stream)
@@ -151,6 +152,8 @@ pub simd fn Model.encode_tile(edit self, edit encoder: Encoder, margin: Margin, 
 
 pub simd fn Model.decode_tile(edit self, edit decoder: Decoder, margin: Margin, edit tile: Tile)
     fails Damaged {
+  claim never panics except [ran_on_forever]
+  claim terminates
   claim (old @predictor).read_tile(margin, (old decoder).place())
     == if succeeds { (tile, @predictor, decoder.place()) } else { none }
 
@@ -158,7 +161,7 @@ pub simd fn Model.decode_tile(edit self, edit decoder: Decoder, margin: Margin, 
   @predictor.palette.clear()
   var repeats = false
   for y in 0..tile_side {
-    invariant has_frame(@patch, margin)
+    invariant has_frame(@patch, margin) and @predictor.palette.ends_before(y, 0)
     invariant (old @predictor).read_tile(margin, (old decoder).place())
       == @tile_from(margin, y, repeats, decoder.place())
 
@@ -176,6 +179,8 @@ inline fn Model.decode_next_row(
   y: Index,
   repeated: Bool,
 ) -> Bool {
+  proved require @predictor.palette.ends_before(y, 0)
+  claim @predictor.palette.ends_before(y + 1, 0)
   proved require has_frame(@patch, margin)
   claim if succeeds { has_frame(@patch, margin) }
   claim (old self).tile_from(margin, y, repeated, (old decoder).place())
@@ -260,6 +265,8 @@ inline fn Model.code_repeats(
 
 // All of the row's hashes are known beforehand, so they're worked out side by side.
 inline fn Model.encode_row(edit self, edit encoder: Encoder, y: Index) {
+  proved require @predictor.palette.ends_before(y, 0)
+  claim @predictor.palette.ends_before(y + 1, 0)
   claim @patch == old @patch
   claim every stream: List<u8> {
     if encoder.follows(stream) {
@@ -272,7 +279,7 @@ inline fn Model.encode_row(edit self, edit encoder: Encoder, y: Index) {
   ahead = Lookahead.of(@patch, y)
   var x: Column = 0
   while x < tile_side {
-    invariant @patch == old @patch
+    invariant @patch == old @patch and @predictor.palette.ends_before(y, x)
     invariant every stream: List<u8> {
       if encoder.follows(stream) {
         (old encoder).follows(stream)
@@ -321,6 +328,7 @@ inline fn Model.encode_run(
   first: Index,
   ahead: Lookahead,
 ) -> Column {
+  claim result >= first and @predictor.palette == (old @predictor).palette
   proved require ahead.is_of(@patch, y)
   claim @patch == old @patch
   claim every stream: List<u8> {
@@ -377,6 +385,10 @@ inline fn Model.encode_run(
 }
 
 inline fn Model.decode_row(edit self, edit decoder: Decoder, y: Index) {
+  proved require @predictor.palette.ends_before(y, 0)
+  claim never panics except [ran_on_forever]
+  claim terminates
+  claim @predictor.palette.ends_before(y + 1, 0)
   claim is_same_outside_row(@patch, old @patch, y)
   claim every stream: List<u8> {
     if decoder.follows(stream) {
@@ -393,7 +405,7 @@ inline fn Model.decode_row(edit self, edit decoder: Decoder, y: Index) {
   from_above = sums_from_above(@patch, y)
   var x: Column = 0
   while x < tile_side {
-    invariant is_same_outside_row(@patch, old @patch, y)
+    invariant is_same_outside_row(@patch, old @patch, y) and @predictor.palette.ends_before(y, x)
     invariant every stream: List<u8> {
       if decoder.follows(stream) {
         (old decoder).follows(stream)
@@ -420,6 +432,7 @@ inline fn Model.decode_run(
   first: Index,
   from_above: [u64; tile_side],
 ) -> (Column, u32) {
+  claim result.0 >= first and @predictor.palette == (old @predictor).palette
   proved require every x in 0..tile_side {
     from_above[x] == sum_from_above(@patch, row_start(y) + x)
   }
@@ -487,6 +500,8 @@ inline fn Model.decode_run(
 }
 
 inline fn Model.end_row(edit self, y: Index) {
+  proved require @predictor.palette.ends_before(y, tile_side)
+  claim @predictor.palette.ends_before(y + 1, 0)
   claim @patch == old @patch
   claim every at: Reading {
     (old self).row_from(y, tile_side, at) == (@patch[..row_start(y) + tile_side], @predictor, at)
@@ -539,6 +554,10 @@ inline fn slot_of(hash: u32) -> Int { Int(hash >> (32 - guess_bits)) }
 // Codes any pixel, where the rows' own loops only code those that are as expected.
 simd fn Model.code_pixel<C: Coder>(edit self, edit coder: C, y: Index, x: Index, hash: u32)
     fails Damaged {
+  proved require @predictor.palette.ends_before(y, x)
+  claim never panics except [ran_on_forever]
+  claim terminates
+  claim @predictor.palette.ends_before(y, x)
   proved require hash == hash_after(@patch[..row_start(y) + x])
   claim if coder.is_writing() { succeeds and @patch == old @patch }
   claim is_same_outside_row(@patch, old @patch, y)
@@ -585,6 +604,8 @@ inline fn Model.code_surprise(
   x: Index,
   wrong: Color?,
 ) -> Color {
+  proved require @predictor.palette.ends_before(y, x)
+  claim @predictor.palette.ends_before(y, x)
   claim if coder.is_writing() { succeeds and result == @patch[row_start(y) + x] }
   claim @patch == old @patch
   claim every stream: List<u8> {
@@ -627,6 +648,8 @@ inline fn Model.code_unguessed(
   wrong: Color?,
   also_wrong: Color?,
 ) -> Color {
+  proved require @predictor.palette.ends_before(y, x)
+  claim @predictor.palette.ends_before(y, x)
   claim if coder.is_writing() { succeeds and result == @patch[row_start(y) + x] }
   claim @patch == old @patch
   claim every stream: List<u8> {
@@ -661,6 +684,10 @@ inline fn Model.code_unguessed(
 
 simd fn Model.code_by_palette<C: Coder>(edit self, edit coder: C, y: Index, x: Index) -> Color
     fails Damaged {
+  proved require @predictor.palette.ends_before(y, x)
+  claim never panics except [ran_on_forever]
+  claim terminates
+  claim @predictor.palette.ends_before(y, x)
   claim if coder.is_writing() { succeeds and result == @patch[row_start(y) + x] }
   claim @patch == old @patch
   claim every stream: List<u8> {
@@ -677,6 +704,7 @@ simd fn Model.code_by_palette<C: Coder>(edit self, edit coder: C, y: Index, x: I
 
   (pixel, left) = (@patch[row_start(y) + x], @patch[row_start(y) + x - 1])
   @predictor.palette.note_changes(@patch, y, x)
+  prove @predictor.palette.can_catch_up(@patch[..row_start(y) + x])
   @predictor.palette.catch_up(@patch[..row_start(y) + x])
   colors = @predictor.palette.colors[..@predictor.palette.size]
   place = if coder.is_writing() { colors.find(pixel) } else { none }
@@ -742,6 +770,8 @@ inline fn Palette.clear(edit self) {
 
 // Notes that a row has been coded up to `end`. The tile's first coded pixel always counts.
 inline fn Palette.note_changes(edit self, patch: Patch, y: Index, end: Column) {
+  proved require @ends_before(y, end)
+  claim @ends_before(y, end)
   claim self == (old self).noting(patch[..row_start(y) + end], y, end)
 
   start = row_start(y)
@@ -759,12 +789,33 @@ inline fn Palette.note(edit self, differing: u16, y: Index, end: Column) {
 }
 
 inline fn Palette.catch_up(edit self, known: [Color]) {
+  proved require @can_catch_up(known)
+  claim never panics
+  claim terminates
+  claim @changes == old @changes and @is_tidy()
+
   var size: Count = @size
+  spec var counted = @sifted
   for quarter in 0..4 {
+    invariant size <= count_of_marks(counted)
+    invariant every other in 0..4 {
+      counted[other] == if other < quarter { @changes[other] } else { @sifted[other] }
+    }
+
     var pending = @changes[quarter] & ~@sifted[quarter]
+    proof marks_add_up(@changes[quarter], @sifted[quarter])
+    spec counted[quarter] = @changes[quarter]
     while pending != 0 {
+      invariant size + pending.count_ones() <= count_of_marks(counted)
+      invariant pending & ~@changes[quarter] == 0
+      decreases pending
+
+      proof first_mark_is_one(pending, @changes[quarter])
+      prove size < tile_area
       bit = masks.first_set_bit(pending) & 63
       pending = masks.clear_first_set_bit(pending)
+      prove bit + (bit & 48) == bit / tile_side * patch_width + bit % tile_side
+      prove place_of(64 * quarter + bit) < known.size
       color = known[row_start(4 * quarter) + bit + (bit & 48)]
       entry = @stamp | color
       var difference =

@@ -351,12 +351,36 @@ pub spec fn TextReader.whole(self, layout: Layout) -> [Tile]? {
 
 pub spec fn TextReader.is_ready(self, layout: Layout) -> Bool {
   @done.size <= layout.choices.size
-    and (@streams.left_in_group == 0 or @streams.model is not none)
+    and @streams.left() == text_left(layout, @done.size)
     and are_ready(@margins, @column, layout, @done)
     and @sources.are_ready(layout, @done)
     and every index, tile in @done {
       if layout.choices[index] is :photo { tile == blank_tile }
     }
+}
+
+// How many tiles are still to be read from the streams, or none if they're in disarray.
+spec fn Streams.left(self) -> Int? {
+  opaque
+
+  if @left_in_group > 0 and @model is none { return none }
+  if any group in @groups { group.size == 0 } { return none }
+  @left_in_group + @groups.sum(group => group.size)
+}
+
+spec fn text_left(layout: Layout, first: Int) -> Int {
+  opaque
+
+  require 0 <= first <= layout.choices.size
+  claim result >= 0
+
+  layout.choices[first..].count_of(:text)
+}
+
+proof fn text_is_counted(layout: Layout, index: Size) {
+  require index < layout.choices.size
+  claim text_left(layout, index)
+    == Int(layout.choices[index] is :text) + text_left(layout, index + 1)
 }
 
 spec fn Streams.place(self) -> Place {
@@ -411,6 +435,18 @@ spec fn Sources.are_ready(self, layout: Layout, done: [Tile]) -> Bool {
         and (source >= done.size or @uses[source].copies_left == 0 or @kept(source) == done[source])
     }
   }
+}
+
+proof fn sources_have_it(sources: Sources, layout: Layout, done: [Tile]) {
+  require done.size < layout.choices.size,
+    sources.are_ready(layout, done),
+    layout.shows_text(done.size)
+  claim sources.uses.size == layout.choices.size
+  claim if layout.choices[done.size] is :repeated(source) {
+    sources.uses[source].copies_left > 0 and sources.kept(source) == done[source]
+  }
+
+  unfold sources.are_ready(layout, done)
 }
 
 // No other tile is lost or miscounted.

@@ -281,7 +281,9 @@ spec fn Predictor.read_by_palette(
 
   require known.size == row_start(y) + x
 
-  palette = try caught_up(@palette.noting(known, y, x), known)
+  noted = @palette.noting(known, y, x)
+  if not noted.can_catch_up(known) { return none }
+  palette = caught_up(noted, known)
   var predictor = Predictor { ..self, palette }
   context = u64(palette.size).bit_width()
   (is_listed, odds, at) = read_bit(@is_in_palette[context], start)
@@ -340,7 +342,9 @@ spec fn changes_in(known: [Color], start: Int, count: Int) -> u16 {
   changes_in(known, start, x) | u16(Int(known[start + x] != known[start + x - 1]) << x)
 }
 
-fn caught_up(palette: Palette, known: [Color]) -> Palette? {
+fn caught_up(palette: Palette, known: [Color]) -> Palette {
+  proved require palette.can_catch_up(known)
+
   var sifted = palette
   sifted.catch_up(known)
   sifted
@@ -457,4 +461,44 @@ proof fn rows_join(patch: Patch, margin: Margin, y: Index) {
   claim patch[..row_start(y + 1)] == up_to_next_row(patch[..end], frame_of(margin))
 
   unfold up_to_next_row(patch[..end], frame_of(margin))
+}
+
+// No pixel has been noted from this one on, and each color is from a pixel that has.
+spec fn Palette.ends_before(self, y: Int, x: Int) -> Bool {
+  @is_tidy() and every quarter in 0..4 {
+    every bit in 0..64 {
+      if (@changes[quarter] >> bit) & 1 == 1 { 64 * quarter + bit < y * tile_side + x }
+    }
+  }
+}
+
+spec fn Palette.can_catch_up(self, known: [Color]) -> Bool {
+  @is_tidy() and every quarter in 0..4 {
+    every bit in 0..64 {
+      if (@changes[quarter] >> bit) & 1 == 1 { place_of(64 * quarter + bit) < known.size }
+    }
+  }
+}
+
+spec fn Palette.is_tidy(self) -> Bool {
+  @size <= count_of_marks(@sifted)
+    and every quarter in 0..4 { @sifted[quarter] & ~@changes[quarter] == 0 }
+}
+
+spec fn count_of_marks(marks: [u64; 4]) -> Int {
+  claim result <= tile_area
+
+  marks[0].count_ones() + marks[1].count_ones() + marks[2].count_ones() + marks[3].count_ones()
+}
+
+proof fn marks_add_up(all: u64, part: u64) {
+  require part & ~all == 0
+  claim (all & ~part).count_ones() + part.count_ones() == all.count_ones()
+}
+
+proof fn first_mark_is_one(marks: u64, all: u64) {
+  require marks != 0, marks & ~all == 0
+  claim masks.clear_first_set_bit(marks).count_ones() == marks.count_ones() - 1
+  claim masks.clear_first_set_bit(marks) & ~all == 0
+  claim (all >> (masks.first_set_bit(marks) & 63)) & 1 == 1
 }
