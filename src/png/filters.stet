@@ -1,4 +1,5 @@
 // Undoes PNG's row filters.
+import ./standard
 
 // Each row of `rows` is a filter byte and then its samples. `step` is the size of a pixel in bytes,
 // rounded up. Returns false if a row names a filter that doesn't exist.
@@ -25,6 +26,9 @@ pub fn unfilter(edit rows: [u8], row_size: Size, step: Size) -> Bool {
 
 simd fn unfilter_row<step>(filter: u8, above: [u8], edit row: [u8]) {
   require above.size == row.size
+  claim if row.size % step == 0 {
+    standard.is_unfiltered(row, old row, above, filter, step, row.size)
+  }
 
   match filter {
     1 => add_predictions<step>(above, edit row, (left, _, _) => left)
@@ -38,9 +42,23 @@ simd fn unfilter_row<step>(filter: u8, above: [u8], edit row: [u8]) {
 // The neighbors stay in registers, since reading back what was just stored is slow.
 inline fn add_predictions<step>(above: [u8], edit row: [u8], predict: fn(u8, u8, u8) -> u8) {
   require above.size == row.size
+  claim every i in 0..row.size / step * step {
+    row[i]
+      == (old row)[i] +% predict(row.get(i - step) else 0, above[i], above.get(i - step) else 0)
+  }
 
   var left = [u8(0); step], corner = [u8(0); step], at: Size = 0
   while at + step <= row.size {
+    invariant at % step == 0 and at <= row.size and row[at..] == (old row)[at..]
+    invariant every k in 0..step {
+      left[k] == (row.get(at + k - step) else 0) and corner[k] == (above.get(at + k - step) else 0)
+    }
+
+    invariant every i in 0..at {
+      row[i]
+        == (old row)[i] +% predict(row.get(i - step) else 0, above[i], above.get(i - step) else 0)
+    }
+
     for k in 0..step {
       left[k] = row[at + k] +% predict(left[k], above[at + k], corner[k])
       corner[k] = above[at + k]
@@ -53,6 +71,8 @@ inline fn add_predictions<step>(above: [u8], edit row: [u8], predict: fn(u8, u8,
 
 // Returns the neighbor that's nearest to left + up - corner.
 inline fn paeth(left: u8, up: u8, corner: u8) -> u8 {
+  claim result == standard.paeth(left, up, corner)
+
   from_left = (Int(up) - corner).abs()
   from_up = (Int(left) - corner).abs()
   from_corner = (Int(left) + up - 2 * Int(corner)).abs()

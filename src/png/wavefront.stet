@@ -4,6 +4,7 @@
 // runs one pixel behind the row above it.
 import masks
 import ../picture { Color, LineBytes, Tile, colors_of, tile_side }
+import ./standard
 
 // The pixels are worked out a segment at a time, in rows that have a tile's room for the lag.
 const segment = 16 * tile_side
@@ -144,6 +145,14 @@ inline fn cut_tile<step>(scratch: [Color], column: Size, edit tile: Tile) {
 }
 
 inline fn Front.set_filter(edit self, y: Size, filter: u8) {
+  require y < tile_side, filter <= 4
+  claim every k in 4 * y..4 * y + 4 { @has_filter(k, filter) }
+  claim every k in 0..4 * y {
+    every earlier: u8 {
+      if (old self).has_filter(k, earlier) { @has_filter(k, earlier) }
+    }
+  }
+
   @uses_left.chunk(y, 4).fill(if filter is 1 | 3 | 4 { 0xff } else { 0 })
   @uses_above.chunk(y, 4).fill(if filter >= 2 { 0xff } else { 0 })
   @uses_corner.chunk(y, 4).fill(if filter == 4 { 0xff } else { 0 })
@@ -201,13 +210,7 @@ simd fn Front.advance<step, averages>(
     for turn in 0..4 {
       top = above[4 * pass + turn]
       up = vector_of(k => if k < 4 { u8.wrap(top >> (8 * (k % 4))) } else { pixels[(k + 60) % 64] })
-      pixels = vector_of(k => {
-        nearest =
-          paeth(pixels[k] & @uses_left[k], up[k] & @uses_above[k], corners[k] & @uses_corner[k])
-        average = (pixels[k] & up[k]) +% ((pixels[k] ^ up[k]) >> 1)
-        turns[turn][k] +% if averages == 1 and @uses_average[k] != 0 { average } else { nearest }
-      })
-
+      pixels = vector_of(k => turns[turn][k] +% @predict<averages>(k, pixels[k], up[k], corners[k]))
       (corners, turns[turn]) = (up, pixels)
     }
 
@@ -226,8 +229,32 @@ simd fn Front.advance<step, averages>(
   (@pixels, @corners) = (pixels, corners)
 }
 
+// Byte k of a vector has the masks for this filter.
+spec fn Front.has_filter(self, k: masks.Lane64, filter: u8) -> Bool {
+  filter <= 4
+    and @uses_left[k] == 255 * Int(filter is 1 | 3 | 4)
+    and @uses_above[k] == 255 * Int(filter >= 2)
+    and @uses_corner[k] == 255 * Int(filter == 4)
+    and @uses_average[k] == 255 * Int(filter == 3)
+    and (@has_average or filter != 3)
+}
+
+inline fn Front.predict<averages>(self, k: masks.Lane64, left: u8, up: u8, corner: u8) -> u8 {
+  claim every filter: u8 {
+    if @has_filter(k, filter) and averages == Int(@has_average) {
+      result == standard.prediction(filter, left, up, corner)
+    }
+  }
+
+  nearest = paeth(left & @uses_left[k], up & @uses_above[k], corner & @uses_corner[k])
+  average = (left & up) +% ((left ^ up) >> 1)
+  if averages == 1 and @uses_average[k] != 0 { average } else { nearest }
+}
+
 // Returns the neighbor that's nearest to left + up - corner, without leaving a byte's range.
 inline fn paeth(left: u8, up: u8, corner: u8) -> u8 {
+  claim result == standard.paeth(left, up, corner)
+
   (low, high) = (min(left, up), max(left, up))
   (below, above) = (corner.saturating_sub(low), high.saturating_sub(corner))
   if below <= above.saturating_sub(below) {
