@@ -1,4 +1,6 @@
 // Decides from a tile's colors and edges whether it's flat, text or a photograph.
+part format/examine
+
 import masks
 import ./picture { Color, Tile, Visible, tile_area, tile_side }
 
@@ -60,8 +62,11 @@ simd fn has_few_colors(tile: Tile) -> Bool {
 // Smoothed text has many colors, but unlike a photograph it has sharp edges on a level background.
 // One direction is enough, since a gradient behind the text is only level along the other.
 simd fn looks_drawn(tile: Tile, visible: Visible) -> Bool {
+  claim result == (has_drawn_edges(tile, visible, 1) or has_drawn_edges(tile, visible, tile_side))
+
   var padded: Padded = [0; tile_area + 2 * tile_side]
   for i in 0..tile_area { padded[i] = tile[i] }
+  prove padded[..tile_area] == tile[..]
   looks_drawn_along<1>(padded, visible) or looks_drawn_along<tile_side>(padded, visible)
 }
 
@@ -76,6 +81,8 @@ type Marks = [u64; 4]
 // sharp. Padding is left out, since it would look level.
 inline fn looks_drawn_along<stride>(tile: Padded, visible: Visible) -> Bool {
   require stride == 1 or stride == tile_side
+  spec pixels = tile[..tile_area]
+  claim result == has_drawn_edges(pixels, visible, stride)
 
   (has_next, has_next_three) = (followed_by<stride>(visible, 1), followed_by<stride>(visible, 3))
   var same_as_next: Marks = [0; 4], same_as_second = [u64(0); 5], total = 0, level = 0
@@ -85,37 +92,78 @@ inline fn looks_drawn_along<stride>(tile: Padded, visible: Visible) -> Bool {
   }
 
   for q in 0..4 {
+    invariant total == count_of(:compared, pixels, visible, stride, 64 * q)
+    invariant level == count_of(:level, pixels, visible, stride, 64 * q)
+
     next_alternates = (same_as_second[q] >> stride) | (same_as_second[q + 1] <<% (64 - stride))
+    is_level = has_next_three[q] & same_as_second[q] & (same_as_next[q] | next_alternates)
+    prove every k in 0..64 {
+      has_bit(next_alternates, k)
+        == (64 * q + k + stride < tile_area
+          and tile[64 * q + k + stride] == tile[64 * q + k + 3 * stride])
+    }
+
+    proof marks_count(has_next_three[q], :compared, pixels, visible, stride, q)
+    proof marks_count(is_level, :level, pixels, visible, stride, q)
     total += has_next_three[q].count_ones()
-    level += (has_next_three[q]
-      & same_as_second[q]
-      & (same_as_next[q] | next_alternates)).count_ones()
+    level += is_level.count_ones()
   }
 
   if level == 0 or 8 * level < total { return false }
 
   var sharp = 0, steps = 0
   for q in 0..4 {
-    var is_sharp = u64(0)
-    for line in 0..4 {
-      is_sharp |= u64(sharp_steps<stride>(tile, 4 * q + line)) << (tile_side * line)
-    }
+    invariant sharp == count_of(:sharp, pixels, visible, stride, 64 * q)
+    invariant steps == count_of(:step, pixels, visible, stride, 64 * q)
 
-    sharp += (has_next[q] & is_sharp).count_ones()
-    steps += (has_next[q] & ~same_as_next[q]).count_ones()
+    (is_sharp, is_step) = (has_next[q] & sharp_in<stride>(tile, q), has_next[q] & ~same_as_next[q])
+    proof marks_count(is_sharp, :sharp, pixels, visible, stride, q)
+    proof marks_count(is_step, :step, pixels, visible, stride, q)
+    sharp += is_sharp.count_ones()
+    steps += is_step.count_ones()
   }
 
   is_mostly_background = 2 * level >= total
   sharp > 0 and (is_mostly_background or 2 * sharp >= steps - sharp)
 }
 
+// The pixels in a quarter of the tile that have a sharp step to the next along their line.
+inline fn sharp_in<stride>(tile: Padded, quarter: Int) -> u64 {
+  require 0 <= quarter < 4, stride == 1 or stride == tile_side
+  claim every k in 0..64 {
+    has_bit(result, k) == differ_sharply(tile[64 * quarter + k], tile[64 * quarter + k + stride])
+  }
+
+  var marks = u64(0)
+  for line in 0..4 {
+    invariant every k in 0..64 {
+      has_bit(marks, k)
+        == (k < tile_side * line
+          and differ_sharply(tile[64 * quarter + k], tile[64 * quarter + k + stride]))
+    }
+
+    marks |= u64(sharp_steps<stride>(tile, 4 * quarter + line)) << (tile_side * line)
+  }
+
+  marks
+}
+
 // The pixels in a quarter of the tile that are the same as the one `count` further along their
 // line.
 inline fn same_as<stride>(tile: Padded, quarter: Int, count: Int) -> u64 {
   require 0 <= quarter < 4, 1 <= count <= 2, stride == 1 or stride == tile_side
+  claim every k in 0..64 {
+    has_bit(result, k) == (tile[64 * quarter + k] == tile[64 * quarter + k + count * stride])
+  }
 
   var marks = u64(0)
   for line in 0..4 {
+    invariant every k in 0..64 {
+      has_bit(marks, k)
+        == (k < tile_side * line
+          and tile[64 * quarter + k] == tile[64 * quarter + k + count * stride])
+    }
+
     start = (4 * quarter + line) * tile_side
     same = masks.bitmask_x16(x => tile[start + x] == tile[start + x + count * stride])
     marks |= u64(same) << (tile_side * line)
@@ -126,6 +174,12 @@ inline fn same_as<stride>(tile: Padded, quarter: Int, count: Int) -> u64 {
 
 // The visible pixels that have `count` more after them on their line.
 inline fn followed_by<stride>(visible: Visible, count: Size) -> Marks {
+  claim every q in 0..4 {
+    every k in 0..64 {
+      has_bit(result[q], k) == is_followed(64 * q + k, visible, stride, count)
+    }
+  }
+
   width = max(visible.width - if stride == 1 { count } else { 0 }, 0)
   height = visible.height - if stride == 1 { 0 } else { count }
   columns = ((u64(1) << width) - 1) * 0x0001_0001_0001_0001
@@ -140,6 +194,10 @@ inline fn followed_by<stride>(visible: Visible, count: Size) -> Marks {
 
 inline fn sharp_steps<stride>(tile: Padded, y: Int) -> u16 {
   require 0 <= y < tile_side, stride == 1 or stride == tile_side
+  claim every x in 0..tile_side {
+    has_bit(u64(result), x)
+      == differ_sharply(tile[y * tile_side + x], tile[y * tile_side + x + stride])
+  }
 
   var from = [Color(0); tile_side], to = [Color(0); tile_side], steps = [u8(0); 4 * tile_side]
   for x in 0..tile_side { from[x] = tile[y * tile_side + x] }
