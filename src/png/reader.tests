@@ -116,3 +116,52 @@ test "rows with any mix of filters read as in the plain version" (
 }
 
 expect read_png(png_of(header_of(1, 1, 8, 2), [5, 1, 2, 3])) fails :damaged
+
+// Both readers give the same picture, or both refuse. A panic fails the test.
+fn expect_same_as_plain(file: [u8]) {
+  expected = plain.read_png(file) catch _ {
+    expect read_png(file) fails _
+    return
+  }
+
+  expect read_png(file, Sizes { piece: 40, stretch: 1 }) == expected
+}
+
+type Spoiling = nothing | header(u8, u8) | row_byte(u16, u8) | cut(u8) | extra(u8)
+
+// A changed byte alone never gets past the chunks' checksums, so these files are made with right
+// ones.
+test "any kind of PNG, whole or damaged, reads as in the plain version" (
+  width: u8,
+  height: u8,
+  kind: u8,
+  is_interlaced: Bool,
+  palette_size: u8,
+  transparency: List<u8>,
+  spoiling: Spoiling,
+) {
+  kinds = [(0, 1), (0, 2), (0, 4), (0, 8), (2, 8), (3, 1), (3, 2), (3, 4), (3, 8), (4, 8), (6, 8)]
+  (color_type, depth) = kinds[kind % kinds.size]
+  var header =
+    header_of(width % 35 + 1, height % 35 + 1, u8(depth), u8(color_type), u8(is_interlaced))
+  var rows = List<u8>()
+  for stretch in stretches_of(read_header(header)) {
+    for at in 0..stretch.end - stretch.start {
+      sample = noise(at, kind)
+      rows.push(if at % stretch.row_size == 0 { u8(sample % 5) } else { u8.wrap(sample) })
+    }
+  }
+
+  match spoiling {
+    :nothing => {}
+    :header(at, byte) => header[at % header.size] = byte
+    :row_byte(at, byte) => rows[at % rows.size] = byte
+    :cut(count) => rows.truncate(max(rows.size - count, 0))
+    :extra(count) => rows.grow_by(count, 0)
+  }
+
+  palette = List.filled_by(3 * (256 - Int(palette_size)), i => u8.wrap(noise(i, 0)))
+  file = png_of(header, rows, palette, transparency)
+  if spoiling is :nothing and palette_size == 0 { expect read_png(file) succeeds }
+  expect_same_as_plain(file)
+}
