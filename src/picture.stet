@@ -23,17 +23,31 @@ pub fn green(color: Color) -> u8 { u8.wrap(color >> 8) }
 pub fn blue(color: Color) -> u8 { u8.wrap(color >> 16) }
 pub fn alpha(color: Color) -> u8 { u8.wrap(color >> 24) }
 
+// The channels are numbered as a PNG orders them.
+pub spec fn channel_of(color: Color, number: Int) -> u8 {
+  match number {
+    0 => red(color)
+    1 => green(color)
+    2 => blue(color)
+    else => alpha(color)
+  }
+}
+
 // A tile's row, as colors or as their channels. In vector code, these conversions cost nothing.
 pub type Line = [Color; tile_side]
 pub type LineBytes = [u8; 4 * tile_side]
 
 pub inline fn bytes_of(line: Line) -> LineBytes {
+  claim every k in 0..4 * tile_side { result[k] == channel_of(line[k / 4], k % 4) }
+
   var bytes: LineBytes = [0; 4 * tile_side]
   for k in 0..4 * tile_side { bytes[k] = u8.wrap(line[k / 4] >> (8 * (k % 4))) }
   bytes
 }
 
 pub inline fn colors_of(bytes: LineBytes) -> Line {
+  claim every k in 0..4 * tile_side { bytes[k] == channel_of(result[k / 4], k % 4) }
+
   var line: Line = [0; tile_side]
   for x in 0..tile_side {
     line[x] = rgba(bytes[4 * x], bytes[4 * x + 1], bytes[4 * x + 2], bytes[4 * x + 3])

@@ -1,10 +1,13 @@
 // Writes PNG files in strips of rows. Each is compressed by itself, so any core can do that.
+part filtering
+
 import ../picture {
-  Color, Grid, Line, Tile, View, alpha, blue, bytes_of, green, red, rgba, tile_side,
+  Color, Grid, Line, Tile, TileSpan, View, alpha, blue, bytes_of, green, red, rgba, tile_side,
 }
 import ./chunks
 import ./codebook { Codebook }
 import ./deflate
+import ./standard
 import ./zlib { Adler }
 
 const indexed_type: u8 = 3
@@ -73,39 +76,75 @@ const index_book: Codebook = Codebook.of(byte => {
 }, 0.03)
 
 // `views` has some whole bands, of which the first `height` rows are in the picture.
-pub simd fn strip_of(grid: Grid, height: Size, views: [View]) -> Strip {
-  (columns, row_size) = (grid.columns(), 1 + 4 * grid.width)
-  var rows = List.filled(height * row_size + deflate.line_size, u8(0))
-
-  for y in 0..height {
-    rows[y * row_size] = if y == 0 { sub_filter } else { up_filter }
+pub fn strip_of(grid: Grid, height: Size, views: [View]) -> Strip {
+  // What's compressed is the tiles' pixels, in rows that are filtered as the standard says.
+  claim before deflate.compress(rows, row_size, _, _, _) {
+    row_size == 1 + 4 * grid.width
+      and are_bands(rows, grid, height, views, height.ceil_div(tile_side))
   }
 
-  for i, view in views {
-    (top, column) = (i / columns * tile_side, i % columns)
-    line = view.line(0)
-    before = if top > 0 {
-      views[i - columns].line(tile_side - 1)
-    } else {
-      shifted(line, views[..i].last())
-    }
+  (columns, row_size) = (grid.columns(), 1 + 4 * grid.width)
+  var rows = List.filled(height * row_size + deflate.line_size, u8(0))
+  for band in 0..height.ceil_div(tile_side) {
+    invariant rows.size == height * row_size + deflate.line_size
+    invariant are_bands(rows, grid, height, views, band)
+    invariant every at in band * (tile_side * row_size)..rows.size { rows[at] == 0 }
 
-    start = top * row_size + 1 + column * deflate.line_size
-    size = min(row_size - 1 - column * deflate.line_size, deflate.line_size)
-    store_difference(line, before, edit rows[start..start + size])
-
-    // The rest of a flat tile's differences are zero.
-    if view is :exact(tile) | :photo(tile) {
-      store_differences(tile, min(height - top, tile_side), edit rows[start..], row_size, size)
-    }
+    (start, lines) = (band * (tile_side * row_size), min(height - band * tile_side, tile_side))
+    above = if band == 0 { views[..0] } else { views.chunk(band - 1, columns) }
+    filter_band(
+      views.chunk(band, columns),
+      above,
+      row_size,
+      lines,
+      edit rows[start..start + lines * row_size],
+    )
   }
 
   is_photo = views.map(view => view is :photo(_))
   compressed(rows, row_size, color_book, y => is_photo.chunk(y / tile_side, columns))
 }
 
+// A strip's first band has none above it.
+simd fn filter_band(
+  views: [View],
+  above: [View],
+  row_size: Size,
+  height: TileSpan,
+  edit rows: [u8],
+) {
+  proved require rows.size == height * row_size and every byte in rows { byte == 0 }
+  proved require fits_row(views, row_size) and (above.is_empty() or above.size == views.size)
+  claim is_band(rows, views, above, row_size, height, views.size)
+
+  for y in 0..height { rows[y * row_size] = filter_of(above, y) }
+  for column, view in views {
+    invariant is_band(rows, views, above, row_size, height, column)
+
+    line = view.line(0)
+    before = if above.is_empty() {
+      shifted(line, views[..column].last())
+    } else {
+      above[column].line(tile_side - 1)
+    }
+
+    start = 1 + column * deflate.line_size
+    size = min(row_size - start, deflate.line_size)
+    spec was = rows
+    store_differences(view, before, height, edit rows[start..], row_size, size)
+    proof tile_joins(was, rows, views, above, row_size, height, column, before)
+  }
+}
+
+inline fn filter_of(above: [View], y: Int) -> u8 {
+  if y == 0 and above.is_empty() { sub_filter } else { up_filter }
+}
+
 // The pixels to the left of those in a tile's first line.
 inline fn shifted(line: Line, neighbor: read View?) -> Line {
+  claim every x in 1..tile_side { result[x] == line[x - 1] }
+  claim result[0] == if neighbor is some(view) { view.line(0)[tile_side - 1] } else { 0 }
+
   left = if neighbor is some(view) { view.line(0)[tile_side - 1] } else { 0 }
   var before: Line = [0; tile_side]
   for x in 0..tile_side {
@@ -115,21 +154,42 @@ inline fn shifted(line: Line, neighbor: read View?) -> Line {
   before
 }
 
-inline fn store_differences(tile: Tile, height: Size, edit out: [u8], row_size: Size, size: Size) {
-  require height <= tile_side
+// `before` has what the filter predicts for the tile's first line.
+inline fn store_differences(
+  view: View,
+  before: Line,
+  height: TileSpan,
+  edit out: [u8],
+  row_size: Size,
+  size: Size,
+) {
+  proved require size % 4 == 0 and size < row_size and (height - 1) * row_size + size <= out.size
+  proved require every y in 0..height {
+    every k in 0..size { out[y * row_size + k] == 0 }
+  }
 
-  for y in 1..height {
-    store_difference(
-      picture.line_of(tile, y),
-      picture.line_of(tile, y - 1),
-      edit out[y * row_size..][..size],
-    )
+  claim has_differences(out, old out, view, before, height, row_size, size)
+
+  store_difference(view.line(0), before, edit out[..size])
+
+  // The rest of a flat tile's differences are zero.
+  if view is :exact(tile) | :photo(tile) {
+    for y in 1..height {
+      invariant has_differences(out, old out, view, before, y, row_size, size)
+
+      store_difference(
+        picture.line_of(tile, y),
+        picture.line_of(tile, y - 1),
+        edit out[y * row_size..][..size],
+      )
+    }
   }
 }
 
 // `out` is shorter than a line at the picture's right edge.
 inline fn store_difference(line: Line, before: Line, edit out: [u8]) {
   require out.size <= deflate.line_size
+  claim every k in 0..out.size / 4 * 4 { out[k] == byte_in(line, k) -% byte_in(before, k) }
 
   (a, b) = (bytes_of(line), bytes_of(before))
   if out.size == deflate.line_size {
