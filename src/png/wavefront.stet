@@ -2,8 +2,10 @@
 //
 // A pixel is predicted from those to its left and above. So each row gets a lane of a vector, and
 // runs one pixel behind the row above it.
+part unfiltering
+
 import masks
-import ../picture { Color, LineBytes, Tile, colors_of, tile_side }
+import ../picture { Color, LineBytes, Tile, TileSpan, channel_of, colors_of, tile_side }
 import ./standard
 
 // The pixels are worked out a segment at a time, in rows that have a tile's room for the lag.
@@ -75,12 +77,43 @@ pub fn Wavefront.fill_bands(
 }
 
 simd fn Wavefront.fill_band<step>(edit self, bytes: [u8], start: Size, edit tiles: [Tile]) -> Bool {
+  spec band = Band {
+    bytes,
+    start,
+    row_size: 1 + step * old @width,
+    step,
+    above: (old @above)[tile_side..],
+  }
+
+  require @width > 0, tiles.size == @width.ceil_div(tile_side)
+  require @above.size == (tiles.size + 2) * tile_side, @scratch.size == tile_side * scratch_width
+
+  // The tiles have the pixels that the standard gives, and the last row is kept for the next band.
+  claim result == every y in 0..tile_side { band.filter(y) <= 4 }
+  claim if result {
+    every column, tile in tiles { band.has_tile(column, @width, tile) }
+  }
+
+  claim if result {
+    every x in 0..@width {
+      @above.get(tile_side + x) is some(color) and band.has_pixel(tile_side - 1, x, color)
+    }
+  }
+
   row_size = 1 + step * @width
   var front = Front {}
 
   // A row's first turns come before its first pixel, and have to find zeros there.
   var heads = [u8(0); (tile_side + 1) * head_size]
   for y in 0..tile_side {
+    invariant every k in 0..4 * y { front.has_filter(k, band.filter(k / 4)) }
+    invariant every line in 0..tile_side {
+      every k in 0..2 * step * tile_side {
+        heads[line * head_size + k]
+          == if line < y { band.filtered(line, k / step - tile_side, k % step) } else { 0 }
+      }
+    }
+
     row = bytes[start + y * row_size..]
     if row[0] > 4 { return false }
     front.set_filter(y, row[0])
@@ -89,38 +122,106 @@ simd fn Wavefront.fill_band<step>(edit self, bytes: [u8], start: Size, edit tile
     )
   }
 
-  front.run<step>(heads, head_size, @above[tile_side..2 * tile_side], edit @scratch)
-  padded_width = @width.round_up(tile_side)
-  var done = tile_side
-  for left in 0..padded_width by segment {
-    for y in 0..tile_side { move_to_front(edit @scratch.chunk(y, scratch_width), done) }
+  prove every y in 0..tile_side { front.has_filter(4 * y, band.filter(y)) }
+  proof top_row(band)
+  front.run<step>(
+    heads,
+    head_size,
+    @above[tile_side..2 * tile_side],
+    edit @scratch,
+    proof_only(band),
+    proof_only(0),
+  )
+  padded_width = tiles.size * tile_side
+  var left: Size = 0, done: Size = tile_side
+  while left < padded_width {
+    invariant left % tile_side == 0 and left <= padded_width and tile_side <= done <= segment
+    invariant front.is_at(band, left + tile_side)
+      and band.has_scratch(@scratch, left - done, done + tile_side)
+    invariant @above.size == old @above.size and @above[tile_side + left..] == band.above[left..]
+    invariant every x in 0..left { band.has_pixel(tile_side - 1, x, @above[tile_side + x]) }
+    invariant every column in 0..left / tile_side {
+      band.has_tile(column, padded_width, tiles[column])
+    }
+
+    carry_over(edit @scratch, done, proof_only(band), proof_only(left))
     done = min(segment, padded_width - left)
     ahead = left + 2 * tile_side
+    rest = bytes[start + 1 + step * left..]
+    proof segment_inputs(band, left, done)
+    prove @above[ahead..ahead + done] == band.above[left + tile_side..left + tile_side + done]
     front.run<step>(
-      bytes[start + 1 + step * left..],
+      rest,
       row_size,
       @above[ahead..ahead + done],
       edit @scratch,
+      proof_only(band),
+      proof_only(left + tile_side),
     )
     for column in 0..done / tile_side {
+      invariant every cut in 0..left / tile_side + column {
+        band.has_tile(cut, padded_width, tiles[cut])
+      }
+
       cut_tile<step>(@scratch, column, edit tiles[left / tile_side + column])
     }
 
     @above[tile_side + left..][..done].copy_from(
       @scratch[(tile_side - 1) * scratch_width..][..done]
     )
+    left += done
   }
 
   last_width = @width - (padded_width - tile_side)
-  if last_width < tile_side {
-    edit tile = tiles[tiles.size - 1]
-    for y in 0..tile_side {
-      last = tile[y * tile_side + last_width - 1]
-      tile.chunk(y, tile_side)[last_width..].fill(last)
-    }
+  spec uncut = tiles
+  if last_width < tile_side { repeat_last_column(edit tiles[tiles.size - 1], last_width) }
+  prove every column, tile in tiles { band.has_tile(column, @width, tile) } by {
+    padding_repeats(band, column, padded_width, @width, uncut[column], tile)
   }
 
   true
+}
+
+inline fn repeat_last_column(edit tile: Tile, width: TileSpan) {
+  claim every y in 0..tile_side {
+    every x in 0..tile_side {
+      tile[y * tile_side + x] == (old tile)[y * tile_side + min(x, width - 1)]
+    }
+  }
+
+  for y in 0..tile_side {
+    invariant every line in 0..tile_side {
+      every x in 0..tile_side {
+        tile[line * tile_side + x]
+          == (old tile)[line * tile_side + if line < y { min(x, width - 1) } else { x }]
+      }
+    }
+
+    last = tile[y * tile_side + width - 1]
+    tile.chunk(y, tile_side)[width..].fill(last)
+  }
+}
+
+// The pixels that ran ahead of the last segment begin the one at `left`.
+inline fn carry_over(
+  edit scratch: [Color],
+  done: Size,
+  _band: ProofOnly<Band>,
+  _left: ProofOnly<Int>,
+) {
+  proved require _band.has_scratch(scratch, _left - done, done + tile_side)
+  claim _band.has_scratch(scratch, _left, tile_side)
+
+  for y in 0..tile_side {
+    invariant scratch[y * scratch_width..] == (old scratch)[y * scratch_width..]
+    invariant every line in 0..y {
+      every x in 0..tile_side {
+        scratch[line * scratch_width + x] == (old scratch)[line * scratch_width + done + x]
+      }
+    }
+
+    move_to_front(edit scratch.chunk(y, scratch_width), done)
+  }
 }
 
 inline fn move_to_front(edit row: [Color], from: Size) {
@@ -135,6 +236,11 @@ const head_size = 4 * 2 * tile_side
 
 inline fn cut_tile<step>(scratch: [Color], column: Size, edit tile: Tile) {
   require column < segment / tile_side, scratch.size == tile_side * scratch_width
+  claim every y in 0..tile_side {
+    every x in 0..tile_side {
+      is_cut(tile[y * tile_side + x], scratch[y * scratch_width + column * tile_side + x], step)
+    }
+  }
 
   for y in 0..tile_side {
     for x in 0..tile_side {
@@ -161,17 +267,28 @@ inline fn Front.set_filter(edit self, y: Size, filter: u8) {
 }
 
 // `bytes` begins a tile's width to the left of the first row's next pixel, and so does `scratch`.
+// That pixel is the band's at `x`.
 inline fn Front.run<step>(
   edit self,
   bytes: [u8],
   stride: Size,
   above: [Color],
   edit scratch: [Color],
+  band: ProofOnly<Band>,
+  x: ProofOnly<Int>,
 ) {
+  proved require band.step == step
+    and above.size % 4 == 0
+    and 0 <= x < 1 << 60
+    and band.has_inputs(bytes, stride, above, x)
+  proved require @is_at(band, x) and band.has_scratch(scratch, x - tile_side, tile_side)
+  claim @is_at(band, x + above.size)
+    and band.has_scratch(scratch, x - tile_side, tile_side + above.size)
+
   if @has_average {
-    @advance<step, 1>(bytes, stride, above, edit scratch)
+    @advance<step, 1>(bytes, stride, above, edit scratch, band, x)
   } else {
-    @advance<step, 0>(bytes, stride, above, edit scratch)
+    @advance<step, 0>(bytes, stride, above, edit scratch, band, x)
   }
 }
 
@@ -184,59 +301,140 @@ simd fn Front.advance<step, averages>(
   stride: Stride,
   above: [Color],
   edit scratch: [Color],
+  band: ProofOnly<Band>,
+  x: ProofOnly<Int>,
 ) {
   require above.size <= segment, scratch.size == tile_side * scratch_width
   require 15 * stride + step * above.size + 16 * step + 16 <= bytes.size
+  proved require band.step == step
+    and above.size % 4 == 0
+    and 0 <= x < 1 << 60
+    and band.has_inputs(bytes, stride, above, x)
+  proved require @is_at(band, x) and band.has_scratch(scratch, x - tile_side, tile_side)
+  proved require averages == Int(@has_average)
+  claim @is_at(band, x + above.size)
+    and band.has_scratch(scratch, x - tile_side, tile_side + above.size)
 
   var pixels = @pixels, corners = @corners
   for pass in 0..above.size / 4 {
-    var quads = [[u8(0); 64]; 4]
-    for i in 0..4 {
-      var parts = [[u8(0); 16]; 4]
-      for part in 0..4 {
-        y = 4 * part + i
-        for k in 0..16 {
-          parts[part][k] = bytes[y * stride + step * (4 * pass + tile_side - y) + k]
-        }
-      }
+    invariant band.has_lanes(pixels, x + 4 * pass - 1, 0)
+      and band.has_lanes(corners, x + 4 * pass - 1, 1)
+    invariant band.has_scratch(scratch, x - tile_side, tile_side + 4 * pass)
 
-      low = half_of(k => if k < 16 { parts[0][k % 16] } else { parts[1][k % 16] })
-      high = half_of(k => if k < 16 { parts[2][k % 16] } else { parts[3][k % 16] })
-      joined = vector_of(k => if k < 32 { low[k % 32] } else { high[k % 32] })
-      quads[i] = vector_of(k => joined[k / 16 * 16 + (k % 16 / 4 * step + k % 4) % 16])
-    }
-
-    var turns = transposed(quads)
+    var turns = turns_of<step>(bytes, stride, pass)
+    spec inputs = turns
+    prove every turn in 0..4 { band.has_filtered(inputs[turn], x + 4 * pass + turn) }
     for turn in 0..4 {
-      top = above[4 * pass + turn]
-      up = vector_of(k => if k < 4 { u8.wrap(top >> (8 * (k % 4))) } else { pixels[(k + 60) % 64] })
-      pixels = vector_of(k => turns[turn][k] +% @predict<averages>(k, pixels[k], up[k], corners[k]))
-      (corners, turns[turn]) = (up, pixels)
-    }
-
-    rows = transposed(turns)
-    for i in 0..4 {
-      colors = colors_of(rows[i])
-      for part in 0..4 {
-        y = 4 * part + i
-        for k in 0..4 {
-          scratch[y * scratch_width + 4 * pass + tile_side - y + k] = colors[4 * part + k]
+      invariant band.has_lanes(pixels, x + 4 * pass + turn - 1, 0)
+        and band.has_lanes(corners, x + 4 * pass + turn - 1, 1)
+      invariant every other in 0..4 {
+        if other < turn {
+          band.has_lanes(turns[other], x + 4 * pass + other, 0)
+        } else {
+          turns[other] == inputs[other]
         }
       }
+
+      @take_turn<averages>(
+        turns[turn],
+        above[4 * pass + turn],
+        edit pixels,
+        edit corners,
+        band,
+        proof_only(x + 4 * pass + turn),
+      )
+      turns[turn] = pixels
     }
+
+    store_turns(turns, pass, edit scratch)
   }
 
   (@pixels, @corners) = (pixels, corners)
 }
 
-// Byte k of a vector has the masks for this filter.
-spec fn Front.has_filter(self, k: masks.Lane64, filter: u8) -> Bool {
-  filter <= 4
-    and @uses_left[k] == 255 * Int(filter is 1 | 3 | 4)
-    and @uses_above[k] == 255 * Int(filter >= 2)
-    and @uses_corner[k] == 255 * Int(filter == 4)
-    and @uses_average[k] == 255 * Int(filter == 3)
-    and (@has_average or filter != 3)
+// Byte k of a turn is from row k / 4.
+inline fn turns_of<step>(bytes: [u8], stride: Stride, pass: Size) -> [LineBytes; 4] {
+  claim every turn in 0..4 {
+    every k in 0..64 {
+      k % 4 >= step
+        or bytes.get(k / 4 * stride + step * (4 * pass + turn + tile_side - k / 4) + k % 4)
+          == result[turn][k]
+    }
+  }
+
+  var quads = [[u8(0); 64]; 4]
+  for i in 0..4 {
+    var parts = [[u8(0); 16]; 4]
+    for part in 0..4 {
+      y = 4 * part + i
+      for k in 0..16 {
+        parts[part][k] = bytes[y * stride + step * (4 * pass + tile_side - y) + k]
+      }
+    }
+
+    low = half_of(k => if k < 16 { parts[0][k % 16] } else { parts[1][k % 16] })
+    high = half_of(k => if k < 16 { parts[2][k % 16] } else { parts[3][k % 16] })
+    joined = vector_of(k => if k < 32 { low[k % 32] } else { high[k % 32] })
+    quads[i] = vector_of(k => joined[k / 16 * 16 + (k % 16 / 4 * step + k % 4) % 16])
+  }
+
+  transposed(quads)
+}
+
+// Works out each row's next pixel. `top` is the one above the first row's.
+inline fn Front.take_turn<averages>(
+  self,
+  filtered: LineBytes,
+  top: Color,
+  edit pixels: LineBytes,
+  edit corners: LineBytes,
+  _band: ProofOnly<Band>,
+  _x: ProofOnly<Int>,
+) {
+  proved require @has_filters(_band) and averages == Int(@has_average)
+  proved require _band.has_filtered(filtered, _x) and _band.has_pixel(-1, _x, top)
+  proved require _band.has_lanes(pixels, _x - 1, 0) and _band.has_lanes(corners, _x - 1, 1)
+  claim _band.has_lanes(pixels, _x, 0) and _band.has_lanes(corners, _x, 1)
+
+  up = vector_of(k => if k < 4 { u8.wrap(top >> (8 * (k % 4))) } else { pixels[(k + 60) % 64] })
+  prove _band.has_lanes(up, _x, 1)
+  next = vector_of(k => filtered[k] +% @predict<averages>(k, pixels[k], up[k], corners[k]))
+  prove every k in 0..64 {
+    k % 4 >= _band.step or next[k] == _band.sample(k / 4, _x - k / 4, k % 4)
+  } by {
+    unfold _band.sample(k / 4, _x - k / 4, k % 4)
+  }
+
+  (pixels, corners) = (next, up)
+}
+
+inline fn store_turns(turns: [LineBytes; 4], pass: Size, edit scratch: [Color]) {
+  proved require 4 * pass + 4 <= segment and scratch.size == tile_side * scratch_width
+  claim every y in 0..tile_side {
+    every at in 0..4 * pass + tile_side - y {
+      scratch[y * scratch_width + at] == (old scratch)[y * scratch_width + at]
+    }
+  }
+
+  claim every turn in 0..4 {
+    every y in 0..tile_side {
+      every channel in 0..4 {
+        channel_of(scratch[y * scratch_width + 4 * pass + tile_side - y + turn], channel)
+          == turns[turn][4 * y + channel]
+      }
+    }
+  }
+
+  rows = transposed(turns)
+  for i in 0..4 {
+    colors = colors_of(rows[i])
+    for part in 0..4 {
+      y = 4 * part + i
+      for k in 0..4 {
+        scratch[y * scratch_width + 4 * pass + tile_side - y + k] = colors[4 * part + k]
+      }
+    }
+  }
 }
 
 inline fn Front.predict<averages>(self, k: masks.Lane64, left: u8, up: u8, corner: u8) -> u8 {
@@ -280,6 +478,12 @@ inline fn half_of(byte_at: fn(masks.Lane32) -> u8) -> [u8; 32] {
 
 // Transposes each of the four squares of 4 by 4 pixels.
 inline fn transposed(rows: [LineBytes; 4]) -> [LineBytes; 4] {
+  claim every i in 0..4 {
+    every k in 0..64 {
+      result[i][k] == rows[k % 16 / 4][k / 16 * 16 + 4 * i + k % 4]
+    }
+  }
+
   (a, b) = (zipped<4, 0>(rows[0], rows[1]), zipped<4, 8>(rows[0], rows[1]))
   (c, d) = (zipped<4, 0>(rows[2], rows[3]), zipped<4, 8>(rows[2], rows[3]))
   [zipped<8, 0>(a, c), zipped<8, 8>(a, c), zipped<8, 0>(b, d), zipped<8, 8>(b, d)]
