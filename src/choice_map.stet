@@ -70,8 +70,6 @@ fn draw_strip(sorted: Sorted, first_band: Size, bands: Size) -> writer.Strip {
   stride = sorted.grid.columns() * line_size
   var pixels = List.filled(bands * tile_side * stride, u8(0))
   for band in 0..bands {
-    invariant are_drawn(pixels, sorted, first_band, band)
-
     draw_band(
       sorted,
       (first_band + band) * sorted.grid.columns(),
@@ -102,8 +100,6 @@ simd fn draw_band(sorted: Sorted, first: Size, edit pixels: [u8]) {
   columns = sorted.grid.columns()
   stride = columns * line_size
   for column in 0..columns {
-    invariant shows_choices(pixels, sorted, first, column)
-
     lines = lines_of(sorted.view(first + column), tint_of(sorted.layout.choices[first + column]))
     edit out = pixels[column * line_size..]
     for y in 0..tile_side { out.store_le64(y * stride, lines.load_le64(y * line_size)) }

@@ -48,9 +48,6 @@ pub fn encode(sorted: Sorted, group_size: Size = default_group_size) -> List<u8>
   })
 
   spec (tiles, columns, text) = (sorted.exact_tiles(), sorted.grid.columns(), streams[..count])
-  prove every i, stream in text {
-    stream_has(stream, tiles, columns, chunk_of(indexes, i, size))
-  }
 
   proof chunks_join(text, size, tiles, columns, indexes, 0)
 
@@ -98,11 +95,6 @@ inline fn margin_in(sorted: Sorted, columns: Size, index: Size) -> Margin {
   var margin = Margin.blank()
   if index % columns > 0 { margin.set_left(sorted.view(index - 1)) }
   if index >= columns { margin.set_above(sorted.view(index - columns)) }
-  proof text_coding.margin_is_decided(
-    margin,
-    left_of(tiles, columns, index),
-    above_of(tiles, columns, index),
-  )
   margin
 }
 
@@ -217,18 +209,11 @@ inline fn TextReader.read_text(edit self, layout: Layout, index: Size, edit tile
   claim if succeeds { @is_ready(layout) and @done == old @done + [tile] }
   claim (old self).whole(layout) == if succeeds { @whole(layout) } else { none }
 
-  proof sources_have_it(@sources, layout, @done)
   proof text_is_counted(layout, index)
   if layout.choices[index] is :repeated(source) {
     @sources.copy_to(edit tile, source)
   } else {
-    prove @margins[@column] == margin_of(@done, @margins.size, index) by {
-      text_coding.margin_is_decided(
-        @margins[@column],
-        left_of(@done, @margins.size, index),
-        above_of(@done, @margins.size, index),
-      )
-    }
+    prove @margins[@column] == margin_of(@done, @margins.size, index)
 
     @streams.read_tile(@margins[@column], edit tile)
     @sources.keep(index, tile)
@@ -245,11 +230,9 @@ inline fn TextReader.skip(edit self, layout: Layout, index: Size) {
   proved require not layout.shows_text(index)
   claim @is_ready(layout) and @done.size == index + 1 and @whole(layout) == (old self).whole(layout)
 
-  proof text_is_counted(layout, index)
   color = if layout.choices[index] is :flat(color) { color } else { 0 }
   @column = note_margins(edit @margins, @column, layout, index, :flat(color), @done)
   @done = proof_only(@done + [[color; tile_area]])
-  proof sources_move_on(@sources, @sources, layout, old @done, [color; tile_area])
 }
 
 // Gives a tile's edges to the text that's next to it, and returns the next tile's column.
@@ -321,7 +304,6 @@ fn Sources.new(layout: Layout) -> Sources {
 
   var uses = List.filled(layout.choices.size, Use {}), count = 0
   for index, choice in layout.choices {
-    invariant uses.size == layout.choices.size
     invariant every source in 0..uses.size {
       uses[source].copies_left + copies_of(source, layout, index) == copies_of(source, layout, 0)
     }

@@ -66,7 +66,6 @@ simd fn looks_drawn(tile: Tile, visible: Visible) -> Bool {
 
   var padded: Padded = [0; tile_area + 2 * tile_side]
   for i in 0..tile_area { padded[i] = tile[i] }
-  prove padded[..tile_area] == tile[..]
   looks_drawn_along<1>(padded, visible) or looks_drawn_along<tile_side>(padded, visible)
 }
 
@@ -92,7 +91,6 @@ inline fn looks_drawn_along<stride>(tile: Padded, visible: Visible) -> Bool {
   }
 
   for q in 0..4 {
-    invariant total == count_of(:compared, pixels, visible, stride, 64 * q)
     invariant level == count_of(:level, pixels, visible, stride, 64 * q)
 
     next_alternates = (same_as_second[q] >> stride) | (same_as_second[q + 1] <<% (64 - stride))

@@ -137,11 +137,7 @@ simd fn Sorter.add_band(edit self, band: Band) {
   proved require band.first == @tiles.size
   claim @tiles == old @tiles + band.tiles and @grid == old @grid
 
-  for i, tile in band.tiles {
-    invariant @tiles == old @tiles + band.tiles[..i]
-
-    @add_tile(tile, band.fingerprints[i])
-  }
+  for i, tile in band.tiles { @add_tile(tile, band.fingerprints[i]) }
 }
 
 inline fn Sorter.add_tile(edit self, tile: Tile, fingerprint: Fingerprint) {

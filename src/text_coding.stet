@@ -161,7 +161,6 @@ pub simd fn Model.decode_tile(edit self, edit decoder: Decoder, margin: Margin, 
   @predictor.palette.clear()
   var repeats = false
   for y in 0..tile_side {
-    invariant has_frame(@patch, margin) and @predictor.palette.ends_before(y, 0)
     invariant (old @predictor).read_tile(margin, (old decoder).place())
       == @tile_from(margin, y, repeats, decoder.place())
 
@@ -199,7 +198,6 @@ inline fn repeat_last_pixel(edit patch: Patch, margin: ProofOnly<Margin>, y: Ind
     == up_to_next_row((old patch)[..row_start(y) + tile_side], frame_of(margin))
 
   patch[row_start(y) + tile_side] = patch[row_start(y) + tile_side - 1]
-  proof rows_join(patch, margin, y)
 }
 
 inline fn fill_inside(edit patch: Patch, tile: Tile) {
@@ -208,10 +206,6 @@ inline fn fill_inside(edit patch: Patch, tile: Tile) {
   }
 
   for y in 0..tile_side {
-    invariant every i in 0..patch_size {
-      patch[i] == if is_inside(i) and i < row_start(y) { tile[pixel_at(i)] } else { (old patch)[i] }
-    }
-
     for x in 0..tile_side { patch[row_start(y) + x] = tile[y * tile_side + x] }
     patch[row_start(y) + tile_side] = tile[(y + 1) * tile_side - 1]
   }
@@ -221,8 +215,6 @@ inline fn copy_inside(patch: Patch, edit tile: Tile) {
   claim tile == pixels_in(patch[..row_start(tile_side)])
 
   for y in 0..tile_side {
-    invariant every i in 0..y * tile_side { tile[i] == patch[place_of(i)] }
-
     for x in 0..tile_side { tile[y * tile_side + x] = patch[row_start(y) + x] }
   }
 }
@@ -232,13 +224,7 @@ inline fn repeats_row_above(patch: Patch, y: Index) -> Bool {
 
   start = row_start(y)
   var differs = u32(0)
-  for x in 0..tile_side {
-    invariant if differs == 0 {
-      every k in 0..x { patch[start + k] == patch[start - patch_width + k] }
-    }
-
-    differs |= patch[start + x] ^ patch[start - patch_width + x]
-  }
+  for x in 0..tile_side { differs |= patch[start + x] ^ patch[start - patch_width + x] }
 
   differs == 0
 }
@@ -341,7 +327,7 @@ inline fn Model.encode_run(
 
   var run = encoder.start_run(), x: Column = first
   while x < tile_side {
-    invariant encoder.allows(run)
+    // Whatever the row reads as, it reads the same from where the run has got to.
     invariant every stream: List<u8> {
       if encoder.follows(stream) and run.keeps(encoder.reading(stream)) {
         (old encoder).follows(stream)
@@ -451,7 +437,8 @@ inline fn Model.decode_run(
   var run = decoder.start_run(), x: Column = first, left = @patch[start + x - 1], hash = u32(0)
   while x < tile_side {
     invariant decoder.allows(run) and left == @patch[start + x - 1]
-    invariant is_same_outside_row(@patch, old @patch, y)
+
+    // Whatever the row reads as, it reads the same from where the run has got to.
     invariant every stream: List<u8> {
       if decoder.follows(stream) and run.keeps(decoder.reading(stream)) {
         (old decoder).follows(stream)
@@ -461,10 +448,8 @@ inline fn Model.decode_run(
     }
 
     spec (before, was) = (self, run)
-    prove from_above[x] == sum_from_above(@patch[..start + x], start + x)
     sum = sum_of(from_above[x], left, @patch[start + x - 2])
     hash = u32(sum >> 32)
-    prove hash == hash_after(@patch[..start + x]) and slot_of(hash) == Int(sum >> (64 - guess_bits))
     edit guess = @predictor.wide_guesses[Int(sum >> (64 - guess_bits))]
     if guess.check != u16.wrap(hash) { break }
     (color, streak) = (guess.color, guess.streak)
@@ -567,10 +552,6 @@ simd fn Model.code_pixel<C: Coder>(edit self, edit coder: C, y: Index, x: Index,
         and (old self).row_from(y, x, (old coder).reading(stream))
           == if succeeds { @row_from(y, x + 1, coder.reading(stream)) } else { none }
     }
-  }
-
-  prove every at: Reading {
-    if @pixel_from(y, x, at) is none { @row_from(y, x, at) is none }
   }
 
   at = row_start(y) + x
@@ -704,7 +685,6 @@ simd fn Model.code_by_palette<C: Coder>(edit self, edit coder: C, y: Index, x: I
 
   (pixel, left) = (@patch[row_start(y) + x], @patch[row_start(y) + x - 1])
   @predictor.palette.note_changes(@patch, y, x)
-  prove @predictor.palette.can_catch_up(@patch[..row_start(y) + x])
   @predictor.palette.catch_up(@patch[..row_start(y) + x])
   colors = @predictor.palette.colors[..@predictor.palette.size]
   place = if coder.is_writing() { colors.find(pixel) } else { none }
@@ -778,7 +758,6 @@ inline fn Palette.note_changes(edit self, patch: Patch, y: Index, end: Column) {
   differing = masks.bitmask_x16(x => patch[start + x] != patch[start + x - 1])
   noted = differing & u16((1 << end) - 1)
   spec wanted = changes_in(patch[..start + end], start, end)
-  prove every x in 0..tile_side { (noted >> x) & 1 == (wanted >> x) & 1 }
   prove noted == wanted
   @note(noted, y, end)
 }

@@ -189,8 +189,6 @@ fn Progress.next_strips(edit self) -> Delivery? {
 
   var strips = List<Strip>()
   while @finished.swap_remove(@passed_on) is some(strip) {
-    invariant @passed_on == old @passed_on + strips.size
-    invariant every i, done in strips { (old @finished).get(old @passed_on + i) == done }
     invariant every later: Size {
       if later >= @passed_on { @finished.get(later) == (old @finished).get(later) }
     }
@@ -221,7 +219,6 @@ fn decode_text(contents: Contents, strip_size: Size) {
   layout = contents.layout
   var reader = TextReader.new(contents.grid, layout, contents.text_streams), first: Size = 0
   while first < layout.choices.size {
-    invariant reader.is_ready(layout) and reader.done.size == first
     invariant reader.whole(layout) == contents.exact_tiles()
     invariant first == min(Board.add_text.calls.size * strip_size, layout.choices.size)
 

@@ -115,13 +115,10 @@ proof fn reads_clear_bits(model: ByteModel, count: Int, start: Reading, end: Rea
   if count > 0 {
     span = model.clear_span(count - 1, start.high - start.low)
     odds = model.tree[1 << (count - 1)]
-    prove span > 0
     spans_shrink(model, count - 1, start.high - start.low)
     before = Reading { ..start, low: start.high - span }
     reads_clear_bits(model, count - 1, start, before)
-    prove read_bit(odds, before) == (false, learned(odds, false), end) by {
-      unfold read_bit(odds, before)
-    }
+    prove read_bit(odds, before) == (false, learned(odds, false), end)
   }
 }
 

@@ -181,7 +181,6 @@ proof fn text_reads_back(place: Place, tiles: [Tile], columns: Int, index: Size,
   left = if place.begun is some(begun) { begun.left } else { place.groups[0].size }
   prove ([index] + later)[..left][1..] == later[..left - 1]
   prove ([index] + later)[left..] == later[left - 1..]
-  unfold place.read_text(margin_of(tiles, columns, index))
 }
 
 proof fn tiles_read_back(place: Place, sorted: Sorted, index: Size) {
@@ -197,23 +196,14 @@ proof fn tiles_read_back(place: Place, sorted: Sorted, index: Size) {
   if index == choices.size { return }
   if choices[index] is :text {
     text_reads_back(place, tiles, columns, index, sorted.layout.indexes_from(index + 1, :text))
-    prove margin_of(tiles[..index], columns, index) == margin_of(tiles, columns, index)
   }
 
-  prove place.read_next(choices[index], columns, tiles[..index]) is some((tile, _))
-    and tile == tiles[index]
-  prove tiles[..index] + [tiles[index]] == tiles[..index + 1]
   if place.read_next(choices[index], columns, tiles[..index]) is some((_, next)) {
     tiles_read_back(next, sorted, index + 1)
   }
 }
 
 spec fn prefixed(stream: [u8]) -> [u8] { leb128.encoding(stream.size) + stream }
-
-proof fn stream_reads_back(stream: List<u8>, more: [u8]) {
-  require stream.size < 1 << 56
-  claim split_off(prefixed(stream) + more) == (stream[..], more)
-}
 
 // Each stream has the next `size` of the indexes.
 spec fn streams_have(
@@ -249,7 +239,6 @@ proof fn groups_read_back(
   if streams.is_empty() { return }
   later = streams[1..].flat_map(stream => prefixed(stream)) + more
   prove streams.flat_map(stream => prefixed(stream)) + more == prefixed(streams[0]) + later
-  stream_reads_back(streams[0], later)
   groups_read_back(streams[1..], size, tiles, columns, indexes[min(size, indexes.size)..], more)
 }
 
@@ -278,10 +267,6 @@ proof fn chunks_join(
 
   if first == streams.size { return }
   chunks_join(streams, size, tiles, columns, indexes, first + 1)
-  prove first * size < indexes.size
-  rest = indexes[first * size..]
-  prove rest[..min(size, rest.size)] == chunk_of(indexes, first, size)
-  prove rest[min(size, rest.size)..] == indexes[min((first + 1) * size, indexes.size)..]
 }
 
 spec fn chunk_of(indexes: [Size], number: Int, size: Int) -> [Size] {
@@ -308,13 +293,10 @@ proof fn all_reads_back(
   claim holds(prefixed(layout_stream) + later, sorted, group_size, rest)
 
   size = even_share(indexes.size, group_size)
-  stream_reads_back(layout_stream, later)
   groups_read_back(streams, size, tiles, columns, indexes, rest)
   if groups_in(later, indexes.size, size) is some((groups, _)) {
     tiles_read_back(Place { groups, begun: none }, sorted, 0)
   }
-
-  unfold parts_in(prefixed(layout_stream) + later, sorted.grid, group_size)
 }
 
 // ## Where the decoding has got to
@@ -437,18 +419,6 @@ spec fn Sources.are_ready(self, layout: Layout, done: [Tile]) -> Bool {
   }
 }
 
-proof fn sources_have_it(sources: Sources, layout: Layout, done: [Tile]) {
-  require done.size < layout.choices.size,
-    sources.are_ready(layout, done),
-    layout.shows_text(done.size)
-  claim sources.uses.size == layout.choices.size
-  claim if layout.choices[done.size] is :repeated(source) {
-    sources.uses[source].copies_left > 0 and sources.kept(source) == done[source]
-  }
-
-  unfold sources.are_ready(layout, done)
-}
-
 // No other tile is lost or miscounted.
 spec fn Sources.follow(self, before: Sources, changed: Int) -> Bool {
   @uses.size == before.uses.size and every source in 0..@uses.size {
@@ -479,7 +449,4 @@ proof fn sources_move_on(
   }
 
   claim after.are_ready(layout, done + [tile])
-
-  unfold before.are_ready(layout, done)
-  unfold after.are_ready(layout, done + [tile])
 }

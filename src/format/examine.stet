@@ -78,8 +78,4 @@ spec fn marks_below(marks: u64, end: Int) -> Int {
   if end == 0 { 0 } else { marks_below(marks, end - 1) + Int(has_bit(marks, end - 1)) }
 }
 
-proof fn all_marks(marks: u64) {
-  claim marks_below(marks, 64) == marks.count_ones()
-
-  unfold marks_below(marks, 64) 65
-}
+proof fn all_marks(marks: u64) { claim marks_below(marks, 64) == marks.count_ones() }

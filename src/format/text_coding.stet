@@ -51,11 +51,6 @@ pub spec fn Margin.has_above(self, tile: Tile) -> Bool {
   every i in 0..2 * tile_side { @above[i] == tile[14 * tile_side + i] }
 }
 
-pub proof fn margin_is_decided(margin: Margin, left: Tile, above: Tile) {
-  require margin.has_left(left), margin.has_above(above)
-  claim margin == Margin.of(left, above)
-}
-
 // A patch that has only its margin.
 spec fn frame_of(margin: Margin) -> [Color] {
   opaque
@@ -387,8 +382,6 @@ proof fn pixels_join(before: Model, after: Model, y: Index, x: Index) {
       before.row_from(y, x, at) == after.row_from(y, x + 1, next)
     }
   }
-
-  prove after.patch[..place + 1] == before.patch[..place] + [after.patch[place]]
 }
 
 // A pixel that's as the wide guess expects is one set bit.
@@ -414,11 +407,7 @@ proof fn reads_expected(
 
   claim before.row_from(y, x, at) == after.row_from(y, x + 1, next)
 
-  prove before.pixel_from(y, x, at) == (guess.color, after.predictor, next) by {
-    unfold before.predictor.read_pixel(before.patch[..place], y, x, hash, at)
-  }
-
-  pixels_join(before, after, y, x)
+  prove before.pixel_from(y, x, at) == (guess.color, after.predictor, next)
 }
 
 spec fn Predictor.confirmed(self, slot: Int, context: Int, odds: Odds) -> Predictor {
@@ -459,8 +448,6 @@ proof fn rows_join(patch: Patch, margin: Margin, y: Index) {
   require has_frame(patch, margin), patch[end] == patch[end - 1]
 
   claim patch[..row_start(y + 1)] == up_to_next_row(patch[..end], frame_of(margin))
-
-  unfold up_to_next_row(patch[..end], frame_of(margin))
 }
 
 // No pixel has been noted from this one on, and each color is from a pixel that has.

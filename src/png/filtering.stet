@@ -129,23 +129,4 @@ proof fn tile_joins(
       rows.get(y * row_size + start + k) == filtered(views, above, y, start - 1 + k)
     }
   }
-
-  prove every y in 0..height {
-    every k in start + size..row_size {
-      rows[start..].get(y * row_size + (k - start)) == was[start..].get(y * row_size + (k - start))
-    }
-  }
-
-  prove every y in 1..height {
-    every k in 0..start {
-      rows[start..].get((y - 1) * row_size + (row_size + k - start))
-        == was[start..].get((y - 1) * row_size + (row_size + k - start))
-    }
-  }
-
-  prove every y in 0..height {
-    every k in 0..row_size {
-      start <= k < start + size or rows.get(y * row_size + k) == was.get(y * row_size + k)
-    }
-  }
 }

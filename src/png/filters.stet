@@ -54,11 +54,6 @@ inline fn add_predictions<step>(above: [u8], edit row: [u8], predict: fn(u8, u8,
       left[k] == (row.get(at + k - step) else 0) and corner[k] == (above.get(at + k - step) else 0)
     }
 
-    invariant every i in 0..at {
-      row[i]
-        == (old row)[i] +% predict(row.get(i - step) else 0, above[i], above.get(i - step) else 0)
-    }
-
     for k in 0..step {
       left[k] = row[at + k] +% predict(left[k], above[at + k], corner[k])
       corner[k] = above[at + k]

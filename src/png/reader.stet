@@ -109,9 +109,6 @@ pub fn Png.read<T: Collector>(take self, take total: T, sizes: Sizes = Sizes {})
   samples = @unfiltered_samples()
   var sum = total, top: Size = 0
   while top < header.grid.rows() {
-    invariant top <= header.grid.rows() and sum.count() == top * header.grid.columns()
-    invariant sum.wanted() == header.grid.tile_count()
-
     count = min(bands_at_once, header.grid.rows() - top)
     add_bands(edit sum, header, colors, samples, top, count)
     top += count

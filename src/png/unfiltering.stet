@@ -111,27 +111,6 @@ proof fn top_row(band: Band) {
   claim every x, color in band.above { band.has_pixel(-1, x, color) }
 }
 
-proof fn segment_inputs(band: Band, left: Int, count: Int) {
-  spec first = band.start + 1 + band.step * left
-
-  require band.step == 3 or band.step == 4,
-    band.start >= 0,
-    band.row_size >= 0,
-    left >= 0,
-    count >= 0
-  require first <= band.bytes.size, left + tile_side + count <= band.above.size
-
-  claim band.has_inputs(
-    band.bytes[first..],
-    band.row_size,
-    band.above[left + tile_side..left + tile_side + count],
-    left + tile_side,
-  )
-
-  top_row(band)
-  cases band.step == 3
-}
-
 proof fn padding_repeats(
   band: Band,
   column: Int,

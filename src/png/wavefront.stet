@@ -122,7 +122,6 @@ simd fn Wavefront.fill_band<step>(edit self, bytes: [u8], start: Size, edit tile
     )
   }
 
-  prove every y in 0..tile_side { front.has_filter(4 * y, band.filter(y)) }
   proof top_row(band)
   front.run<step>(
     heads,
@@ -136,6 +135,8 @@ simd fn Wavefront.fill_band<step>(edit self, bytes: [u8], start: Size, edit tile
   var left: Size = 0, done: Size = tile_side
   while left < padded_width {
     invariant left % tile_side == 0 and left <= padded_width and tile_side <= done <= segment
+
+    // The first row is a tile's width ahead of `left`, and the scratch rows have the last segment.
     invariant front.is_at(band, left + tile_side)
       and band.has_scratch(@scratch, left - done, done + tile_side)
     invariant @above.size == old @above.size and @above[tile_side + left..] == band.above[left..]
@@ -148,8 +149,6 @@ simd fn Wavefront.fill_band<step>(edit self, bytes: [u8], start: Size, edit tile
     done = min(segment, padded_width - left)
     ahead = left + 2 * tile_side
     rest = bytes[start + 1 + step * left..]
-    proof segment_inputs(band, left, done)
-    prove @above[ahead..ahead + done] == band.above[left + tile_side..left + tile_side + done]
     front.run<step>(
       rest,
       row_size,
@@ -190,13 +189,6 @@ inline fn repeat_last_column(edit tile: Tile, width: TileSpan) {
   }
 
   for y in 0..tile_side {
-    invariant every line in 0..tile_side {
-      every x in 0..tile_side {
-        tile[line * tile_side + x]
-          == (old tile)[line * tile_side + if line < y { min(x, width - 1) } else { x }]
-      }
-    }
-
     last = tile[y * tile_side + width - 1]
     tile.chunk(y, tile_side)[width..].fill(last)
   }
@@ -213,7 +205,6 @@ inline fn carry_over(
   claim _band.has_scratch(scratch, _left, tile_side)
 
   for y in 0..tile_side {
-    invariant scratch[y * scratch_width..] == (old scratch)[y * scratch_width..]
     invariant every line in 0..y {
       every x in 0..tile_side {
         scratch[line * scratch_width + x] == (old scratch)[line * scratch_width + done + x]
@@ -317,16 +308,14 @@ simd fn Front.advance<step, averages>(
 
   var pixels = @pixels, corners = @corners
   for pass in 0..above.size / 4 {
+    // Each lane has its row's last pixel, and the one above that.
     invariant band.has_lanes(pixels, x + 4 * pass - 1, 0)
       and band.has_lanes(corners, x + 4 * pass - 1, 1)
     invariant band.has_scratch(scratch, x - tile_side, tile_side + 4 * pass)
 
     var turns = turns_of<step>(bytes, stride, pass)
     spec inputs = turns
-    prove every turn in 0..4 { band.has_filtered(inputs[turn], x + 4 * pass + turn) }
     for turn in 0..4 {
-      invariant band.has_lanes(pixels, x + 4 * pass + turn - 1, 0)
-        and band.has_lanes(corners, x + 4 * pass + turn - 1, 1)
       invariant every other in 0..4 {
         if other < turn {
           band.has_lanes(turns[other], x + 4 * pass + other, 0)
@@ -401,8 +390,6 @@ inline fn Front.take_turn<averages>(
   next = vector_of(k => filtered[k] +% @predict<averages>(k, pixels[k], up[k], corners[k]))
   prove every k in 0..64 {
     k % 4 >= _band.step or next[k] == _band.sample(k / 4, _x - k / 4, k % 4)
-  } by {
-    unfold _band.sample(k / 4, _x - k / 4, k % 4)
   }
 
   (pixels, corners) = (next, up)

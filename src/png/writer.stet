@@ -86,9 +86,7 @@ pub fn strip_of(grid: Grid, height: Size, views: [View]) -> Strip {
   (columns, row_size) = (grid.columns(), 1 + 4 * grid.width)
   var rows = List.filled(height * row_size + deflate.line_size, u8(0))
   for band in 0..height.ceil_div(tile_side) {
-    invariant rows.size == height * row_size + deflate.line_size
     invariant are_bands(rows, grid, height, views, band)
-    invariant every at in band * (tile_side * row_size)..rows.size { rows[at] == 0 }
 
     (start, lines) = (band * (tile_side * row_size), min(height - band * tile_side, tile_side))
     above = if band == 0 { views[..0] } else { views.chunk(band - 1, columns) }
