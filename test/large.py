@@ -72,3 +72,9 @@ check([rng.randbytes(8) for _ in range(100_001)], room=100_000)
 for width, height in (100_001, 3), (2, 100_001):
     rows = [b"".join(rng.choices([gray(0), gray(90), b"\1\2\3\xff"], k=width)) for _ in range(height)]
     assert "every pixel is exact" in check(rows, room=0, png=mixed(rows, step=3))[0]
+
+# The last row of each is a stretch by itself, and zlib puts it in a match that began earlier.
+for width, height in (8, 4977), (32, 1281):
+    rows = [gray(255) * width] * height
+    png = pngs.file_of(rows, 4, zlib.compress(pngs.filtered(rows, 4, lambda: 1)))
+    assert "every pixel is exact" in check(rows, room=0, png=png)[0]

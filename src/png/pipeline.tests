@@ -1,3 +1,4 @@
+import codec
 import random
 import ../plain/png/inflate as plain_inflate
 import ../plain/png/reader as plain
@@ -64,6 +65,13 @@ test "bytes that look like blocks don't mislead it" {
   tiles =
     tiles_of(stream, Rows { grid: Grid { width: 1500, height: 1 }, step: 4 }, Sizes { piece: 800 })
   for x in 0..1500 { expect tiles[x / 16][x % 16] == inner.load_le32(4 * x) }
+}
+
+// CPython's zlib wrote these 17 rows of one blank pixel, which end in one long match.
+test "a match may run from one stretch to the end of the next" {
+  stream = codec.from_hex("789c6360a001000000550001") else panic("it's hex")
+  rows = Rows { grid: Grid { width: 1, height: 17 }, step: 4 }
+  expect tiles_of(stream, rows, Sizes { stretch: 1 }) == List.filled(2, picture.blank_tile)
 }
 
 test "a stream with too few rows or too many is refused" {
