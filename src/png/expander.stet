@@ -13,7 +13,8 @@ pub type Expander {
   values_done: Size = 0,
   buffer: List<u8> = [],
   filled: Size = lead,
-  earliest: Size = lead,  // where the output begins, until that's out of a match's reach
+  earliest: Size = lead,     // where the output begins, until that's out of a match's reach
+  fell_short: Bool = false,  // The stretch that was last asked for needs more batches.
 }
 
 pub fn Expander.new() -> Expander { Expander {} }
@@ -22,7 +23,9 @@ pub fn Expander.add(edit self, take batches: List<Batch>) {
   for batch in take batches { @batches.push_back(batch) }
 }
 
-pub fn Expander.is_starved(self) -> Bool { @batches.is_empty() }
+// Whether it's no use asking for a stretch until more batches are added. Without any, a match that
+// ran past the last stretch may still fill the next.
+pub fn Expander.is_starved(self) -> Bool { @is_drained() or (@batches.is_empty() and @fell_short) }
 
 // Whether all that was added has been returned.
 pub fn Expander.is_drained(self) -> Bool { @batches.is_empty() and @filled == lead }
@@ -33,7 +36,11 @@ pub fn Expander.next_stretch(edit self, size: Size) -> List<u8>? fails Corrupt {
   end = lead + size
   @buffer.grow_to(end + spare_room, 0)
   while @filled < end {
-    batch = try @batches.first()
+    batch = @batches.first() else {
+      @fell_short = true
+      return none
+    }
+
     (@filled, @literals_done, @values_done) =
       expand(batch, @literals_done, @values_done, edit @buffer, @earliest, @filled, end)
     if @values_done == batch.values.size
@@ -42,6 +49,8 @@ pub fn Expander.next_stretch(edit self, size: Size) -> List<u8>? fails Corrupt {
       (@literals_done, @values_done) = (0, 0)
     }
   }
+
+  @fell_short = false
 
   // The last match may have run past the end.
   carried = @buffer[size..@filled].list()
