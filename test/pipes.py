@@ -1,5 +1,6 @@
 #!/usr/bin/env python3
 """Names files that aren't the same in many ways, none of which may be refused."""
+import itertools
 import os
 import subprocess
 import sys
@@ -25,3 +26,25 @@ def check(arguments, **expected):
 
 check("pack <(cat in.png) a b --limit 1M", a="packed", b="map.png")
 check("unpack <(cat packed) a", a="back.png")
+
+
+def inputs(name):
+    os.symlink(name, f"to_{name}")
+    named = [name, f"to_{name}", f"<(cat {name})"]
+    sources = name, f"<(cat {name})"
+    return named + [f"{stream} {source}" for stream in ("/dev/stdin <", "/dev/fd/3 3<") for source in sources]
+
+
+def outputs(name, descriptor):
+    """The file is new in the first two, and the shell has made it in the others."""
+    os.symlink(name, f"to_{name}")
+    made = [f"{path} {descriptor}> {name}" for path in (name, f"to_{name}", f"/dev/fd/{descriptor}")]
+    return [name, f"to_{name}", *made]
+
+
+firsts, seconds = outputs("a", 4) + ["/dev/stdout > a"], outputs("b", 5)
+for source, first, second in itertools.product(inputs("in.png"), firsts, seconds):
+    check(f"pack {source} {first} {second} --limit 1M", a="packed", b="map.png")
+
+for source, output in itertools.product(inputs("packed"), firsts):
+    check(f"unpack {source} {output}", a="back.png")
