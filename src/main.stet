@@ -229,16 +229,14 @@ fn require_different(first: cli.File, second: cli.File) {
   }
 }
 
-// `is_within` sees that two names are the same even if the file doesn't exist yet.
+// Names are only compared if neither file exists yet, since a pipe has no name to resolve.
 fn is_same_place(a: Path, b: Path) -> Bool {
   if io.is_same_file(a, b) { return true }
-  (first, second) = (destination_of(a), destination_of(b))
-  io.is_within(first, second) and io.is_within(second, first)
-}
+  if io.stat(a) is not none or io.stat(b) is not none { return false }
 
-// A save follows a link even if it leads to nothing yet, and `is_within` doesn't.
-fn destination_of(path: Path) -> Path {
-  if io.stat(path) is not none { path } else { file_details.resolve_link(path) }
+  // A save follows a link even if it leads to nothing yet, and `is_within` doesn't.
+  (first, second) = (file_details.resolve_link(a), file_details.resolve_link(b))
+  io.is_within(first, second) and io.is_within(second, first)
 }
 
 fn read_file(file: cli.File) -> List<u8> {
