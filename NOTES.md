@@ -3,6 +3,9 @@
 ## Open questions about the spec
 - **How few colors are "few enough"?** We chose 16, in a tile of 16 by 16 pixels. Smoothed text
   often has more, so a tile whose edges look drawn is kept exact too, with a longer palette.
+- **Should text over a photograph stay sharp?** Its tiles have many colors and no level background,
+  so most count as photographs, and a tight limit makes the words unreadable. Keeping every tile
+  with sharp edges would save them, but more screenshots would then be refused.
 - **What if the exact tiles fit, but even the coarsest photographs don't?** The spec only refuses
   when the exact tiles alone are too large. So we write the file at quality 0, where photographs
   take no bytes and come back gray, and the command says so.
@@ -33,3 +36,4 @@
   the map then can't be written.
 - An output that is the input, or the other output, is refused before anything is written. That
   includes a link to it, even if the file doesn't exist yet.
+- An input may be a pipe. An output may be /dev/stdout, but not a named pipe or `>(command)`.
