@@ -1,20 +1,9 @@
 # Notes
 
 ## Open questions about the spec
-- **How few colors are "few enough"?** We chose 16, in a tile of 16 by 16 pixels. Smoothed text
-  often has more, so a tile whose edges look drawn is kept exact too, with a longer palette.
-- **Should text over a photograph stay sharp?** Its tiles have many colors and no level background,
-  so most count as photographs, and a tight limit makes the words unreadable. Keeping every tile
-  with sharp edges would save them, but more screenshots would then be refused.
-- **What if the exact tiles fit, but even the coarsest photographs don't?** The spec only refuses
-  when the exact tiles alone are too large. So we write the file at quality 0, where photographs
-  take no bytes and come back gray, and the command says so.
-- **How large may a picture be?** The spec sets no limit, but without one a forged file of 100 KB
-  can take gigabytes before it's found to be damaged, and a larger one all the memory there is. So
-  both commands refuse more than 2^22 tiles (32,768 by 32,768 pixels), or a width of more than 2^20
-  pixels, as a bad input. Rules 1 and 5 are about the pictures that can be read.
-- **Which picture format?** The spec names none. Screenshots are PNGs, so we read and write PNG.
-- **How is a file viewed?** The spec says that tiles come back, so there's a second command, `unpack`.
+- **Which tile does a copy show, if only some of the tiles with its pixels are kept?** The ticket
+  only says that a kept tile never copies a photograph. A tile that isn't kept stays a copy. It
+  shows a kept one if that comes before it, since that's exact and costs no more.
 
 ## Rules that must always hold
 1. A tile with 16 colors or fewer comes back pixel for pixel, whatever the limit.
@@ -24,8 +13,36 @@
 5. I'm refused only if the exact tiles alone exceed the limit. Then I'm told, and nothing is written.
 6. The map shows the choices that are really in the file.
 7. A damaged file is reported. It doesn't crash the command, and my screenshot is never overwritten.
+8. Every pixel inside a kept rectangle comes back exactly, at any limit that's accepted.
+9. Raising edged tiles never gets me refused, and never turns a photograph gray.
+10. An edged tile's quality is never lower than Q, the one quality that all photographs could have.
 
 ## Other rules
+- "Few enough" colors are 16, in a tile of 16 by 16 pixels. Smoothed text often has more, so a tile
+  whose edges look drawn is kept exact too, with a longer palette.
+- If the exact tiles fit but even the coarsest photographs don't, Q is 0. Photographs then take no
+  bytes and come back gray, unless they're edged and were raised. The command says so, and exits
+  with 0.
+- Both commands refuse more than 2^22 tiles (32,768 by 32,768 pixels), or a width of more than 2^20
+  pixels, as a bad input. Rules 1, 5 and 8 are about the pictures that can be read.
+- A photographic tile is edged if two neighboring pixels, both inside the tile and the picture,
+  differ by 64 or more in some channel. The room is the limit less the exact tiles' bytes.
+  - If Q is 1 to 59, edged tiles get the highest quality, up to 60, at which they take at most half
+    of the room and the rest still fit at quality 1. The rest get the highest that fits, up to Q.
+  - If Q is 0, the rest stay gray, and edged tiles get the highest quality, up to 60, that fits.
+  - If Q is 60 or more, no tile is edged, or they wouldn't get above Q, all photographs stay at Q.
+  - "Highest" may mean that the next one up doesn't fit.
+- The edged tiles' bytes include saying which they are, and their quality. Their count leaves out
+  copies. The summary's third line has the same words whether it's about all photographs or the rest.
+- Each number in a `--keep` has one to nine decimal digits, and the width and height are at least 1.
+  Any other form is refused before the screenshot is read.
+- The part of a kept rectangle that's outside the picture is ignored. One that's wholly outside is a
+  bad argument.
+- A kept tile may be a copy of an exact tile, but never of a photograph.
+- Files that earlier versions packed unpack to the same pixels. Those versions can't unpack a file
+  whose edged tiles were raised, and say so.
+- Without `--keep`, raising edged tiles at most doubles the time to pack, and takes none if Q is 60
+  or more.
 - A color includes its alpha, which is exact in exact tiles. An opaque photographic tile stays opaque.
 - A PNG with 16 bits a sample is refused, since its few-color tiles couldn't come back exactly.
 - Only pixels are kept. Color profiles, comments and any further frames of a PNG are dropped.
