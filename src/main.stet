@@ -123,7 +123,7 @@ fn sort_tiles(take file: List<u8>) -> Sorter {
   }
 
   png = reader.open(file)
-  sorter = Sorter.new(png.grid())
+  sorter = Sorter.new(png.grid(), [])
   png.read(sorter)
 }
 

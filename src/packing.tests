@@ -1,3 +1,4 @@
+import ./keeping { Rectangle }
 import ./plain/packing as plain
 import ./plain/picture as whole { Picture }
 import ./samples { Patches, desktop, pixels_of, screenshot, sort_tiles, unpack, worst_error }
@@ -110,6 +111,31 @@ test "generated desktops pack and unpack as in the plain version" (
   room: u16,
 ) {
   expect_same_as_plain(desktop(width % 100 + 1, height % 70 + 1, seed), room % 3000)
+}
+
+test "kept pixels come back at any limit that's accepted, packed as in the plain version" (
+  patches: Patches,
+  cut: u8,
+  drawn: [[u8; 4]; 2],
+  room: u8,
+) {
+  image = screenshot(patches, cut)
+  keep = drawn.map(numbers => {
+    [x, y, across, down] = numbers
+    Rectangle { x: x % 48, y: y % 64, width: across % 30 + 1, height: down % 30 + 1 }
+  })
+
+  sorted = sort_tiles(image, keep)
+  limit = pack(sorted, no_limit).exact_size + room
+  file = pack(sorted, limit).file
+  expect file == plain.pack(image, limit, keep).file
+
+  (pixels, width) = (pixels_of(unpack(file).image), image.grid.width)
+  for at, pixel in pixels_of(image) {
+    if keep.any(r => 0 <= at % width - r.x < r.width and 0 <= at / width - r.y < r.height) {
+      expect pixels[at] == pixel
+    }
+  }
 }
 
 const desktop_png: [u8] = embed "../test/golden/desktop.png"

@@ -2,6 +2,7 @@
 import cores
 import tasks
 import ./coder { Damaged }
+import ./keeping { Rectangle }
 import ./layout { Layout }
 import ./packing { Contents }
 import ./picture { Color, Grid, Tile, View, rgba }
@@ -26,8 +27,8 @@ pub fn pixels_of(image: Picture) -> List<Color> {
   pixels
 }
 
-pub fn sort_tiles(image: Picture) -> Sorted {
-  var sorter = Sorter.new(image.grid)
+pub fn sort_tiles(image: Picture, keep: [Rectangle] = []) -> Sorted {
+  var sorter = Sorter.new(image.grid, keep)
   for band in image.tiles.chunks(image.grid.columns()) {
     sorter.add(Sorter.prepare(image.grid, sorter.count(), band.list()))
   }

@@ -1,6 +1,7 @@
 // Sorts a picture's tiles into flat, text, repeated and photographic ones, a band at a time. Only
 // the pixels that have to be stored are kept.
 import ./examine { Look }
+import ./keeping { Rectangle }
 import ./layout { Choice, Layout }
 import ./picture { Grid, Tile, View, blank_tile, tile_area }
 import ./png/collector { Collector, Part }
@@ -29,8 +30,9 @@ pub type Sorter {
   pub readonly layout: Layout = Layout.new(),
   pub readonly text: List<Tile> = [],
   pub readonly photos: List<Tile> = [],
-  places: List<Size> = [],  // where each text or photographic tile is in its list
-  first_seen: Map<Fingerprint, Size> = Map(),
+  is_kept: List<Bool>,                      // for each tile of the grid
+  places: List<Size> = [],                  // where each text or photographic tile is in its list
+  sources: Map<Fingerprint, Size> = Map(),  // the tile that another like it may copy
 }
   claim @places.size == @layout.choices.size == @tiles.size
   claim every index, choice in @layout.choices { is_faithful(choice, index, @tiles) }
@@ -58,10 +60,10 @@ pub spec fn is_faithful(choice: Choice, index: Int, tiles: [Tile]) -> Bool {
   }
 }
 
-pub fn Sorter.new(grid: Grid) -> Sorter {
+pub fn Sorter.new(grid: Grid, keep: [Rectangle]) -> Sorter {
   claim result.grid == grid and result.tiles.is_empty()
 
-  var sorter = Sorter { grid }
+  var sorter = Sorter { grid, is_kept: keeping.kept_tiles(grid, keep) }
 
   // Room that isn't used takes no memory, and lists that grew would be copied.
   sorter.text.reserve(grid.tile_count())
@@ -154,9 +156,16 @@ inline fn Sorter.add_tile(edit self, tile: Tile, fingerprint: Fingerprint) {
 
 inline fn Sorter.choice_for(edit self, tile: Tile, fingerprint: Fingerprint) -> Choice {
   if fingerprint.look is :flat { return :flat(tile[0]) }
-  source = @first_seen.get_or_insert(fingerprint, @layout.choices.size)
-  if @layout.can_copy(source) and @view(source).shows(tile) { return :repeated(source) }
-  if fingerprint.look is :text { :text } else { :photo }
+  index = @layout.choices.size
+  source = @sources.get_or_insert(fingerprint, index)
+  if @layout.can_copy(source) and @view(source).shows(tile) {
+    if not @is_kept[index] or @layout.is_exact(source) { return :repeated(source) }
+
+    // A kept tile can't copy a photograph, so it takes that one's place for later copies.
+    @sources[fingerprint] = index
+  }
+
+  if fingerprint.look is :text or @is_kept[index] { :text } else { :photo }
 }
 
 simd fn hash_of(tile: Tile) -> u64 {

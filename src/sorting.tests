@@ -43,3 +43,21 @@ test "every repeat is found, and refers to the first such tile" (patches: Patche
     expect not is_repeat or choice == :repeated(first)
   }
 }
+
+// Keeps one pixel of each of these tiles, in rows of three.
+fn choices_keeping(patches: [samples.Patch], kept: [Int]) -> List<Choice> {
+  keep = kept.map(i => Rectangle { x: i % 3 * 16, y: i / 3 * 16, width: 1, height: 1 })
+  sort_tiles(screenshot(patches), keep).layout.choices
+}
+
+test "keeping a tile only changes it if it would have been photographic" {
+  expect choices_keeping([:white, :words, :photo, :words, :glass, :static], [0, 1, 2, 3, 5])
+    == [:flat(gray(255)), :text, :text, :repeated(1), :photo, :text]
+}
+
+test "a kept tile never copies a photograph, and later tiles copy the kept one" {
+  same = List.filled(6, samples.Patch.photo)
+  expect choices_keeping(same, [2, 4])
+    == [:photo, :repeated(0), :text, :repeated(2), :repeated(2), :repeated(2)]
+  expect choices_keeping(same[..3], [0]) == [:text, :repeated(0), :repeated(0)]
+}

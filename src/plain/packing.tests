@@ -5,6 +5,7 @@ import cursor
 import ./coder { Damaged }
 import ./exact_tiles
 import ./fitting { Photos, fit_photos }
+import ../keeping { Rectangle }
 import ../layout { Layout }
 import ./photo_coding { Quality }
 import ./photo_tiles
@@ -20,8 +21,8 @@ pub data Packed { file: List<u8>, layout: Layout, quality: Quality, exact_size: 
 // The exact tiles alone need `exact_size` bytes, with the header and the checksum.
 pub data OverLimit { exact_size: Size }
 
-pub fn pack(image: Picture, limit: Int) -> Packed fails OverLimit {
-  layout = sorting.sort_tiles(image)
+pub fn pack(image: Picture, limit: Int, keep: [Rectangle] = []) -> Packed fails OverLimit {
+  layout = sorting.sort_tiles(image, keep)
   exact = exact_tiles.encode(image, layout)
   exact_size = frame_size + exact.size
   if exact_size > limit { fail OverLimit { exact_size } }

@@ -1,20 +1,22 @@
 // Sorts a picture's tiles into flat, text, repeated and photographic ones.
 import parallel
 import ./examine { Look }
+import ../keeping { Rectangle }
 import ../layout { Choice, Layout }
-import ../picture { Tile, tile_area }
+import ../picture { Grid, Tile, tile_area, tile_side }
 import ./picture as whole { Picture }
 
 // Tiles with the same fingerprint are very likely the same.
 data Fingerprint { look: Look, hash: u64 }
 
-pub fn sort_tiles(image: Picture) -> Layout {
+pub fn sort_tiles(image: Picture, keep: [Rectangle]) -> Layout {
   fingerprints = parallel.filled_by(image.tiles.size, index => {
     look = examine.look_of(image.tiles[index], image.grid.visible(index))
     Fingerprint { look, hash: if look is :flat { 0 } else { hash_of(image.tiles[index]) } }
   })
 
   var layout = Layout.new(), first_seen = Map<Fingerprint, Size>()
+  var first_kept = Map<Fingerprint, Size>()
   for index, fingerprint in fingerprints {
     tile = image.tiles[index]
     if fingerprint.look is :flat {
@@ -22,15 +24,25 @@ pub fn sort_tiles(image: Picture) -> Layout {
       continue
     }
 
-    source = first_seen.get_or_insert(fingerprint, index)
+    // A kept tile is never a photograph or a copy of one, and other tiles would rather copy it.
+    is_kept = keep.any(rectangle => has_pixel_in(image.grid, index, rectangle))
+    if is_kept and fingerprint.look is :photo { _ = first_kept.get_or_insert(fingerprint, index) }
+    source = first_kept.get(fingerprint) else first_seen.get_or_insert(fingerprint, index)
     if layout.can_copy(source) and image.tiles[source] == tile {
       layout.push(:repeated(source))
     } else {
-      layout.push(if fingerprint.look is :text { :text } else { :photo })
+      layout.push(if fingerprint.look is :text or is_kept { :text } else { :photo })
     }
   }
 
   layout
+}
+
+fn has_pixel_in(grid: Grid, index: Size, rectangle: Rectangle) -> Bool {
+  (left, top) = (index % grid.columns() * tile_side, index / grid.columns() * tile_side)
+  visible = grid.visible(index)
+  max(left, rectangle.x) < min(left + visible.width, rectangle.x + rectangle.width)
+    and max(top, rectangle.y) < min(top + visible.height, rectangle.y + rectangle.height)
 }
 
 fn hash_of(tile: Tile) -> u64 {

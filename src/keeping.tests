@@ -1,0 +1,43 @@
+expect Rectangle.parse("40,900,600,32") == Rectangle { x: 40, y: 900, width: 600, height: 32 }
+
+expect Rectangle.parse("007,0,999999999,000000001")
+  == Rectangle { x: 7, y: 0, width: 999_999_999, height: 1 }
+
+test "each of the four numbers has one to nine digits, and nothing else" {
+  var numbers: List<Text> = ["1", "2", "3", "4"]
+  numbers[each(0..4)] =
+    each("", "1000000000", "0000000001", "-1", "+1", " 1", "1 ", "1.0", "1_0", "0x1", "1K", "١")
+  expect Rectangle.parse(numbers.join(",")) is none
+}
+
+test "a rectangle has just four numbers, and isn't empty" {
+  expect Rectangle.parse(each("", "1,2,3", "1,2,3,4,", "1,2,3,4,5", "1,2,0,4", "1,2,3,00")) is none
+}
+
+test "a tile is kept just if one of its pixels is in the picture and in a rectangle" (
+  width: u8,
+  height: u8,
+  drawn: List<[u8; 4]>,
+) {
+  grid = Grid { width: width % 70 + 1, height: height % 70 + 1 }
+  rectangles = drawn.first_items(3).map(numbers => {
+    [x, y, across, down] = numbers
+    Rectangle { x: x % 80, y: y % 80, width: across % 50 + 1, height: down % 50 + 1 }
+  })
+
+  var expected = List.filled(grid.tile_count(), false)
+  for rectangle in rectangles {
+    var has_pixel = false
+    for y in rectangle.y..rectangle.y + rectangle.height {
+      for x in rectangle.x..rectangle.x + rectangle.width {
+        if x >= grid.width or y >= grid.height { continue }
+        expected[y / 16 * grid.columns() + x / 16] = true
+        has_pixel = true
+      }
+    }
+
+    expect rectangle.is_outside(grid) == not has_pixel
+  }
+
+  expect kept_tiles(grid, rectangles) == expected
+}
