@@ -9,6 +9,10 @@ pub type Length = Int where 1 <= it <= 999_999_999
 // In pixels, from the picture's top left corner.
 pub data Rectangle { x: Offset, y: Offset, width: Length, height: Length }
 
+pub Rectangle is Shown {
+  fn text(self) -> Text { "{@x},{@y},{@width},{@height}" }
+}
+
 // Reads X,Y,WIDTH,HEIGHT.
 pub fn Rectangle.parse(text: Str) -> Rectangle? {
   [x, y, width, height] = text.split(',').list() else return none

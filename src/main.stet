@@ -9,6 +9,7 @@ import settings
 import system
 import ./choice_map
 import ./coder { Damaged }
+import ./keeping { Rectangle }
 import ./layout { Choice }
 import ./packing { Contents, OverLimit, Packed }
 import ./png/reader
@@ -22,11 +23,15 @@ type Command =
   | unpack(packed: cli.File, picture: cli.File)  // turn a packed file back into a PNG
 
 data PackOptions {
-  limit: Text,  // the most that the packed file may take, such as 250000, 250K or 1MiB
+  limit: Text,              // the most that the packed file may take, such as 250000, 250K or 1MiB
+  keep: List<cli.AnyText>,  // keep this rectangle of pixels exact, where 0,0 is the top left
 }
 
 Command is cli.Cli
-PackOptions is cli.Cli { limit as "-l --limit SIZE" }
+
+PackOptions is cli.Cli {
+  limit as "-l --limit SIZE", keep as "--keep X,Y,WIDTH,HEIGHT"
+}
 
 table Outcome  | exit_code: u8 {
   over_limit   | 1
@@ -58,13 +63,15 @@ fn main() -> u8 {
 fn run(command: Command) {
   match command {
     :pack(screenshot, packed, map, options) => {
-      pack_file(screenshot, packed, map, parse_limit(options.limit))
+      limit = parse_limit(options.limit)
+      keep = options.keep.map(argument => parse_rectangle(argument.text()))
+      pack_file(screenshot, packed, map, limit, keep)
     }
     :unpack(packed, picture) => unpack_file(packed, picture)
   }
 }
 
-fn pack_file(screenshot: cli.File, output: cli.File, map: cli.File, limit: Int) {
+fn pack_file(screenshot: cli.File, output: cli.File, map: cli.File, limit: Int, keep: [Rectangle]) {
   // Nothing is written unless the screenshot was packed.
   claim before io.save(_, _) { pack_and_draw returned _ }
   claim never uses files except [files.read, io.save]
@@ -79,7 +86,7 @@ fn pack_file(screenshot: cli.File, output: cli.File, map: cli.File, limit: Int) 
   claim pack_and_draw.calls.size <= 1
   claim before io.save(path, bytes) {
     any pack_and_draw(sorted, _) returned made {
-      (any sort_tiles(_) returned found { identical(found, sorted) })
+      (any sort_tiles(_, _) returned found { identical(found, sorted) })
         and if io.save.calls.size == 0 {
           path == output.path() and bytes == made.0.file
         } else {
@@ -91,7 +98,7 @@ fn pack_file(screenshot: cli.File, output: cli.File, map: cli.File, limit: Int) 
   require_different(screenshot, output)
   require_different(screenshot, map)
   require_different(output, map)
-  sorted: Sorted = sort_tiles(read_file(screenshot)) catch reader.Problem(problem) {
+  sorted: Sorted = sort_tiles(read_file(screenshot), keep) catch reader.Problem(problem) {
     fail bad_input("{screenshot.text()}: {problem.message}")
   }
 
@@ -113,7 +120,7 @@ fn pack_and_draw(sorted: Sorted, limit: Int) -> (Packed, List<u8>) fails OverLim
   parallel.both_complete(() => packing.pack(sorted, limit), () => choice_map.draw(sorted))
 }
 
-fn sort_tiles(take file: List<u8>) -> Sorter {
+fn sort_tiles(take file: List<u8>, keep: [Rectangle]) -> Sorter {
   // There's one choice for each tile of the grid, and it's faithful to the tile in that place.
   claim if succeeds {
     result.layout.choices.size == result.tiles.size == result.grid.tile_count()
@@ -123,7 +130,14 @@ fn sort_tiles(take file: List<u8>) -> Sorter {
   }
 
   png = reader.open(file)
-  sorter = Sorter.new(png.grid(), [])
+  grid = png.grid()
+  if keep.first_where(rectangle => rectangle.is_outside(grid)) is some(outside) {
+    fail bad_input(
+      "--keep {outside} is outside the picture, which is {grid.width} by {grid.height}"
+    )
+  }
+
+  sorter = Sorter.new(grid, keep)
   png.read(sorter)
 }
 
@@ -191,6 +205,10 @@ fn save_picture(contents: Contents, path: Path) {
 fn parse_limit(text: Str) -> Int {
   settings.SizeBase.decimal.parse_size(text)
     else fail bad_input("--limit needs a size, such as 250000, 250K or 1MiB")
+}
+
+fn parse_rectangle(text: Str) -> Rectangle {
+  Rectangle.parse(text) else fail bad_input("--keep needs a rectangle, such as 40,900,600,32")
 }
 
 fn summary(choices: [Choice], packed: Packed, limit: Int) -> Text {

@@ -3,8 +3,9 @@ import crc
 import server/scenarios {
   CommandResult, check_all_or_nothing, read_file_bytes, run_command, write_file,
 }
-import ./plain/picture { Picture }
-import ./samples { screenshot }
+import ./picture { blue, green }
+import ./plain/picture as whole { Picture }
+import ./samples { drawn, ramp, screenshot }
 
 fn page() -> Picture {
   screenshot([:white, :words, :photo, :white, :words, :speckles])
@@ -129,5 +130,74 @@ test "whatever fails, the unpacked picture is whole or isn't there" with scenari
   with_screenshot(only_text(), () => {
     expect run_command("pack in.png out map.png -l 1M").exit_code == 0
     check_all_or_nothing("unpack out back.png")
+  })
+}
+
+fn unpacked(name: Str) -> Picture {
+  expect run_command("unpack {name} back.png") == CommandResult {}
+  samples.read_png(saved("back.png"))
+}
+
+fn wrote_nothing() -> Bool {
+  read_file_bytes("out") is none and read_file_bytes("map.png") is none
+}
+
+test "a --keep that isn't a rectangle is refused before the screenshot is read" with scenarios {
+  keep = each("10,20,30", "0,0,8,8 --keep 10,20,0,40", "0,0,1000000000,16", "-1,0,8,8", "-x")
+  scenarios.run(main, autostart: false, () => {
+    write_file("in.png", "not a picture\n")
+    expect run_command("pack in.png out map.png --limit 1M --keep {keep}")
+      == refusal(2, "--keep needs a rectangle, such as 40,900,600,32")
+    expect run_command(
+      "pack in.png out map.png --limit 1M --keep 0,0,1,1 --keep 007,0,999999999,999999999"
+    ) == refusal(2, "in.png: it isn't a PNG")
+    expect wrote_nothing()
+  })
+}
+
+test "the tiles of kept rectangles are text, come back exactly and are blue" with scenarios {
+  (keep, kept) = each(
+    ("15,15,2,2", [0, 1, 16, 17].list()),
+    ("16,16,16,16 --keep 20,20,1,1 --keep 250,250,100,100", [17, 255].list()),
+    ("0,0,256,256", List.filled_by(256, i => i)),
+  )
+
+  image = drawn(256, 256, ramp)
+  with_screenshot(image, () => {
+    packed = run_command("pack in.png out map.png --limit 1M --keep {keep}")
+    expect packed.exit_code == 0
+    expect packed.stderr.lines()[0]
+      == "tiles: 0 flat, {kept.size} text, 0 repeated, {256 - kept.size} photographic"
+    expect packed.stderr.ends_with("every pixel is exact\n") == (kept.size == 256)
+
+    (back, map) = (unpacked("out"), samples.read_png(saved("map.png")))
+    for index in kept { expect back.tiles[index] == image.tiles[index] }
+    for index, tile in map.tiles {
+      expect tile.all(pixel => (blue(pixel) > green(pixel)) == kept.has(index))
+    }
+  })
+}
+
+test "a rectangle that's wholly outside is refused, with the picture's size" with scenarios {
+  (height, outside) = each((256, "256,0,1,1"), (20, "0,20,8,8"))
+  with_screenshot(drawn(256, height, ramp), () => {
+    expect run_command("pack in.png out map.png --limit 1M --keep 0,0,8,8 --keep {outside}")
+      == refusal(2, "--keep {outside} is outside the picture, which is 256 by {height}")
+    expect wrote_nothing()
+  })
+}
+
+test "a kept tile that was a copy of a photograph counts among the exact tiles" with scenarios {
+  image = drawn(32, 16, (x, y) => ramp(x % 16, y))
+  expect samples.sort_tiles(image).layout.choices == [:photo, :repeated(0)]
+  sorted = samples.sort_tiles(image, [Rectangle { x: 16, y: 0, width: 16, height: 16 }])
+  needed = packing.pack(sorted, 1 << 30).exact_size
+  with_screenshot(image, () => {
+    command = "pack in.png out map.png --keep 16,0,16,16 --limit"
+    expect run_command("{command} {needed - 1}").exit_code == 1 and wrote_nothing()
+    for limit in [1_000_000, needed] {
+      expect run_command("{command} {limit}").exit_code == 0
+      expect unpacked("out").tiles[1] == image.tiles[1]
+    }
   })
 }

@@ -139,6 +139,9 @@ pub fn lettering(x: Int, y: Int) -> Color {
   gray(Int(noise(4 * letter + x % 7, y % 13) % 200))
 }
 
+// Every tile of it is photographic, and none is edged.
+pub fn ramp(x: Int, y: Int) -> Color { rgba(u8(x), u8(y), 0) }
+
 // What a tile of a generated screenshot shows. There are few, so that they often repeat.
 pub type Patch = white | black | words | more_words | speckles | photo | static | glass
 
