@@ -2,7 +2,7 @@
 part format/examine
 
 import masks
-import ./picture { Color, Tile, Visible, tile_area, tile_side }
+import ./picture { Color, Line, Tile, Visible, tile_area, tile_side }
 
 // A tile with no more colors than this is always kept exact.
 pub const few_colors = 16
@@ -204,4 +204,26 @@ inline fn sharp_steps<stride>(tile: Padded, y: Int) -> u16 {
   for k in 0..4 * tile_side { steps[k] = max(a[k], b[k]) - min(a[k], b[k]) }
   words = picture.colors_of(steps)
   masks.bitmask_x16(x => (words[x] & sharp_bits) != 0)
+}
+
+// Neighbors that differ by this much in some channel make a photograph edged.
+const edge_step = 64
+
+// Whether a photographic tile may have words on it. Padding repeats the picture's last column and
+// row, so it never adds an edge.
+pub simd fn is_edged(tile: Tile) -> Bool {
+  for y in 0..tile_side {
+    line = picture.line_of(tile, y)
+    var to_right = copy line
+    for x in 0..tile_side - 1 { to_right[x] = line[x + 1] }
+    below = picture.line_of(tile, min(y + 1, tile_side - 1))
+    if has_edge(line, to_right) or has_edge(line, below) { return true }
+  }
+
+  false
+}
+
+inline fn has_edge(from: Line, to: Line) -> Bool {
+  (a, b) = (picture.bytes_of(from), picture.bytes_of(to))
+  masks.bitmask_x64(k => max(a[k], b[k]) - min(a[k], b[k]) >= edge_step) != 0
 }

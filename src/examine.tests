@@ -75,3 +75,31 @@ test "any part of any tile looks as it does to the plain version" (
 
   expect look_of(tile, visible).name == plain.look_of(tile, visible).name
 }
+
+test "a step of 64 in any channel is an edge, wherever it is, and one of 63 isn't" {
+  (shift, step, is_across) = (each(0, 8, 16, 24), each(-64, -63, 63, 64), each(true, false))
+  for start in 1..tile_side {
+    tile = tile_of((x, y) => {
+      u32(if (if is_across { x } else { y }) < start { 100 } else { 100 + step }) << shift
+    })
+
+    expect is_edged(tile) == (step.abs() == 64)
+  }
+}
+
+test "the end of a row isn't beside the start of the next, and a diagonal doesn't count" {
+  expect not is_edged(tile_of((x, _) => gray(16 * x)))
+  expect not is_edged(tile_of((x, y) => gray(40 * min(x + y, 6))))
+}
+
+test "any part of any tile is edged just if it is to the plain version" (
+  visible: Visible,
+  spot: u8,
+  change: u32,
+) {
+  image = drawn(visible.width, visible.height, (x, y) => {
+    photograph(x, y) ^ if y * tile_side + x == spot { change & 0x7f7f_7f7f } else { 0 }
+  })
+
+  expect is_edged(image.tiles[0]) == plain.is_edged(image.tiles[0], visible)
+}

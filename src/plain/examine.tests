@@ -82,3 +82,18 @@ fn largest_step(a: Color, b: Color) -> u8 {
 }
 
 fn step_between(a: u8, b: u8) -> u8 { max(a, b) - min(a, b) }
+
+// Two pixels inside the picture, side by side or one above the other, differ by 64 or more.
+pub fn is_edged(tile: Tile, visible: Visible) -> Bool {
+  for y in 0..visible.height {
+    for x in 0..visible.width {
+      at = y * tile_side + x
+      if x + 1 < visible.width and largest_step(tile[at], tile[at + 1]) >= 64 { return true }
+      if y + 1 < visible.height and largest_step(tile[at], tile[at + tile_side]) >= 64 {
+        return true
+      }
+    }
+  }
+
+  false
+}
