@@ -1,10 +1,10 @@
 // Packs a picture into a file of limited size, and opens such a file. The file has:
 //
-//   5 bytes  "SHOT" and the format's version
+//   5 bytes  "SHOT" and the format's version, which is 2 if edged tiles were raised, or else 1
 //   8 bytes  the width and the height, highest byte first
-//   1 byte   the quality of the photographs
+//   1 byte   the quality of the photographs, apart from edged tiles that were raised
 //   …        the exact tiles (exact_tiles.stet)
-//   …        the photographic tiles (photo_tiles.stet), unless the quality is 0
+//   …        the photographic tiles (photo_tiles.stet), apart from those whose quality is 0
 //   4 bytes  a CRC-32 of all that, highest byte first
 import crc
 import cursor
@@ -15,11 +15,12 @@ import ./fitting { Fitter, Photos }
 import ./examine
 import ./layout { Layout }
 import ./photo_coding { Quality }
-import ./photo_tiles
+import ./photo_tiles { Group, Place }
 import ./picture { Grid, Side, Tile }
 import ./sorting { Sorted }
 
 const signature: [u8; 5] = ['S', 'H', 'O', 'T', 1]
+const edged_signature: [u8; 5] = ['S', 'H', 'O', 'T', 2]
 const text_group_size = exact_tiles.default_group_size
 const frame_size = 18  // the header and the checksum
 
@@ -107,14 +108,12 @@ pub type Contents {
   pub readonly quality: Quality,
   pub readonly layout: Layout,
   pub readonly text_streams: List<TextGroup>,
-  pub readonly photo_streams: List<[u8]>,
-  photo_group_size: Size,
-  photo_count: Size,
-  photos_before: List<Size>,  // for each tile
+  pub readonly photo_groups: List<Group>,
+  photo_places: List<Place?>,  // for each photograph
+  photos_before: List<Size>,   // for each tile
 }
   claim @layout.choices.size == @grid.tile_count()
   claim exact_tiles.cover(@text_streams, @layout.choices.count_of(:text))
-  claim @photo_group_size > 0 and @photo_streams.size <= @photo_count.ceil_div(@photo_group_size)
 
 // The picture with its photographs blank, unless its text is damaged.
 pub spec fn Contents.exact_tiles(self) -> [Tile]? {
@@ -141,16 +140,17 @@ pub fn open(file: [u8], photo_group_size: Size = photo_tiles.default_group_size)
   // No memory is taken for the tiles of a picture that's too large.
   claim before exact_tiles.read(_, grid, _) { not grid.is_too_large() }
 
-  if not file.starts_with(signature) { fail Problem.not_packed }
+  has_edged = file.starts_with(edged_signature)
+  if not has_edged and not file.starts_with(signature) { fail Problem.not_packed }
   if file.size < frame_size { fail Problem.damaged }
   end = file.size - 4
   if file.load_be32(end) != crc.crc32(0, file[..end]) { fail Problem.damaged }
-  read(file[signature.size..end], photo_group_size) catch e {
+  read(file[signature.size..end], has_edged, photo_group_size) catch e {
     fail if e is Problem(problem) { problem } else { :damaged }
   }
 }
 
-fn read(bytes: [u8], photo_group_size: Size) -> Contents {
+fn read(bytes: [u8], has_edged: Bool, photo_group_size: Size) -> Contents {
   require photo_group_size > 0
   claim if succeeds {
     bytes.size >= 9
@@ -174,35 +174,29 @@ fn read(bytes: [u8], photo_group_size: Size) -> Contents {
     photo_count += Int(choice is :photo)
   }
 
-  photo_streams = photo_tiles.read(edit input, photo_count, quality, photo_group_size)
+  photos = photo_tiles.read(edit input, photo_count, quality, has_edged, photo_group_size)
   if not input.is_at_end() { fail Damaged {} }
   Contents {
     grid,
     quality,
     layout,
     text_streams,
-    photo_streams,
-    photo_group_size,
-    photo_count,
+    photo_groups: photos.groups,
+    photo_places: photos.places,
     photos_before,
   }
 }
 
-// The group of photographs that has a tile's pixels, if any does.
-pub inline fn Contents.photo_group_of(self, index: Size) -> Size? {
-  if @quality == 0 or @layout.is_exact(index) { return none }
-  @photos_before[@layout.original(index)] / @photo_group_size
-}
-
-pub inline fn Contents.place_in_group(self, index: Size) -> Size {
-  @photos_before[@layout.original(index)] % @photo_group_size
+// Where a tile's pixels are among the photographs, unless it's exact or they were left out.
+pub inline fn Contents.photo_place_of(self, index: Size) -> Place? {
+  if @layout.is_exact(index) { return none }
+  @photo_places[@photos_before[@layout.original(index)]]
 }
 
 pub fn Contents.decode_photos(self, group: Size) -> List<Tile> fails Damaged {
-  require group < @photo_streams.size
+  require group < @photo_groups.size
   claim never panics except [coder.ran_on_forever]
   claim terminates
 
-  count = min(@photo_count - group * @photo_group_size, @photo_group_size)
-  photo_tiles.decode_group(@photo_streams[group], count, @quality)
+  @photo_groups[group].decode()
 }

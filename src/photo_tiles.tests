@@ -1,13 +1,15 @@
 import ./packing
 import ./plain/picture as whole { Picture }
-import ./samples { drawn, photograph, pixels_of, screenshot, sort_tiles, unpack, worst_error }
+import ./samples {
+  drawn, photograph, pixels_of, screenshot, sort_tiles, tile_of, unpack, worst_error,
+}
 
 // The picture must be all photograph.
 fn round_trip(image: Picture, quality: Quality) -> Picture {
   bytes = encode(spectra_of(image.tiles), quality, group_size: 4)
   var input = cursor.new(bytes), tiles = List<Tile>()
-  for stream in read(edit input, image.tiles.size, quality, group_size: 4) {
-    tiles.append(decode_group(stream, min(image.tiles.size - tiles.size, 4), quality))
+  for group in read(edit input, image.tiles.size, quality, has_edged: false, group_size: 4).groups {
+    tiles.append(group.decode())
   }
 
   expect input.is_at_end()
@@ -50,4 +52,36 @@ test "a measure is the real size, or else is between that and what's enough" {
   found = measure(spectra, 90, enough, group_size: 8)
   expect if found.is_whole { found.size == size } else { enough < found.size <= size }
   expect enough > size / 10 or not found.is_whole
+}
+
+test "each photograph comes back at its own quality, from groups that begin in order" (
+  marks: List<Bool>,
+  is_rest_gray: Bool,
+) {
+  is_edged = marks.first_items(12)
+  spectra =
+    spectra_of(List.filled_by(is_edged.size, i => tile_of((x, y) => photograph(16 * i + x, y))))
+  (edged_quality, rest_quality) = (60, if is_rest_gray { 0 } else { 20 })
+  var edged = List<Spectrum>(), rest = List<Spectrum>()
+  for i, spectrum in spectra {
+    if is_edged[i] { edged.push(spectrum) } else { rest.push(spectrum) }
+  }
+
+  bytes = edged_head(edged_quality, is_edged)
+    + encode(edged, edged_quality, group_size: 3)
+    + encode(rest, rest_quality, group_size: 3)
+  var input = cursor.new(bytes), begun = 0
+  stored = read(edit input, spectra.size, rest_quality, has_edged: true, group_size: 3)
+  expect input.is_at_end() and stored.places.size == spectra.size
+  for i, found in stored.places {
+    quality = if is_edged[i] { edged_quality } else { rest_quality }
+    expect (found is none) == (quality == 0)
+    place = found else continue
+    expect place.group <= begun
+    begun = max(begun, place.group + 1)
+
+    alone = photo_encoding.encode(spectra[i..i + 1], quality)
+    expect stored.groups[place.group].decode()[place.position]
+      == Group { stream: alone, count: 1, quality }.decode()[0]
+  }
 }

@@ -67,12 +67,12 @@ const has_strips = tasks.Notify.new()
 pub fn Progress.new(contents: Contents, limits: Limits = Limits {}) -> Progress {
   strip_size = limits.strip_tiles.round_up(contents.grid.columns())
   var needs = List<Need>()
-  var last_uses = List<Size>.filled(contents.photo_streams.size, 0)
+  var last_uses = List<Size>.filled(contents.photo_groups.size, 0)
   var started = 0
   for first in 0..contents.layout.choices.size by strip_size {
     var groups = List<Size>()
     for index in first..min(first + strip_size, contents.layout.choices.size) {
-      group = contents.photo_group_of(index) else continue
+      group = contents.photo_place_of(index)?.group else continue
       if group >= started or last_uses[group] < needs.size { groups.push(group) }
       (last_uses[group], started) = (needs.size, max(started, group + 1))
     }
@@ -306,10 +306,8 @@ fn views_of(
 
     views.push(match layout.choices[layout.original(index)] {
       :flat(color) => :flat(color)
-      :photo if contents.photo_group_of(index) is some(group) => {
-        :photo(
-          (photos.get(group) else panic("the strip needs it")).value[contents.place_in_group(index)]
-        )
+      :photo if contents.photo_place_of(index) is some(place) => {
+        :photo((photos.get(place.group) else panic("the strip needs it")).value[place.position])
       }
       :photo => :flat(photo_tiles.placeholder)
       :text | :repeated(_) => {

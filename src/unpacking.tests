@@ -12,7 +12,7 @@ const tall: Picture = drawn(16 * 17, 16 * 18, (x, y) => {
 
 test "a strip may need photographs from several groups, on any number of cores" {
   file = packing.pack(sort_tiles(tall), 10_000).file
-  expect packing.open(file).photo_streams.size == 2
+  expect packing.open(file).photo_groups.size == 2
   expect pixels_of(unpack(file, workers: each(1, 3)).image) == pixels_of(plain.unpack(file).image)
 }
 
@@ -78,9 +78,33 @@ test "it ends with the same pixels when every stage has to wait for the next" {
   set_time_limit(120s)
   (limits, workers, write_time) = (each(tight_limits), each(1, 3), each(none, 1ms))
   contents = packing.open(in_pairs, photo_group_size: 2)
-  expect contents.photo_streams.size == 4
+  expect contents.photo_groups.size == 4
   png = simulate(only: [], () => png_of(contents, workers, limits, write_time))
   expect pixels_of(samples.read_png(png)) == pixels_of(striped_unpacked)
+}
+
+// The same, but the first photograph and the last are marked as edged, so that their group is
+// needed before all the others and after them.
+fn edged_file(size: Size, rest_quality: u8) -> List<u8> {
+  var file = striped_file(size)[..packing.pack(sort_tiles(striped), 1 << 30).exact_size - 4].list()
+  (file[4], file[13]) = (2, rest_quality)
+  spectra = photo_tiles.spectra_of(sort_tiles(striped).photos)
+  last = spectra.size - 1
+  file.extend(photo_tiles.edged_head(60, List.filled_by(spectra.size, i => i == 0 or i == last)))
+  file.extend(photo_tiles.encode([spectra[0], spectra[last]], 60, size))
+  file.extend(photo_tiles.encode(spectra[1..last], rest_quality, size))
+  file.put_be32(crc.crc32(0, file))
+  file
+}
+
+test "it ends with the same pixels when edged tiles have groups of their own" {
+  set_time_limit(120s)
+  (limits, rest_quality) = (each(tight_limits), each(0, striped_quality))
+  expected = plain.unpack(edged_file(photo_tiles.default_group_size, rest_quality)).image
+  file = edged_file(2, rest_quality)
+  contents = packing.open(file, photo_group_size: 2)
+  png = simulate(only: [], () => png_of(contents, 3, limits))
+  expect pixels_of(samples.read_png(png)) == pixels_of(expected)
 }
 
 fn with_spoiled_text(file: [u8]) -> List<u8> {

@@ -14,6 +14,7 @@ import ./picture as whole { Picture }
 import ./sorting
 
 const signature: [u8; 5] = ['S', 'H', 'O', 'T', 1]
+const edged_signature: [u8; 5] = ['S', 'H', 'O', 'T', 2]
 const frame_size = 18  // the header and the checksum
 
 pub data Packed { file: List<u8>, layout: Layout, quality: Quality, exact_size: Size }
@@ -50,21 +51,22 @@ pub table Problem | message: Str {
 pub data Unpacked { image: Picture, layout: Layout, quality: Quality }
 
 pub fn unpack(file: [u8]) -> Unpacked fails Problem {
-  if not file.starts_with(signature) { fail Problem.not_packed }
+  has_edged = file.starts_with(edged_signature)
+  if not has_edged and not file.starts_with(signature) { fail Problem.not_packed }
   if file.size < frame_size { fail Problem.damaged }
   end = file.size - 4
   if file.load_be32(end) != crc.crc32(0, file[..end]) { fail Problem.damaged }
-  decode(file[signature.size..end]) catch _ { fail Problem.damaged }
+  decode(file[signature.size..end], has_edged) catch _ { fail Problem.damaged }
 }
 
-fn decode(contents: [u8]) -> Unpacked {
+fn decode(contents: [u8], has_edged: Bool) -> Unpacked {
   var input = cursor.new(contents)
   width = Side.of(input.be32()) else fail Damaged {}
   height = Side.of(input.be32()) else fail Damaged {}
   quality = Quality.of(input.u8()) else fail Damaged {}
   (exact, layout) = exact_tiles.decode(edit input, Grid { width, height })
   var image = take exact
-  photo_tiles.decode(edit input, layout, quality, edit image)
+  photo_tiles.decode(edit input, layout, quality, has_edged, edit image)
   if not input.is_at_end() { fail Damaged {} }
   Unpacked { image, layout, quality }
 }

@@ -2,7 +2,7 @@
 // that each start afresh, so that cores can share the work.
 import cursor
 import parallel
-import ./coder { Decoder, Encoder }
+import ./coder { Coder, Damaged, Decoder, Encoder, even_odds }
 import ../layout { Layout }
 import ./photo_coding { Quality }
 import ../picture { Tile, rgba, tile_area }
@@ -44,10 +44,47 @@ pub fn decode(
   edit input: cursor.Cursor,
   layout: Layout,
   quality: Quality,
+  has_edged: Bool,
+  edit image: Picture,
+) {
+  var rest = layout.indexes_of(:photo)
+  if has_edged {
+    edged_quality = Quality.of(input.u8()) else fail Damaged {}
+    var decoder = Decoder.new(input.length_prefixed()), edged = List<Size>()
+    marks = code_marks(edit decoder, List.filled(rest.size, false))
+    decoder.check_at_end()
+    for i, index in replace(edit rest, []) {
+      if marks[i] { edged.push(index) } else { rest.push(index) }
+    }
+
+    decode_tiles(edit input, edged, edged_quality, edit image)
+  }
+
+  decode_tiles(edit input, rest, quality, edit image)
+  for index, choice in layout.choices {
+    if choice is :repeated(source) and not layout.is_exact(index) {
+      image.tiles[index] = image.tiles[source]
+    }
+  }
+}
+
+// Says which photographs are edged. Each mark has odds that depend on the one before.
+fn code_marks(edit coder: any Coder, marks: [Bool]) -> List<Bool> {
+  var odds = [even_odds; 2], coded = List<Bool>()
+  for mark in marks {
+    coded.push(coder.code_bit(edit odds[Int(coded.last() else false)], mark))
+  }
+
+  coded
+}
+
+fn decode_tiles(
+  edit input: cursor.Cursor,
+  indexes: [Size],
+  quality: Quality,
   edit image: Picture,
   group_size: Size = default_group_size,
 ) {
-  indexes = layout.indexes_of(:photo)
   if quality == 0 {
     for index in indexes { image.tiles[index] = placeholder }
   } else {
@@ -58,12 +95,6 @@ pub fn decode(
     })
 
     for i, index in indexes { image.tiles[index] = groups[i / group_size][i % group_size] }
-  }
-
-  for index, choice in layout.choices {
-    if choice is :repeated(source) and not layout.is_exact(index) {
-      image.tiles[index] = image.tiles[source]
-    }
   }
 }
 
