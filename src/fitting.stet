@@ -18,13 +18,16 @@ pub type Fitter {
   measures: Map<Steps, Measure> = Map(),
 }
 
+pub fn Fitter.of(take spectra: List<Spectrum>) -> Fitter {
+  var sample = List<Spectrum>()
+  for period in spectra.chunks(sample_period) { sample.extend(period.first_items(sample_run)) }
+  Fitter { spectra, sample }
+}
+
 // The room isn't known until the text is coded. But the sample's search always begins with the same
 // qualities, so those are measured meanwhile, as far as `most_room` could need.
 pub fn Fitter.new(take spectra: List<Spectrum>, most_room: Room) -> Fitter {
-  var sample = List<Spectrum>()
-  for period in spectra.chunks(sample_period) { sample.extend(period.first_items(sample_run)) }
-
-  var fitter = Fitter { spectra, sample }, search = Search.from(best_quality)
+  var fitter = Fitter.of(spectra), search = Search.above(0, best_quality)
   while search.next_quality() is some(quality) and not fitter.sample_fits(quality, most_room) {
     search.note(quality, fits: false)
   }
@@ -42,22 +45,36 @@ fn Fitter.sample_fits(edit self, quality: Quality, room: Room) -> Bool {
   measure.size <= share
 }
 
+pub fn Fitter.into_spectra(take self) -> List<Spectrum> { @spectra }
+
 // Finds a quality that fits where the next one up doesn't.
-pub fn Fitter.fit(take self, room: Room) -> Photos {
+pub fn Fitter.fit(edit self, room: Room) -> Photos {
   claim result.bytes.size <= room
 
-  var fitter = self, estimate = Search.from(best_quality)
-  while estimate.next_quality() is some(quality) {
-    estimate.note(quality, fitter.sample_fits(quality, room))
-  }
-
-  search(fitter.spectra, room, max(estimate.fitting, 1))
+  @fit_above(0, best_quality, room) else Photos { quality: 0, bytes: [] }
 }
 
-fn search(spectra: [Spectrum], room: Room, start: Quality) -> Photos {
-  claim result.bytes.size <= room
+// The same, above `floor` and up to `ceiling`. Returns none if the first of those doesn't fit.
+pub fn Fitter.fit_above(edit self, floor: Quality, ceiling: Quality, room: Room) -> Photos? {
+  claim if result is some(found) {
+    found.bytes.size <= room and floor < found.quality <= ceiling
+  }
 
-  var best = Photos { quality: 0, bytes: [] }, state = Search.from(start)
+  var estimate = Search.above(floor, ceiling)
+  while estimate.next_quality() is some(quality) {
+    estimate.note(quality, @sample_fits(quality, room))
+  }
+
+  start = Search { ..Search.above(floor, ceiling), next: max(estimate.fitting, floor + 1) }
+  search(@spectra, room, start)
+}
+
+fn search(spectra: [Spectrum], room: Room, start: Search) -> Photos? {
+  claim if result is some(found) {
+    found.bytes.size <= room and start.fitting < found.quality < start.too_high
+  }
+
+  var best: Photos? = none, state = start
   while state.next_quality() is some(quality) {
     bytes = photo_tiles.encode(spectra, quality)
     state.note(quality, bytes.size <= room)
@@ -68,9 +85,12 @@ fn search(spectra: [Spectrum], room: Room, start: Quality) -> Photos {
 }
 
 // Moves away from its start in strides that double, and once it has overshot, halves what's left.
-type Search { next: Int, stride: Int = 1, fitting: Quality = 0, too_high: Int = best_quality + 1 }
+type Search { next: Int, stride: Int = 1, fitting: Quality, too_high: Int }
 
-fn Search.from(start: Quality) -> Search { Search { next: start } }
+// It starts at the ceiling.
+fn Search.above(floor: Quality, ceiling: Quality) -> Search {
+  Search { next: ceiling, fitting: floor, too_high: ceiling + 1 }
+}
 
 fn Search.next_quality(self) -> Quality? {
   if @fitting + 1 >= @too_high { return none }

@@ -13,7 +13,8 @@ test "wherever the search starts, it ends on a quality that fits where the next 
   room: u16,
 ) {
   tiles = spectra(3)
-  found = search(tiles, room % 600, start)
+  found = search(tiles, room % 600, Search { ..Search.above(0, 100), next: start })
+    else Photos { quality: 0, bytes: [] }
   expect found.bytes == photo_tiles.encode(tiles, found.quality) and found.bytes.size <= room % 600
   expect found.quality == 100 or photo_tiles.encode(tiles, found.quality + 1).size > room % 600
 }
@@ -38,4 +39,20 @@ test "whatever was measured beforehand, it ends where the plain version does" (
   found = Fitter.new(tiles.map(transform.spectrum_of), Int(room % 1000) + spare).fit(room % 1000)
   expected = plain.fit_photos(tiles.map(plain_transform.spectrum_of), room % 1000)
   expect found.quality == expected.quality and found.bytes == expected.bytes
+}
+
+test "between two qualities, it finds one that fits where the next doesn't, or none" (
+  floor: Quality,
+  ceiling: Quality,
+  room: u8,
+) {
+  tiles = spectra(3)
+  var reached = floor
+  if Fitter.of(copy tiles).fit_above(floor, ceiling, room) is some(found) {
+    expect floor < found.quality <= ceiling
+    expect found.bytes == photo_tiles.encode(tiles, found.quality) and found.bytes.size <= room
+    reached = found.quality
+  }
+
+  expect reached >= ceiling or photo_tiles.encode(tiles, reached + 1).size > room
 }

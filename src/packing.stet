@@ -77,7 +77,8 @@ pub fn pack(sorted: Sorted, limit: Int) -> Packed fails OverLimit {
   exact_size = frame_size + exact.size
   if exact_size > limit { fail OverLimit { exact_size } }
 
-  photos = fitter.fit(limit - exact_size)
+  var measured = fitter
+  photos = measured.fit(limit - exact_size)
   Packed { file: framed(sorted.grid, exact, photos), quality: photos.quality, exact_size }
 }
 
