@@ -228,7 +228,13 @@ fn summary(choices: [Choice], packed: Packed, limit: Int) -> Text {
     "photographs are at quality {packed.quality} of 100"
   }
 
-  "tiles: {tiles.join(", ")}\nbytes: {packed.file.size} of {limit}, with {packed.exact_size} for the exact tiles\n{loss}"
+  raised = if packed.edged is some(edged) {
+    "\nedged tiles: {edged.count} at quality {edged.quality} of 100, in {edged.size} bytes"
+  } else {
+    ""
+  }
+
+  "tiles: {tiles.join(", ")}\nbytes: {packed.file.size} of {limit}, with {packed.exact_size} for the exact tiles\n{loss}{raised}"
 }
 
 fn over_limit(refusal: OverLimit, limit: Int) -> Failure {

@@ -3,7 +3,8 @@ import crc
 import server/scenarios {
   CommandResult, check_all_or_nothing, read_file_bytes, run_command, write_file,
 }
-import ./picture { blue, green }
+import ./photo_tiles
+import ./picture { blue, green, rgba }
 import ./plain/picture as whole { Picture }
 import ./samples { drawn, ramp, screenshot }
 
@@ -199,5 +200,58 @@ test "a kept tile that was a copy of a photograph counts among the exact tiles" 
       expect run_command("{command} {limit}").exit_code == 0
       expect unpacked("out").tiles[1] == image.tiles[1]
     }
+  })
+}
+
+// Only the first tile is edged. The third has a step of 63, and one further down differs from the
+// tiles around it.
+const spotted: Picture = drawn(
+  256,
+  256,
+  (x, y) => ramp(x, y) | rgba(0, 0, match (x, y) {
+    (8, 8) => 64
+    (40, 8) => 63
+    (64..=79, 64..=79) => 200
+    else => 0
+  }),
+)
+
+// Returns the summary's lines after the first two, and what comes back.
+fn pack_spotted(limit: Int) -> (List<Text>, Picture) {
+  packed = run_command("pack in.png out map.png --limit {limit}")
+  expect packed.exit_code == 0 and saved("out").size <= limit
+  expect packed.stderr.starts_with("tiles: 0 flat, 0 text, 0 repeated, 256 photographic\n")
+  (packed.stderr.lines()[2..].map(line => "{line}"), unpacked("out"))
+}
+
+test "edged tiles are raised when room is tight, and a fourth line says so" with scenarios {
+  with_screenshot(spotted, () => {
+    (lines, back) = pack_spotted(500)
+    quality = samples.unpack(saved("out")).quality
+    expect 1 <= quality <= 31
+    expect lines.size == 2 and lines[0] == "photographs are at quality {quality} of 100"
+
+    (gray_lines, gray_back) = pack_spotted(200)
+    expect gray_lines == [
+      "there's no room for the photographs, so they will come back gray",
+      "edged tiles: 1 at quality 60 of 100, in {saved("out").size - 33} bytes",
+    ]
+
+    expect lines[1] == gray_lines[1] and gray_back.tiles[0] == back.tiles[0]
+    expect samples.worst_error(back.tiles[0][..8], spotted.tiles[0][..8]) < 16
+    expect gray_back.tiles[1..].all(tile => tile == [samples.gray(128); 256])
+  })
+}
+
+test "edged tiles aren't raised with plenty of room, or with none" with scenarios {
+  with_screenshot(spotted, () => {
+    expect run_command("pack in.png out map.png --limit 32").exit_code == 1 and wrote_nothing()
+    (lines, back) = pack_spotted(33)
+    expect lines == ["there's no room for the photographs, so they will come back gray"]
+    expect back.tiles.all(tile => tile == [samples.gray(128); 256])
+
+    expect pack_spotted(800).0 == ["photographs are at quality 62 of 100"]
+    spectra = photo_tiles.spectra_of(spotted.tiles)
+    expect saved("out")[29..].starts_with(photo_tiles.encode(spectra, 62))
   })
 }

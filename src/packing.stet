@@ -11,12 +11,13 @@ import cursor
 import parallel
 import ./coder { Damaged }
 import ./exact_tiles { TextGroup }
-import ./fitting { Fitter, Photos }
+import ./fitting { Fitter }
 import ./examine
 import ./layout { Layout }
 import ./photo_coding { Quality }
 import ./photo_tiles { Group, Place }
 import ./picture { Grid, Side, Tile }
+import ./raising { Raised, Shares }
 import ./sorting { Sorted }
 
 const signature: [u8; 5] = ['S', 'H', 'O', 'T', 1]
@@ -24,7 +25,8 @@ const edged_signature: [u8; 5] = ['S', 'H', 'O', 'T', 2]
 const text_group_size = exact_tiles.default_group_size
 const frame_size = 18  // the header and the checksum
 
-pub data Packed { file: List<u8>, quality: Quality, exact_size: Size }
+// `quality` is that of the photographs, apart from edged tiles that were raised.
+pub data Packed { file: List<u8>, quality: Quality, edged: Raised?, exact_size: Size }
 
 // The exact tiles alone need `exact_size` bytes, with the header and the checksum.
 pub data OverLimit { exact_size: Size }
@@ -77,17 +79,17 @@ pub fn pack(sorted: Sorted, limit: Int) -> Packed fails OverLimit {
   exact_size = frame_size + exact.size
   if exact_size > limit { fail OverLimit { exact_size } }
 
-  var measured = fitter
-  photos = measured.fit(limit - exact_size)
-  Packed { file: framed(sorted.grid, exact, photos), quality: photos.quality, exact_size }
+  photos = raising.share(fitter, sorted.photos, limit - exact_size)
+  file = framed(sorted.grid, exact, photos)
+  Packed { file, quality: photos.quality, edged: photos.edged, exact_size }
 }
 
-fn framed(grid: Grid, exact: [u8], photos: Photos) -> List<u8> {
+fn framed(grid: Grid, exact: [u8], photos: Shares) -> List<u8> {
   claim result.size == frame_size + exact.size + photos.bytes.size
   claim big_endian(result[5..9]) == grid.width and big_endian(result[9..13]) == grid.height
   claim result[14..result.size - 4] == exact + photos.bytes
 
-  var file = signature.list()
+  var file = if photos.edged is none { signature.list() } else { edged_signature.list() }
   file.put_be32(u32(grid.width))
   file.put_be32(u32(grid.height))
   file.push(u8(photos.quality))

@@ -63,13 +63,18 @@ pub fn measure(
   Measure { size: encode(spectra, quality, group_size).size, is_whole: true }
 }
 
-// The edged tiles' part, without its groups. `is_edged` has a mark for each photograph.
-pub fn edged_head(quality: Quality, is_edged: [Bool]) -> List<u8> {
+pub fn edged_part(quality: Quality, marks: [u8], groups: [u8]) -> List<u8> {
+  var part: List<u8> = [u8(quality)]
+  cursor.put_length_prefixed(edit part, marks)
+  part.extend(groups)
+  part
+}
+
+// There's a mark for each photograph.
+pub fn encode_marks(is_edged: [Bool]) -> List<u8> {
   var encoder = Encoder.new(), model = MarkModel {}
   for mark in is_edged { _ = model.code(edit encoder, mark) }
-  var head: List<u8> = [u8(quality)]
-  cursor.put_length_prefixed(edit head, encoder.finish())
-  head
+  encoder.finish()
 }
 
 // Words run across several tiles, so each mark is predicted from the one before.

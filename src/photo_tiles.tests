@@ -67,9 +67,11 @@ test "each photograph comes back at its own quality, from groups that begin in o
     if is_edged[i] { edged.push(spectrum) } else { rest.push(spectrum) }
   }
 
-  bytes = edged_head(edged_quality, is_edged)
-    + encode(edged, edged_quality, group_size: 3)
-    + encode(rest, rest_quality, group_size: 3)
+  bytes = edged_part(
+    edged_quality,
+    encode_marks(is_edged),
+    encode(edged, edged_quality, group_size: 3),
+  ) + encode(rest, rest_quality, group_size: 3)
   var input = cursor.new(bytes), begun = 0
   stored = read(edit input, spectra.size, rest_quality, has_edged: true, group_size: 3)
   expect input.is_at_end() and stored.places.size == spectra.size

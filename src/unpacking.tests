@@ -90,8 +90,9 @@ fn edged_file(size: Size, rest_quality: u8) -> List<u8> {
   (file[4], file[13]) = (2, rest_quality)
   spectra = photo_tiles.spectra_of(sort_tiles(striped).photos)
   last = spectra.size - 1
-  file.extend(photo_tiles.edged_head(60, List.filled_by(spectra.size, i => i == 0 or i == last)))
-  file.extend(photo_tiles.encode([spectra[0], spectra[last]], 60, size))
+  marks = photo_tiles.encode_marks(List.filled_by(spectra.size, i => i == 0 or i == last))
+  edged = photo_tiles.encode([spectra[0], spectra[last]], 60, size)
+  file.extend(photo_tiles.edged_part(60, marks, edged))
   file.extend(photo_tiles.encode(spectra[1..last], rest_quality, size))
   file.put_be32(crc.crc32(0, file))
   file

@@ -12,19 +12,24 @@ const sample_run = 8
 const sample_period = 16 * sample_run
 
 // Finds a quality that fits where the next one up doesn't. Coding all the tiles is the slow part,
-// so a search on a sample says where to start.
-pub fn fit_photos(spectra: [Spectrum], room: Room) -> Photos {
+// so a search on a sample says where to start. If it gets no higher than `floor`, it has no bytes.
+pub fn fit_photos(
+  spectra: [Spectrum],
+  room: Room,
+  floor: Quality = 0,
+  ceiling: Quality = best_quality,
+) -> Photos {
   var sample = List<Spectrum>()
   for period in spectra.chunks(sample_period) { sample.extend(period.first_items(sample_run)) }
 
   sample_room = if spectra.is_empty() { 0 } else { Int(i128(room) * sample.size / spectra.size) }
-  estimate = search(sample, sample_room, best_quality).quality
-  search(spectra, room, max(estimate, 1))
+  estimate = search(sample, sample_room, ceiling, floor, ceiling).quality
+  search(spectra, room, max(estimate, floor + 1), floor, ceiling)
 }
 
 // Moves away from `start` in strides that double, and once it has overshot, halves what's left.
-fn search(spectra: [Spectrum], room: Room, start: Quality) -> Photos {
-  var fitting = Photos { quality: 0, bytes: [] }, too_high = best_quality + 1
+fn search(spectra: [Spectrum], room: Room, start: Int, floor: Quality, ceiling: Quality) -> Photos {
+  var fitting = Photos { quality: floor, bytes: [] }, too_high = ceiling + 1
   var next: Int = start, stride = 1
   while fitting.quality + 1 < too_high {
     quality = if fitting.quality < next < too_high {

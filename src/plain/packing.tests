@@ -11,6 +11,7 @@ import ./photo_coding { Quality }
 import ./photo_tiles
 import ../picture { Grid, Side }
 import ./picture as whole { Picture }
+import ./raising
 import ./sorting
 
 const signature: [u8; 5] = ['S', 'H', 'O', 'T', 1]
@@ -28,12 +29,15 @@ pub fn pack(image: Picture, limit: Int, keep: [Rectangle] = []) -> Packed fails 
   exact_size = frame_size + exact.size
   if exact_size > limit { fail OverLimit { exact_size } }
 
-  photos = fit_photos(photo_tiles.spectra_of(image, layout), limit - exact_size)
-  Packed { file: framed(image.grid, exact, photos), layout, quality: photos.quality, exact_size }
+  even = fit_photos(photo_tiles.spectra_of(image, layout), limit - exact_size)
+  raised = raising.raise_edged(image, layout, even.quality, limit - exact_size)
+  (start, photos) = if raised is some(found) { (edged_signature, found) } else { (signature, even) }
+  file = framed(start, image.grid, exact, photos)
+  Packed { file, layout, quality: photos.quality, exact_size }
 }
 
-fn framed(grid: Grid, exact: [u8], photos: Photos) -> List<u8> {
-  var file = signature.list()
+fn framed(start: [u8], grid: Grid, exact: [u8], photos: Photos) -> List<u8> {
+  var file = start.list()
   file.put_be32(u32(grid.width))
   file.put_be32(u32(grid.height))
   file.push(u8(photos.quality))

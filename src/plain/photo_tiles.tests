@@ -39,6 +39,14 @@ pub fn encode(
   out
 }
 
+// What comes before the edged tiles' groups.
+pub fn edged_head(quality: Quality, is_edged: [Bool]) -> List<u8> {
+  var encoder = Encoder.new(), out: List<u8> = [u8(quality)]
+  _ = code_marks(edit encoder, is_edged)
+  cursor.put_length_prefixed(edit out, encoder.finish())
+  out
+}
+
 // Fills in the photographic tiles and their copies, and leaves the exact ones alone.
 pub fn decode(
   edit input: cursor.Cursor,

@@ -1,0 +1,61 @@
+// Shares the room among the photographs. Words on a photograph make its tiles edged, so when room
+// is tight, those are raised to a higher quality than the rest.
+import parallel
+import ./examine
+import ./fitting { Fitter, Photos, Room }
+import ./photo_coding { Quality }
+import ./photo_tiles
+import ./picture { Tile }
+import ./transform { Spectrum }
+
+// Words read well at this quality, so edged tiles are raised no further.
+const legible_quality = 60
+
+// How the edged tiles fared. `size` is their whole part of the file, which says which they are.
+pub data Raised { count: Size, quality: Quality, size: Size }
+
+// `quality` is that of the photographs that weren't raised, and `bytes` has them all.
+pub data Shares { quality: Quality, edged: Raised?, bytes: List<u8> }
+
+// The fitter has the spectra of `photos`.
+pub fn share(take measured: Fitter, photos: [Tile], room: Room) -> Shares {
+  var fitter = measured
+  Photos { quality, bytes } = fitter.fit(room)
+  even = Shares { quality, edged: none, bytes }
+  if quality >= legible_quality { return even }
+
+  is_edged = parallel.map(photos, examine.is_edged)
+  if not is_edged.has(true) { return even }
+  raise(fitter.into_spectra(), is_edged, quality, room) else even
+}
+
+// Returns none if edged tiles wouldn't get above `even`, the quality that all could have.
+fn raise(take spectra: List<Spectrum>, is_edged: [Bool], even: Quality, room: Room) -> Shares? {
+  (edged, rest) = split(spectra, is_edged)
+  count = edged.size
+
+  // The rest only stay gray if they would have been anyway.
+  coarsest = Photos { quality: min(even, 1), bytes: photo_tiles.encode(rest, min(even, 1)) }
+  most = if even == 0 { room } else { min(room / 2, room - coarsest.bytes.size) }
+
+  marks = photo_tiles.encode_marks(is_edged)
+  for_groups = try Room.of(most - photo_tiles.edged_part(even, marks, []).size)
+  found = try Fitter.of(edged).fit_above(even, legible_quality, for_groups)
+  part = photo_tiles.edged_part(found.quality, marks, found.bytes)
+  others = Fitter.of(rest).fit_above(coarsest.quality, even, room - part.size) else coarsest
+  Shares {
+    quality: others.quality,
+    edged: Raised { count, quality: found.quality, size: part.size },
+    bytes: part + others.bytes,
+  }
+}
+
+// Returns the edged ones, and the rest.
+fn split(take spectra: List<Spectrum>, is_edged: [Bool]) -> (List<Spectrum>, List<Spectrum>) {
+  var edged = List<Spectrum>(), rest = List<Spectrum>()
+  for i, spectrum in take spectra {
+    if is_edged[i] { edged.push(spectrum) } else { rest.push(spectrum) }
+  }
+
+  (edged, rest)
+}
