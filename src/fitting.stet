@@ -13,21 +13,22 @@ const sample_period = 16 * sample_run
 
 // Coding all the tiles is the slow part, so a search on a sample says where to start.
 pub type Fitter {
-  spectra: List<Spectrum>,
+  pub readonly spectra: List<Spectrum>,
   sample: List<Spectrum>,
   measures: Map<Steps, Measure> = Map(),
 }
 
-pub fn Fitter.of(take spectra: List<Spectrum>) -> Fitter {
-  var sample = List<Spectrum>()
-  for period in spectra.chunks(sample_period) { sample.extend(period.first_items(sample_run)) }
-  Fitter { spectra, sample }
+fn sample_of<T: Copy>(items: [T]) -> List<T> {
+  var sample = List<T>()
+  for period in items.chunks(sample_period) { sample.extend(period.first_items(sample_run)) }
+  sample
 }
 
 // The room isn't known until the text is coded. But the sample's search always begins with the same
 // qualities, so those are measured meanwhile, as far as `most_room` could need.
 pub fn Fitter.new(take spectra: List<Spectrum>, most_room: Room) -> Fitter {
-  var fitter = Fitter.of(spectra), search = Search.above(0, best_quality)
+  sample = sample_of(spectra)
+  var fitter = Fitter { spectra, sample }, search = Search.above(0, best_quality)
   while search.next_quality() is some(quality) and not fitter.sample_fits(quality, most_room) {
     search.note(quality, fits: false)
   }
@@ -45,7 +46,27 @@ fn Fitter.sample_fits(edit self, quality: Quality, room: Room) -> Bool {
   measure.size <= share
 }
 
-pub fn Fitter.into_spectra(take self) -> List<Spectrum> { @spectra }
+// Returns one for the marked tiles, and one for the rest. They divide this one's sample, since a
+// new one could mislead where this one didn't, and then their searches would take much longer.
+pub fn Fitter.split(take self, marks: [Bool]) -> (Fitter, Fitter) {
+  (marked, rest) = split(take @spectra, marks)
+  (marked_sample, rest_sample) = split(take @sample, sample_of(marks))
+  (Fitter { spectra: marked, sample: marked_sample }, Fitter { spectra: rest, sample: rest_sample })
+}
+
+// The rest are usually most, so they close up where they are.
+fn split(take spectra: List<Spectrum>, marks: [Bool]) -> (List<Spectrum>, List<Spectrum>) {
+  require marks.size == spectra.size
+
+  var marked = List<Spectrum>(), rest = spectra
+  marked.reserve(marks.count(mark => mark))
+  for i, mark in marks {
+    if mark { marked.push(rest[i]) } else { rest.swap(i - marked.size, i) }
+  }
+
+  rest.truncate(rest.size - marked.size)
+  (marked, rest)
+}
 
 // Finds a quality that fits where the next one up doesn't.
 pub fn Fitter.fit(edit self, room: Room) -> Photos {

@@ -48,7 +48,7 @@ test "between two qualities, it finds one that fits where the next doesn't, or n
 ) {
   tiles = spectra(3)
   var reached = floor
-  if Fitter.of(copy tiles).fit_above(floor, ceiling, room) is some(found) {
+  if Fitter.new(copy tiles, room).fit_above(floor, ceiling, room) is some(found) {
     expect floor < found.quality <= ceiling
     expect found.bytes == photo_tiles.encode(tiles, found.quality) and found.bytes.size <= room
     reached = found.quality

@@ -6,7 +6,6 @@ import ./fitting { Fitter, Photos, Room }
 import ./photo_coding { Quality }
 import ./photo_tiles
 import ./picture { Tile }
-import ./transform { Spectrum }
 
 // Words read well at this quality, so edged tiles are raised no further.
 const legible_quality = 60
@@ -26,36 +25,25 @@ pub fn share(take measured: Fitter, photos: [Tile], room: Room) -> Shares {
 
   is_edged = parallel.map(photos, examine.is_edged)
   if not is_edged.has(true) { return even }
-  raise(fitter.into_spectra(), is_edged, quality, room) else even
+  raise(fitter, is_edged, quality, room) else even
 }
 
 // Returns none if edged tiles wouldn't get above `even`, the quality that all could have.
-fn raise(take spectra: List<Spectrum>, is_edged: [Bool], even: Quality, room: Room) -> Shares? {
-  (edged, rest) = split(spectra, is_edged)
-  count = edged.size
+fn raise(take fitter: Fitter, is_edged: [Bool], even: Quality, room: Room) -> Shares? {
+  var (edged, rest) = fitter.split(is_edged)
 
   // The rest only stay gray if they would have been anyway.
-  coarsest = Photos { quality: min(even, 1), bytes: photo_tiles.encode(rest, min(even, 1)) }
+  coarsest = Photos { quality: min(even, 1), bytes: photo_tiles.encode(rest.spectra, min(even, 1)) }
   most = if even == 0 { room } else { min(room / 2, room - coarsest.bytes.size) }
 
   marks = photo_tiles.encode_marks(is_edged)
   for_groups = try Room.of(most - photo_tiles.edged_part(even, marks, []).size)
-  found = try Fitter.of(edged).fit_above(even, legible_quality, for_groups)
+  found = try edged.fit_above(even, legible_quality, for_groups)
   part = photo_tiles.edged_part(found.quality, marks, found.bytes)
-  others = Fitter.of(rest).fit_above(coarsest.quality, even, room - part.size) else coarsest
+  others = rest.fit_above(coarsest.quality, even, room - part.size) else coarsest
   Shares {
     quality: others.quality,
-    edged: Raised { count, quality: found.quality, size: part.size },
+    edged: Raised { count: edged.spectra.size, quality: found.quality, size: part.size },
     bytes: part + others.bytes,
   }
-}
-
-// Returns the edged ones, and the rest.
-fn split(take spectra: List<Spectrum>, is_edged: [Bool]) -> (List<Spectrum>, List<Spectrum>) {
-  var edged = List<Spectrum>(), rest = List<Spectrum>()
-  for i, spectrum in take spectra {
-    if is_edged[i] { edged.push(spectrum) } else { rest.push(spectrum) }
-  }
-
-  (edged, rest)
 }

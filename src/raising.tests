@@ -1,4 +1,5 @@
 import ./samples { gray, noise, photograph, tile_of }
+import ./transform { Spectrum }
 
 fn with_words(i: Int) -> Tile {
   tile_of((x, y) => if noise(x + i, y) % 8 == 0 { gray(255) } else { photograph(16 * i + x, y) })
@@ -31,11 +32,15 @@ test "every room, from none up to plenty, is shared by the rules" {
 
 fn expect_fair_shares(tiles: [Tile], is_edged: [Bool], room: Room) {
   spectra = photo_tiles.spectra_of(tiles)
-  even = Fitter.of(copy spectra).fit(room)
+  even = Fitter.new(copy spectra, room).fit(room)
   shares = share(Fitter.new(copy spectra, room), tiles, room)
   expect shares.bytes.size <= room
 
-  (edged, rest) = split(spectra, is_edged)
+  var edged = List<Spectrum>(), rest = List<Spectrum>()
+  for i, spectrum in spectra {
+    if is_edged[i] { edged.push(spectrum) } else { rest.push(spectrum) }
+  }
+
   marks = photo_tiles.encode_marks(is_edged)
   needed_by_rest = if even.quality == 0 { 0 } else { photo_tiles.encode(rest, 1).size }
   reached = shares.edged?.quality else even.quality

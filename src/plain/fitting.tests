@@ -11,17 +11,24 @@ pub type Room = Int where it >= 0
 const sample_run = 8
 const sample_period = 16 * sample_run
 
+pub fn is_sampled(number: Size) -> Bool { number % sample_period < sample_run }
+
 // Finds a quality that fits where the next one up doesn't. Coding all the tiles is the slow part,
-// so a search on a sample says where to start. If it gets no higher than `floor`, it has no bytes.
-pub fn fit_photos(
-  spectra: [Spectrum],
-  room: Room,
-  floor: Quality = 0,
-  ceiling: Quality = best_quality,
-) -> Photos {
+// so a search on a sample says where to start.
+pub fn fit_photos(spectra: [Spectrum], room: Room) -> Photos {
   var sample = List<Spectrum>()
   for period in spectra.chunks(sample_period) { sample.extend(period.first_items(sample_run)) }
+  fit_between(spectra, sample, room, 0, best_quality)
+}
 
+// If it gets no higher than `floor`, it has no bytes.
+pub fn fit_between(
+  spectra: [Spectrum],
+  sample: [Spectrum],
+  room: Room,
+  floor: Quality,
+  ceiling: Quality,
+) -> Photos {
   sample_room = if spectra.is_empty() { 0 } else { Int(i128(room) * sample.size / spectra.size) }
   estimate = search(sample, sample_room, ceiling, floor, ceiling).quality
   search(spectra, room, max(estimate, floor + 1), floor, ceiling)
