@@ -75,15 +75,41 @@ test "a file that's cut short, extended or changed is refused" {
   }
 }
 
-const sample_file: List<u8> = pack(sort_tiles(every_kind()), no_limit).file catch _ {
-  panic("it fits")
+// The second tile is edged, and the one below it is a copy.
+fn some_edged() -> Picture {
+  samples.drawn(80, 32, (x, y) => match x / 16 {
+    0 => samples.lettering(x, y)
+    1 => samples.photograph(x, y % 16) ^ if x == 20 and y % 16 == 4 { 0x80 } else { 0 }
+    else => samples.photograph(x, y)
+  })
+}
+
+// One is of each version.
+const sample_files: [List<u8>; 2] = ([
+  pack(sort_tiles(every_kind()), no_limit).file,
+  pack_with_room(some_edged(), 90).file,
+]) catch _ {
+  panic("they fit")
+}
+
+fn pack_with_room(image: Picture, room: Int) -> Packed {
+  pack(sort_tiles(image), pack(sort_tiles(image), no_limit).exact_size + room)
+}
+
+expect sample_files[0].starts_with(signature) and sample_files[1].starts_with(edged_signature)
+
+test "a copy of an edged tile isn't counted, and comes back as its source does" {
+  packed = pack_with_room(some_edged(), 90)
+  tiles = unpack(packed.file).image.tiles
+  expect packed.edged?.count == 1 and tiles[6] == tiles[1]
 }
 
 // A panic fails this test, and a refusal doesn't.
 test "damage behind a correct checksum can't crash unpacking" (position: u16, byte: u8) {
+  sample_file = sample_files[each(0, 1)]
   var contents = sample_file[signature.size..sample_file.size - 4].list()
   contents[position % contents.size] = byte
-  var file = signature + contents
+  var file = sample_file[..signature.size] + contents
   file.put_be32(crc.crc32(0, file))
   image = unpack(file).image catch _ { return }
   expect image.grid == Grid { width: contents.load_be32(0), height: contents.load_be32(4) }
@@ -95,6 +121,14 @@ const version1_picture: [u8] = embed "../test/golden/version1.png"
 // A round trip would still pass after a change to a model or a constant that broke people's files.
 test "a file that's already been packed still unpacks to the same pixels" {
   expect unpack(version1_file).image == samples.read_png(version1_picture)
+}
+
+const version2_file: [u8] = embed "../test/golden/version2.shot"
+const version2_picture: [u8] = embed "../test/golden/version2.png"
+
+test "so does one whose edged tiles were raised" {
+  expect version2_file.starts_with(edged_signature)
+  expect unpack(version2_file).image == samples.read_png(version2_picture)
 }
 
 fn expect_same_as_plain(image: Picture, room: Int) {
@@ -138,6 +172,19 @@ test "kept pixels come back at any limit that's accepted, packed as in the plain
   }
 }
 
+test "several groups of edged tiles and of the rest pack and unpack as in the plain version" {
+  set_time_limit(120s)
+  image = samples.drawn(16 * 33, 16 * 24, (x, y) => {
+    samples.photograph(x, y) ^ if x % 48 == 4 and y % 16 == 4 { 0x80 } else { 0 }
+  })
+
+  (room, is_rest_gray) = each((1000, true), (4500, false))
+  packed = pack_with_room(image, room)
+  expect packed.edged?.count == 11 * 24
+  expect (packed.quality == 0) == is_rest_gray
+  expect_same_as_plain(image, room)
+}
+
 const desktop_png: [u8] = embed "../test/golden/desktop.png"
 
 test "smoothed fonts and a photograph pack and unpack as in the plain version" {
@@ -148,6 +195,7 @@ test "damage behind a correct checksum does what it does in the plain version" (
   position: u16,
   byte: u8,
 ) {
+  sample_file = sample_files[each(0, 1)]
   var file = sample_file[..sample_file.size - 4].list()
   file[position % file.size] = byte
   file.put_be32(crc.crc32(0, file))
