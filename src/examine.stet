@@ -212,11 +212,23 @@ const edge_step = 64
 // Whether a photographic tile may have words on it. Padding repeats the picture's last column and
 // row, so it never adds an edge.
 pub simd fn is_edged(tile: Tile) -> Bool {
+  claim result == any y in 0..tile_side { has_edge_in_row(tile, y) }
+
   for y in 0..tile_side {
+    invariant every above in 0..y { not has_edge_in_row(tile, above) }
+
     line = picture.line_of(tile, y)
     var to_right = copy line
     for x in 0..tile_side - 1 { to_right[x] = line[x + 1] }
     below = picture.line_of(tile, min(y + 1, tile_side - 1))
+    prove every x in 0..tile_side {
+      at = y * tile_side + x
+      line[x] == tile[at]
+        and to_right[x] == tile[if x + 1 < tile_side { at + 1 } else { at }]
+        and below[x] == tile[if y + 1 < tile_side { at + tile_side } else { at }]
+    }
+
+    prove has_edge_in_row(tile, y) == (has_edge(line, to_right) or has_edge(line, below))
     if has_edge(line, to_right) or has_edge(line, below) { return true }
   }
 
@@ -224,6 +236,8 @@ pub simd fn is_edged(tile: Tile) -> Bool {
 }
 
 inline fn has_edge(from: Line, to: Line) -> Bool {
+  claim result == any x in 0..tile_side { make_edge(from[x], to[x]) }
+
   (a, b) = (picture.bytes_of(from), picture.bytes_of(to))
   masks.bitmask_x64(k => max(a[k], b[k]) - min(a[k], b[k]) >= edge_step) != 0
 }

@@ -30,19 +30,62 @@ fn parse_number(digits: Str) -> Offset? {
 
 pub fn Rectangle.is_outside(self, grid: Grid) -> Bool { @x >= grid.width or @y >= grid.height }
 
+// The pixel at x,y is in both the picture and the rectangle.
+pub spec fn Rectangle.covers(self, grid: Grid, x: Int, y: Int) -> Bool {
+  @x <= x < min(@x + @width, grid.width) and @y <= y < min(@y + @height, grid.height)
+}
+
+// The number of the tile that has the pixel at x,y.
+pub spec fn tile_at(grid: Grid, x: Int, y: Int) -> Int {
+  y / tile_side * grid.columns() + x / tile_side
+}
+
+pub spec fn marks_all(is_kept: [Bool], grid: Grid, rectangles: [Rectangle]) -> Bool {
+  every rectangle in rectangles {
+    every x: Int, y: Int {
+      if rectangle.covers(grid, x, y) { is_kept.get(tile_at(grid, x, y)) == true }
+    }
+  }
+}
+
 // Says for each tile whether it has a pixel that's in both the picture and a rectangle.
 pub fn kept_tiles(grid: Grid, rectangles: [Rectangle]) -> List<Bool> {
+  claim result.size == grid.tile_count() and marks_all(result, grid, rectangles)
+
   var is_kept = List.filled(grid.tile_count(), false)
-  for rectangle in rectangles {
-    if rectangle.is_outside(grid) { continue }
-    (left, right) = tiles_along(rectangle.x, rectangle.width, grid.width)
-    (top, bottom) = tiles_along(rectangle.y, rectangle.height, grid.height)
-    for row in top..bottom {
-      is_kept[row * grid.columns() + left..row * grid.columns() + right].fill(true)
-    }
+  for done, rectangle in rectangles {
+    invariant marks_all(is_kept, grid, rectangles[..done])
+
+    if not rectangle.is_outside(grid) { mark(edit is_kept, grid, rectangle) }
   }
 
   is_kept
+}
+
+fn mark(edit is_kept: [Bool], grid: Grid, rectangle: Rectangle) {
+  claim every i, was_kept in old is_kept {
+    if was_kept { is_kept[i] }
+  }
+
+  claim every x: Int, y: Int {
+    if rectangle.covers(grid, x, y) { is_kept.get(tile_at(grid, x, y)) == true }
+  }
+
+  (left, right) = tiles_along(rectangle.x, rectangle.width, grid.width)
+  (top, bottom) = tiles_along(rectangle.y, rectangle.height, grid.height)
+  for row in top..bottom {
+    invariant every i, was_kept in old is_kept {
+      if was_kept { is_kept[i] }
+    }
+
+    invariant every x: Int, y: Int {
+      if rectangle.covers(grid, x, y) and y / tile_side < row {
+        is_kept.get(tile_at(grid, x, y)) == true
+      }
+    }
+
+    is_kept[row * grid.columns() + left..row * grid.columns() + right].fill(true)
+  }
 }
 
 // The first column or row of tiles that a stretch of pixels reaches, and the one after its last.

@@ -86,7 +86,7 @@ fn pack_file(screenshot: cli.File, output: cli.File, map: cli.File, limit: Int, 
   claim pack_and_draw.calls.size <= 1
   claim before io.save(path, bytes) {
     any pack_and_draw(sorted, _) returned made {
-      (any sort_tiles(_, _) returned found { identical(found, sorted) })
+      (any sort_tiles(_, kept) returned found { kept == keep and identical(found, sorted) })
         and if io.save.calls.size == 0 {
           path == output.path() and bytes == made.0.file
         } else {
@@ -127,6 +127,11 @@ fn sort_tiles(take file: List<u8>, keep: [Rectangle]) -> Sorter {
       and every index, choice in result.layout.choices {
         sorting.is_faithful(choice, index, result.tiles)
       }
+  }
+
+  // The tiles are read into a sorter that has every rectangle's tiles marked as kept.
+  claim before reader.Png.read<Sorter>(_, empty, _) {
+    keeping.marks_all(empty.is_kept, empty.grid, keep)
   }
 
   png = reader.open(file)

@@ -13,6 +13,7 @@ import ./coder { Damaged }
 import ./exact_tiles { TextGroup }
 import ./fitting { Fitter }
 import ./examine
+import ./keeping { Rectangle }
 import ./layout { Layout }
 import ./photo_coding { Quality }
 import ./photo_tiles { Group, Place }
@@ -64,6 +65,29 @@ pub proof fn exact_tiles_come_back(sorted: Sorted, limit: Int) {
   }
 }
 
+// Whatever the limit, the tile of each pixel in a kept rectangle comes back from the file.
+pub proof fn kept_pixels_come_back(
+  sorted: Sorted,
+  keep: [Rectangle],
+  limit: Int,
+  rectangle: Rectangle,
+  x: Int,
+  y: Int,
+) {
+  spec index = keeping.tile_at(sorted.grid, x, y)
+
+  require keeping.marks_all(sorted.is_kept, sorted.grid, keep)
+  require keep.has(rectangle), rectangle.covers(sorted.grid, x, y)
+
+  claim if pack(sorted, limit) returns packed {
+    if open(packed.file) returns contents {
+      contents.layout.is_exact(index)
+        and contents.exact_tiles() is some(tiles)
+        and tiles[index] == sorted.tiles[index]
+    }
+  }
+}
+
 pub fn pack(sorted: Sorted, limit: Int) -> Packed fails OverLimit {
   claim if succeeds {
     result.file.size <= limit and is_file_of(result.file, sorted)
@@ -71,6 +95,14 @@ pub fn pack(sorted: Sorted, limit: Int) -> Packed fails OverLimit {
 
   // Photographs never cause a refusal.
   claim fails == is_over_limit(sorted, limit)
+
+  // Raising edged tiles turns no photograph gray, and leaves no edged tile below the one quality.
+  claim if succeeds {
+    any Fitter.fit(_, room) returned even {
+      room == limit - result.exact_size
+        and raising.is_fair(result.quality, result.edged, even.quality, room)
+    }
+  }
 
   (exact, fitter) = parallel.both_complete(
     () => exact_tiles.encode(sorted),

@@ -16,8 +16,21 @@ pub data Raised { count: Size, quality: Quality, size: Size }
 // `quality` is that of the photographs that weren't raised, and `bytes` has them all.
 pub data Shares { quality: Quality, edged: Raised?, bytes: List<u8> }
 
+// `even` is the one quality that all photographs could have, and `rest` is what most of them got.
+pub spec fn is_fair(rest: Quality, edged: Raised?, even: Quality, room: Int) -> Bool {
+  raised = edged else return rest == even
+  even < raised.quality <= 60
+    and rest <= even
+    and (even == 0 or (rest > 0 and 2 * raised.size <= room))
+}
+
 // The fitter has the spectra of `photos`.
 pub fn share(take measured: Fitter, photos: [Tile], room: Room) -> Shares {
+  claim result.bytes.size <= room
+  claim any Fitter.fit(_, given) returned even {
+    given == room and is_fair(result.quality, result.edged, even.quality, room)
+  }
+
   var fitter = measured
   Photos { quality, bytes } = fitter.fit(room)
   even = Shares { quality, edged: none, bytes }
@@ -30,6 +43,10 @@ pub fn share(take measured: Fitter, photos: [Tile], room: Room) -> Shares {
 
 // Returns none if edged tiles wouldn't get above `even`, the quality that all could have.
 fn raise(take fitter: Fitter, is_edged: [Bool], even: Quality, room: Room) -> Shares? {
+  claim if result is some(shares) {
+    shares.bytes.size <= room and is_fair(shares.quality, shares.edged, even, room)
+  }
+
   var (edged, rest) = fitter.split(is_edged)
 
   // The rest only stay gray if they would have been anyway.

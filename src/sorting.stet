@@ -30,7 +30,7 @@ pub type Sorter {
   pub readonly layout: Layout = Layout.new(),
   pub readonly text: List<Tile> = [],
   pub readonly photos: List<Tile> = [],
-  is_kept: List<Bool>,                      // for each tile of the grid
+  pub readonly is_kept: List<Bool>,         // for each tile of the grid
   places: List<Size> = [],                  // where each text or photographic tile is in its list
   sources: Map<Fingerprint, Size> = Map(),  // the tile that another like it may copy
 }
@@ -45,6 +45,12 @@ pub type Sorter {
 
   // A tile with few colors is never given up as a photograph.
   claim every tile in @photos { examine.has_many_colors(tile) }
+
+  // Nor is a kept tile, and it's never a copy of one.
+  claim every index in 0..@layout.choices.size {
+    if @is_kept.get(index) == true { @layout.is_exact(index) }
+  }
+  claim every method { @is_kept == old @is_kept and @grid == old @grid }
 
 // A whole picture, with one choice for each tile of its grid.
 pub type Sorted = Sorter where it.layout.choices.size == it.grid.tile_count()
@@ -62,6 +68,7 @@ pub spec fn is_faithful(choice: Choice, index: Int, tiles: [Tile]) -> Bool {
 
 pub fn Sorter.new(grid: Grid, keep: [Rectangle]) -> Sorter {
   claim result.grid == grid and result.tiles.is_empty()
+  claim keeping.marks_all(result.is_kept, grid, keep)
 
   var sorter = Sorter { grid, is_kept: keeping.kept_tiles(grid, keep) }
 

@@ -1,4 +1,5 @@
-// The rule for edges that look drawn, a pixel at a time. None of this runs.
+// The rules for edges that look drawn and for edged photographs, a pixel at a time. None of this
+// runs.
 part of examine
 
 spec type Edge = compared | level | step | sharp
@@ -45,6 +46,23 @@ spec fn differ_sharply(a: Color, b: Color) -> Bool {
     or (Int(picture.green(a)) - picture.green(b)).abs() >= 16
     or (Int(picture.blue(a)) - picture.blue(b)).abs() >= 16
     or (Int(picture.alpha(a)) - picture.alpha(b)).abs() >= 16
+}
+
+// A pixel of the row makes an edge with the one to its right, or the one below it.
+spec fn has_edge_in_row(tile: Tile, y: Int) -> Bool {
+  require 0 <= y < tile_side
+
+  any x in 0..tile_side {
+    at = y * tile_side + x
+    (x + 1 < tile_side and make_edge(tile[at], tile[at + 1]))
+      or (y + 1 < tile_side and make_edge(tile[at], tile[at + tile_side]))
+  }
+}
+
+spec fn make_edge(a: Color, b: Color) -> Bool {
+  any channel in 0..4 {
+    (Int(picture.channel_of(a, channel)) - picture.channel_of(b, channel)).abs() >= 64
+  }
 }
 
 // The marks for a quarter of the tile add their number to the count.
