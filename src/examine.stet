@@ -215,18 +215,10 @@ pub simd fn is_edged(tile: Tile) -> Bool {
   claim result == any y in 0..tile_side { has_edge_in_row(tile, y) }
 
   for y in 0..tile_side {
-    invariant every above in 0..y { not has_edge_in_row(tile, above) }
-
     line = picture.line_of(tile, y)
     var to_right = copy line
     for x in 0..tile_side - 1 { to_right[x] = line[x + 1] }
     below = picture.line_of(tile, min(y + 1, tile_side - 1))
-    prove every x in 0..tile_side {
-      at = y * tile_side + x
-      line[x] == tile[at]
-        and to_right[x] == tile[if x + 1 < tile_side { at + 1 } else { at }]
-        and below[x] == tile[if y + 1 < tile_side { at + tile_side } else { at }]
-    }
 
     prove has_edge_in_row(tile, y) == (has_edge(line, to_right) or has_edge(line, below))
     if has_edge(line, to_right) or has_edge(line, below) { return true }

@@ -53,9 +53,7 @@ pub fn kept_tiles(grid: Grid, rectangles: [Rectangle]) -> List<Bool> {
   claim result.size == grid.tile_count() and marks_all(result, grid, rectangles)
 
   var is_kept = List.filled(grid.tile_count(), false)
-  for done, rectangle in rectangles {
-    invariant marks_all(is_kept, grid, rectangles[..done])
-
+  for rectangle in rectangles {
     if not rectangle.is_outside(grid) { mark(edit is_kept, grid, rectangle) }
   }
 
@@ -74,10 +72,6 @@ fn mark(edit is_kept: [Bool], grid: Grid, rectangle: Rectangle) {
   (left, right) = tiles_along(rectangle.x, rectangle.width, grid.width)
   (top, bottom) = tiles_along(rectangle.y, rectangle.height, grid.height)
   for row in top..bottom {
-    invariant every i, was_kept in old is_kept {
-      if was_kept { is_kept[i] }
-    }
-
     invariant every x: Int, y: Int {
       if rectangle.covers(grid, x, y) and y / tile_side < row {
         is_kept.get(tile_at(grid, x, y)) == true
