@@ -1,9 +1,12 @@
-"""What the scripts share: made-up screenshots, and a way to run the built program."""
+"""What the scripts share: made-up screenshots, and ways to run and check the built program."""
 import math
 import os
 import random
+import re
 import subprocess
 import time
+
+import pngs
 
 rng = random.Random(1)
 
@@ -44,3 +47,43 @@ def run(*arguments, exit_code=0, cores=None):
     print(f"{arguments}: {time.monotonic() - start:.2f} s\n{done.stderr}")
     assert done.returncode == exit_code
     return done.stderr
+
+
+def tile_at(rows, x, y):
+    return b"".join(row[4 * x : 4 * x + 64] for row in rows[y : y + 16])
+
+
+def check(rows, room, png=None, keep=()):
+    """Packs with `room` bytes for photographs. Returns the summary and the lossy tiles' mean error."""
+    pngs.write("in.png", rows, png)
+    for name in {"out", "map.png"} & set(os.listdir()):
+        os.remove(name)
+    before = set(os.listdir())
+    options = [word for rectangle in keep for word in ("--keep", ",".join(map(str, rectangle)))]
+    refusal = run("pack", *options, "in.png", "out", "map.png", "--limit", 1, exit_code=1)
+    assert set(os.listdir()) == before
+    limit = int(re.search(r"need (\d+) bytes", refusal)[1]) + room
+
+    summary = run("pack", "in.png", "out", "map.png", "--limit", limit, *options)
+    assert os.path.getsize("out") <= limit
+    run("unpack", "out", "back.png")
+    back, _ = pngs.read("back.png")
+    choices, palette = pngs.read("map.png")
+    assert len(back) == len(rows) and len(back[0]) == len(rows[0])
+    for left, top, width, height in keep:
+        for y in range(top, min(top + height, len(rows))):
+            assert back[y][4 * left : 4 * (left + width)] == rows[y][4 * left : 4 * (left + width)]
+
+    errors, first_decoded = [], {}
+    for y in range(0, len(rows), 16):
+        for x in range(0, len(rows[0]) // 4, 16):
+            tile, decoded = tile_at(rows, x, y), tile_at(back, x, y)
+            red, green, blue = palette[3 * choices[y][x] :][:3]
+            if green > max(red, blue) and len(tile) == 1024:
+                assert first_decoded[tile] == decoded, (x, y)
+            first_decoded.setdefault(tile, decoded)
+            if tile != decoded:
+                assert len(set(memoryview(tile).cast("I"))) > 16, (x, y)
+                assert blue < green, (x, y)  # The map calls it a photograph or a copy.
+                errors += [abs(a - b) for a, b in zip(tile[::13], decoded[::13])]
+    return summary, sum(errors) / max(len(errors), 1)
