@@ -1,6 +1,11 @@
 # Notes
 
 ## Open questions about the spec
+- **Should a little more room be able to make words worse?** It can, just above the limit where Q
+  becomes 1, because the rest must then fit at quality 1 and take nearly all the room. One
+  photograph's captions got quality 60 at 8K, an unreadable 29 at 16K, and 60 again at 24K. We follow
+  the ticket, since the only cure is to turn the rest gray, which rule 9 forbids. `--keep` or another
+  limit gets around it.
 - **Which tile does a copy show, if only some of the tiles with its pixels are kept?** The ticket
   only says that a kept tile never copies a photograph. A tile that isn't kept stays a copy. It
   shows a kept one if that comes before it, since that's exact and costs no more.
