@@ -1,14 +1,12 @@
 # Notes
 
 ## Open questions about the spec
-- **Should a little more room be able to make words worse?** It can, just above the limit where Q
-  becomes 1, because the rest must then fit at quality 1 and take nearly all the room. One
-  photograph's captions got quality 60 at 8K, an unreadable 29 at 16K, and 60 again at 24K. We follow
-  the ticket, since the only cure is to turn the rest gray, which rule 9 forbids. `--keep` or another
-  limit gets around it.
-- **Which tile does a copy show, if only some of the tiles with its pixels are kept?** The ticket
-  only says that a kept tile never copies a photograph. A tile that isn't kept stays a copy. It
-  shows a kept one if that comes before it, since that's exact and costs no more.
+- **Should `--photo` give up a tile that has 16 colors or fewer?** The ticket says that any text
+  tile inside becomes photographic. But SPEC.md and rule 1 promise that such a tile comes back
+  exactly, and the ticket doesn't withdraw that. So it stays text, and `--photo` saves nothing on
+  text that isn't smoothed.
+- **Which wins where `--keep` and `--photo` meet?** The ticket doesn't say. `--keep` does, in either
+  order, because of rule 8.
 
 ## Rules that must always hold
 1. A tile with 16 colors or fewer comes back pixel for pixel, whatever the limit.
@@ -21,6 +19,8 @@
 8. Every pixel inside a kept rectangle comes back exactly, at any limit that's accepted.
 9. Raising edged tiles never gets me refused, and never turns a photograph gray.
 10. An edged tile's quality is never lower than Q, the one quality that all photographs could have.
+11. A tile that isn't inside a `--photo`, and comes back exactly without that option, still does.
+12. Without `--photo`, the packed file, the map and the summary are as they were before it existed.
 
 ## Other rules
 - "Few enough" colors are 16, in a tile of 16 by 16 pixels. Smoothed text often has more, so a tile
@@ -37,13 +37,22 @@
   - If Q is 0, the rest stay gray, and edged tiles get the highest quality, up to 60, that fits.
   - If Q is 60 or more, no tile is edged, or they wouldn't get above Q, all photographs stay at Q.
   - "Highest" may mean that the next one up doesn't fit.
+  - So just above the limit where Q becomes 1, edged tiles can get less than they do below it.
 - The edged tiles' bytes include saying which they are, and their quality. Their count leaves out
   copies. The summary's third line has the same words whether it's about all photographs or the rest.
-- Each number in a `--keep` has one to nine decimal digits, and the width and height are at least 1.
-  Any other form is refused before the screenshot is read.
-- The part of a kept rectangle that's outside the picture is ignored. One that's wholly outside is a
-  bad argument.
-- A kept tile may be a copy of an exact tile, but never of a photograph.
+- Each number in a `--keep` or a `--photo` has one to nine decimal digits, and the width and height
+  are at least 1. Any other form is refused before the screenshot is read.
+- The part of a rectangle that's outside the picture is ignored. One that's wholly outside is a bad
+  argument, and the message gives the picture's size.
+- A tile is inside a `--photo` if that one rectangle covers every pixel that the tile has in the
+  picture. Two that cover it between them don't count.
+- A tile inside that would have been text is a photograph like any other, unless rule 1 or 8 covers
+  it. A flat tile inside stays flat, and a repeated one is still a copy.
+- A kept tile may be a copy of an exact tile, but never of a photograph. Nor may a tile that looks
+  like text and isn't inside. The first such tile is stored as text, and later tiles with its pixels
+  copy it, so they come back exactly too, kept or not and inside or not.
+- A `--photo` can make the exact tiles larger, and so get me refused, since text that it covers may
+  have to be stored where it repeats, and no longer helps to predict the text beside it.
 - Files that earlier versions packed unpack to the same pixels. Those versions can't unpack a file
   whose edged tiles were raised, and say so.
 - Without `--keep`, raising edged tiles at most doubles the time to pack, and takes none if Q is 60
