@@ -9,10 +9,10 @@ import settings
 import system
 import ./choice_map
 import ./coder { Damaged }
-import ./keeping { Rectangle }
 import ./layout { Choice }
 import ./packing { Contents, OverLimit, Packed }
 import ./png/reader
+import ./regions { Rectangle }
 import ./sorting { Sorted, Sorter }
 import ./unpacking { Board, Progress }
 
@@ -131,7 +131,7 @@ fn sort_tiles(take file: List<u8>, keep: [Rectangle]) -> Sorter {
 
   // The tiles are read into a sorter that has every rectangle's tiles marked as kept.
   claim before reader.Png.read<Sorter>(_, empty, _) {
-    keeping.marks_all(empty.is_kept, empty.grid, keep)
+    regions.marks_all(empty.is_kept, empty.grid, keep)
   }
 
   png = reader.open(file)

@@ -13,12 +13,12 @@ import ./coder { Damaged }
 import ./exact_tiles { TextGroup }
 import ./fitting { Fitter }
 import ./examine
-import ./keeping { Rectangle }
 import ./layout { Layout }
 import ./photo_coding { Quality }
 import ./photo_tiles { Group, Place }
 import ./picture { Grid, Side, Tile }
 import ./raising { Raised, Shares }
+import ./regions { Rectangle }
 import ./sorting { Sorted }
 
 const signature: [u8; 5] = ['S', 'H', 'O', 'T', 1]
@@ -74,9 +74,9 @@ pub proof fn kept_pixels_come_back(
   x: Int,
   y: Int,
 ) {
-  spec index = keeping.tile_at(sorted.grid, x, y)
+  spec index = regions.tile_at(sorted.grid, x, y)
 
-  require keeping.marks_all(sorted.is_kept, sorted.grid, keep)
+  require regions.marks_all(sorted.is_kept, sorted.grid, keep)
   require keep.has(rectangle), rectangle.covers(sorted.grid, x, y)
 
   claim if pack(sorted, limit) returns packed {

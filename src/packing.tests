@@ -1,6 +1,6 @@
-import ./keeping { Rectangle }
 import ./plain/packing as plain
 import ./plain/picture as whole { Picture }
+import ./regions { Rectangle }
 import ./samples { Patches, desktop, pixels_of, screenshot, sort_tiles, unpack, worst_error }
 
 const no_limit = 1 << 40

@@ -2,7 +2,6 @@
 import cores
 import tasks
 import ./coder { Damaged }
-import ./keeping { Rectangle }
 import ./layout { Layout }
 import ./packing { Contents }
 import ./picture { Color, Grid, Tile, View, rgba }
@@ -11,6 +10,7 @@ import ./png/collector { Collector, Part }
 import ./png/pipeline { Sizes }
 import ./png/reader
 import ./png/writer
+import ./regions { Rectangle }
 import ./sorting { Sorted, Sorter }
 import ./unpacking { Board, Limits, Progress }
 

@@ -1,10 +1,10 @@
 // Sorts a picture's tiles into flat, text, repeated and photographic ones, a band at a time. Only
 // the pixels that have to be stored are kept.
 import ./examine { Look }
-import ./keeping { Rectangle }
 import ./layout { Choice, Layout }
 import ./picture { Grid, Tile, View, blank_tile, tile_area }
 import ./png/collector { Collector, Part }
+import ./regions { Rectangle }
 
 // Tiles with the same fingerprint are very likely the same.
 data Fingerprint { look: Look, hash: u64 }
@@ -68,9 +68,9 @@ pub spec fn is_faithful(choice: Choice, index: Int, tiles: [Tile]) -> Bool {
 
 pub fn Sorter.new(grid: Grid, keep: [Rectangle]) -> Sorter {
   claim result.grid == grid and result.tiles.is_empty()
-  claim keeping.marks_all(result.is_kept, grid, keep)
+  claim regions.marks_all(result.is_kept, grid, keep)
 
-  var sorter = Sorter { grid, is_kept: keeping.kept_tiles(grid, keep) }
+  var sorter = Sorter { grid, is_kept: regions.kept_tiles(grid, keep) }
 
   // Room that isn't used takes no memory, and lists that grew would be copied.
   sorter.text.reserve(grid.tile_count())

@@ -5,13 +5,13 @@ import cursor
 import ./coder { Damaged }
 import ./exact_tiles
 import ./fitting { Photos, fit_photos }
-import ../keeping { Rectangle }
 import ../layout { Layout }
 import ./photo_coding { Quality }
 import ./photo_tiles
 import ../picture { Grid, Side }
 import ./picture as whole { Picture }
 import ./raising
+import ../regions { Rectangle }
 import ./sorting
 
 const signature: [u8; 5] = ['S', 'H', 'O', 'T', 1]

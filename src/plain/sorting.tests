@@ -1,10 +1,10 @@
 // Sorts a picture's tiles into flat, text, repeated and photographic ones.
 import parallel
 import ./examine { Look }
-import ../keeping { Rectangle }
 import ../layout { Choice, Layout }
 import ../picture { Grid, Tile, tile_area, tile_side }
 import ./picture as whole { Picture }
+import ../regions { Rectangle }
 
 // Tiles with the same fingerprint are very likely the same.
 data Fingerprint { look: Look, hash: u64 }

@@ -1,4 +1,4 @@
-// The parts of a picture that the user insists on. Every tile with a pixel in one is kept exact.
+// The rectangles that the user names, and the tiles that they pick out.
 import ./picture { Grid, tile_side }
 
 const max_digits = 9
