@@ -54,13 +54,13 @@ pub fn kept_tiles(grid: Grid, rectangles: [Rectangle]) -> List<Bool> {
 
   var is_kept = List.filled(grid.tile_count(), false)
   for rectangle in rectangles {
-    if not rectangle.is_outside(grid) { mark(edit is_kept, grid, rectangle) }
+    if not rectangle.is_outside(grid) { mark_kept(edit is_kept, grid, rectangle) }
   }
 
   is_kept
 }
 
-fn mark(edit is_kept: [Bool], grid: Grid, rectangle: Rectangle) {
+fn mark_kept(edit is_kept: [Bool], grid: Grid, rectangle: Rectangle) {
   claim every i, was_kept in old is_kept {
     if was_kept { is_kept[i] }
   }
@@ -85,4 +85,27 @@ fn mark(edit is_kept: [Bool], grid: Grid, rectangle: Rectangle) {
 // The first column or row of tiles that a stretch of pixels reaches, and the one after its last.
 fn tiles_along(start: Offset, length: Length, side: Size) -> (Size, Size) {
   (start / tile_side, min(start + length, side).ceil_div(tile_side))
+}
+
+// Says for each tile whether one rectangle covers every pixel that it has in the picture.
+pub fn inside_tiles(grid: Grid, rectangles: [Rectangle]) -> List<Bool> {
+  var is_inside = List.filled(grid.tile_count(), false)
+  for rectangle in rectangles { mark_inside(edit is_inside, grid, rectangle) }
+  is_inside
+}
+
+fn mark_inside(edit is_inside: [Bool], grid: Grid, rectangle: Rectangle) {
+  (left, right) = whole_tiles_along(rectangle.x, rectangle.width, grid.width)
+  (top, bottom) = whole_tiles_along(rectangle.y, rectangle.height, grid.height)
+  if left >= right or top >= bottom { return }
+  for row in top..bottom {
+    is_inside[row * grid.columns() + left..row * grid.columns() + right].fill(true)
+  }
+}
+
+// The first column or row of tiles that a stretch of pixels covers, and the one after its last. The
+// picture's last tile ends where the picture does. If none is covered, the two may be out of order.
+fn whole_tiles_along(start: Offset, length: Length, side: Size) -> (Size, Size) {
+  end = start + length
+  (start.ceil_div(tile_side), if end >= side { side.ceil_div(tile_side) } else { end / tile_side })
 }

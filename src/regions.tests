@@ -41,3 +41,44 @@ test "a tile is kept just if one of its pixels is in the picture and in a rectan
 
   expect kept_tiles(grid, rectangles) == expected
 }
+
+test "a tile is inside just if one rectangle has every pixel that it has in the picture" (
+  width: u8,
+  height: u8,
+  drawn: List<[u8; 4]>,
+) {
+  grid = Grid { width: width % 70 + 1, height: height % 70 + 1 }
+  rectangles = drawn.first_items(3).map(numbers => {
+    [x, y, across, down] = numbers
+    Rectangle { x: x % 80, y: y % 80, width: across % 80 + 1, height: down % 80 + 1 }
+  })
+
+  var expected = List.filled(grid.tile_count(), false)
+  for r in rectangles {
+    var has_all = List.filled(grid.tile_count(), true)
+    for y in 0..grid.height {
+      for x in 0..grid.width {
+        if 0 <= x - r.x < r.width and 0 <= y - r.y < r.height { continue }
+        has_all[y / 16 * grid.columns() + x / 16] = false
+      }
+    }
+
+    for index, edit is_inside in expected { is_inside = is_inside or has_all[index] }
+  }
+
+  expect inside_tiles(grid, rectangles) == expected
+}
+
+// The tiles that are inside, in a picture of 3 by 2 whose last column and row are cut short.
+fn inside(text: Str) -> List<Int> {
+  rectangle = Rectangle.parse(text) else panic("it's a rectangle")
+  is_inside = inside_tiles(Grid { width: 40, height: 20 }, [rectangle])
+  List.filled_by(6, i => Int(i)).filter(i => is_inside[i])
+}
+
+test "a tile that misses one row or column of pixels isn't inside, and padding doesn't count" {
+  expect inside("16,0,16,16") == [1] and inside("32,16,8,4") == [5]
+  expect inside("016,0,999999999,999999999") == [1, 2, 4, 5]
+  expect inside(each("17,0,15,16", "16,1,16,15", "16,0,15,16", "16,0,16,15")) == []
+  expect inside(each("32,16,7,4", "32,16,8,3", "33,0,99,99", "3,0,4,20", "999999999,0,9,99")) == []
+}
