@@ -37,7 +37,7 @@ pub fn look_of(tile: Tile, visible: Visible) -> Look {
 
 simd fn is_flat(tile: Tile) -> Bool { tile.all(pixel => pixel == tile[0]) }
 
-simd fn has_few_colors(tile: Tile) -> Bool {
+pub simd fn has_few_colors(tile: Tile) -> Bool {
   claim result or has_many_colors(tile)
 
   // The unused places hold the first color, so that a search can compare all of them at once.

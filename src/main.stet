@@ -142,7 +142,7 @@ fn sort_tiles(take file: List<u8>, keep: [Rectangle]) -> Sorter {
     )
   }
 
-  sorter = Sorter.new(grid, keep)
+  sorter = Sorter.new(grid, keep, photo: [])
   png.read(sorter)
 }
 

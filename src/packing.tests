@@ -172,6 +172,34 @@ test "kept pixels come back at any limit that's accepted, packed as in the plain
   }
 }
 
+test "a --photo harms no tile that's outside, kept or of few colors, as in the plain version" (
+  patches: Patches,
+  cut: u8,
+  drawn: [[u8; 4]; 3],
+  kept_pixel: [u8; 2],
+  room: u8,
+) {
+  image = screenshot(patches, cut)
+  keep = [Rectangle { x: kept_pixel[0] % 48, y: kept_pixel[1] % 64, width: 1, height: 1 }]
+  photo = drawn.map(numbers => {
+    [x, y, across, down] = numbers
+    Rectangle { x: x % 5 * 8, y: y % 5 * 8, width: across % 48 + 8, height: down % 48 + 8 }
+  })
+
+  (usual, sorted) = (sort_tiles(image, keep), sort_tiles(image, keep, photo))
+  limit = pack(sorted, no_limit).exact_size + room
+  file = pack(sorted, limit).file
+  expect file.size <= limit and file == plain.pack(image, limit, keep, photo).file
+
+  back = unpack(file).image
+  for index, tile in image.tiles {
+    is_owed = sorted.is_kept[index]
+      or Set.of(tile).size <= 16
+      or (usual.layout.is_exact(index) and not sorted.is_inside[index])
+    if is_owed { expect back.tiles[index] == tile }
+  }
+}
+
 test "several groups of edged tiles and of the rest pack and unpack as in the plain version" {
   set_time_limit(120s)
   image = samples.drawn(16 * 33, 16 * 24, (x, y) => {

@@ -27,8 +27,8 @@ pub fn pixels_of(image: Picture) -> List<Color> {
   pixels
 }
 
-pub fn sort_tiles(image: Picture, keep: [Rectangle] = []) -> Sorted {
-  var sorter = Sorter.new(image.grid, keep)
+pub fn sort_tiles(image: Picture, keep: [Rectangle] = [], photo: [Rectangle] = []) -> Sorted {
+  var sorter = Sorter.new(image.grid, keep, photo)
   for band in image.tiles.chunks(image.grid.columns()) {
     sorter.add(Sorter.prepare(image.grid, sorter.count(), band.list()))
   }

@@ -31,6 +31,7 @@ pub type Sorter {
   pub readonly text: List<Tile> = [],
   pub readonly photos: List<Tile> = [],
   pub readonly is_kept: List<Bool>,         // for each tile of the grid
+  pub readonly is_inside: List<Bool>,       // for each too, whether a --photo covers it
   places: List<Size> = [],                  // where each text or photographic tile is in its list
   sources: Map<Fingerprint, Size> = Map(),  // the tile that another like it may copy
 }
@@ -66,11 +67,15 @@ pub spec fn is_faithful(choice: Choice, index: Int, tiles: [Tile]) -> Bool {
   }
 }
 
-pub fn Sorter.new(grid: Grid, keep: [Rectangle]) -> Sorter {
+pub fn Sorter.new(grid: Grid, keep: [Rectangle], photo: [Rectangle]) -> Sorter {
   claim result.grid == grid and result.tiles.is_empty()
   claim regions.marks_all(result.is_kept, grid, keep)
 
-  var sorter = Sorter { grid, is_kept: regions.kept_tiles(grid, keep) }
+  var sorter = Sorter {
+    grid,
+    is_kept: regions.kept_tiles(grid, keep),
+    is_inside: regions.inside_tiles(grid, photo),
+  }
 
   // Room that isn't used takes no memory, and lists that grew would be copied.
   sorter.text.reserve(grid.tile_count())
@@ -166,13 +171,20 @@ inline fn Sorter.choice_for(edit self, tile: Tile, fingerprint: Fingerprint) -> 
   index = @layout.choices.size
   source = @sources.get_or_insert(fingerprint, index)
   if @layout.can_copy(source) and @view(source).shows(tile) {
-    if not @is_kept[index] or @layout.is_exact(source) { return :repeated(source) }
+    if @layout.is_exact(source) or not @must_be_exact(index, tile, fingerprint.look) {
+      return :repeated(source)
+    }
 
-    // A kept tile can't copy a photograph, so it takes that one's place for later copies.
+    // This tile can't copy a photograph, so it takes that one's place for later copies.
     @sources[fingerprint] = index
   }
 
-  if fingerprint.look is :text or @is_kept[index] { :text } else { :photo }
+  if @must_be_exact(index, tile, fingerprint.look) { :text } else { :photo }
+}
+
+// A --photo gives up text, but never a tile that's kept or has few colors.
+inline fn Sorter.must_be_exact(self, index: Size, tile: Tile, look: Look) -> Bool {
+  @is_kept[index] or (look is :text and (not @is_inside[index] or examine.has_few_colors(tile)))
 }
 
 simd fn hash_of(tile: Tile) -> u64 {

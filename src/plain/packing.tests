@@ -23,8 +23,9 @@ pub data Packed { file: List<u8>, layout: Layout, quality: Quality, exact_size: 
 // The exact tiles alone need `exact_size` bytes, with the header and the checksum.
 pub data OverLimit { exact_size: Size }
 
-pub fn pack(image: Picture, limit: Int, keep: [Rectangle] = []) -> Packed fails OverLimit {
-  layout = sorting.sort_tiles(image, keep)
+pub fn pack(image: Picture, limit: Int, keep: [Rectangle] = [], photo: [Rectangle] = []) -> Packed
+    fails OverLimit {
+  layout = sorting.sort_tiles(image, keep, photo)
   exact = exact_tiles.encode(image, layout)
   exact_size = frame_size + exact.size
   if exact_size > limit { fail OverLimit { exact_size } }

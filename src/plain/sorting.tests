@@ -9,7 +9,31 @@ import ../regions { Rectangle }
 // Tiles with the same fingerprint are very likely the same.
 data Fingerprint { look: Look, hash: u64 }
 
-pub fn sort_tiles(image: Picture, keep: [Rectangle]) -> Layout {
+// A --photo only changes tiles that would have been text, or copies of text.
+pub fn sort_tiles(image: Picture, keep: [Rectangle], photo: [Rectangle]) -> Layout {
+  usual = sort_without_photo(image, keep)
+  var layout = Layout.new(), stored_at = Map<Size, Size>()
+  for index, choice in usual.choices {
+    original = usual.original(index)
+    may_lose = photo.any(rectangle => is_inside(image.grid, index, rectangle))
+      and not keep.any(rectangle => has_pixel_in(image.grid, index, rectangle))
+      and Set.of(image.tiles[index]).size > 16
+    if not usual.shows_text(index) {
+      layout.push(choice)
+    } else if stored_at.get(original) is some(source) {
+      layout.push(:repeated(source))
+    } else if may_lose {
+      layout.push(if choice is :text { :photo } else { choice })
+    } else {
+      stored_at[original] = index
+      layout.push(:text)
+    }
+  }
+
+  layout
+}
+
+fn sort_without_photo(image: Picture, keep: [Rectangle]) -> Layout {
   fingerprints = parallel.filled_by(image.tiles.size, index => {
     look = examine.look_of(image.tiles[index], image.grid.visible(index))
     Fingerprint { look, hash: if look is :flat { 0 } else { hash_of(image.tiles[index]) } }
@@ -43,6 +67,13 @@ fn has_pixel_in(grid: Grid, index: Size, rectangle: Rectangle) -> Bool {
   visible = grid.visible(index)
   max(left, rectangle.x) < min(left + visible.width, rectangle.x + rectangle.width)
     and max(top, rectangle.y) < min(top + visible.height, rectangle.y + rectangle.height)
+}
+
+fn is_inside(grid: Grid, index: Size, rectangle: Rectangle) -> Bool {
+  (left, top) = (index % grid.columns() * tile_side, index / grid.columns() * tile_side)
+  visible = grid.visible(index)
+  rectangle.x <= left <= rectangle.x + rectangle.width - visible.width
+    and rectangle.y <= top <= rectangle.y + rectangle.height - visible.height
 }
 
 fn hash_of(tile: Tile) -> u64 {
