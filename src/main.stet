@@ -11,6 +11,7 @@ import ./choice_map
 import ./coder { Damaged }
 import ./layout { Choice }
 import ./packing { Contents, OverLimit, Packed }
+import ./picture { Grid }
 import ./png/reader
 import ./regions { Rectangle }
 import ./sorting { Sorted, Sorter }
@@ -23,14 +24,15 @@ type Command =
   | unpack(packed: cli.File, picture: cli.File)  // turn a packed file back into a PNG
 
 data PackOptions {
-  limit: Text,              // the most that the packed file may take, such as 250000, 250K or 1MiB
-  keep: List<cli.AnyText>,  // keep this rectangle of pixels exact, where 0,0 is the top left
+  limit: Text,               // the most that the packed file may take, such as 250000, 250K or 1MiB
+  keep: List<cli.AnyText>,   // keep this rectangle of pixels exact, where 0,0 is the top left
+  photo: List<cli.AnyText>,  // store smoothed text in this rectangle roughly, as a photograph
 }
 
 Command is cli.Cli
 
 PackOptions is cli.Cli {
-  limit as "-l --limit SIZE", keep as "--keep X,Y,WIDTH,HEIGHT"
+  limit as "-l --limit SIZE", keep as "--keep X,Y,WIDTH,HEIGHT", photo as "--photo X,Y,WIDTH,HEIGHT"
 }
 
 table Outcome  | exit_code: u8 {
@@ -64,14 +66,22 @@ fn run(command: Command) {
   match command {
     :pack(screenshot, packed, map, options) => {
       limit = parse_limit(options.limit)
-      keep = options.keep.map(argument => parse_rectangle(argument.text()))
-      pack_file(screenshot, packed, map, limit, keep)
+      keep = options.keep.map(argument => parse_rectangle("--keep", argument.text()))
+      photo = options.photo.map(argument => parse_rectangle("--photo", argument.text()))
+      pack_file(screenshot, packed, map, limit, keep, photo)
     }
     :unpack(packed, picture) => unpack_file(packed, picture)
   }
 }
 
-fn pack_file(screenshot: cli.File, output: cli.File, map: cli.File, limit: Int, keep: [Rectangle]) {
+fn pack_file(
+  screenshot: cli.File,
+  output: cli.File,
+  map: cli.File,
+  limit: Int,
+  keep: [Rectangle],
+  photo: [Rectangle],
+) {
   // Nothing is written unless the screenshot was packed.
   claim before io.save(_, _) { pack_and_draw returned _ }
   claim never uses files except [files.read, io.save]
@@ -86,7 +96,9 @@ fn pack_file(screenshot: cli.File, output: cli.File, map: cli.File, limit: Int, 
   claim pack_and_draw.calls.size <= 1
   claim before io.save(path, bytes) {
     any pack_and_draw(sorted, _) returned made {
-      (any sort_tiles(_, kept) returned found { kept == keep and identical(found, sorted) })
+      (any sort_tiles(_, kept, given_up) returned found {
+        kept == keep and given_up == photo and identical(found, sorted)
+      })
         and if io.save.calls.size == 0 {
           path == output.path() and bytes == made.0.file
         } else {
@@ -98,7 +110,7 @@ fn pack_file(screenshot: cli.File, output: cli.File, map: cli.File, limit: Int, 
   require_different(screenshot, output)
   require_different(screenshot, map)
   require_different(output, map)
-  sorted: Sorted = sort_tiles(read_file(screenshot), keep) catch reader.Problem(problem) {
+  sorted: Sorted = sort_tiles(read_file(screenshot), keep, photo) catch reader.Problem(problem) {
     fail bad_input("{screenshot.text()}: {problem.message}")
   }
 
@@ -120,7 +132,7 @@ fn pack_and_draw(sorted: Sorted, limit: Int) -> (Packed, List<u8>) fails OverLim
   parallel.both_complete(() => packing.pack(sorted, limit), () => choice_map.draw(sorted))
 }
 
-fn sort_tiles(take file: List<u8>, keep: [Rectangle]) -> Sorter {
+fn sort_tiles(take file: List<u8>, keep: [Rectangle], photo: [Rectangle]) -> Sorter {
   // There's one choice for each tile of the grid, and it's faithful to the tile in that place.
   claim if succeeds {
     result.layout.choices.size == result.tiles.size == result.grid.tile_count()
@@ -136,14 +148,18 @@ fn sort_tiles(take file: List<u8>, keep: [Rectangle]) -> Sorter {
 
   png = reader.open(file)
   grid = png.grid()
-  if keep.first_where(rectangle => rectangle.is_outside(grid)) is some(outside) {
+  require_in_picture("--keep", keep, grid)
+  require_in_picture("--photo", photo, grid)
+  sorter = Sorter.new(grid, keep, photo)
+  png.read(sorter)
+}
+
+fn require_in_picture(option: Str, rectangles: [Rectangle], grid: Grid) {
+  if rectangles.first_where(rectangle => rectangle.is_outside(grid)) is some(outside) {
     fail bad_input(
-      "--keep {outside} is outside the picture, which is {grid.width} by {grid.height}"
+      "{option} {outside} is outside the picture, which is {grid.width} by {grid.height}"
     )
   }
-
-  sorter = Sorter.new(grid, keep, photo: [])
-  png.read(sorter)
 }
 
 fn unpack_file(packed: cli.File, output: cli.File) {
@@ -212,8 +228,8 @@ fn parse_limit(text: Str) -> Int {
     else fail bad_input("--limit needs a size, such as 250000, 250K or 1MiB")
 }
 
-fn parse_rectangle(text: Str) -> Rectangle {
-  Rectangle.parse(text) else fail bad_input("--keep needs a rectangle, such as 40,900,600,32")
+fn parse_rectangle(option: Str, text: Str) -> Rectangle {
+  Rectangle.parse(text) else fail bad_input("{option} needs a rectangle, such as 40,900,600,32")
 }
 
 fn summary(choices: [Choice], packed: Packed, limit: Int) -> Text {

@@ -4,7 +4,7 @@ import server/scenarios {
   CommandResult, check_all_or_nothing, read_file_bytes, run_command, write_file,
 }
 import ./photo_tiles
-import ./picture { blue, green, rgba }
+import ./picture { blue, green, red, rgba }
 import ./plain/picture as whole { Picture }
 import ./samples { drawn, ramp, screenshot }
 
@@ -253,5 +253,103 @@ test "edged tiles aren't raised with plenty of room, or with none" with scenario
     expect pack_spotted(800).0 == ["photographs are at quality 62 of 100"]
     spectra = photo_tiles.spectra_of(spotted.tiles)
     expect saved("out")[29..].starts_with(photo_tiles.encode(spectra, 62))
+  })
+}
+
+test "a --photo that isn't a rectangle is refused before the screenshot is read" with scenarios {
+  photo = each("0,0,16,16,16", "0,0,16,16 --photo 16,16,32,0", "1000000000,0,16,16", "-1,0,8,8")
+  scenarios.run(main, autostart: false, () => {
+    write_file("in.png", "not a picture\n")
+    expect run_command("pack in.png out map.png --limit 1M --photo {photo}")
+      == refusal(2, "--photo needs a rectangle, such as 40,900,600,32")
+    expect run_command(
+      "pack in.png out map.png --limit 1M --photo 0,0,1,1 --photo 016,0,999999999,999999999"
+    ) == refusal(2, "in.png: it isn't a PNG")
+    expect wrote_nothing()
+  })
+}
+
+// All 8 tiles are text, with more than 16 colors.
+const striped: Picture =
+  drawn(60, 32, (x, y) => if y % 16 is 4 | 5 { ramp(4 * x, y) } else { samples.gray(255) })
+
+data Outputs { summary: Text, file: List<u8>, map: List<u8> }
+
+fn pack_with(options: Str) -> Outputs {
+  packed = run_command("pack in.png out map.png {options}")
+  expect packed.exit_code == 0
+  Outputs { summary: packed.stderr, file: saved("out"), map: saved("map.png") }
+}
+
+test "text inside a --photo is photographic and orange, and the rest is exact" with scenarios {
+  (options, photos) = each(
+    ("--photo 16,0,32,16", [1, 2].list()),
+    ("--photo 15,0,32,16", [1].list()),
+    ("--photo 48,16,12,16", [7].list()),
+    ("--photo 48,16,100,100", [7].list()),
+    ("--photo 0,0,32,16 --photo 16,0,16,32", [0, 1, 5].list()),
+    ("--photo 16,0,32,16 --keep 31,15,1,1", [2].list()),
+    ("--keep 31,15,1,1 --photo 16,0,32,16", [2].list()),
+  )
+
+  with_screenshot(striped, () => {
+    expect pack_with("--limit 1M {options}").summary.lines()[0]
+      == "tiles: 0 flat, {8 - photos.size} text, 0 repeated, {photos.size} photographic"
+
+    (back, map) = (unpacked("out"), samples.read_png(saved("map.png")))
+    for index, tile in map.tiles {
+      expect tile.all(pixel => (red(pixel) > green(pixel)) == photos.has(index))
+      if not photos.has(index) { expect back.tiles[index] == striped.tiles[index] }
+    }
+  })
+}
+
+test "two rectangles that only cover a tile between them change nothing" with scenarios {
+  with_screenshot(striped, () => {
+    packed = pack_with("--limit 1M --photo 0,0,8,16 --photo 8,0,8,16")
+    expect packed == pack_with("--limit 1M") and packed.summary.ends_with("every pixel is exact\n")
+  })
+}
+
+test "a --photo that's wholly outside is refused, with the picture's size" with scenarios {
+  outside = each("60,0,1,1", "0,32,16,16")
+  with_screenshot(striped, () => {
+    expect run_command("pack in.png out map.png --limit 1M --photo 0,0,16,16 --photo {outside}")
+      == refusal(2, "--photo {outside} is outside the picture, which is 60 by 32")
+    expect wrote_nothing()
+  })
+}
+
+test "text that's given up no longer counts among the exact tiles" with scenarios {
+  with_screenshot(striped, () => {
+    expect run_command("pack in.png out map.png --limit 60").exit_code == 1
+    packed = pack_with("--limit 60 --photo 0,0,60,32")
+    expect packed.summary.starts_with("tiles: 0 flat, 0 text, 0 repeated, 8 photographic\n")
+    expect packed.file.size <= 60
+  })
+}
+
+test "a repeated tile inside is still a copy, and one outside is still exact" with scenarios {
+  image = drawn(48, 16, (x, y) => {
+    if y is 4 | 5 and x < 32 { ramp(4 * (x % 16), y) } else { samples.gray(255) }
+  })
+
+  with_screenshot(image, () => {
+    usual = pack_with("--limit 1M")
+    expect usual.summary.lines()[0] == "tiles: 1 flat, 1 text, 1 repeated, 0 photographic"
+    expect pack_with("--limit 1M --photo 0,0,48,16").summary.lines()[0]
+      == "tiles: 1 flat, 0 text, 1 repeated, 1 photographic"
+    expect pack_with("--limit 1M --photo 0,0,16,16").summary.lines()[0]
+      == "tiles: 1 flat, 1 text, 0 repeated, 1 photographic"
+    expect unpacked("out").tiles[1] == image.tiles[1]
+    expect pack_with("--limit 1M --photo 16,0,32,16") == usual
+  })
+}
+
+test "a --photo over a photograph changes nothing, edged or not" with scenarios {
+  limit = each("200", "500", "1M")
+  image = drawn(256, 256, (x, y) => ramp(x, y) | rgba(0, 0, if x == 8 and y == 8 { 64 } else { 0 }))
+  with_screenshot(image, () => {
+    expect pack_with("--limit {limit} --photo 0,0,128,256") == pack_with("--limit {limit}")
   })
 }
