@@ -353,3 +353,15 @@ test "a --photo over a photograph changes nothing, edged or not" with scenarios 
     expect pack_with("--limit {limit} --photo 0,0,128,256") == pack_with("--limit {limit}")
   })
 }
+
+test "words that are given up on a photograph are raised, as any edged tile is" with scenarios {
+  image = drawn(256, 256, (x, y) => {
+    if x < 16 and y < 16 { samples.lettering(x, y) } else { ramp(x, y) }
+  })
+
+  with_screenshot(image, () => {
+    lines = pack_with("--limit 600 --photo 0,0,16,16").summary.lines()
+    expect lines[0] == "tiles: 0 flat, 0 text, 0 repeated, 256 photographic"
+    expect lines[3].starts_with("edged tiles: 1 at quality 60 of 100")
+  })
+}

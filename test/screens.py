@@ -53,13 +53,14 @@ def tile_at(rows, x, y):
     return b"".join(row[4 * x : 4 * x + 64] for row in rows[y : y + 16])
 
 
-def check(rows, room, png=None, keep=()):
+def check(rows, room, png=None, keep=(), photo=()):
     """Packs with `room` bytes for photographs. Returns the summary and the lossy tiles' mean error."""
     pngs.write("in.png", rows, png)
     for name in {"out", "map.png"} & set(os.listdir()):
         os.remove(name)
     before = set(os.listdir())
     options = [word for rectangle in keep for word in ("--keep", ",".join(map(str, rectangle)))]
+    options += [word for rectangle in photo for word in ("--photo", ",".join(map(str, rectangle)))]
     refusal = run("pack", *options, "in.png", "out", "map.png", "--limit", 1, exit_code=1)
     assert set(os.listdir()) == before
     limit = int(re.search(r"need (\d+) bytes", refusal)[1]) + room
@@ -74,14 +75,15 @@ def check(rows, room, png=None, keep=()):
         for y in range(top, min(top + height, len(rows))):
             assert back[y][4 * left : 4 * (left + width)] == rows[y][4 * left : 4 * (left + width)]
 
-    errors, first_decoded = [], {}
+    errors, last_stored = [], {}
     for y in range(0, len(rows), 16):
         for x in range(0, len(rows[0]) // 4, 16):
             tile, decoded = tile_at(rows, x, y), tile_at(back, x, y)
             red, green, blue = palette[3 * choices[y][x] :][:3]
             if green > max(red, blue) and len(tile) == 1024:
-                assert first_decoded[tile] == decoded, (x, y)
-            first_decoded.setdefault(tile, decoded)
+                assert last_stored[tile] == decoded, (x, y)
+            else:
+                last_stored[tile] = decoded
             if tile != decoded:
                 assert len(set(memoryview(tile).cast("I"))) > 16, (x, y)
                 assert blue < green, (x, y)  # The map calls it a photograph or a copy.
