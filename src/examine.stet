@@ -23,6 +23,13 @@ spec fn are_many_colors_of(colors: [Color], tile: Tile) -> Bool {
     and every color in colors { tile.has(color) }
 }
 
+// The tile has 16 different colors or fewer.
+pub spec fn fits_small_palette(tile: Tile) -> Bool {
+  any palette: [Color; 16] {
+    every pixel in tile { palette.has(pixel) }
+  }
+}
+
 pub spec fn is_fair(look: Look, tile: Tile) -> Bool {
   (look is :flat) == (every pixel in tile { pixel == tile[0] })
     and (look is not :photo or has_many_colors(tile))
@@ -38,13 +45,15 @@ pub fn look_of(tile: Tile, visible: Visible) -> Look {
 simd fn is_flat(tile: Tile) -> Bool { tile.all(pixel => pixel == tile[0]) }
 
 pub simd fn has_few_colors(tile: Tile) -> Bool {
-  claim result or has_many_colors(tile)
+  claim if result { fits_small_palette(tile) } else { has_many_colors(tile) }
 
   // The unused places hold the first color, so that a search can compare all of them at once.
   var palette = [tile[0]; few_colors], used = 1
-  for pixel in tile {
+  for at, pixel in tile {
     invariant 1 <= used <= few_colors and palette[..used].all_distinct(color => color)
     invariant every color in palette { tile.has(color) }
+    invariant palette[0] == tile[0] and every color in palette[used..] { color == tile[0] }
+    invariant every seen in tile[..at] { palette[..used].has(seen) }
 
     if palette.has(pixel) { continue }
     if used == few_colors {

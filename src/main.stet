@@ -141,9 +141,10 @@ fn sort_tiles(take file: List<u8>, keep: [Rectangle], photo: [Rectangle]) -> Sor
       }
   }
 
-  // The tiles are read into a sorter that has every rectangle's tiles marked as kept.
+  // The tiles are read into a sorter that has them marked as each kind of rectangle says.
   claim before reader.Png.read<Sorter>(_, empty, _) {
     regions.marks_all(empty.is_kept, empty.grid, keep)
+      and regions.marks_just_inside(empty.is_inside, empty.grid, photo)
   }
 
   png = reader.open(file)

@@ -88,6 +88,21 @@ pub proof fn kept_pixels_come_back(
   }
 }
 
+// Whatever the limit, a tile that looks like text comes back, unless one --photo covers all of it.
+pub proof fn text_outside_comes_back(sorted: Sorted, photo: [Rectangle], limit: Int, index: Size) {
+  require regions.marks_just_inside(sorted.is_inside, sorted.grid, photo)
+  require sorted.looks.get(index) is some(:text)
+  require every rectangle in photo { not rectangle.covers_tile(sorted.grid, index) }
+
+  claim if pack(sorted, limit) returns packed {
+    if open(packed.file) returns contents {
+      contents.layout.is_exact(index)
+        and contents.exact_tiles() is some(tiles)
+        and tiles[index] == sorted.tiles[index]
+    }
+  }
+}
+
 pub fn pack(sorted: Sorted, limit: Int) -> Packed fails OverLimit {
   claim if succeeds {
     result.file.size <= limit and is_file_of(result.file, sorted)

@@ -87,18 +87,44 @@ fn tiles_along(start: Offset, length: Length, side: Size) -> (Size, Size) {
   (start / tile_side, min(start + length, side).ceil_div(tile_side))
 }
 
+// The rectangle covers the first and the last pixel that a tile has in the picture, and so all.
+pub spec fn Rectangle.covers_tile(self, grid: Grid, index: Int) -> Bool {
+  (x, y) = (index % grid.columns() * tile_side, index / grid.columns() * tile_side)
+  @covers(grid, x, y)
+    and @covers(grid, min(x + tile_side, grid.width) - 1, min(y + tile_side, grid.height) - 1)
+}
+
+pub spec fn marks_just_inside(is_inside: [Bool], grid: Grid, rectangles: [Rectangle]) -> Bool {
+  is_inside.size == grid.tile_count() and every index, mark in is_inside {
+    mark == any rectangle in rectangles { rectangle.covers_tile(grid, index) }
+  }
+}
+
 // Says for each tile whether one rectangle covers every pixel that it has in the picture.
 pub fn inside_tiles(grid: Grid, rectangles: [Rectangle]) -> List<Bool> {
+  claim marks_just_inside(result, grid, rectangles)
+
   var is_inside = List.filled(grid.tile_count(), false)
   for rectangle in rectangles { mark_inside(edit is_inside, grid, rectangle) }
   is_inside
 }
 
 fn mark_inside(edit is_inside: [Bool], grid: Grid, rectangle: Rectangle) {
+  proved require is_inside.size == grid.tile_count()
+  claim every index, was_inside in old is_inside {
+    is_inside[index] == (was_inside or rectangle.covers_tile(grid, index))
+  }
+
   (left, right) = whole_tiles_along(rectangle.x, rectangle.width, grid.width)
   (top, bottom) = whole_tiles_along(rectangle.y, rectangle.height, grid.height)
   if left >= right or top >= bottom { return }
   for row in top..bottom {
+    invariant every index, was_inside in old is_inside {
+      is_inside[index]
+        == (was_inside
+          or (top <= index / grid.columns() < row and left <= index % grid.columns() < right))
+    }
+
     is_inside[row * grid.columns() + left..row * grid.columns() + right].fill(true)
   }
 }

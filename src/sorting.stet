@@ -23,10 +23,12 @@ pub Band is Part {
   fn count(self) -> Size { @tiles.size }
 }
 
-// A picture that's being sorted. `tiles` are all that it has been given, for claims to speak of.
+// A picture that's being sorted. `tiles` are all that it has been given, and `looks` is how each
+// looked, for claims to speak of.
 pub type Sorter {
   pub readonly grid: Grid,
   pub readonly tiles: ProofOnly<List<Tile>> = proof_only([]),
+  pub readonly looks: ProofOnly<List<Look>> = proof_only([]),
   pub readonly layout: Layout = Layout.new(),
   pub readonly text: List<Tile> = [],
   pub readonly photos: List<Tile> = [],
@@ -35,7 +37,7 @@ pub type Sorter {
   places: List<Size> = [],                  // where each text or photographic tile is in its list
   sources: Map<Fingerprint, Size> = Map(),  // the tile that another like it may copy
 }
-  claim @places.size == @layout.choices.size == @tiles.size
+  claim @places.size == @layout.choices.size == @tiles.size == @looks.size
   claim every index, choice in @layout.choices { is_faithful(choice, index, @tiles) }
   claim every index, choice in @layout.choices {
     if choice is :text { @text.get(@places[index]) == @tiles[index] }
@@ -51,7 +53,21 @@ pub type Sorter {
   claim every index in 0..@layout.choices.size {
     if @is_kept.get(index) == true { @layout.is_exact(index) }
   }
-  claim every method { @is_kept == old @is_kept and @grid == old @grid }
+
+  // Text is only given up inside a --photo. Elsewhere it's never a copy of a photograph either.
+  claim every index, look in @looks {
+    if look is :text and @is_inside.get(index) != true { @layout.is_exact(index) }
+  }
+
+  // Inside one, a tile is only stored as text if it's kept or has few colors.
+  claim every index, choice in @layout.choices {
+    if choice is :text and @is_inside.get(index) == true {
+      @is_kept.get(index) == true or examine.fits_small_palette(@tiles[index])
+    }
+  }
+  claim every method {
+    @is_kept == old @is_kept and @is_inside == old @is_inside and @grid == old @grid
+  }
 
 // A whole picture, with one choice for each tile of its grid.
 pub type Sorted = Sorter where it.layout.choices.size == it.grid.tile_count()
@@ -70,6 +86,7 @@ pub spec fn is_faithful(choice: Choice, index: Int, tiles: [Tile]) -> Bool {
 pub fn Sorter.new(grid: Grid, keep: [Rectangle], photo: [Rectangle]) -> Sorter {
   claim result.grid == grid and result.tiles.is_empty()
   claim regions.marks_all(result.is_kept, grid, keep)
+  claim regions.marks_just_inside(result.is_inside, grid, photo)
 
   var sorter = Sorter {
     grid,
@@ -156,7 +173,7 @@ simd fn Sorter.add_band(edit self, band: Band) {
 
 inline fn Sorter.add_tile(edit self, tile: Tile, fingerprint: Fingerprint) {
   proved require examine.is_fair(fingerprint.look, tile)
-  claim @tiles == old @tiles + [tile]
+  claim @tiles == old @tiles + [tile] and @looks == old @looks + [fingerprint.look]
 
   choice = @choice_for(tile, fingerprint)
   @places.push(if choice is :text { @text.size } else { @photos.size })
@@ -164,6 +181,7 @@ inline fn Sorter.add_tile(edit self, tile: Tile, fingerprint: Fingerprint) {
   if choice is :photo { @photos.push(tile) }
   @layout.push(choice)
   @tiles = proof_only(@tiles + [tile])
+  @looks = proof_only(@looks + [fingerprint.look])
 }
 
 inline fn Sorter.choice_for(edit self, tile: Tile, fingerprint: Fingerprint) -> Choice {
