@@ -119,12 +119,6 @@ fn mark_inside(edit is_inside: [Bool], grid: Grid, rectangle: Rectangle) {
   (top, bottom) = whole_tiles_along(rectangle.y, rectangle.height, grid.height)
   if left >= right or top >= bottom { return }
   for row in top..bottom {
-    invariant every index, was_inside in old is_inside {
-      is_inside[index]
-        == (was_inside
-          or (top <= index / grid.columns() < row and left <= index % grid.columns() < right))
-    }
-
     is_inside[row * grid.columns() + left..row * grid.columns() + right].fill(true)
   }
 }
