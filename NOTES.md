@@ -47,7 +47,7 @@
 - A tile is inside a `--photo` if that one rectangle covers every pixel that the tile has in the
   picture. Two that cover it between them don't count.
 - A tile inside that would have been text is a photograph like any other, unless rule 1 or 8 covers
-  it. A flat tile inside stays flat, and a repeated one is still a copy.
+  it. A flat tile inside stays flat, and a repeated one that isn't kept is still a copy.
 - A kept tile may be a copy of an exact tile, but never of a photograph. Nor may a tile that looks
   like text and isn't inside. The first such tile is stored as text, and later tiles with its pixels
   copy it, so they come back exactly too, kept or not and inside or not.
