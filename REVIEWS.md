@@ -31,3 +31,55 @@
 - The claims about reading a PNG and about overwriting permit any refusal. Both bugs were there.
   Tests now draw cases of both kinds, and README.md says that this is only tested.
 - The claims about the limit permit quality 0 every time. Only tests show that the room is used.
+
+## 2027-01-07
+
+**Tried**
+- 2,100 generated pictures with repeated tiles, ragged edges, alpha, and `--keep` and `--photo`
+  rectangles on and beside tile edges, in 16,800 runs on 1 to 9 cores. Each was unpacked, read with
+  libpng and compared tile by tile with its source, its map, its summary and a model of the rules.
+- Text drawn by Cairo beside, over and in front of photographs. One picture at 539 limits, where the
+  file, map and summary were those of the build before `--photo`.
+- 8,000 damaged files of both versions with their checksums mended. None crashed `unpack` or
+  replaced its output with part of a picture.
+- 1,200 narrow PNGs at the edge of a stretch, the largest and widest pictures, 3,000 rectangles,
+  odd numbers, links and pipes.
+
+**Bugs, both small.** No flat, text or kept tile lost a pixel in any run.
+1. A `--photo` can spoil a tile outside it that comes back exactly without it. Rule 11 and the
+   ticket's first "must hold" rule that out, though the owner may have meant only flat and text tiles.
+   - The picture is 32 by 16 and opaque. Where x is 16 or more, it's gray at level x - 16 + y. The
+     rest is white, except where x is a multiple of 4 and y is even: there it's red 16x, green 16y
+     and blue 0.
+   - With `--limit 250`, the right tile is photographic at quality 100, and comes back exactly. It
+     should still do so with `--photo 0,0,16,16`. Instead the quality is 86, and 47 of its pixels
+     are off by 1.
+   - At real size, a `--photo` over 800 by 720 of plain text at 100K took the quality from 100 to
+     39, and 56 tiles of a gray gradient beside it stopped being exact, some by 8 levels.
+2. Trying to raise edged tiles can take nearly four times as long to pack. NOTES.md says that it at
+   most doubles the time, and README.md says half as long again.
+   - The picture is `photo_rows(2048, 2732)` from test/screens.py. In every fourth row, from x = 128
+     on, every fourth pixel is black and white by turns.
+   - With `--limit 20K`, it took 0.22 s, against 0.057 s for the build before raising (1b3899a).
+     Those are the best of 15 runs, and nothing was raised. At a width of 2064, they're 0.073 s and
+     0.061 s.
+   - A grainy wallpaper of that size, covered in 14-pixel words except for a left margin, took 3.5
+     times as long at 20K, and 2.3 times at 50K.
+
+**For the owner to decide**
+- **A `--photo` over ordinary text makes everything worse, and nothing warns of it.** Smoothed text
+  on a plain background costs far less exact than rough. A 1280 by 720 page with one photograph
+  packs to 67K at quality 100. With a `--photo` over its text, it's 453K at a limit of 1M. At 100K
+  the photograph outside the rectangle falls to quality 37, and at 60K from 93 to 27. The option did
+  help on a translucent panel, whose exact tiles went from 159K to 22K.
+- A `--photo` can't save a picture whose costly tiles have 16 colors or fewer (the first question in
+  NOTES.md). That isn't only unsmoothed text. A dithered gradient wallpaper of 1920 by 1080 is
+  refused at 250K, since it needs 797K, and a `--photo` over all of it changes nothing. The message
+  doesn't say why.
+- A `--photo` can get you refused, as NOTES.md says, and on real text too. On that page, 66 of 150
+  small rectangles made the exact tiles larger, though by no more than 98 bytes.
+
+**Gaps in the claims**
+- No claim compares a run with `--photo` to one without, or speaks of time. Both bugs are there.
+- `text_outside_comes_back` starts from how a tile was judged. The claims would allow judging any
+  tile of more than 16 colors to be a photograph, or to be text, and never making a copy.
