@@ -83,3 +83,58 @@
 - No claim compares a run with `--photo` to one without, or speaks of time. Both bugs are there.
 - `text_outside_comes_back` starts from how a tile was judged. The claims would allow judging any
   tile of more than 16 colors to be a photograph, or to be text, and never making a copy.
+
+## 2027-01-07, a second look
+
+This one looked where the last didn't, and didn't try that one's two bugs again.
+
+**Tried**
+- About 240 pages of text drawn by Cairo, with gray and colored smoothing, in six color schemes,
+  enlarged and after JPEG. One page was also cropped to 150 heights and 16 widths.
+- About 8,000 runs at rising limits on grainy wallpapers, looking for more room giving a worse file.
+- Erased pixels, words on a clear background, a window's shadow, and every frequency at full contrast.
+- 24 pictures passed both ways between this build and two earlier ones (d08f367 and 1b3899a), and run
+  without AVX-512, under Valgrind. The pixels were the same, and old builds refused raised files.
+- 900 packs and unpacks onto the same outputs, 12 at a time, and 600 runs that were sent a signal.
+  Every output was whole, old or new, and nothing was left behind.
+- Pipes that stall for 130 s, closed and full streams, and odd names. PNGs from libdeflate, with
+  chunks of one byte, or with another PNG inside. Noise at 7680 by 4320 took 5 s at most.
+
+**Bugs**
+1. The map shows what was erased from the screenshot. Some editors erase by setting alpha to 0, and
+   leave the colors. README.md calls the map a faint copy of the screenshot, so it shouldn't show
+   what no viewer of the screenshot does.
+   - The picture is 16 by 16 and RGBA, with alpha 0 everywhere. It's black where x equals y, and
+     white elsewhere. At a limit of 1M, the map should be one shade. Instead it has a dark blue
+     diagonal on light blue.
+   - At real size, an erased line that said `password: hunter2-correct-horse` couldn't be seen in
+     the screenshot or the unpacked picture, but was easy to read on the map.
+   - The reverse happens too: black words on a clear black background can't be seen on the map.
+2. Photographs can come back gray for "no room" when there's twice the room that they need. SPEC.md
+   says that the quality is lowered until the file fits. NOTES.md allows gray if the coarsest
+   photographs don't fit, but here finer ones do. I only saw it with under 500 bytes of room.
+   - The picture is 640 by 480 and opaque. With Python's `r = random.Random(1)`, each pixel's red,
+     green and blue in turn are `28 + r.randrange(9)`, in reading order.
+   - `--limit 470` gives quality 49 in a file of 192 bytes, so `--limit 400` has room for that.
+     Instead it says `there's no room for the photographs`, and the dark picture comes back as level
+     128. So does every limit from 192 to 452.
+3. An output that can't be written may exit with 2, where README.md says 3. With no map.png yet,
+   `pack in.png in.png/out map.png --limit 1M` exits with 2. If map.png exists, it exits with 3.
+
+**For the owner to decide**
+- **Enlarged text on a plain background is partly taken for photographs.** README.md only warns of
+  text over a photograph. These pages were 1280 by 720, of 13-pixel DejaVu Sans, enlarged smoothly
+  as a desktop does for an old program. At their own size, no tile was mistaken.
+  - Doubled, 39 to 91 of the 3,600 tiles were mistaken for black on white, and 275 to 360 for a dim
+    gray on dark blue. With no room left, those are gray squares over the words.
+  - At 1.5 times, level 200 on 240 had 1,059 mistaken. Its steps are too soft to be edged, so with a
+    photograph below it, at 80K, it got quality 39 and many words couldn't be read.
+  - A crop that leaves 2 to 4 rows of letters in the last tiles does the same to up to 53 of them.
+- Erased colors are also kept in the packed file, as the rules ask. Nothing warns of that.
+- `pack shot*.png --limit 1M`, in a folder of three screenshots, replaces the second and the third
+  with the packed file and the map, and exits with 0. NOTES.md says that outputs are replaced, but
+  `pack` could refuse to save a packed file over a PNG.
+
+**Gaps in the claims**
+- The map's claim is about tints, and permits any shade. The fitter's permit any quality that fits.
+  The first two bugs are there.
