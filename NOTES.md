@@ -1,12 +1,7 @@
 # Notes
 
 ## Open questions about the spec
-- **Should `--photo` give up a tile that has 16 colors or fewer?** The ticket says that any text
-  tile inside becomes photographic. But SPEC.md and rule 1 promise that such a tile comes back
-  exactly, and the ticket doesn't withdraw that. So it stays text, and `--photo` saves nothing on
-  text that isn't smoothed.
-- **Which wins where `--keep` and `--photo` meet?** The ticket doesn't say. `--keep` does, in either
-  order, because of rule 8.
+None.
 
 ## Rules that must always hold
 1. A tile with 16 colors or fewer comes back pixel for pixel, whatever the limit.
@@ -19,8 +14,8 @@
 8. Every pixel inside a kept rectangle comes back exactly, at any limit that's accepted.
 9. Raising edged tiles never gets me refused, and never turns a photograph gray.
 10. An edged tile's quality is never lower than Q, the one quality that all photographs could have.
-11. A tile that isn't inside a `--photo`, and comes back exactly without that option, still does.
-12. Without `--photo`, the packed file, the map and the summary are as they were before it existed.
+11. A tile that isn't inside a `--photo`, and is flat, text, kept or a copy of one of those without
+    that option, still comes back exactly. A photograph that only happened to may not.
 
 ## Other rules
 - "Few enough" colors are 16, in a tile of 16 by 16 pixels. Smoothed text often has more, so a tile
@@ -47,7 +42,8 @@
 - A tile is inside a `--photo` if that one rectangle covers every pixel that the tile has in the
   picture. Two that cover it between them don't count.
 - A tile inside that would have been text is a photograph like any other, unless rule 1 or 8 covers
-  it. A flat tile inside stays flat, and a repeated one that isn't kept is still a copy.
+  it. So `--keep` wins where the two meet, in either order, and `--photo` saves nothing on text that
+  isn't smoothed. A flat tile inside stays flat, and a repeated one that isn't kept is still a copy.
 - A kept tile may be a copy of an exact tile, but never of a photograph. Nor may a tile that looks
   like text and isn't inside. The first such tile is stored as text, and later tiles with its pixels
   copy it, so they come back exactly too, kept or not and inside or not.
