@@ -27,3 +27,24 @@ test "every pixel is tinted by the choice that's in the packed file" (patches: P
     }
   }
 }
+
+fn map_of(color_at: pure fn(Int, Int) -> Color) -> List<Color> {
+  samples.pixels_of(read_png(draw(sort_tiles(samples.drawn(16, 16, color_at)))))
+}
+
+const light_blue = rgba(157, 181, 233)
+
+test "what was erased isn't on the map, though it still comes back" {
+  erased = samples.drawn(16, 16, (x, y) => if x == y { 0 } else { rgba(255, 255, 255, 0) })
+  sorted = sort_tiles(erased)
+  expect read_png(draw(sorted)).tiles == [[light_blue; 256]]
+  expect samples.unpack(packing.pack(sorted, 1_000_000).file).image == erased
+  expect Set.of(map_of((x, y) => rgba(u8(x), u8(16 * y), 0, 0))).size == 1
+}
+
+test "black words on clear black are on the map" {
+  expect map_of((x, y) => rgba(0, 0, 0, if x == y { 255 } else { 0 }))
+    == List.filled_by(256, i => if i % 16 == i / 16 { rgba(10, 70, 200) } else { light_blue })
+}
+
+expect map_of((_, _) => rgba(0, 0, 0, 160)) == map_of((_, _) => samples.gray(95))
