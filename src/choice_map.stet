@@ -2,7 +2,7 @@
 // stored.
 import parallel
 import ./layout { Choice }
-import ./picture { Color, View, blue, green, red, rgba, tile_area, tile_side }
+import ./picture { Color, View, alpha, blue, green, red, rgba, tile_area, tile_side }
 import ./png/writer
 import ./sorting { Sorted }
 
@@ -49,14 +49,24 @@ spec fn has_tint(pair: u8, tint: Tint) -> Bool {
   pair / 16 / shades == Int(tint) and pair % 16 / shades == Int(tint)
 }
 
-// Each pixel of a band has the tint of its own tile's choice. `first` is the band's first tile.
+// If either of a byte's pixels is fully transparent, it has the lightest shade, whatever its color.
+spec fn hides_erased(pair: u8, left: Color, right: Color) -> Bool {
+  (alpha(left) > 0 or pair / 16 % shades == shades - 1)
+    and (alpha(right) > 0 or pair % shades == shades - 1)
+}
+
+// Each pixel of a band has the tint of its own tile's choice, and shows nothing that was erased.
+// `first` is the band's first tile.
 spec fn shows_choices(pixels: [u8], sorted: Sorted, first: Int, columns_done: Int) -> Bool {
   stride = sorted.grid.columns() * line_size
   every y in 0..tile_side {
     every x in 0..columns_done * line_size {
+      at = 2 * (y * line_size + x % line_size)
       pixels.get(y * stride + x) is some(pair)
         and sorted.layout.choices.get(first + x / line_size) is some(choice)
         and has_tint(pair, tint_of(choice))
+        and sorted.tiles.get(first + x / line_size) is some(tile)
+        and hides_erased(pair, tile[at], tile[at + 1])
     }
   }
 }
@@ -109,6 +119,12 @@ simd fn draw_band(sorted: Sorted, first: Size, edit pixels: [u8]) {
 // A tile's pixels on the map, two to a byte.
 inline fn lines_of(view: View, tint: Tint) -> [u8; tile_area / 2] {
   claim every pair in result { has_tint(pair, tint) }
+  claim every i, pair in result {
+    match view {
+      :flat(color) => hides_erased(pair, color, color)
+      :exact(tile) | :photo(tile) => hides_erased(pair, tile[2 * i], tile[2 * i + 1])
+    }
+  }
 
   first_shades = u8(Int(tint) * shades * 0x11)
   match view {

@@ -8,6 +8,11 @@ fn hue(color: Color) -> Str {
   if green(color) > blue(color) { "green" } else { "blue" }
 }
 
+fn green_over_white(color: Color) -> Int {
+  opacity = F64(alpha(color)) / 255.0
+  (opacity * F64(green(color)) + (1.0 - opacity) * 255.0).round().to_int_clamped(0, 255)
+}
+
 test "every pixel is tinted by the choice that's in the packed file" (patches: Patches, cut: u8) {
   image = screenshot(patches, cut)
   packed = packing.pack(sort_tiles(image), 1 << 30)
@@ -23,7 +28,7 @@ test "every pixel is tinted by the choice that's in the packed file" (patches: P
 
     expect map.tiles[index].all(pixel => hue(pixel) == expected)
     for i, pixel in image.tiles[index] {
-      expect map.tiles[index][i] == palette[Int(tint_of(choice)) * 4 + green(pixel) / 64]
+      expect map.tiles[index][i] == palette[Int(tint_of(choice)) * 4 + green_over_white(pixel) / 64]
     }
   }
 }
@@ -48,3 +53,11 @@ test "black words on clear black are on the map" {
 }
 
 expect map_of((_, _) => rgba(0, 0, 0, 160)) == map_of((_, _) => samples.gray(95))
+
+test "at every level and opacity, a pixel is shaded as it would look over white" {
+  image = samples.drawn(256, 256, (x, y) => rgba(u8(y), u8(x), u8(255 - x), u8(y)))
+  map = samples.pixels_of(read_png(draw(sort_tiles(image))))
+  for i, pixel in samples.pixels_of(image) {
+    expect palette.find(map[i]).map(place => place % 4) == green_over_white(pixel) / 64
+  }
+}
