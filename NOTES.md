@@ -16,6 +16,7 @@ None.
 10. An edged tile's quality is never lower than Q, the one quality that all photographs could have.
 11. A tile that isn't inside a `--photo`, and is flat, text, kept or a copy of one of those without
     that option, still comes back exactly. A photograph that only happened to may not.
+12. The color under a fully transparent pixel never changes a shade on the map.
 
 ## Other rules
 - "Few enough" colors are 16, in a tile of 16 by 16 pixels. Smoothed text often has more, so a tile
@@ -54,6 +55,8 @@ None.
 - Without `--keep`, raising edged tiles at most doubles the time to pack, and takes none if Q is 60
   or more.
 - A color includes its alpha, which is exact in exact tiles. An opaque photographic tile stays opaque.
+- The map has four shades of each tint. A pixel's is by its green, as that would look over white,
+  to the nearest level.
 - A PNG with 16 bits a sample is refused, since its few-color tiles couldn't come back exactly.
 - Only pixels are kept. Color profiles, comments and any further frames of a PNG are dropped.
 - The limit covers the packed file, and not the map.

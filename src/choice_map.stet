@@ -140,5 +140,8 @@ inline fn lines_of(view: View, tint: Tint) -> [u8; tile_area / 2] {
   }
 }
 
-// The top two bits of its green.
-inline fn shade_of(color: Color) -> u32 { (color >> 14) % shades }
+// The top two bits of its green, as that would look over white.
+inline fn shade_of(color: Color) -> u32 {
+  darkness = (255 - (color >> 8) % 256) * (color >> 24)
+  (255 - (darkness + 127) / 255) >> 6
+}
