@@ -365,3 +365,45 @@ test "words that are given up on a photograph are raised, as any edged tile is" 
     expect lines[3].starts_with("edged tiles: 1 at quality 60 of 100")
   })
 }
+
+test "a slip with three screenshots is refused, and leaves them as they were" with scenarios {
+  second = each("shot2.png", "old")
+  with_screenshot(page(), () => {
+    for name in [second, "shot3.png"] { write_file(name, samples.write_png(only_text())) }
+    expect run_command("pack in.png {second} shot3.png --limit 1M")
+      == refusal(2, "{second} is a PNG, and the packed file would overwrite it")
+    expect saved("in.png") == samples.write_png(page())
+    for name in [second, "shot3.png"] { expect saved(name) == samples.write_png(only_text()) }
+  })
+}
+
+test "unpacking onto a packed file is refused before the input is read" with scenarios {
+  scenarios.run(main, autostart: false, () => {
+    write_file("a.shot", "not a picture\n")
+    for (name, contents) in [("b.shot", "SHOT\u{1} and the rest"), ("back.png", "SHOT\u{2}")] {
+      write_file(name, contents)
+      expect run_command("unpack a.shot {name}")
+        == refusal(2, "{name} is a packed file, and the picture would overwrite it")
+      expect saved(name) == contents.bytes
+    }
+
+    for contents in ["SHOTS of the bug\n", "SHOT"] {
+      write_file("b.shot", contents)
+      expect run_command("unpack a.shot b.shot")
+        == refusal(2, "a.shot: it isn't a file that this version of sharpshot packed")
+      expect saved("b.shot") == contents.bytes
+    }
+  })
+}
+
+test "a command can be run again onto its own outputs, whatever their names" with scenarios {
+  with_screenshot(page(), () => {
+    for command in [
+      "pack in.png out.shot map.png --limit 1M",
+      "unpack out.shot back.png",
+      "pack in.png new.png map.png --limit 1M",
+    ] {
+      for _ in 0..2 { expect run_command(command).exit_code == 0 }
+    }
+  })
+}
