@@ -407,3 +407,25 @@ test "a command can be run again onto its own outputs, whatever their names" wit
     }
   })
 }
+
+const png_start: [u8; 8] = [137, 80, 78, 71, 13, 10, 26, 10]
+
+test "an output is replaced unless it begins as the command's input would" (rest: List<u8>, cut: u8)
+    with scenarios {
+  start = each(png_start.list(), "SHOT\u{1}".bytes.list(), "SHOT\u{2}".bytes.list())
+  contents = start[..start.size - cut % 3] + rest
+  is_png = contents.starts_with(png_start)
+  is_packed = contents.starts_with("SHOT") and contents.get(4) is some(1 | 2)
+  with_screenshot(samples.drawn(1, 1, ramp), () => {
+    for (command, is_refused) in [
+      ("pack in.png out old -l 1M", false),
+      ("pack in.png old map.png -l 1M", is_png),
+      ("unpack out old", is_packed),
+    ] {
+      write_file("old", contents)
+      expect run_command(command).exit_code == if is_refused { 2 } else { 0 }
+      expect (saved("old") == contents) == is_refused
+      if command.contains("map.png") { expect (read_file_bytes("map.png") is none) == is_refused }
+    }
+  })
+}

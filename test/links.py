@@ -1,5 +1,5 @@
 #!/usr/bin/env python3
-"""Reaches an input or the other output through links, which has to be refused before any write."""
+"""Reaches files that mustn't be overwritten through links, which has to be refused before any write."""
 import os
 import sys
 from pathlib import Path
@@ -22,9 +22,9 @@ def files():
     return {path: path.read_bytes() for path in Path().iterdir() if path.is_file()}
 
 
-def refused(*arguments):
+def refused(*arguments, message="would overwrite"):
     before = files()
-    assert "would overwrite" in run(*arguments, exit_code=2)
+    assert message in run(*arguments, exit_code=2)
     assert files() == before
 
 
@@ -36,6 +36,17 @@ for alias in "hard", "soft", "here/in.png", "folder/../in.png", os.path.abspath(
 for alias in "hard_packed", "soft_packed", "here/packed":
     refused("unpack", "packed", alias)
     refused("pack", "in.png", "packed", alias, "--limit", "1M")
+
+# Another screenshot or packed file is safe too, even if the input is missing.
+for source in "map.png", "missing":
+    for alias in "in.png", "hard", "soft", "here/in.png":
+        refused("pack", source, alias, "new", "--limit", "1M", message=f"{alias} is a PNG")
+    for alias in "packed", "hard_packed", "soft_packed", "here/packed":
+        refused("unpack", source, alias, message=f"{alias} is a packed file")
+
+# The other refusals come first.
+refused("pack", "in.png", "map.png", "soft", "--limit", "1M", message="soft would overwrite in.png")
+refused("pack", "map.png", "hard", "soft", "--limit", "1M", message="soft would overwrite hard")
 
 # These lead to a file that doesn't exist until the first output is saved.
 for alias in "to_new", "to_link", "folder/to_new", "here/new":

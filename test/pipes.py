@@ -17,7 +17,7 @@ run("unpack", "packed", "back.png")
 
 def check(arguments, **expected):
     """Runs the program from bash. Each output has to be the same as its expected file."""
-    done = subprocess.run(["bash", "-c", f'"$PROGRAM" {arguments}'], capture_output=True, timeout=60)
+    done = subprocess.run(["bash", "-c", f'set -o pipefail; "$PROGRAM" {arguments}'], capture_output=True, timeout=60)
     assert done.returncode == 0, (arguments, done.stderr)
     for output, model in expected.items():
         assert Path(output).read_bytes() == Path(model).read_bytes(), arguments
@@ -26,6 +26,8 @@ def check(arguments, **expected):
 
 check("pack <(cat in.png) a b --limit 1M", a="packed", b="map.png")
 check("unpack <(cat packed) a", a="back.png")
+check("pack in.png /dev/stdout b --limit 1M | cat > a", a="packed", b="map.png")
+check("unpack packed /dev/stdout | cat > a", a="back.png")
 
 
 def inputs(name):
