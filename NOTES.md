@@ -17,6 +17,8 @@ None.
 11. A tile that isn't inside a `--photo`, and is flat, text, kept or a copy of one of those without
     that option, still comes back exactly. A photograph that only happened to may not.
 12. The color under a fully transparent pixel never changes a shade on the map.
+13. A packed file never replaces a readable PNG, and an unpacked picture never replaces a readable
+    packed file.
 
 ## Other rules
 - "Few enough" colors are 16, in a tile of 16 by 16 pixels. Smoothed text often has more, so a tile
@@ -66,4 +68,8 @@ None.
   the map then can't be written.
 - An output that is the input, or the other output, is refused before anything is written. That
   includes a link to it, even if the file doesn't exist yet.
+- After that, and before the input is read, `pack` refuses if the packed file's path leads to an
+  ordinary file that begins with a PNG's signature. `unpack` refuses if its output leads to one that
+  begins with `SHOT` and a byte of 1 or 2. Any other file, or one that can't be read, is replaced,
+  and the map replaces any file.
 - An input may be a pipe. An output may be /dev/stdout, but not a named pipe or `>(command)`.

@@ -12,6 +12,7 @@ import ./coder { Damaged }
 import ./layout { Choice }
 import ./packing { Contents, OverLimit, Packed }
 import ./picture { Grid }
+import ./png/chunks
 import ./png/reader
 import ./regions { Rectangle }
 import ./sorting { Sorted, Sorter }
@@ -92,6 +93,9 @@ fn pack_file(
   // The first file that's saved is the packed one.
   claim before io.save(_, bytes) { io.save.calls.size > 0 or bytes.size <= limit }
 
+  // It never replaces a PNG.
+  claim before io.save(path, _) { io.save.calls.size > 0 or holds_png(path) returned false }
+
   // The file and the map are made from the one sorting, and each goes to its own path.
   claim pack_and_draw.calls.size <= 1
   claim before io.save(path, bytes) {
@@ -110,6 +114,10 @@ fn pack_file(
   require_different(screenshot, output)
   require_different(screenshot, map)
   require_different(output, map)
+  if holds_png(output.path()) {
+    fail bad_input("{output.text()} is a PNG, and the packed file would overwrite it")
+  }
+
   sorted: Sorted = sort_tiles(read_file(screenshot), keep, photo) catch reader.Problem(problem) {
     fail bad_input("{screenshot.text()}: {problem.message}")
   }
@@ -167,6 +175,10 @@ fn unpack_file(packed: cli.File, output: cli.File) {
   // The packed file is never overwritten.
   claim before io.save(path, _) { are_apart(packed.path(), path) }
   claim before file_changes.save_by_writer(path, _, _) { are_apart(packed.path(), path) }
+
+  // Nor is any other.
+  claim before io.save(path, _) { holds_packed(path) returned false }
+  claim before file_changes.save_by_writer(path, _, _) { holds_packed(path) returned false }
   claim never uses files except [
     files.read,
     io.save,
@@ -176,6 +188,10 @@ fn unpack_file(packed: cli.File, output: cli.File) {
   ]
 
   require_different(packed, output)
+  if holds_packed(output.path()) {
+    fail bad_input("{output.text()} is a packed file, and the picture would overwrite it")
+  }
+
   file = read_file(packed)
   contents = packing.open(file) catch problem {
     fail bad_input("{packed.text()}: {problem.message}")
@@ -283,6 +299,22 @@ fn is_same_place(a: Path, b: Path) -> Bool {
   // A save follows a link even if it leads to nothing yet, and `is_within` doesn't.
   (first, second) = (file_details.resolve_link(a), file_details.resolve_link(b))
   io.is_within(first, second) and io.is_within(second, first)
+}
+
+fn holds_png(path: Path) -> Bool { begins_with(path, chunks.signature) }
+
+fn holds_packed(path: Path) -> Bool {
+  begins_with(path, packing.signature) or begins_with(path, packing.edged_signature)
+}
+
+// It's false for a file that can't be read. Only an ordinary one is opened, since reading a pipe or
+// a terminal would wait, and take its bytes.
+fn begins_with(path: Path, start: [u8]) -> Bool {
+  (io.stat(path)?.kind is some(:file)
+      and io.open(path).read_exact(0, start.size) is some(found)
+      and found == start) catch _ {
+    false
+  }
 }
 
 fn read_file(file: cli.File) -> List<u8> {

@@ -429,3 +429,19 @@ test "an output is replaced unless it begins as the command's input would" (rest
     }
   })
 }
+
+test "a file that can't be read is still replaced" with scenarios {
+  (command, contents) = each(
+    ("pack in.png old map.png -l 1M", png_start.list()),
+    ("unpack out old", packing.signature.list()),
+  )
+
+  with_screenshot(only_text(), () => {
+    expect run_command("pack in.png out map.png -l 1M").exit_code == 0
+    write_file("old", contents)
+    file_details.chmod("old", 0o200)
+    expect run_command(command).exit_code == 0
+    file_details.chmod("old", 0o600)
+    expect saved("old").size > contents.size
+  })
+}

@@ -21,8 +21,8 @@ import ./raising { Raised, Shares }
 import ./regions { Rectangle }
 import ./sorting { Sorted }
 
-const signature: [u8; 5] = ['S', 'H', 'O', 'T', 1]
-const edged_signature: [u8; 5] = ['S', 'H', 'O', 'T', 2]
+pub const signature: [u8; 5] = ['S', 'H', 'O', 'T', 1]
+pub const edged_signature: [u8; 5] = ['S', 'H', 'O', 'T', 2]
 const text_group_size = exact_tiles.default_group_size
 const frame_size = 18  // the header and the checksum
 
