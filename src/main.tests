@@ -445,3 +445,31 @@ test "a file that can't be read is still replaced" with scenarios {
     expect saved("old").size > contents.size
   })
 }
+
+test "a path that can't be followed gives 3, whether or not the other output exists"
+    with scenarios {
+  (bad, has_others) = (each("in.png/out", "loop", "a".repeat(300)), each(false, true))
+  with_screenshot(only_text(), () => {
+    expect run_command("pack in.png good good.png --limit 1M").exit_code == 0
+    file_details.make_symlink("loop", "loop")
+    if has_others {
+      for name in ["out", "map.png"] { write_file(name, "before") }
+    }
+
+    expect run_command("unpack good {bad}").exit_code == 3
+    expect run_command("pack in.png {bad} map.png --limit 1M").exit_code == 3
+    expect run_command("pack in.png out {bad} --limit 1M").exit_code == 3
+    expect saved("out") == saved("good")
+    expect read_file_bytes("map.png") == if has_others { "before".bytes.list() } else { none }
+  })
+}
+
+test "a bad input is reported before an output that can't be written" with scenarios {
+  outputs = each("notes.txt/out map", "out notes.txt/map")
+  scenarios.run(main, autostart: false, () => {
+    write_file("notes.txt", "not a picture\n")
+    expect run_command("pack notes.txt {outputs} --limit 1M")
+      == refusal(2, "notes.txt: it isn't a PNG")
+    expect read_file_bytes("out") is none and read_file_bytes("map") is none
+  })
+}
