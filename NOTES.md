@@ -72,4 +72,6 @@ None.
   ordinary file that begins with a PNG's signature. `unpack` refuses if its output leads to one that
   begins with `SHOT` and a byte of 1 or 2. Any other file, or one that can't be read, is replaced,
   and the map replaces any file.
+- An output that can't be written, for any reason, gives 3. A refusal to overwrite, a bad input or
+  exact tiles over the limit is reported first. An empty name or `-` is a bad argument, and gives 2.
 - An input may be a pipe. An output may be /dev/stdout, but not a named pipe or `>(command)`.

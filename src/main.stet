@@ -111,9 +111,9 @@ fn pack_file(
     }
   }
 
-  require_different(screenshot, output)
-  require_different(screenshot, map)
-  require_different(output, map)
+  output_error = require_different(screenshot, output)
+  map_error = require_different(screenshot, map)
+  pair_error = require_different(output, map)
   if holds_png(output.path()) {
     fail bad_input("{output.text()} is a PNG, and the packed file would overwrite it")
   }
@@ -123,8 +123,8 @@ fn pack_file(
   }
 
   (packed, map_png) = pack_and_draw(sorted, limit) catch e { fail over_limit(e, limit) }
-  save_file(output, packed.file)
-  save_file(map, map_png)
+  save_file(output, packed.file, output_error)
+  save_file(map, map_png, map_error else pair_error)
   io.print_error(summary(sorted.layout.choices, packed, limit))
 }
 
@@ -187,7 +187,7 @@ fn unpack_file(packed: cli.File, output: cli.File) {
     file_changes.Writer.sync,
   ]
 
-  require_different(packed, output)
+  path_error = require_different(packed, output)
   if holds_packed(output.path()) {
     fail bad_input("{output.text()} is a packed file, and the picture would overwrite it")
   }
@@ -200,7 +200,7 @@ fn unpack_file(packed: cli.File, output: cli.File) {
   path = output.path()
   with Board = Progress.new(contents) {
     cores.each(1 + min(cores.count(), max_workers), core => if core == 0 {
-      save_picture(contents, path)
+      save_picture(contents, path, path_error)
     } else {
       unpacking.work(contents, decodes_text: core == 1)
     })
@@ -218,7 +218,12 @@ const max_workers = 16
 // Syncing as it goes leaves little for the last sync to wait for.
 const bytes_between_syncs = 1 << 20
 
-fn save_picture(contents: Contents, path: Path) {
+fn save_picture(contents: Contents, path: Path, path_error: io.Error?) {
+  if path_error is some(error) {
+    unpacking.pass_on(contents, _ => {})  // Damage is reported first.
+    fail error
+  }
+
   var has_begun = false
   file_changes.save_by_writer(path, (edit out) => {
     has_begun = true
@@ -284,11 +289,15 @@ fn over_limit(refusal: OverLimit, limit: Int) -> Failure {
 
 fn bad_input(take message: Text) -> Failure { Failure { outcome: :bad_input, message } }
 
-fn require_different(first: cli.File, second: cli.File) {
-  is_same = is_same_place(first.path(), second.path()) catch e { fail bad_input(e.unquoted()) }
+// If the file system can't say, `second` mustn't be written. That error is returned, to be reported
+// in place of its save, since a bad input and the limit come first.
+fn require_different(first: cli.File, second: cli.File) -> io.Error? {
+  is_same = is_same_place(first.path(), second.path()) catch e { return e }
   if is_same {
     fail bad_input("{second.text()} would overwrite {first.text()}")
   }
+
+  none
 }
 
 // Names are only compared if neither file exists yet, since a pipe has no name to resolve.
@@ -321,7 +330,8 @@ fn read_file(file: cli.File) -> List<u8> {
   io.read(file.path()) catch e { fail bad_input(e.unquoted()) }
 }
 
-fn save_file(file: cli.File, bytes: [u8]) {
+fn save_file(file: cli.File, bytes: [u8], path_error: io.Error?) {
+  if path_error is some(error) { fail write_failed(error) }
   io.save(file.path(), bytes) catch e { fail write_failed(e) }
 }
 
