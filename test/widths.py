@@ -1,5 +1,5 @@
 #!/usr/bin/env python3
-"""Times one drawing at two widths. Its margin is unlike the rest, which can mislead a sample."""
+"""Times one drawing at many widths. Its margin is unlike the rest, which can mislead a sample."""
 import math
 import resource
 import sys
@@ -8,18 +8,18 @@ sys.dont_write_bytecode = True
 import pngs
 from screens import run
 
-HEIGHT, PRIME = 2732, 1_000_003
-GRAIN = bytes(n * n % PRIME % 6 for n in range(PRIME + 2064))
-WAVES = [bytes(int(120 + 100 * math.sin(at / period)) for at in range(2064 + HEIGHT)) for period in (23, 29, 37)]
+PRIME, LONGEST = 1_000_003, 12_000
+GRAIN = bytes(n * n % PRIME % 6 for n in range(PRIME + LONGEST))
+WAVES = [bytes(int(120 + 100 * math.sin(at / period)) for at in range(LONGEST)) for period in (23, 29, 37)]
 
 
-def dotted_row(width, y):
+def dotted_row(width, margin, y):
     row = bytearray(b"\xff" * 4 * width)
     start = 2064 * y % PRIME
     for channel, wave in enumerate(WAVES):
         levels = bytearray(pngs.added(wave[y : y + width], GRAIN[start : start + width]))
         if y % 4 == 0:
-            levels[128::4] = b"\0\xff" * ((width - 128) // 8)
+            levels[margin::4] = b"\0\xff" * ((width - margin) // 8)
         row[channel::4] = levels
     return bytes(row)
 
@@ -32,9 +32,19 @@ def seconds(width, limit):
     return after.ru_utime + after.ru_stime - before.ru_utime - before.ru_stime
 
 
-for width in 2048, 2064:
-    pngs.write(f"{width}.png", [dotted_row(width, y) for y in range(HEIGHT)])
+def check(shapes, limits):
+    """No shape takes more than twice as long as another."""
+    for width, height, margin in shapes:
+        pngs.write(f"{width}.png", [dotted_row(width, margin, y) for y in range(height)])
+    for limit in limits:
+        rounds = [[seconds(width, limit) for width, _, _ in shapes] for _ in range(3)]
+        best = [*map(min, zip(*rounds))]
+        assert max(best) <= 2 * min(best), (limit, shapes, best)
 
-for limit in "50K", "200K", "1M":
-    narrow, wide = map(min, zip(*[(seconds(2048, limit), seconds(2064, limit)) for _ in range(5)]))
-    assert narrow <= 2 * wide, (limit, narrow, wide)
+
+check([(2048, 2732, 128), (2064, 2732, 128)], ["50K", "200K", "1M"])
+
+# These have the same area, and the same share of it in the margin.
+WIDTHS = 512, 1024, 1280, 1920, 2048, 2304, 2560, 3840, 4096
+for share in 1 / 16, 1 / 2:
+    check([(width, 2_000_000 // width, int(width * share) // 8 * 8) for width in WIDTHS], ["300K"])
