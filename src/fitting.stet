@@ -18,9 +18,16 @@ pub type Fitter {
   measures: Map<Steps, Measure> = Map(),
 }
 
+// Each period's run is further round by the golden ratio. If it kept its place, then at some widths
+// the whole sample would come from one strip of the picture.
 fn sample_of<T: Copy>(items: [T]) -> List<T> {
-  var sample = List<T>()
-  for period in items.chunks(sample_period) { sample.extend(period.first_items(sample_run)) }
+  var sample = List<T>(), turn = u32(0)
+  for period in items.chunks(sample_period) {
+    run = (Int(turn) * period.size.ceil_div(sample_run)) >> 32
+    sample.extend(period.chunk_up_to(run, sample_run))
+    turn +%= 0x9e37_79b9
+  }
+
   sample
 }
 
@@ -29,21 +36,36 @@ fn sample_of<T: Copy>(items: [T]) -> List<T> {
 pub fn Fitter.new(take spectra: List<Spectrum>, most_room: Room) -> Fitter {
   sample = sample_of(spectra)
   var fitter = Fitter { spectra, sample }, search = Search.above(0, best_quality)
-  while search.next_quality() is some(quality) and not fitter.sample_fits(quality, most_room) {
+  share = fitter.sample_share(most_room)
+  while search.next_quality() is some(quality) and fitter.sample_size(quality, share) > share {
     search.note(quality, fits: false)
   }
 
   fitter
 }
 
-fn Fitter.sample_fits(edit self, quality: Quality, room: Room) -> Bool {
-  share = if @spectra.is_empty() { 0 } else { Int(i128(room) * @sample.size / @spectra.size) }
+fn Fitter.sample_share(self, room: Room) -> Room {
+  if @spectra.is_empty() { 0 } else { Int(i128(room) * @sample.size / @spectra.size) }
+}
+
+// If the answer is more than `enough`, the real size may be more still.
+fn Fitter.sample_size(edit self, quality: Quality, enough: Room) -> Size {
   edit measure = @measures.get_or_insert(steps_at(quality), Measure { size: 0, is_whole: false })
-  if not measure.is_whole and measure.size <= share {
-    measure = photo_tiles.measure(@sample, quality, share)
+  if not measure.is_whole and measure.size <= enough {
+    measure = photo_tiles.measure(@sample, quality, enough)
   }
 
-  measure.size <= share
+  measure.size
+}
+
+// Has a search go on from where it would end for the sample, if that had `share` bytes.
+fn Fitter.aim(edit self, state: Search, share: Room) -> Search {
+  var estimate = state
+  while estimate.next_quality() is some(quality) {
+    estimate.note(quality, @sample_size(quality, share) <= share)
+  }
+
+  Search { ..state, next: max(estimate.fitting, state.fitting + 1), stride: 1 }
 }
 
 // Returns one for the marked tiles, and one for the rest. They divide this one's sample, since a
@@ -81,13 +103,19 @@ pub fn Fitter.fit_above(edit self, floor: Quality, ceiling: Quality, room: Room)
     found.bytes.size <= room and floor < found.quality <= ceiling
   }
 
-  var estimate = Search.above(floor, ceiling)
-  while estimate.next_quality() is some(quality) {
-    estimate.note(quality, @sample_fits(quality, room))
+  var state = @aim(Search.above(floor, ceiling), @sample_share(room))
+  quality = try state.next_quality()
+  bytes = photo_tiles.encode(@spectra, quality)
+  state.note(quality, bytes.size <= room)
+
+  // Any sample can mislead, and this first try shows by how much.
+  if not @sample.is_empty() {
+    share = i128(room) * @sample_size(quality, Int.max_value()) / bytes.size
+    state = @aim(state, Int(min(share, room)))
   }
 
-  start = Search { ..Search.above(floor, ceiling), next: max(estimate.fitting, floor + 1) }
-  search(@spectra, room, start)
+  search(@spectra, room, state)
+    else if bytes.size <= room { Photos { quality, bytes } } else { none }
 }
 
 fn search(spectra: [Spectrum], room: Room, start: Search) -> Photos? {

@@ -11,13 +11,21 @@ pub type Room = Int where it >= 0
 const sample_run = 8
 const sample_period = 16 * sample_run
 
-pub fn is_sampled(number: Size) -> Bool { number % sample_period < sample_run }
+// Whether this is one of the sampled tiles, out of `count`.
+pub fn is_sampled(number: Size, count: Size) -> Bool {
+  period = number / sample_period
+  runs = min(sample_period, count - period * sample_period).ceil_div(sample_run)
+  number % sample_period / sample_run == period * 0x9e37_79b9 % (1 << 32) * runs / (1 << 32)
+}
 
 // Finds a quality that fits where the next one up doesn't. Coding all the tiles is the slow part,
 // so a search on a sample says where to start.
 pub fn fit_photos(spectra: [Spectrum], room: Room) -> Photos {
   var sample = List<Spectrum>()
-  for period in spectra.chunks(sample_period) { sample.extend(period.first_items(sample_run)) }
+  for number, spectrum in spectra {
+    if is_sampled(number, spectra.size) { sample.push(spectrum) }
+  }
+
   fit_between(spectra, sample, room, 0, best_quality)
 }
 
@@ -29,15 +37,37 @@ pub fn fit_between(
   floor: Quality,
   ceiling: Quality,
 ) -> Photos {
+  nothing = Photos { quality: floor, bytes: [] }
+  if floor >= ceiling { return nothing }
   sample_room = if spectra.is_empty() { 0 } else { Int(i128(room) * sample.size / spectra.size) }
-  estimate = search(sample, sample_room, ceiling, floor, ceiling).quality
-  search(spectra, room, max(estimate, floor + 1), floor, ceiling)
+  first = max(search(sample, sample_room, ceiling, 1, nothing, ceiling).quality, floor + 1)
+
+  // The sample then gets the share of the room that it had of the first try's bytes.
+  bytes = photo_tiles.encode(spectra, first)
+  (best, highest, next) = if bytes.size <= room {
+    (Photos { quality: first, bytes: copy bytes }, ceiling, first + 1)
+  } else {
+    (nothing, first - 1, first - 1)
+  }
+
+  if sample.is_empty() { return search(spectra, room, next, 2, best, highest) }
+  share = Int(min(i128(room) * photo_tiles.encode(sample, first).size / bytes.size, room))
+  second = max(search(sample, share, next, 2, best, highest).quality, best.quality + 1)
+  search(spectra, room, second, 1, best, highest)
 }
 
-// Moves away from `start` in strides that double, and once it has overshot, halves what's left.
-fn search(spectra: [Spectrum], room: Room, start: Int, floor: Quality, ceiling: Quality) -> Photos {
-  var fitting = Photos { quality: floor, bytes: [] }, too_high = ceiling + 1
-  var next: Int = start, stride = 1
+// Looks for better than `best`. It moves away from `start` in strides that double, and once it has
+// overshot, halves what's left.
+fn search(
+  spectra: [Spectrum],
+  room: Room,
+  start: Int,
+  first_stride: Int,
+  best: Photos,
+  ceiling: Quality,
+) -> Photos {
+  var fitting = best, too_high = ceiling + 1
+  var next: Int = start, stride = first_stride
   while fitting.quality + 1 < too_high {
     quality = if fitting.quality < next < too_high {
       next

@@ -11,12 +11,13 @@ import ./transform { Spectrum }
 pub fn raise_edged(image: Picture, layout: Layout, q: Quality, room: Room) -> Photos? {
   var marks = List<Bool>(), edged = List<Spectrum>(), rest = List<Spectrum>()
   var edged_sample = List<Spectrum>(), rest_sample = List<Spectrum>()
-  for number, index in layout.indexes_of(:photo) {
+  photos = layout.indexes_of(:photo)
+  for number, index in photos {
     is_edged = examine.is_edged(image.tiles[index], image.grid.visible(index))
     marks.push(is_edged)
     spectrum = transform.spectrum_of(image.tiles[index])
     if is_edged { edged.push(spectrum) } else { rest.push(spectrum) }
-    if not is_sampled(number) { continue }
+    if not is_sampled(number, photos.size) { continue }
     if is_edged { edged_sample.push(spectrum) } else { rest_sample.push(spectrum) }
   }
 
