@@ -4,7 +4,7 @@ import server/scenarios {
   CommandResult, check_all_or_nothing, read_file_bytes, run_command, write_file,
 }
 import ./photo_tiles
-import ./picture { blue, green, red, rgba }
+import ./picture { Color, blue, green, red, rgba }
 import ./plain/picture as whole { Picture }
 import ./samples { drawn, ramp, screenshot }
 
@@ -471,5 +471,26 @@ test "a bad input is reported before an output that can't be written" with scena
     expect run_command("pack notes.txt {outputs} --limit 1M")
       == refusal(2, "notes.txt: it isn't a PNG")
     expect read_file_bytes("out") is none and read_file_bytes("map") is none
+  })
+}
+
+// It takes fewer bytes at some middling qualities than at the lowest.
+fn dark_grain(x: Int, y: Int) -> Color {
+  n = (640 * y + x).pow(2) % 1_000_003
+  rgba(u8(28 + n % 9), u8(28 + n / 9 % 9), u8(28 + n / 81 % 9))
+}
+
+test "a dark, grainy picture only comes back gray if there's no room" with scenarios {
+  set_time_limit(120s)
+  with_screenshot(drawn(640, 480, dark_grain), () => {
+    for limit in [185, 400, 452, 33] {
+      lines = pack_with("--limit {limit}").summary.lines()
+      expect lines[0] == "tiles: 0 flat, 0 text, 0 repeated, 1200 photographic"
+      expect lines[2].starts_with(
+        if limit == 33 { "there's no room" } else { "photographs are at" }
+      )
+      expect saved("out").size <= limit
+        and (packing.open(saved("out")).quality == 0) == (limit == 33)
+    }
   })
 }
