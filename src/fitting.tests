@@ -56,3 +56,35 @@ test "between two qualities, it finds one that fits where the next doesn't, or n
 
   expect reached >= ceiling or photo_tiles.encode(tiles, reached + 1).size > room
 }
+
+// Faint grain on one level. Where that's halfway between two steps, the averages jump about, so the
+// size rises and falls with the quality.
+fn grainy_spectra(level: u8, count: Int) -> List<Spectrum> {
+  List.filled_by(count, i => transform.spectrum_of(tile_of((x, y) => {
+    samples.gray(level % 247 + samples.noise(16 * i + x, y) % 9)
+  })))
+}
+
+fn expect_gray_only_without_room(tiles: [Spectrum], ceiling: Quality) {
+  smallest = List.filled_by(ceiling, i => photo_tiles.encode(tiles, i + 1).size).min() else return
+  for room in [smallest - 1, smallest, smallest + 1] {
+    found = Fitter.new(tiles.list(), room).fit_above(0, ceiling, room)
+    expect (found is none) == (room < smallest)
+    photos = found else continue
+    expect photos.bytes == photo_tiles.encode(tiles, photos.quality) and photos.bytes.size <= room
+    expect photos.quality == ceiling or photo_tiles.encode(tiles, photos.quality + 1).size > room
+  }
+}
+
+test "photographs are left gray just when no quality fits" (
+  level: u8,
+  count: u8,
+  ceiling: Quality,
+) {
+  expect_gray_only_without_room(grainy_spectra(level, 1 + count % 12), ceiling)
+}
+
+test "that holds for several groups too" {
+  set_time_limit(120s)
+  expect_gray_only_without_room(grainy_spectra(each(28, 105, 200), 600), each(60, 100))
+}

@@ -30,6 +30,20 @@ test "every room, from none up to plenty, is shared by the rules" {
   for room in 200..1500 by 25 { expect_fair_shares(tiles, is_edged, room) }
 }
 
+test "so is the least room that edged tiles need, which may not be at quality 1" {
+  level = each(20..40)
+  is_edged = List.filled_by(24, i => i < 16)
+  tiles = List.filled_by(24, i => tile_of((x, y) => {
+    if not is_edged[i] { return photograph(16 * i + x, y) }
+    grain = gray(level + noise(16 * i + x, y) % 9)
+    if x == 5 and y == 5 { grain + (80 << 16) } else { grain }
+  }))
+
+  (marks, edged) = (photo_tiles.encode_marks(is_edged), photo_tiles.spectra_of(tiles[..16]))
+  least = List.filled_by(60, i => photo_tiles.encode(edged, i + 1)).min_by(bytes => bytes.size)
+  expect_fair_shares(tiles, is_edged, photo_tiles.edged_part(1, marks, least else []).size)
+}
+
 fn expect_fair_shares(tiles: [Tile], is_edged: [Bool], room: Room) {
   spectra = photo_tiles.spectra_of(tiles)
   even = Fitter.new(copy spectra, room).fit(room)
@@ -47,6 +61,17 @@ fn expect_fair_shares(tiles: [Tile], is_edged: [Bool], room: Room) {
   if reached < 60 and not edged.is_empty() {
     next = photo_tiles.edged_part(reached + 1, marks, photo_tiles.encode(edged, reached + 1)).size
     expect next + needed_by_rest > room or (even.quality > 0 and 2 * next > room)
+  }
+
+  // Nothing is gray that some quality has room for.
+  if shares.quality == 0 {
+    for quality in 1..=100 { expect photo_tiles.encode(spectra, quality).size > room }
+  }
+
+  if reached == 0 and not edged.is_empty() {
+    for quality in 1..=60 {
+      expect photo_tiles.edged_part(quality, marks, photo_tiles.encode(edged, quality)).size > room
+    }
   }
 
   raised = shares.edged else {
