@@ -19,13 +19,17 @@ None.
 12. The color under a fully transparent pixel never changes a shade on the map.
 13. A packed file never replaces a readable PNG, and an unpacked picture never replaces a readable
     packed file.
+14. Photographs come back gray only if no one quality fits them all.
 
 ## Other rules
 - "Few enough" colors are 16, in a tile of 16 by 16 pixels. Smoothed text often has more, so a tile
   whose edges look drawn is kept exact too, with a longer palette.
-- If the exact tiles fit but even the coarsest photographs don't, Q is 0. Photographs then take no
-  bytes and come back gray, unless they're edged and were raised. The command says so, and exits
-  with 0.
+- If the exact tiles fit but the photographs don't at any quality from 1 to 100, Q is 0. Photographs
+  then take no bytes and come back gray, unless they're edged and were raised. The command says so,
+  and exits with 0. Such a run may be slower than others, but takes under half a second at 4K.
+- A lower quality can take more bytes, so a higher limit can give a lower Q, though never 0.
+- A picture's width doesn't decide how long it takes to pack. One that's 2048 wide takes at most
+  twice as long as the same drawing 16 pixels wider, at any limit.
 - Both commands refuse more than 2^22 tiles (32,768 by 32,768 pixels), or a width of more than 2^20
   pixels, as a bad input. Rules 1, 5 and 8 are about the pictures that can be read.
 - A photographic tile is edged if two neighboring pixels, both inside the tile and the picture,
@@ -34,7 +38,8 @@ None.
     of the room and the rest still fit at quality 1. The rest get the highest that fits, up to Q.
   - If Q is 0, the rest stay gray, and edged tiles get the highest quality, up to 60, that fits.
   - If Q is 60 or more, no tile is edged, or they wouldn't get above Q, all photographs stay at Q.
-  - "Highest" may mean that the next one up doesn't fit.
+  - "Highest" may mean that the next one up doesn't fit. But edged tiles only stay gray if no
+    quality up to 60 fits them.
   - So just above the limit where Q becomes 1, edged tiles can get less than they do below it.
 - The edged tiles' bytes include saying which they are, and their quality. Their count leaves out
   copies. The summary's third line has the same words whether it's about all photographs or the rest.

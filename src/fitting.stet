@@ -90,15 +90,29 @@ fn split(take spectra: List<Spectrum>, marks: [Bool]) -> (List<Spectrum>, List<S
   (marked, rest)
 }
 
-// Finds a quality that fits where the next one up doesn't.
+// Finds a quality that fits where the next one up doesn't. It's only 0 if no other fits.
 pub fn Fitter.fit(edit self, room: Room) -> Photos {
   claim result.bytes.size <= room
 
   @fit_above(0, best_quality, room) else Photos { quality: 0, bytes: [] }
 }
 
-// The same, above `floor` and up to `ceiling`. Returns none if the first of those doesn't fit.
+// The same, above `floor` and up to `ceiling`. It may return none if the first of those doesn't
+// fit, but if that would leave the tiles gray, then only if none does.
 pub fn Fitter.fit_above(edit self, floor: Quality, ceiling: Quality, room: Room) -> Photos? {
+  claim if result is some(found) {
+    found.bytes.size <= room and floor < found.quality <= ceiling
+  }
+
+  found = @search_above(floor, ceiling, room)
+  if found is not none or floor > 0 { return found }
+
+  // A lower quality can take more bytes, when many averages are about halfway between two steps.
+  quality = try photo_tiles.highest_that_fits(@spectra, ceiling, room)
+  search(@spectra, room, Search.above(quality - 1, quality))
+}
+
+fn Fitter.search_above(edit self, floor: Quality, ceiling: Quality, room: Room) -> Photos? {
   claim if result is some(found) {
     found.bytes.size <= room and floor < found.quality <= ceiling
   }

@@ -78,12 +78,43 @@ const busynesses: List<u8> = List.filled_by(1 << 13, recent => u8(busyness(u32(r
 const batch_size = 4096
 const list_size = batch_size + 10 * block_area * 32
 
+// Detail is rounded up only from two thirds of a step, since a zero is much cheaper than a one.
+const rounds_up: u16 = (1 << 16) - (1 << 16) / 3
+
 type Lister {
   steps: Steps,
   per_detail_step: u16,
+  least_detail: u16,  // that isn't rounded to zero
   last_averages: [i16; 4] = [0; 4],
   last_counts: [Position; 4] = [0; 4],
   size: Size = 0,
+}
+
+fn Lister.new(quality: Quality) -> Lister {
+  steps = photo_coding.steps_at(quality)
+  per_detail_step = u16((1 << 16) / steps.detail)
+  Lister { steps, per_detail_step, least_detail: rounds_up.ceil_div(per_detail_step) }
+}
+
+// Has a bit for each level of detail that isn't rounded to zero.
+inline fn Lister.details_in(self, block: Block) -> u64 {
+  masks.bitmask_x64(i => block[i].abs() >= @least_detail) >> 1
+}
+
+// Each level of detail has a sign, which takes a whole bit. There are no fewer at a higher quality.
+pub simd fn count_signs(spectra: [Spectrum], quality: Quality) -> Int {
+  lister = Lister.new(quality)
+  var count = 0
+  for spectrum in spectra {
+    for block in spectrum.brightness { count += lister.details_in(block).count_ones() }
+    count += lister.details_in(spectrum.blueness).count_ones()
+    count += lister.details_in(spectrum.redness).count_ones()
+    if spectrum.opacity is some(blocks) {
+      for block in blocks { count += lister.details_in(block).count_ones() }
+    }
+  }
+
+  count
 }
 
 pub fn encode(spectra: [Spectrum], quality: Quality) -> List<u8> {
@@ -92,8 +123,7 @@ pub fn encode(spectra: [Spectrum], quality: Quality) -> List<u8> {
 
 // It may stop once the stream is longer than `enough`. Returns the stream, and whether it's whole.
 pub simd fn encode_up_to(spectra: [Spectrum], quality: Quality, enough: Int) -> (List<u8>, Bool) {
-  steps = photo_coding.steps_at(quality)
-  var lister = Lister { steps, per_detail_step: u16((1 << 16) / steps.detail) }
+  var lister = Lister.new(quality)
   var encoder = Encoder.new(), odds: OddsTable = [even_odds; 1 << 14]
   var list: DecisionList = [0; list_size]
   for spectrum in spectra {
@@ -126,21 +156,7 @@ simd fn Lister.add_block(edit self, edit list: DecisionList, plane: Plane, block
   list[end] = sign_of(change < 0)
   end += Int(change != 0)
 
-  // Detail is rounded up only from two thirds of a step, since a zero is much cheaper than a one.
-  var sizes = [u16(0); block_area], levels = [i16(0); block_area]
-  for i in 0..block_area {
-    scaled = u32(block[i].abs()) * u32(@per_detail_step)
-    sizes[i] =
-      u16(scaled >> 16) +% u16(block[i].abs() *% @per_detail_step >= (1 << 16) - (1 << 16) / 3)
-    levels[i] = 8
-      *% (if block[i] < 0 {
-        spelled_size -% i16.wrap(sizes[i])
-      } else {
-        spelled_size +% i16.wrap(sizes[i])
-      })
-  }
-
-  count = (masks.bitmask_x64(i => sizes[i] != 0) >> 1).bit_width()
+  count = @details_in(block).bit_width()
   last_count = replace(edit @last_counts[plane], count)
   end = add_number(
     edit list,
@@ -151,6 +167,18 @@ simd fn Lister.add_block(edit self, edit list: DecisionList, plane: Plane, block
   if count == 0 {
     @size = end
     return
+  }
+
+  var sizes = [u16(0); block_area], levels = [i16(0); block_area]
+  for i in 0..block_area {
+    scaled = u32(block[i].abs()) * u32(@per_detail_step)
+    sizes[i] = u16(scaled >> 16) +% u16(block[i].abs() *% @per_detail_step >= rounds_up)
+    levels[i] = 8
+      *% (if block[i] < 0 {
+        spelled_size -% i16.wrap(sizes[i])
+      } else {
+        spelled_size +% i16.wrap(sizes[i])
+      })
   }
 
   var recent = u16(count / 2), last_start = end

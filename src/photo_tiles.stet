@@ -63,6 +63,33 @@ pub fn measure(
   Measure { size: encode(spectra, quality, group_size).size, is_whole: true }
 }
 
+// The highest quality up to `ceiling` at which `encode` takes no more than `room`. All are tried
+// side by side, a group at a time, and each drops out once it has taken too much.
+pub fn highest_that_fits(spectra: [Spectrum], ceiling: Quality, room: Int) -> Quality? {
+  claim if result is some(quality) { 0 < quality <= ceiling }
+
+  var trials = List.filled_by(ceiling, i => Trial { quality: i + 1 })
+  trials.truncate(trials.partition_point(trial => least_size(spectra, trial.quality) <= room))
+  for group in spectra.chunks(default_group_size) {
+    trials.parallel_each((_, edit trial) => { trial.size += encode(group, trial.quality).size })
+    trials.retain(trial => trial.size <= room)
+  }
+
+  trials.last()?.quality
+}
+
+// `encode` takes at least this much, which is quick to count and never falls as the quality rises.
+fn least_size(spectra: [Spectrum], quality: Quality) -> Int {
+  parallel
+      .filled_by(spectra.size.ceil_div(default_group_size), group => {
+        photo_encoding.count_signs(spectra.chunk_up_to(group, default_group_size), quality)
+      })
+      .sum()
+    / 8
+}
+
+data Trial { quality: Quality, size: Size = 0 }
+
 pub fn edged_part(quality: Quality, marks: [u8], groups: [u8]) -> List<u8> {
   var part: List<u8> = [u8(quality)]
   cursor.put_length_prefixed(edit part, marks)

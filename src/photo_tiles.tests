@@ -87,3 +87,19 @@ test "each photograph comes back at its own quality, from groups that begin in o
       == Group { stream: alone, count: 1, quality }.decode()[0]
   }
 }
+
+// Smooth tiles that repeat are so predictable that signs are much of their size.
+test "the least size is never above the real one, and never falls as the quality rises" {
+  tile = each(
+    tile_of((x, _) => samples.gray(if x % 8 < 4 { 0 } else { 255 })),
+    tile_of((x, _) => samples.gray(160 - x % 8 * 8)),
+    tile_of(samples.noise),
+    tile_of(photograph),
+  )
+
+  spectra = List.filled(300, transform.spectrum_of(tile))
+  for quality in 1..=100 {
+    expect least_size(spectra, quality - 1) <= least_size(spectra, quality)
+    expect least_size(spectra, quality) <= encode(spectra, quality).size
+  }
+}

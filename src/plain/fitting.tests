@@ -29,8 +29,25 @@ pub fn fit_photos(spectra: [Spectrum], room: Room) -> Photos {
   fit_between(spectra, sample, room, 0, best_quality)
 }
 
-// If it gets no higher than `floor`, it has no bytes.
+// If it gets no higher than `floor`, it has no bytes. It only stays at 0 if no quality fits.
 pub fn fit_between(
+  spectra: [Spectrum],
+  sample: [Spectrum],
+  room: Room,
+  floor: Quality,
+  ceiling: Quality,
+) -> Photos {
+  found = search_between(spectra, sample, room, floor, ceiling)
+  if found.quality > 0 { return found }
+  for quality in reverse 1..=ceiling {
+    bytes = photo_tiles.encode(spectra, quality)
+    if bytes.size <= room { return Photos { quality, bytes } }
+  }
+
+  found
+}
+
+fn search_between(
   spectra: [Spectrum],
   sample: [Spectrum],
   room: Room,
