@@ -63,6 +63,9 @@ pub fn measure(
   Measure { size: encode(spectra, quality, group_size).size, is_whole: true }
 }
 
+// The bytes that a quality has taken so far.
+data Trial { quality: Quality, size: Size = 0 }
+
 // The highest quality up to `ceiling` at which `encode` takes no more than `room`. All are tried
 // side by side, a group at a time, and each drops out once it has taken too much.
 pub fn highest_that_fits(spectra: [Spectrum], ceiling: Quality, room: Int) -> Quality? {
@@ -80,15 +83,12 @@ pub fn highest_that_fits(spectra: [Spectrum], ceiling: Quality, room: Int) -> Qu
 
 // `encode` takes at least this much, which is quick to count and never falls as the quality rises.
 fn least_size(spectra: [Spectrum], quality: Quality) -> Int {
-  parallel
-      .filled_by(spectra.size.ceil_div(default_group_size), group => {
-        photo_encoding.count_signs(spectra.chunk_up_to(group, default_group_size), quality)
-      })
-      .sum()
-    / 8
-}
+  signs = parallel.filled_by(spectra.size.ceil_div(default_group_size), group => {
+    photo_encoding.count_signs(spectra.chunk_up_to(group, default_group_size), quality)
+  })
 
-data Trial { quality: Quality, size: Size = 0 }
+  signs.sum() / 8
+}
 
 pub fn edged_part(quality: Quality, marks: [u8], groups: [u8]) -> List<u8> {
   var part: List<u8> = [u8(quality)]
