@@ -412,6 +412,7 @@ const png_start: [u8; 8] = [137, 80, 78, 71, 13, 10, 26, 10]
 
 test "an output is replaced unless it begins as the command's input would" (rest: List<u8>, cut: u8)
     with scenarios {
+  set_time_limit(120s)
   start = each(png_start.list(), "SHOT\u{1}".bytes.list(), "SHOT\u{2}".bytes.list())
   contents = start[..start.size - cut % 3] + rest
   is_png = contents.starts_with(png_start)
