@@ -1,6 +1,9 @@
 // Lowers the quality of the photographs until they fit.
+import cursor
+import parallel
 import ./photo_coding { Quality, Steps, best_quality, steps_at }
-import ./photo_tiles { Measure }
+import ./photo_encoding
+import ./photo_tiles { default_group_size }
 import ./transform { Spectrum }
 
 pub data Photos { quality: Quality, bytes: List<u8> }
@@ -50,12 +53,9 @@ fn Fitter.sample_share(self, room: Room) -> Room {
 
 // If the answer is more than `enough`, the real size may be more still.
 fn Fitter.sample_size(edit self, quality: Quality, enough: Room) -> Size {
-  edit measure = @measures.get_or_insert(steps_at(quality), Measure { size: 0, is_whole: false })
-  if not measure.is_whole and measure.size <= enough {
-    measure = photo_tiles.measure(@sample, quality, enough)
-  }
-
-  measure.size
+  edit known = @measures.get_or_insert(steps_at(quality), Measure { size: 0, is_whole: false })
+  if not known.is_whole and known.size <= enough { known = measure(@sample, quality, enough) }
+  known.size
 }
 
 // Has a search go on from where it would end for the sample, if that had `share` bytes.
@@ -108,7 +108,7 @@ pub fn Fitter.fit_above(edit self, floor: Quality, ceiling: Quality, room: Room)
   if found is not none or floor > 0 { return found }
 
   // A lower quality can take more bytes, when many averages are about halfway between two steps.
-  quality = try photo_tiles.highest_that_fits(@spectra, ceiling, room)
+  quality = try highest_that_fits(@spectra, ceiling, room)
   search(@spectra, room, Search.above(quality - 1, quality))
 }
 
@@ -168,4 +168,59 @@ fn Search.note(edit self, quality: Quality, fits: Bool) {
   }
 
   @stride *= 2
+}
+
+// The size that `photo_tiles.encode` would give. If it isn't whole, the real one is at least this.
+data Measure { size: Size, is_whole: Bool }
+
+// It stops early if the size is clearly more than `enough`.
+fn measure(
+  spectra: [Spectrum],
+  quality: Quality,
+  enough: Int,
+  group_size: Size = default_group_size,
+) -> Measure {
+  require quality > 0, enough >= 0
+
+  streams = parallel.filled_by(spectra.size.ceil_div(group_size), group => {
+    part = spectra.chunk_up_to(group, group_size)
+    share = i128(enough) * part.size / spectra.size
+    photo_encoding.encode_up_to(part, quality, Int(min(share + share / 4, Int.max_value())))
+  })
+
+  var out = List<u8>()
+  for (stream, _) in streams { cursor.put_length_prefixed(edit out, stream) }
+  is_whole = streams.all(((_, is_whole)) => is_whole)
+  if is_whole or out.size > enough { return Measure { size: out.size, is_whole } }
+  Measure { size: photo_tiles.encode(spectra, quality, group_size).size, is_whole: true }
+}
+
+// The bytes that a quality has taken so far.
+data Trial { quality: Quality, size: Size = 0 }
+
+// The highest quality up to `ceiling` at which the tiles take no more than `room`. All are tried
+// side by side, a group at a time, and each drops out once it has taken too much.
+fn highest_that_fits(spectra: [Spectrum], ceiling: Quality, room: Int) -> Quality? {
+  claim if result is some(quality) { 0 < quality <= ceiling }
+
+  var trials = List.filled_by(ceiling, i => Trial { quality: i + 1 })
+  trials.truncate(trials.partition_point(trial => least_size(spectra, trial.quality) <= room))
+  for group in spectra.chunks(default_group_size) {
+    trials.parallel_each((_, edit trial) => {
+      trial.size += photo_tiles.encode(group, trial.quality).size
+    })
+
+    trials.retain(trial => trial.size <= room)
+  }
+
+  trials.last()?.quality
+}
+
+// The tiles take at least this much, which is quick to count and never falls as the quality rises.
+fn least_size(spectra: [Spectrum], quality: Quality) -> Int {
+  signs = parallel.filled_by(spectra.size.ceil_div(default_group_size), group => {
+    photo_encoding.count_signs(spectra.chunk_up_to(group, default_group_size), quality)
+  })
+
+  signs.sum() / 8
 }

@@ -1,6 +1,6 @@
 import ./plain/fitting as plain
 import ./plain/transform as plain_transform
-import ./samples { photograph, tile_of }
+import ./samples { drawn, photograph, tile_of }
 
 fn fit_photos(tiles: [Spectrum], room: Room) -> Photos { Fitter.new(tiles.list(), room).fit(room) }
 
@@ -87,4 +87,31 @@ test "photographs are left gray just when no quality fits" (
 test "that holds for several groups too" {
   set_time_limit(120s)
   expect_gray_only_without_room(grainy_spectra(each(28, 105, 200), 600), each(60, 100))
+}
+
+test "a measure is the real size, or else is between that and what's enough" {
+  tiles = photo_tiles.spectra_of(
+    drawn(64, 64, (x, y) => if y < 32 { samples.noise(x, y) } else { photograph(x, y) }).tiles
+  )
+  size = photo_tiles.encode(tiles, 90, group_size: 8).size
+  enough = each(0, size / 10, size - 1, size, Int.max_value())
+  found = measure(tiles, 90, enough, group_size: 8)
+  expect if found.is_whole { found.size == size } else { enough < found.size <= size }
+  expect enough > size / 10 or not found.is_whole
+}
+
+// Smooth tiles that repeat are so predictable that signs are much of their size.
+test "the least size is never above the real one, and never falls as the quality rises" {
+  tile = each(
+    tile_of((x, _) => samples.gray(if x % 8 < 4 { 0 } else { 255 })),
+    tile_of((x, _) => samples.gray(160 - x % 8 * 8)),
+    tile_of(samples.noise),
+    tile_of(photograph),
+  )
+
+  tiles = List.filled(300, transform.spectrum_of(tile))
+  for quality in 1..=100 {
+    expect least_size(tiles, quality - 1) <= least_size(tiles, quality)
+    expect least_size(tiles, quality) <= photo_tiles.encode(tiles, quality).size
+  }
 }

@@ -38,58 +38,6 @@ pub fn encode(
   out
 }
 
-// The size that `encode` would give. If it isn't whole, the real one is at least this.
-pub data Measure { size: Size, is_whole: Bool }
-
-// It stops early if the size is clearly more than `enough`.
-pub fn measure(
-  spectra: [Spectrum],
-  quality: Quality,
-  enough: Int,
-  group_size: Size = default_group_size,
-) -> Measure {
-  require quality > 0, enough >= 0
-
-  streams = parallel.filled_by(spectra.size.ceil_div(group_size), group => {
-    part = spectra.chunk_up_to(group, group_size)
-    share = i128(enough) * part.size / spectra.size
-    photo_encoding.encode_up_to(part, quality, Int(min(share + share / 4, Int.max_value())))
-  })
-
-  var out = List<u8>()
-  for (stream, _) in streams { cursor.put_length_prefixed(edit out, stream) }
-  is_whole = streams.all(((_, is_whole)) => is_whole)
-  if is_whole or out.size > enough { return Measure { size: out.size, is_whole } }
-  Measure { size: encode(spectra, quality, group_size).size, is_whole: true }
-}
-
-// The bytes that a quality has taken so far.
-data Trial { quality: Quality, size: Size = 0 }
-
-// The highest quality up to `ceiling` at which `encode` takes no more than `room`. All are tried
-// side by side, a group at a time, and each drops out once it has taken too much.
-pub fn highest_that_fits(spectra: [Spectrum], ceiling: Quality, room: Int) -> Quality? {
-  claim if result is some(quality) { 0 < quality <= ceiling }
-
-  var trials = List.filled_by(ceiling, i => Trial { quality: i + 1 })
-  trials.truncate(trials.partition_point(trial => least_size(spectra, trial.quality) <= room))
-  for group in spectra.chunks(default_group_size) {
-    trials.parallel_each((_, edit trial) => { trial.size += encode(group, trial.quality).size })
-    trials.retain(trial => trial.size <= room)
-  }
-
-  trials.last()?.quality
-}
-
-// `encode` takes at least this much, which is quick to count and never falls as the quality rises.
-fn least_size(spectra: [Spectrum], quality: Quality) -> Int {
-  signs = parallel.filled_by(spectra.size.ceil_div(default_group_size), group => {
-    photo_encoding.count_signs(spectra.chunk_up_to(group, default_group_size), quality)
-  })
-
-  signs.sum() / 8
-}
-
 pub fn edged_part(quality: Quality, marks: [u8], groups: [u8]) -> List<u8> {
   var part: List<u8> = [u8(quality)]
   cursor.put_length_prefixed(edit part, marks)

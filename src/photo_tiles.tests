@@ -43,17 +43,6 @@ test "at quality 0, photographs take no bytes and come back gray" {
     == [0xff80_8080; tile_area]
 }
 
-test "a measure is the real size, or else is between that and what's enough" {
-  spectra = spectra_of(
-    drawn(64, 64, (x, y) => if y < 32 { samples.noise(x, y) } else { photograph(x, y) }).tiles
-  )
-  size = encode(spectra, 90, group_size: 8).size
-  enough = each(0, size / 10, size - 1, size, Int.max_value())
-  found = measure(spectra, 90, enough, group_size: 8)
-  expect if found.is_whole { found.size == size } else { enough < found.size <= size }
-  expect enough > size / 10 or not found.is_whole
-}
-
 test "each photograph comes back at its own quality, from groups that begin in order" (
   marks: List<Bool>,
   is_rest_gray: Bool,
@@ -85,21 +74,5 @@ test "each photograph comes back at its own quality, from groups that begin in o
     alone = photo_encoding.encode(spectra[i..i + 1], quality)
     expect stored.groups[place.group].decode()[place.position]
       == Group { stream: alone, count: 1, quality }.decode()[0]
-  }
-}
-
-// Smooth tiles that repeat are so predictable that signs are much of their size.
-test "the least size is never above the real one, and never falls as the quality rises" {
-  tile = each(
-    tile_of((x, _) => samples.gray(if x % 8 < 4 { 0 } else { 255 })),
-    tile_of((x, _) => samples.gray(160 - x % 8 * 8)),
-    tile_of(samples.noise),
-    tile_of(photograph),
-  )
-
-  spectra = List.filled(300, transform.spectrum_of(tile))
-  for quality in 1..=100 {
-    expect least_size(spectra, quality - 1) <= least_size(spectra, quality)
-    expect least_size(spectra, quality) <= encode(spectra, quality).size
   }
 }
