@@ -1,4 +1,8 @@
-// Lowers the quality of the photographs until they fit.
+// Finds the highest quality at which the photographs fit their room.
+//
+// Coding all the tiles is the slow part, so a search on a sample guesses the quality, and
+// `search_from` tries the real tiles around that guess. If that would leave them gray,
+// `try_every_quality` makes sure that none fits.
 import cursor
 import parallel
 import ./photo_coding { Quality, Steps, best_quality, steps_at }
@@ -10,28 +14,10 @@ pub data Photos { quality: Quality, bytes: List<u8> }
 
 pub type Room = Int where it >= 0
 
-// A sample takes short runs of tiles, since each tile is predicted from the one before.
-const sample_run = 8
-const sample_period = 16 * sample_run
-
-// Coding all the tiles is the slow part, so a search on a sample says where to start.
 pub type Fitter {
   pub readonly spectra: List<Spectrum>,
   sample: List<Spectrum>,
   measures: Map<Steps, Measure> = Map(),
-}
-
-// Each period's run is further round by the golden ratio. If it kept its place, then at some widths
-// the whole sample would come from one strip of the picture.
-fn sample_of<T: Copy>(items: [T]) -> List<T> {
-  var sample = List<T>(), turn = u32(0)
-  for period in items.chunks(sample_period) {
-    run = (Int(turn) * period.size.ceil_div(sample_run)) >> 32
-    sample.extend(period.chunk_up_to(run, sample_run))
-    turn +%= 0x9e37_79b9
-  }
-
-  sample
 }
 
 // The room isn't known until the text is coded. But the sample's search always begins with the same
@@ -45,27 +31,6 @@ pub fn Fitter.new(take spectra: List<Spectrum>, most_room: Room) -> Fitter {
   }
 
   fitter
-}
-
-fn Fitter.sample_share(self, room: Room) -> Room {
-  if @spectra.is_empty() { 0 } else { Int(i128(room) * @sample.size / @spectra.size) }
-}
-
-// If the answer is more than `enough`, the real size may be more still.
-fn Fitter.sample_size(edit self, quality: Quality, enough: Room) -> Size {
-  edit known = @measures.get_or_insert(steps_at(quality), Measure { size: 0, is_whole: false })
-  if not known.is_whole and known.size <= enough { known = measure(@sample, quality, enough) }
-  known.size
-}
-
-// Has a search go on from where it would end for the sample, if that had `share` bytes.
-fn Fitter.aim(edit self, state: Search, share: Room) -> Search {
-  var estimate = state
-  while estimate.next_quality() is some(quality) {
-    estimate.note(quality, @sample_size(quality, share) <= share)
-  }
-
-  Search { ..state, next: max(estimate.fitting, state.fitting + 1), stride: 1 }
 }
 
 // Returns one for the marked tiles, and one for the rest. They divide this one's sample, since a
@@ -90,57 +55,44 @@ fn split(take spectra: List<Spectrum>, marks: [Bool]) -> (List<Spectrum>, List<S
   (marked, rest)
 }
 
-// Finds a quality that fits where the next one up doesn't. It's only 0 if no other fits.
+// Finds a quality that fits where the next one up doesn't. It's only 0, which is gray, if no other
+// fits.
 pub fn Fitter.fit(edit self, room: Room) -> Photos {
   claim result.bytes.size <= room
 
-  @fit_above(0, best_quality, room) else Photos { quality: 0, bytes: [] }
+  @improve_on(0, best_quality, room) else Photos { quality: 0, bytes: [] }
 }
 
-// The same, above `floor` and up to `ceiling`. It may return none if the first of those doesn't
-// fit, but if that would leave the tiles gray, then only if none does.
-pub fn Fitter.fit_above(edit self, floor: Quality, ceiling: Quality, room: Room) -> Photos? {
+// The tiles can already have the quality `floor`, and this looks for a better one, up to `ceiling`.
+// It may return none if the next one up doesn't fit, but from a floor of 0, only if none does.
+pub fn Fitter.improve_on(edit self, floor: Quality, ceiling: Quality, room: Room) -> Photos? {
   claim if result is some(found) {
     found.bytes.size <= room and floor < found.quality <= ceiling
   }
 
-  found = @search_above(floor, ceiling, room)
-  if found is not none or floor > 0 { return found }
-
-  // A lower quality can take more bytes, when many averages are about halfway between two steps.
-  quality = try highest_that_fits(@spectra, ceiling, room)
-  search(@spectra, room, Search.above(quality - 1, quality))
+  guess = @aim(Search.above(floor, ceiling), @sample_share(room))
+  found = @search_from(guess, room)
+  if found is none and floor == 0 { try_every_quality(@spectra, ceiling, room) } else { found }
 }
 
-fn Fitter.search_above(edit self, floor: Quality, ceiling: Quality, room: Room) -> Photos? {
-  claim if result is some(found) {
-    found.bytes.size <= room and floor < found.quality <= ceiling
-  }
-
-  var state = @aim(Search.above(floor, ceiling), @sample_share(room))
-  quality = try state.next_quality()
-  bytes = photo_tiles.encode(@spectra, quality)
-  state.note(quality, bytes.size <= room)
-
-  // Any sample can mislead, and this first try shows by how much.
-  if not @sample.is_empty() {
-    share = i128(room) * @sample_size(quality, Int.max_value()) / bytes.size
-    state = @aim(state, Int(min(share, room)))
-  }
-
-  search(@spectra, room, state)
-    else if bytes.size <= room { Photos { quality, bytes } } else { none }
-}
-
-fn search(spectra: [Spectrum], room: Room, start: Search) -> Photos? {
+// Codes all the tiles at each quality that the search asks for, and returns the best that fit.
+fn Fitter.search_from(edit self, start: Search, room: Room) -> Photos? {
   claim if result is some(found) {
     found.bytes.size <= room and start.fitting < found.quality < start.too_high
   }
 
-  var best: Photos? = none, state = start
-  while state.next_quality() is some(quality) {
-    bytes = photo_tiles.encode(spectra, quality)
-    state.note(quality, bytes.size <= room)
+  var search = start, best: Photos? = none, is_first_try = true
+  while search.next_quality() is some(quality) {
+    bytes = photo_tiles.encode(@spectra, quality)
+    search.note(quality, bytes.size <= room)
+
+    // Any sample can mislead, and the first try shows by how much.
+    if is_first_try and not @sample.is_empty() {
+      share = i128(room) * @sample_size(quality, Int.max_value()) / bytes.size
+      search = @aim(search, Int(min(share, room)))
+    }
+
+    is_first_try = false
     if bytes.size <= room { best = Photos { quality, bytes } }
   }
 
@@ -168,6 +120,44 @@ fn Search.note(edit self, quality: Quality, fits: Bool) {
   }
 
   @stride *= 2
+}
+
+// A sample takes short runs of tiles, since each tile is predicted from the one before.
+const sample_run = 8
+const sample_period = 16 * sample_run
+
+// Each period's run is further round by the golden ratio. If it kept its place, then at some widths
+// the whole sample would come from one strip of the picture.
+fn sample_of<T: Copy>(items: [T]) -> List<T> {
+  var sample = List<T>(), turn = u32(0)
+  for period in items.chunks(sample_period) {
+    run = (Int(turn) * period.size.ceil_div(sample_run)) >> 32
+    sample.extend(period.chunk_up_to(run, sample_run))
+    turn +%= 0x9e37_79b9
+  }
+
+  sample
+}
+
+fn Fitter.sample_share(self, room: Room) -> Room {
+  if @spectra.is_empty() { 0 } else { Int(i128(room) * @sample.size / @spectra.size) }
+}
+
+// If the answer is more than `enough`, the real size may be more still.
+fn Fitter.sample_size(edit self, quality: Quality, enough: Room) -> Size {
+  edit known = @measures.get_or_insert(steps_at(quality), Measure { size: 0, is_whole: false })
+  if not known.is_whole and known.size <= enough { known = measure(@sample, quality, enough) }
+  known.size
+}
+
+// Has a search go on from where it would end for the sample, if that had `share` bytes.
+fn Fitter.aim(edit self, state: Search, share: Room) -> Search {
+  var estimate = state
+  while estimate.next_quality() is some(quality) {
+    estimate.note(quality, @sample_size(quality, share) <= share)
+  }
+
+  Search { ..state, next: max(estimate.fitting, state.fitting + 1), stride: 1 }
 }
 
 // The size that `photo_tiles.encode` would give. If it isn't whole, the real one is at least this.
@@ -198,10 +188,11 @@ fn measure(
 // The bytes that a quality has taken so far.
 data Trial { quality: Quality, size: Size = 0 }
 
-// The highest quality up to `ceiling` at which the tiles take no more than `room`. All are tried
-// side by side, a group at a time, and each drops out once it has taken too much.
-fn highest_that_fits(spectra: [Spectrum], ceiling: Quality, room: Int) -> Quality? {
-  claim if result is some(quality) { 0 < quality <= ceiling }
+// A lower quality can take more bytes, when many averages are about halfway between two steps, so a
+// search can miss the ones that fit. This tries them all side by side, a group at a time, and each
+// drops out once it has taken too much.
+fn try_every_quality(spectra: [Spectrum], ceiling: Quality, room: Room) -> Photos? {
+  claim if result is some(found) { found.bytes.size <= room and 0 < found.quality <= ceiling }
 
   var trials = List.filled_by(ceiling, i => Trial { quality: i + 1 })
   trials.truncate(trials.partition_point(trial => least_size(spectra, trial.quality) <= room))
@@ -213,7 +204,9 @@ fn highest_that_fits(spectra: [Spectrum], ceiling: Quality, room: Int) -> Qualit
     trials.retain(trial => trial.size <= room)
   }
 
-  trials.last()?.quality
+  quality = try trials.last()?.quality
+  bytes = photo_tiles.encode(spectra, quality)
+  if bytes.size <= room { Photos { quality, bytes } } else { none }
 }
 
 // The tiles take at least this much, which is quick to count and never falls as the quality rises.

@@ -13,7 +13,10 @@ test "wherever the search starts, it ends on a quality that fits where the next 
   room: u16,
 ) {
   tiles = spectra(3)
-  found = search(tiles, room % 600, Search { ..Search.above(0, 100), next: start })
+
+  // A sample steers the search again after its first try, so this goes with one and without.
+  var fitter = Fitter { spectra: copy tiles, sample: each([], sample_of(tiles)) }
+  found = fitter.search_from(Search { ..Search.above(0, 100), next: start }, room % 600)
     else Photos { quality: 0, bytes: [] }
   expect found.bytes == photo_tiles.encode(tiles, found.quality) and found.bytes.size <= room % 600
   expect found.quality == 100 or photo_tiles.encode(tiles, found.quality + 1).size > room % 600
@@ -48,7 +51,7 @@ test "between two qualities, it finds one that fits where the next doesn't, or n
 ) {
   tiles = spectra(3)
   var reached = floor
-  if Fitter.new(copy tiles, room).fit_above(floor, ceiling, room) is some(found) {
+  if Fitter.new(copy tiles, room).improve_on(floor, ceiling, room) is some(found) {
     expect floor < found.quality <= ceiling
     expect found.bytes == photo_tiles.encode(tiles, found.quality) and found.bytes.size <= room
     reached = found.quality
@@ -68,7 +71,7 @@ fn grainy_spectra(level: u8, count: Int) -> List<Spectrum> {
 fn expect_gray_only_without_room(tiles: [Spectrum], ceiling: Quality) {
   smallest = List.filled_by(ceiling, i => photo_tiles.encode(tiles, i + 1).size).min() else return
   for room in [smallest - 1, smallest, smallest + 1] {
-    found = Fitter.new(tiles.list(), room).fit_above(0, ceiling, room)
+    found = Fitter.new(tiles.list(), room).improve_on(0, ceiling, room)
     expect (found is none) == (room < smallest)
     photos = found else continue
     expect photos.bytes == photo_tiles.encode(tiles, photos.quality) and photos.bytes.size <= room

@@ -45,6 +45,10 @@ pub fn edged_part(quality: Quality, marks: [u8], groups: [u8]) -> List<u8> {
   part
 }
 
+// The bytes that the edged tiles' part takes besides its groups, which is the size of a part that
+// has none. It's the same at every quality.
+pub fn edged_overhead(marks: [u8]) -> Size { edged_part(0, marks, groups: []).size }
+
 // There's a mark for each photograph.
 pub fn encode_marks(is_edged: [Bool]) -> List<u8> {
   var encoder = Encoder.new(), model = MarkModel {}

@@ -54,10 +54,10 @@ fn raise(take fitter: Fitter, is_edged: [Bool], even: Quality, room: Room) -> Sh
   most = if even == 0 { room } else { min(room / 2, room - coarsest.bytes.size) }
 
   marks = photo_tiles.encode_marks(is_edged)
-  for_groups = try Room.of(most - photo_tiles.edged_part(even, marks, []).size)
-  found = try edged.fit_above(even, legible_quality, for_groups)
+  for_groups = try Room.of(most - photo_tiles.edged_overhead(marks))
+  found = try edged.improve_on(even, legible_quality, for_groups)
   part = photo_tiles.edged_part(found.quality, marks, found.bytes)
-  others = rest.fit_above(coarsest.quality, even, room - part.size) else coarsest
+  others = rest.improve_on(coarsest.quality, even, room - part.size) else coarsest
   Shares {
     quality: others.quality,
     edged: Raised { count: edged.spectra.size, quality: found.quality, size: part.size },
