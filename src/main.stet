@@ -14,7 +14,7 @@ import ./packing { Contents, OverLimit, Packed }
 import ./picture { Grid }
 import ./png/chunks
 import ./png/reader
-import ./regions { Rectangle }
+import ./regions { Rectangle, Rectangles }
 import ./sorting { Sorted, Sorter }
 import ./unpacking { Board, Progress }
 
@@ -67,9 +67,12 @@ fn run(command: Command) {
   match command {
     :pack(screenshot, packed, map, options) => {
       limit = parse_limit(options.limit)
-      keep = options.keep.map(argument => parse_rectangle("--keep", argument.text()))
-      photo = options.photo.map(argument => parse_rectangle("--photo", argument.text()))
-      pack_file(screenshot, packed, map, limit, keep, photo)
+      rectangles = Rectangles {
+        keep: options.keep.map(argument => parse_rectangle("--keep", argument.text())),
+        photo: options.photo.map(argument => parse_rectangle("--photo", argument.text())),
+      }
+
+      pack_file(screenshot, packed, map, limit, rectangles)
     }
     :unpack(packed, picture) => unpack_file(packed, picture)
   }
@@ -80,8 +83,7 @@ fn pack_file(
   output: cli.File,
   map: cli.File,
   limit: Int,
-  keep: [Rectangle],
-  photo: [Rectangle],
+  rectangles: Rectangles,
 ) {
   // Nothing is written unless the screenshot was packed.
   claim before io.save(_, _) { pack_and_draw returned _ }
@@ -100,9 +102,7 @@ fn pack_file(
   claim pack_and_draw.calls.size <= 1
   claim before io.save(path, bytes) {
     any pack_and_draw(sorted, _) returned made {
-      (any sort_tiles(_, kept, given_up) returned found {
-        kept == keep and given_up == photo and identical(found, sorted)
-      })
+      (any sort_tiles(_, given) returned found { given == rectangles and identical(found, sorted) })
         and if io.save.calls.size == 0 {
           path == output.path() and bytes == made.0.file
         } else {
@@ -118,7 +118,7 @@ fn pack_file(
     fail bad_input("{output.text()} is a PNG, and the packed file would overwrite it")
   }
 
-  sorted: Sorted = sort_tiles(read_file(screenshot), keep, photo) catch reader.Problem(problem) {
+  sorted: Sorted = sort_tiles(read_file(screenshot), rectangles) catch reader.Problem(problem) {
     fail bad_input("{screenshot.text()}: {problem.message}")
   }
 
@@ -140,7 +140,7 @@ fn pack_and_draw(sorted: Sorted, limit: Int) -> (Packed, List<u8>) fails OverLim
   parallel.both_complete(() => packing.pack(sorted, limit), () => choice_map.draw(sorted))
 }
 
-fn sort_tiles(take file: List<u8>, keep: [Rectangle], photo: [Rectangle]) -> Sorter {
+fn sort_tiles(take file: List<u8>, rectangles: Rectangles) -> Sorter {
   // There's one choice for each tile of the grid, and it's faithful to the tile in that place.
   claim if succeeds {
     result.layout.choices.size == result.tiles.size == result.grid.tile_count()
@@ -151,15 +151,15 @@ fn sort_tiles(take file: List<u8>, keep: [Rectangle], photo: [Rectangle]) -> Sor
 
   // The tiles are read into a sorter that has them marked as each kind of rectangle says.
   claim before reader.Png.read<Sorter>(_, empty, _) {
-    regions.marks_all(empty.is_kept, empty.grid, keep)
-      and regions.marks_just_inside(empty.is_inside, empty.grid, photo)
+    regions.marks_keep_rectangles(empty.is_kept, empty.grid, rectangles)
+      and regions.marks_photo_rectangles(empty.is_in_photo_rectangle, empty.grid, rectangles)
   }
 
   png = reader.open(file)
   grid = png.grid()
-  require_in_picture("--keep", keep, grid)
-  require_in_picture("--photo", photo, grid)
-  sorter = Sorter.new(grid, keep, photo)
+  require_in_picture("--keep", rectangles.keep, grid)
+  require_in_picture("--photo", rectangles.photo, grid)
+  sorter = Sorter.new(grid, rectangles)
   png.read(sorter)
 }
 

@@ -191,7 +191,8 @@ test "a rectangle that's wholly outside is refused, with the picture's size" wit
 test "a kept tile that was a copy of a photograph counts among the exact tiles" with scenarios {
   image = drawn(32, 16, (x, y) => ramp(x % 16, y))
   expect samples.sort_tiles(image).layout.choices == [:photo, :repeated(0)]
-  sorted = samples.sort_tiles(image, [Rectangle { x: 16, y: 0, width: 16, height: 16 }])
+  rectangles = Rectangles { keep: [Rectangle { x: 16, y: 0, width: 16, height: 16 }] }
+  sorted = samples.sort_tiles(image, rectangles)
   needed = packing.pack(sorted, 1 << 30).exact_size
   with_screenshot(image, () => {
     command = "pack in.png out map.png --keep 16,0,16,16 --limit"

@@ -18,7 +18,7 @@ import ./photo_coding { Quality }
 import ./photo_tiles { Group, Place }
 import ./picture { Grid, Side, Tile }
 import ./raising { Raised, Shares }
-import ./regions { Rectangle }
+import ./regions { Rectangle, Rectangles }
 import ./sorting { Sorted }
 
 pub const signature: [u8; 5] = ['S', 'H', 'O', 'T', 1]
@@ -68,7 +68,7 @@ pub proof fn exact_tiles_come_back(sorted: Sorted, limit: Int) {
 // Whatever the limit, the tile of each pixel in a kept rectangle comes back from the file.
 pub proof fn kept_pixels_come_back(
   sorted: Sorted,
-  keep: [Rectangle],
+  rectangles: Rectangles,
   limit: Int,
   rectangle: Rectangle,
   x: Int,
@@ -76,8 +76,8 @@ pub proof fn kept_pixels_come_back(
 ) {
   spec index = regions.tile_at(sorted.grid, x, y)
 
-  require regions.marks_all(sorted.is_kept, sorted.grid, keep)
-  require keep.has(rectangle), rectangle.covers(sorted.grid, x, y)
+  require regions.marks_keep_rectangles(sorted.is_kept, sorted.grid, rectangles)
+  require rectangles.keep.has(rectangle), rectangle.covers(sorted.grid, x, y)
 
   claim if pack(sorted, limit) returns packed {
     if open(packed.file) returns contents {
@@ -89,10 +89,15 @@ pub proof fn kept_pixels_come_back(
 }
 
 // Whatever the limit, a tile that looks like text comes back, unless one --photo covers all of it.
-pub proof fn text_outside_comes_back(sorted: Sorted, photo: [Rectangle], limit: Int, index: Size) {
-  require regions.marks_just_inside(sorted.is_inside, sorted.grid, photo)
+pub proof fn text_outside_comes_back(
+  sorted: Sorted,
+  rectangles: Rectangles,
+  limit: Int,
+  index: Size,
+) {
+  require regions.marks_photo_rectangles(sorted.is_in_photo_rectangle, sorted.grid, rectangles)
   require sorted.looks.get(index) is some(:text)
-  require every rectangle in photo { not rectangle.covers_tile(sorted.grid, index) }
+  require every rectangle in rectangles.photo { not rectangle.covers_tile(sorted.grid, index) }
 
   claim if pack(sorted, limit) returns packed {
     if open(packed.file) returns contents {

@@ -1,6 +1,5 @@
 import ./plain/packing as plain
 import ./plain/picture as whole { Picture }
-import ./regions { Rectangle }
 import ./samples { Patches, desktop, pixels_of, screenshot, sort_tiles, unpack, worst_error }
 
 const no_limit = 1 << 40
@@ -159,10 +158,11 @@ test "kept pixels come back at any limit that's accepted, packed as in the plain
     Rectangle { x: x % 48, y: y % 64, width: across % 30 + 1, height: down % 30 + 1 }
   })
 
-  sorted = sort_tiles(image, keep)
+  rectangles = Rectangles { keep }
+  sorted = sort_tiles(image, rectangles)
   limit = pack(sorted, no_limit).exact_size + room
   file = pack(sorted, limit).file
-  expect file == plain.pack(image, limit, keep).file
+  expect file == plain.pack(image, limit, rectangles).file
 
   (pixels, width) = (pixels_of(unpack(file).image), image.grid.width)
   for at, pixel in pixels_of(image) {
@@ -180,22 +180,25 @@ test "a --photo harms no tile that's outside, kept or of few colors, as in the p
   room: u8,
 ) {
   image = screenshot(patches, cut)
-  keep = [Rectangle { x: kept_pixel[0] % 48, y: kept_pixel[1] % 64, width: 1, height: 1 }]
+  keep: List<Rectangle> = [
+    Rectangle { x: kept_pixel[0] % 48, y: kept_pixel[1] % 64, width: 1, height: 1 },
+  ]
   photo = drawn.map(numbers => {
     [x, y, across, down] = numbers
     Rectangle { x: x % 5 * 8, y: y % 5 * 8, width: across % 48 + 8, height: down % 48 + 8 }
   })
 
-  (usual, sorted) = (sort_tiles(image, keep), sort_tiles(image, keep, photo))
+  rectangles = Rectangles { keep, photo }
+  (usual, sorted) = (sort_tiles(image, Rectangles { keep }), sort_tiles(image, rectangles))
   limit = pack(sorted, no_limit).exact_size + room
   file = pack(sorted, limit).file
-  expect file.size <= limit and file == plain.pack(image, limit, keep, photo).file
+  expect file.size <= limit and file == plain.pack(image, limit, rectangles).file
 
   back = unpack(file).image
   for index, tile in image.tiles {
     is_owed = sorted.is_kept[index]
       or Set.of(tile).size <= 16
-      or (usual.layout.is_exact(index) and not sorted.is_inside[index])
+      or (usual.layout.is_exact(index) and not sorted.is_in_photo_rectangle[index])
     if is_owed { expect back.tiles[index] == tile }
   }
 }

@@ -9,6 +9,9 @@ pub type Length = Int where 1 <= it <= 999_999_999
 // In pixels, from the picture's top left corner.
 pub data Rectangle { x: Offset, y: Offset, width: Length, height: Length }
 
+// The rectangles that were given with --keep, and those given with --photo.
+pub data Rectangles { keep: List<Rectangle> = [], photo: List<Rectangle> = [] }
+
 pub Rectangle is Shown {
   fn text(self) -> Text { "{@x},{@y},{@width},{@height}" }
 }
@@ -40,27 +43,28 @@ pub spec fn tile_at(grid: Grid, x: Int, y: Int) -> Int {
   y / tile_side * grid.columns() + x / tile_side
 }
 
-pub spec fn marks_all(is_kept: [Bool], grid: Grid, rectangles: [Rectangle]) -> Bool {
-  every rectangle in rectangles {
+// Every tile that has a pixel in a --keep is marked.
+pub spec fn marks_keep_rectangles(is_kept: [Bool], grid: Grid, rectangles: Rectangles) -> Bool {
+  every rectangle in rectangles.keep {
     every x: Int, y: Int {
       if rectangle.covers(grid, x, y) { is_kept.get(tile_at(grid, x, y)) == true }
     }
   }
 }
 
-// Says for each tile whether it has a pixel that's in both the picture and a rectangle.
-pub fn kept_tiles(grid: Grid, rectangles: [Rectangle]) -> List<Bool> {
-  claim result.size == grid.tile_count() and marks_all(result, grid, rectangles)
+// Says for each tile whether it has a pixel that's in both the picture and a --keep.
+pub fn kept_tiles(grid: Grid, rectangles: Rectangles) -> List<Bool> {
+  claim result.size == grid.tile_count() and marks_keep_rectangles(result, grid, rectangles)
 
   var is_kept = List.filled(grid.tile_count(), false)
-  for rectangle in rectangles {
-    if not rectangle.is_outside(grid) { mark_kept(edit is_kept, grid, rectangle) }
+  for rectangle in rectangles.keep {
+    if not rectangle.is_outside(grid) { mark_keep_rectangle(edit is_kept, grid, rectangle) }
   }
 
   is_kept
 }
 
-fn mark_kept(edit is_kept: [Bool], grid: Grid, rectangle: Rectangle) {
+fn mark_keep_rectangle(edit is_kept: [Bool], grid: Grid, rectangle: Rectangle) {
   claim every i, was_kept in old is_kept {
     if was_kept { is_kept[i] }
   }
@@ -94,32 +98,33 @@ pub spec fn Rectangle.covers_tile(self, grid: Grid, index: Int) -> Bool {
     and @covers(grid, min(x + tile_side, grid.width) - 1, min(y + tile_side, grid.height) - 1)
 }
 
-pub spec fn marks_just_inside(is_inside: [Bool], grid: Grid, rectangles: [Rectangle]) -> Bool {
-  is_inside.size == grid.tile_count() and every index, mark in is_inside {
-    mark == any rectangle in rectangles { rectangle.covers_tile(grid, index) }
+// A tile is marked just if one --photo covers it.
+pub spec fn marks_photo_rectangles(marks: [Bool], grid: Grid, rectangles: Rectangles) -> Bool {
+  marks.size == grid.tile_count() and every index, mark in marks {
+    mark == any rectangle in rectangles.photo { rectangle.covers_tile(grid, index) }
   }
 }
 
-// Says for each tile whether one rectangle covers every pixel that it has in the picture.
-pub fn inside_tiles(grid: Grid, rectangles: [Rectangle]) -> List<Bool> {
-  claim marks_just_inside(result, grid, rectangles)
+// Says for each tile whether one --photo covers every pixel that it has in the picture.
+pub fn tiles_in_photo_rectangles(grid: Grid, rectangles: Rectangles) -> List<Bool> {
+  claim marks_photo_rectangles(result, grid, rectangles)
 
-  var is_inside = List.filled(grid.tile_count(), false)
-  for rectangle in rectangles { mark_inside(edit is_inside, grid, rectangle) }
-  is_inside
+  var marks = List.filled(grid.tile_count(), false)
+  for rectangle in rectangles.photo { mark_photo_rectangle(edit marks, grid, rectangle) }
+  marks
 }
 
-fn mark_inside(edit is_inside: [Bool], grid: Grid, rectangle: Rectangle) {
-  proved require is_inside.size == grid.tile_count()
-  claim every index, was_inside in old is_inside {
-    is_inside[index] == (was_inside or rectangle.covers_tile(grid, index))
+fn mark_photo_rectangle(edit marks: [Bool], grid: Grid, rectangle: Rectangle) {
+  proved require marks.size == grid.tile_count()
+  claim every index, was_marked in old marks {
+    marks[index] == (was_marked or rectangle.covers_tile(grid, index))
   }
 
   (left, right) = whole_tiles_along(rectangle.x, rectangle.width, grid.width)
   (top, bottom) = whole_tiles_along(rectangle.y, rectangle.height, grid.height)
   if left >= right or top >= bottom { return }
   for row in top..bottom {
-    is_inside[row * grid.columns() + left..row * grid.columns() + right].fill(true)
+    marks[row * grid.columns() + left..row * grid.columns() + right].fill(true)
   }
 }
 

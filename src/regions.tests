@@ -39,10 +39,10 @@ test "a tile is kept just if one of its pixels is in the picture and in a rectan
     expect rectangle.is_outside(grid) == not has_pixel
   }
 
-  expect kept_tiles(grid, rectangles) == expected
+  expect kept_tiles(grid, Rectangles { keep: rectangles }) == expected
 }
 
-test "a tile is inside just if one rectangle has every pixel that it has in the picture" (
+test "a tile is inside a --photo just if that one has every pixel that it has in the picture" (
   width: u8,
   height: u8,
   drawn: List<[u8; 4]>,
@@ -63,17 +63,18 @@ test "a tile is inside just if one rectangle has every pixel that it has in the 
       }
     }
 
-    for index, edit is_inside in expected { is_inside = is_inside or has_all[index] }
+    for index, edit mark in expected { mark = mark or has_all[index] }
   }
 
-  expect inside_tiles(grid, rectangles) == expected
+  expect tiles_in_photo_rectangles(grid, Rectangles { photo: rectangles }) == expected
 }
 
-// The tiles that are inside, in a picture of 3 by 2 whose last column and row are cut short.
+// The tiles inside a --photo, in a picture of 3 by 2 whose last column and row are cut short.
 fn inside(text: Str) -> List<Int> {
   rectangle = Rectangle.parse(text) else panic("it's a rectangle")
-  is_inside = inside_tiles(Grid { width: 40, height: 20 }, [rectangle])
-  List.filled_by(6, i => Int(i)).filter(i => is_inside[i])
+  grid = Grid { width: 40, height: 20 }
+  marks = tiles_in_photo_rectangles(grid, Rectangles { photo: [rectangle] })
+  List.filled_by(6, i => Int(i)).filter(i => marks[i])
 }
 
 test "a tile that misses one row or column of pixels isn't inside, and padding doesn't count" {

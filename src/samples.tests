@@ -10,7 +10,7 @@ import ./png/collector { Collector, Part }
 import ./png/pipeline { Sizes }
 import ./png/reader
 import ./png/writer
-import ./regions { Rectangle }
+import ./regions { Rectangles }
 import ./sorting { Sorted, Sorter }
 import ./unpacking { Board, Limits, Progress }
 
@@ -27,8 +27,8 @@ pub fn pixels_of(image: Picture) -> List<Color> {
   pixels
 }
 
-pub fn sort_tiles(image: Picture, keep: [Rectangle] = [], photo: [Rectangle] = []) -> Sorted {
-  var sorter = Sorter.new(image.grid, keep, photo)
+pub fn sort_tiles(image: Picture, rectangles: Rectangles = Rectangles {}) -> Sorted {
+  var sorter = Sorter.new(image.grid, rectangles)
   for band in image.tiles.chunks(image.grid.columns()) {
     sorter.add(Sorter.prepare(image.grid, sorter.count(), band.list()))
   }

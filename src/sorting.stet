@@ -4,7 +4,7 @@ import ./examine { Look }
 import ./layout { Choice, Layout }
 import ./picture { Grid, Tile, View, blank_tile, tile_area }
 import ./png/collector { Collector, Part }
-import ./regions { Rectangle }
+import ./regions { Rectangles }
 
 // Tiles with the same fingerprint are very likely the same.
 data Fingerprint { look: Look, hash: u64 }
@@ -32,9 +32,9 @@ pub type Sorter {
   pub readonly layout: Layout = Layout.new(),
   pub readonly text: List<Tile> = [],
   pub readonly photos: List<Tile> = [],
-  pub readonly is_kept: List<Bool>,         // for each tile of the grid
-  pub readonly is_inside: List<Bool>,       // for each too, whether a --photo covers it
-  places: List<Size> = [],                  // where each text or photographic tile is in its list
+  pub readonly is_kept: List<Bool>,  // for each tile of the grid
+  pub readonly is_in_photo_rectangle: List<Bool>,  // for each too
+  places: List<Size> = [],  // where each text or photographic tile is in its list
   sources: Map<Fingerprint, Size> = Map(),  // the tile that another like it may copy
 }
   claim @places.size == @layout.choices.size == @tiles.size == @looks.size
@@ -56,17 +56,19 @@ pub type Sorter {
 
   // Text is only given up inside a --photo. Elsewhere it's never a copy of a photograph either.
   claim every index, look in @looks {
-    if look is :text and @is_inside.get(index) != true { @layout.is_exact(index) }
+    if look is :text and @is_in_photo_rectangle.get(index) != true { @layout.is_exact(index) }
   }
 
   // Inside one, a tile is only stored as text if it's kept or has few colors.
   claim every index, choice in @layout.choices {
-    if choice is :text and @is_inside.get(index) == true {
+    if choice is :text and @is_in_photo_rectangle.get(index) == true {
       @is_kept.get(index) == true or examine.fits_small_palette(@tiles[index])
     }
   }
   claim every method {
-    @is_kept == old @is_kept and @is_inside == old @is_inside and @grid == old @grid
+    @is_kept == old @is_kept
+      and @is_in_photo_rectangle == old @is_in_photo_rectangle
+      and @grid == old @grid
   }
 
 // A whole picture, with one choice for each tile of its grid.
@@ -83,15 +85,15 @@ pub spec fn is_faithful(choice: Choice, index: Int, tiles: [Tile]) -> Bool {
   }
 }
 
-pub fn Sorter.new(grid: Grid, keep: [Rectangle], photo: [Rectangle]) -> Sorter {
+pub fn Sorter.new(grid: Grid, rectangles: Rectangles) -> Sorter {
   claim result.grid == grid and result.tiles.is_empty()
-  claim regions.marks_all(result.is_kept, grid, keep)
-  claim regions.marks_just_inside(result.is_inside, grid, photo)
+  claim regions.marks_keep_rectangles(result.is_kept, grid, rectangles)
+  claim regions.marks_photo_rectangles(result.is_in_photo_rectangle, grid, rectangles)
 
   var sorter = Sorter {
     grid,
-    is_kept: regions.kept_tiles(grid, keep),
-    is_inside: regions.inside_tiles(grid, photo),
+    is_kept: regions.kept_tiles(grid, rectangles),
+    is_in_photo_rectangle: regions.tiles_in_photo_rectangles(grid, rectangles),
   }
 
   // Room that isn't used takes no memory, and lists that grew would be copied.
@@ -202,7 +204,8 @@ inline fn Sorter.choice_for(edit self, tile: Tile, fingerprint: Fingerprint) -> 
 
 // A --photo gives up text, but never a tile that's kept or has few colors.
 inline fn Sorter.must_be_exact(self, index: Size, tile: Tile, look: Look) -> Bool {
-  @is_kept[index] or (look is :text and (not @is_inside[index] or examine.has_few_colors(tile)))
+  @is_kept[index]
+    or (look is :text and (not @is_in_photo_rectangle[index] or examine.has_few_colors(tile)))
 }
 
 simd fn hash_of(tile: Tile) -> u64 {

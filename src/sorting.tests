@@ -1,3 +1,4 @@
+import ./regions { Rectangle }
 import ./samples { Patches, gray, screenshot, sort_tiles }
 
 test "each kind of tile, where a flat one is never a copy" {
@@ -47,7 +48,7 @@ test "every repeat is found, and refers to the first such tile" (patches: Patche
 // Keeps one pixel of each of these tiles, in rows of three.
 fn choices_keeping(patches: [samples.Patch], kept: [Int]) -> List<Choice> {
   keep = kept.map(i => Rectangle { x: i % 3 * 16, y: i / 3 * 16, width: 1, height: 1 })
-  sort_tiles(screenshot(patches), keep).layout.choices
+  sort_tiles(screenshot(patches), Rectangles { keep }).layout.choices
 }
 
 test "keeping a tile only changes it if it would have been photographic" {
@@ -63,34 +64,34 @@ test "a kept tile never copies a photograph, and later tiles copy the kept one" 
 }
 
 // Gives each of the `inside` tiles a --photo, and keeps one pixel of each that's `kept`.
-fn choices_giving_up(patches: [samples.Patch], inside: [Int], kept: [Int] = []) -> List<Choice> {
+fn choices_with_photo(patches: [samples.Patch], inside: [Int], kept: [Int] = []) -> List<Choice> {
   keep = kept.map(i => Rectangle { x: i % 3 * 16, y: i / 3 * 16, width: 1, height: 1 })
   photo = inside.map(i => Rectangle { x: i % 3 * 16, y: i / 3 * 16, width: 16, height: 16 })
-  sort_tiles(screenshot(patches), keep, photo).layout.choices
+  sort_tiles(screenshot(patches), Rectangles { keep, photo }).layout.choices
 }
 
 test "a --photo only changes a tile that would have been text, and isn't kept" {
   patches: List<samples.Patch> = [:white, :words, :photo, :words, :more_words, :photo]
-  expect choices_giving_up(patches, [0, 1, 2, 3, 4, 5], kept: [4])
+  expect choices_with_photo(patches, [0, 1, 2, 3, 4, 5], kept: [4])
     == [:flat(gray(255)), :photo, :photo, :repeated(1), :text, :repeated(2)]
 }
 
 test "a --photo gives up text with 17 colors, but not with 16" {
   (colors, choice) = each((2, Choice.text), (16, Choice.text), (17, Choice.photo))
   image = samples.drawn(16, 16, (x, y) => gray(if y == 4 and x + 1 < colors { x } else { 255 }))
-  photo = [Rectangle { x: 0, y: 0, width: 16, height: 16 }]
+  rectangles = Rectangles { photo: [Rectangle { x: 0, y: 0, width: 16, height: 16 }] }
   expect sort_tiles(image).layout.choices == [:text]
-  expect sort_tiles(image, photo: photo).layout.choices == [choice]
+  expect sort_tiles(image, rectangles).layout.choices == [choice]
 }
 
 test "text that's outside or kept never copies what was given up, and later tiles copy that text" {
   same = List.filled(6, samples.Patch.words)
   expected: List<Choice> = [:photo, :repeated(0), :text, :repeated(2), :repeated(2), :repeated(2)]
-  expect choices_giving_up(same, [0, 1, 4]) == expected
-  expect choices_giving_up(same, [0, 1, 2, 3, 4, 5], kept: [2]) == expected
+  expect choices_with_photo(same, [0, 1, 4]) == expected
+  expect choices_with_photo(same, [0, 1, 2, 3, 4, 5], kept: [2]) == expected
 }
 
 test "a photograph outside still copies one that's inside, whether or not that's kept" {
-  expect choices_giving_up([:photo, :photo], [0]) == [:photo, :repeated(0)]
-  expect choices_giving_up([:photo, :photo], [0], kept: [0]) == [:text, :repeated(0)]
+  expect choices_with_photo([:photo, :photo], [0]) == [:photo, :repeated(0)]
+  expect choices_with_photo([:photo, :photo], [0], kept: [0]) == [:text, :repeated(0)]
 }

@@ -11,7 +11,7 @@ import ./photo_tiles
 import ../picture { Grid, Side }
 import ./picture as whole { Picture }
 import ./raising
-import ../regions { Rectangle }
+import ../regions { Rectangles }
 import ./sorting
 
 const signature: [u8; 5] = ['S', 'H', 'O', 'T', 1]
@@ -23,9 +23,9 @@ pub data Packed { file: List<u8>, layout: Layout, quality: Quality, exact_size: 
 // The exact tiles alone need `exact_size` bytes, with the header and the checksum.
 pub data OverLimit { exact_size: Size }
 
-pub fn pack(image: Picture, limit: Int, keep: [Rectangle] = [], photo: [Rectangle] = []) -> Packed
+pub fn pack(image: Picture, limit: Int, rectangles: Rectangles = Rectangles {}) -> Packed
     fails OverLimit {
-  layout = sorting.sort_tiles(image, keep, photo)
+  layout = sorting.sort_tiles(image, rectangles)
   exact = exact_tiles.encode(image, layout)
   exact_size = frame_size + exact.size
   if exact_size > limit { fail OverLimit { exact_size } }

@@ -4,19 +4,19 @@ import ./examine { Look }
 import ../layout { Choice, Layout }
 import ../picture { Grid, Tile, tile_area, tile_side }
 import ./picture as whole { Picture }
-import ../regions { Rectangle }
+import ../regions { Rectangle, Rectangles }
 
 // Tiles with the same fingerprint are very likely the same.
 data Fingerprint { look: Look, hash: u64 }
 
 // A --photo only changes tiles that would have been text, or copies of text.
-pub fn sort_tiles(image: Picture, keep: [Rectangle], photo: [Rectangle]) -> Layout {
-  usual = sort_without_photo(image, keep)
+pub fn sort_tiles(image: Picture, rectangles: Rectangles) -> Layout {
+  usual = sort_without_photo(image, rectangles.keep)
   var layout = Layout.new(), stored_at = Map<Size, Size>()
   for index, choice in usual.choices {
     original = usual.original(index)
-    may_lose = photo.any(rectangle => is_inside(image.grid, index, rectangle))
-      and not keep.any(rectangle => has_pixel_in(image.grid, index, rectangle))
+    may_lose = rectangles.photo.any(rectangle => is_inside(image.grid, index, rectangle))
+      and not rectangles.keep.any(rectangle => has_pixel_in(image.grid, index, rectangle))
       and Set.of(image.tiles[index]).size > 16
     if not usual.shows_text(index) {
       layout.push(choice)
