@@ -310,19 +310,21 @@ fn is_same_place(a: Path, b: Path) -> Bool {
   io.is_within(first, second) and io.is_within(second, first)
 }
 
-fn holds_png(path: Path) -> Bool { begins_with(path, chunks.signature) }
-
-fn holds_packed(path: Path) -> Bool {
-  begins_with(path, packing.signature) or begins_with(path, packing.edged_signature)
+fn holds_png(path: Path) -> Bool {
+  first_bytes(path, chunks.signature.size) is some(start) and start == chunks.signature
 }
 
-// It's false for a file that can't be read. Only an ordinary one is opened, since reading a pipe or
-// a terminal would wait, and take its bytes.
-fn begins_with(path: Path, start: [u8]) -> Bool {
-  (io.stat(path)?.kind is some(:file)
-      and io.open(path).read_exact(0, start.size) is some(found)
-      and found == start) catch _ {
-    false
+fn holds_packed(path: Path) -> Bool {
+  first_bytes(path, packing.signature_size) is some(start) and packing.version_of(start) is not none
+}
+
+// It's none for a file that's too short or can't be read. Only an ordinary one is opened, since
+// reading a pipe or a terminal would wait, and take its bytes.
+fn first_bytes(path: Path, count: Size) -> List<u8>? {
+  {
+    if io.stat(path)?.kind is some(:file) { io.open(path).read_exact(0, count) } else { none }
+  } catch _ {
+    none
   }
 }
 

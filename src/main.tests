@@ -435,7 +435,7 @@ test "an output is replaced unless it begins as the command's input would" (rest
 test "a file that can't be read is still replaced" with scenarios {
   (command, contents) = each(
     ("pack in.png old map.png -l 1M", png_start.list()),
-    ("unpack out old", packing.signature.list()),
+    ("unpack out old", "SHOT\u{1}".bytes.list()),
   )
 
   with_screenshot(only_text(), () => {

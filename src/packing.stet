@@ -21,10 +21,25 @@ import ./raising { Raised, Shares }
 import ./regions { Rectangle, Rectangles }
 import ./sorting { Sorted }
 
-pub const signature: [u8; 5] = ['S', 'H', 'O', 'T', 1]
-pub const edged_signature: [u8; 5] = ['S', 'H', 'O', 'T', 2]
+const magic: [u8; 4] = ['S', 'H', 'O', 'T']
+
+pub table Version | byte: u8 {
+  one_quality     | 1
+  raised_edges    | 2
+}
+
+// Where each field of the header begins, counted from the start of the file.
+pub const version_at = 4
+const width_at = 5
+const height_at = 9
+pub const quality_at = 13
+
+pub const signature_size = version_at + 1
+const header_size = quality_at + 1
+pub const checksum_size = 4
+const frame_size = header_size + checksum_size
+
 const text_group_size = exact_tiles.default_group_size
-const frame_size = 18  // the header and the checksum
 
 // `quality` is that of the photographs, apart from edged tiles that were raised.
 pub data Packed { file: List<u8>, quality: Quality, edged: Raised?, exact_size: Size }
@@ -36,7 +51,8 @@ pub spec fn is_over_limit(sorted: Sorted, limit: Int) -> Bool {
   frame_size + exact_tiles.encode(sorted).size > limit
 }
 
-// The file has the picture's size, its choices and its exact tiles.
+// The file has the picture's size, its choices and its exact tiles. This spells out the positions,
+// so that a slip in the constants above can't change what's claimed.
 pub spec fn is_file_of(file: [u8], sorted: Sorted) -> Bool {
   file.size >= frame_size
     and big_endian(file[5..9]) == sorted.grid.width
@@ -138,10 +154,13 @@ pub fn pack(sorted: Sorted, limit: Int) -> Packed fails OverLimit {
 
 fn framed(grid: Grid, exact: [u8], photos: Shares) -> List<u8> {
   claim result.size == frame_size + exact.size + photos.bytes.size
-  claim big_endian(result[5..9]) == grid.width and big_endian(result[9..13]) == grid.height
-  claim result[14..result.size - 4] == exact + photos.bytes
+  claim big_endian(result[width_at..height_at]) == grid.width
+    and big_endian(result[height_at..quality_at]) == grid.height
+  claim result[header_size..result.size - checksum_size] == exact + photos.bytes
 
-  var file = if photos.edged is none { signature.list() } else { edged_signature.list() }
+  version: Version = if photos.edged is none { :one_quality } else { :raised_edges }
+  var file = magic.list()
+  file.push(version.byte)
   file.put_be32(u32(grid.width))
   file.put_be32(u32(grid.height))
   file.push(u8(photos.quality))
@@ -175,6 +194,13 @@ pub spec fn Contents.exact_tiles(self) -> [Tile]? {
   exact_tiles.tiles_in(@layout.choices, exact_tiles.groups_of(@text_streams), @grid)
 }
 
+// Returns none unless the first `signature_size` bytes are those of a packed file.
+pub fn version_of(file: [u8]) -> Version? {
+  if not file.starts_with(magic) { return none }
+  byte = try file.get(version_at)
+  Version.all.first_where(version => version.byte == byte)
+}
+
 // The format's groups of photographs have the default size, and only tests choose another.
 pub fn open(file: [u8], photo_group_size: Size = photo_tiles.default_group_size) -> Contents
     fails Problem {
@@ -195,33 +221,33 @@ pub fn open(file: [u8], photo_group_size: Size = photo_tiles.default_group_size)
   // No memory is taken for the tiles of a picture that's too large.
   claim before exact_tiles.read(_, grid, _) { not grid.is_too_large() }
 
-  has_edged = file.starts_with(edged_signature)
-  if not has_edged and not file.starts_with(signature) { fail Problem.not_packed }
+  version = version_of(file) else fail Problem.not_packed
   if file.size < frame_size { fail Problem.damaged }
-  end = file.size - 4
+  end = file.size - checksum_size
   if file.load_be32(end) != crc.crc32(0, file[..end]) { fail Problem.damaged }
-  read(file[signature.size..end], has_edged, photo_group_size) catch e {
+  read(file[..end], version, photo_group_size) catch e {
     fail if e is Problem(problem) { problem } else { :damaged }
   }
 }
 
-fn read(bytes: [u8], has_edged: Bool, photo_group_size: Size) -> Contents {
-  require photo_group_size > 0
+// `bytes` is the whole file but its checksum.
+fn read(bytes: [u8], version: Version, photo_group_size: Size) -> Contents {
+  require bytes.size >= header_size, photo_group_size > 0
   claim if succeeds {
-    bytes.size >= 9
-      and result.grid.width == big_endian(bytes[..4])
-      and result.grid.height == big_endian(bytes[4..8])
-      and exact_tiles.parts_in(bytes[9..], result.grid, text_group_size) is some(parts)
+    result.grid.width == big_endian(bytes[width_at..height_at])
+      and result.grid.height == big_endian(bytes[height_at..quality_at])
+      and exact_tiles.parts_in(bytes[header_size..], result.grid, text_group_size) is some(parts)
       and parts.choices == result.layout.choices
       and parts.groups == exact_tiles.groups_of(result.text_streams)
   }
 
-  var input = cursor.new(bytes)
-  width = Side.of(input.be32()) else fail Damaged {}
-  height = Side.of(input.be32()) else fail Damaged {}
-  quality = Quality.of(input.u8()) else fail Damaged {}
+  width = Side.of(bytes.load_be32(width_at)) else fail Damaged {}
+  height = Side.of(bytes.load_be32(height_at)) else fail Damaged {}
+  quality = Quality.of(bytes[quality_at]) else fail Damaged {}
   grid = Grid { width, height }
   if grid.is_too_large() { fail Problem.too_large }
+
+  var input = cursor.new(bytes[header_size..])
   (layout, text_streams) = exact_tiles.read(edit input, grid)
   var photo_count: Size = 0, photos_before = List<Size>.filled(layout.choices.size, 0)
   for index, choice in layout.choices {
@@ -229,6 +255,7 @@ fn read(bytes: [u8], has_edged: Bool, photo_group_size: Size) -> Contents {
     photo_count += Int(choice is :photo)
   }
 
+  has_edged = version is :raised_edges
   photos = photo_tiles.read(edit input, photo_count, quality, has_edged, photo_group_size)
   if not input.is_at_end() { fail Damaged {} }
   Contents {

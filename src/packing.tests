@@ -66,7 +66,7 @@ test "a file that's cut short, extended or changed is refused" {
   file = pack(sort_tiles(every_kind()), no_limit).file
   expect unpack("\u{89}PNG") fails :not_packed
   expect unpack(file + [0]) fails :damaged
-  for at in signature.size..file.size {
+  for at in signature_size..file.size {
     var changed = copy file
     changed[at] ^= 0x10
     expect unpack(changed) fails :damaged
@@ -95,7 +95,7 @@ fn pack_with_room(image: Picture, room: Int) -> Packed {
   pack(sort_tiles(image), pack(sort_tiles(image), no_limit).exact_size + room)
 }
 
-expect sample_files[0].starts_with(signature) and sample_files[1].starts_with(edged_signature)
+expect sample_files[0].starts_with("SHOT\u{1}") and sample_files[1].starts_with("SHOT\u{2}")
 
 test "a copy of an edged tile isn't counted, and comes back as its source does" {
   packed = pack_with_room(some_edged(), 90)
@@ -106,9 +106,9 @@ test "a copy of an edged tile isn't counted, and comes back as its source does" 
 // A panic fails this test, and a refusal doesn't.
 test "damage behind a correct checksum can't crash unpacking" (position: u16, byte: u8) {
   sample_file = sample_files[each(0, 1)]
-  var contents = sample_file[signature.size..sample_file.size - 4].list()
+  var contents = sample_file[signature_size..sample_file.size - 4].list()
   contents[position % contents.size] = byte
-  var file = sample_file[..signature.size] + contents
+  var file = sample_file[..signature_size] + contents
   file.put_be32(crc.crc32(0, file))
   image = unpack(file).image catch _ { return }
   expect image.grid == Grid { width: contents.load_be32(0), height: contents.load_be32(4) }
@@ -126,7 +126,7 @@ const version2_file: [u8] = embed "../test/golden/version2.shot"
 const version2_picture: [u8] = embed "../test/golden/version2.png"
 
 test "so does one whose edged tiles were raised" {
-  expect version2_file.starts_with(edged_signature)
+  expect version2_file.starts_with("SHOT\u{2}")
   expect unpack(version2_file).image == samples.read_png(version2_picture)
 }
 
@@ -240,7 +240,7 @@ test "damage behind a correct checksum does what it does in the plain version" (
 
 // Zeros decode as black tiles, thousands to a byte.
 fn zeros_file(width: u32, height: u32) -> List<u8> {
-  var file = concat([signature, width.be_bytes(), height.be_bytes(), [0]])
+  var file = concat(["SHOT\u{1}", width.be_bytes(), height.be_bytes(), [0]])
   cursor.put_length_prefixed(edit file, List.filled(100_000, u8(0)))
   file.put_be32(crc.crc32(0, file))
   file

@@ -47,7 +47,7 @@ fn striped_file(size: Size, spoiled: Int? = none) -> List<u8> {
   sorted = sort_tiles(striped)
   var file = packing.pack(sorted, packing.pack(sorted, 1 << 30).exact_size).file
   file.truncate(file.size - 4)
-  file[13] = striped_quality
+  file[packing.quality_at] = striped_quality
   spectra = photo_tiles.spectra_of(sorted.photos)
   for group, part in spectra.chunks(size).list() {
     spare = List.filled(Int(spoiled == group), u8(0))
@@ -87,7 +87,8 @@ test "it ends with the same pixels when every stage has to wait for the next" {
 // needed before all the others and after them.
 fn edged_file(size: Size, rest_quality: u8) -> List<u8> {
   var file = striped_file(size)[..packing.pack(sort_tiles(striped), 1 << 30).exact_size - 4].list()
-  (file[4], file[13]) = (2, rest_quality)
+  file[packing.version_at] = packing.Version.raised_edges.byte
+  file[packing.quality_at] = rest_quality
   spectra = photo_tiles.spectra_of(sort_tiles(striped).photos)
   last = spectra.size - 1
   marks = photo_tiles.encode_marks(List.filled_by(spectra.size, i => i == 0 or i == last))
