@@ -142,6 +142,6 @@ inline fn lines_of(view: View, tint: Tint) -> [u8; tile_area / 2] {
 
 // The top two bits of its green, as that would look over white.
 inline fn shade_of(color: Color) -> u32 {
-  darkness = (255 - (color >> 8) % 256) * (color >> 24)
+  darkness = (255 - u32(green(color))) * u32(alpha(color))
   (255 - (darkness + 127) / 255) >> 6
 }
