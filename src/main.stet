@@ -1,4 +1,15 @@
 // The sharpshot command. Only this module touches files, and the rest work on bytes.
+//
+// A run reports the first of these faults that it has:
+//
+//   1. a bad argument
+//   2. an output that is the input, or the other output
+//   3. a packed file that would replace a PNG, or a picture that would replace a packed file
+//   4. an input that's unreadable, damaged or too large, or a rectangle that's outside it
+//   5. exact tiles over the limit
+//   6. an output that can't be written, the packed file before the map
+part outputs
+
 import cli
 import cores
 import file_changes
@@ -46,9 +57,6 @@ data Failure { outcome: Outcome, message: Text }
 
 // Only these two write files, and each says that it leaves its input alone.
 claim never uses files except [files.read, pack_file, unpack_file]
-
-// The file system has said that two paths don't lead to the same file.
-spec fn are_apart(a: Path, b: Path) -> Bool { io.is_same_file(a, b) returned false }
 
 fn main() -> u8 {
   cores.use_huge_pages()  // A run is so short that page faults are a good part of it.
@@ -111,20 +119,14 @@ fn pack_file(
     }
   }
 
-  output_error = require_different(screenshot, output)
-  map_error = require_different(screenshot, map)
-  pair_error = require_different(output, map)
-  if holds_png(output.path()) {
-    fail bad_input("{output.text()} is a PNG, and the packed file would overwrite it")
-  }
-
+  (packed_output, map_output) = check_pack_outputs(screenshot, output, map)
   sorted: Sorted = sort_tiles(read_file(screenshot), rectangles) catch reader.Problem(problem) {
     fail bad_input("{screenshot.text()}: {problem.message}")
   }
 
   (packed, map_png) = pack_and_draw(sorted, limit) catch e { fail over_limit(e, limit) }
-  save_file(output, packed.file, output_error)
-  save_file(map, map_png, map_error else pair_error)
+  packed_output.save(packed.file)
+  map_output.save(map_png)
   io.print_error(summary(sorted.layout.choices, packed, limit))
 }
 
@@ -171,7 +173,7 @@ fn require_in_picture(option: Str, rectangles: [Rectangle], grid: Grid) {
   }
 }
 
-fn unpack_file(packed: cli.File, output: cli.File) {
+fn unpack_file(packed: cli.File, picture: cli.File) {
   // The packed file is never overwritten.
   claim before io.save(path, _) { are_apart(packed.path(), path) }
   claim before file_changes.save_by_writer(path, _, _) { are_apart(packed.path(), path) }
@@ -187,20 +189,19 @@ fn unpack_file(packed: cli.File, output: cli.File) {
     file_changes.Writer.sync,
   ]
 
-  path_error = require_different(packed, output)
-  if holds_packed(output.path()) {
-    fail bad_input("{output.text()} is a packed file, and the picture would overwrite it")
-  }
-
+  output = check_unpack_output(packed, picture)
   file = read_file(packed)
   contents = packing.open(file) catch problem {
     fail bad_input("{packed.text()}: {problem.message}")
   }
 
-  path = output.path()
   with Board = Progress.new(contents) {
     cores.each(1 + min(cores.count(), max_workers), core => if core == 0 {
-      save_picture(contents, path, path_error)
+      output.save_picture(contents) catch io.Error(error) {
+        // Damage comes first, and some is only found by unpacking the rest.
+        unpacking.pass_on(contents, _ => {})
+        fail error
+      }
     } else {
       unpacking.work(contents, decodes_text: core == 1)
     })
@@ -214,36 +215,6 @@ fn unpack_file(packed: cli.File, output: cli.File) {
 
 // The text keeps no more cores than this busy.
 const max_workers = 16
-
-// Syncing as it goes leaves little for the last sync to wait for.
-const bytes_between_syncs = 1 << 20
-
-fn save_picture(contents: Contents, path: Path, path_error: io.Error?) {
-  if path_error is some(error) {
-    unpacking.pass_on(contents, _ => {})  // Damage is reported first.
-    fail error
-  }
-
-  var has_begun = false
-  file_changes.save_by_writer(path, (edit out) => {
-    has_begun = true
-    var synced = 0
-    unpacking.pass_on(contents, piece => {
-      out.add(piece)
-      if out.position() - synced >= bytes_between_syncs {
-        out.sync()
-        synced = out.position()
-      }
-    })
-  }) catch io.Error(error) {
-    // Damage is reported first, so the rest is unpacked either way. And a device such as
-    // /dev/stdout only takes a whole file.
-    var whole = List<u8>()
-    unpacking.pass_on(contents, piece => if not has_begun { whole.extend(piece) })
-    if has_begun { fail error }
-    io.save(path, whole)
-  }
-}
 
 fn parse_limit(text: Str) -> Int {
   settings.SizeBase.decimal.parse_size(text)
@@ -289,52 +260,8 @@ fn over_limit(refusal: OverLimit, limit: Int) -> Failure {
 
 fn bad_input(take message: Text) -> Failure { Failure { outcome: :bad_input, message } }
 
-// If the file system can't say, `second` mustn't be written. That error is returned, to be reported
-// in place of its save, since a bad input and the limit come first.
-fn require_different(first: cli.File, second: cli.File) -> io.Error? {
-  is_same = is_same_place(first.path(), second.path()) catch e { return e }
-  if is_same {
-    fail bad_input("{second.text()} would overwrite {first.text()}")
-  }
-
-  none
-}
-
-// Names are only compared if neither file exists yet, since a pipe has no name to resolve.
-fn is_same_place(a: Path, b: Path) -> Bool {
-  if io.is_same_file(a, b) { return true }
-  if io.stat(a) is not none or io.stat(b) is not none { return false }
-
-  // A save follows a link even if it leads to nothing yet, and `is_within` doesn't.
-  (first, second) = (file_details.resolve_link(a), file_details.resolve_link(b))
-  io.is_within(first, second) and io.is_within(second, first)
-}
-
-fn holds_png(path: Path) -> Bool {
-  first_bytes(path, chunks.signature.size) is some(start) and start == chunks.signature
-}
-
-fn holds_packed(path: Path) -> Bool {
-  first_bytes(path, packing.signature_size) is some(start) and packing.version_of(start) is not none
-}
-
-// It's none for a file that's too short or can't be read. Only an ordinary one is opened, since
-// reading a pipe or a terminal would wait, and take its bytes.
-fn first_bytes(path: Path, count: Size) -> List<u8>? {
-  {
-    if io.stat(path)?.kind is some(:file) { io.open(path).read_exact(0, count) } else { none }
-  } catch _ {
-    none
-  }
-}
-
 fn read_file(file: cli.File) -> List<u8> {
   io.read(file.path()) catch e { fail bad_input(e.unquoted()) }
-}
-
-fn save_file(file: cli.File, bytes: [u8], path_error: io.Error?) {
-  if path_error is some(error) { fail write_failed(error) }
-  io.save(file.path(), bytes) catch e { fail write_failed(e) }
 }
 
 fn write_failed(error: io.Error) -> Failure {

@@ -476,6 +476,29 @@ test "a bad input is reported before an output that can't be written" with scena
   })
 }
 
+test "of several faults, pack reports the first in main's list" with scenarios {
+  with_screenshot(page(), () => {
+    write_file("other.png", png_start)
+    write_file("notes", "not a picture\n")
+
+    // Each mends the fault that the one before was refused for.
+    for (arguments, exit_code, words) in [
+      ("notes other.png ./notes -l lots --keep 99,0,1,1", 2, "--limit needs a size"),
+      ("notes other.png ./notes -l 1 --keep 99,0,1,1", 2, "./notes would overwrite notes"),
+      ("notes other.png no/map -l 1 --keep 99,0,1,1", 2, "other.png is a PNG"),
+      ("notes no/out no/map -l 1 --keep 99,0,1,1", 2, "notes: it isn't a PNG"),
+      ("in.png no/out no/map -l 1 --keep 99,0,1,1", 2, "--keep 99,0,1,1 is outside"),
+      ("in.png no/out no/map -l 1", 1, "the exact tiles alone need"),
+      ("in.png no/out no/map -l 1M", 3, "no/out: no such file"),
+      ("in.png out no/map -l 1M", 3, "no/map: no such file"),
+    ] {
+      expect wrote_nothing()
+      refused = run_command("pack {arguments}")
+      expect refused.exit_code == exit_code and refused.stderr.starts_with("sharpshot: {words}")
+    }
+  })
+}
+
 // It takes fewer bytes at some middling qualities than at the lowest.
 fn dark_grain(x: Int, y: Int) -> Color {
   n = (640 * y + x).pow(2) % 1_000_003
