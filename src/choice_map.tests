@@ -15,7 +15,7 @@ fn green_over_white(color: Color) -> Int {
 
 test "every pixel is tinted by the choice that's in the packed file" (patches: Patches, cut: u8) {
   image = screenshot(patches, cut)
-  packed = packing.pack(sort_tiles(image), 1 << 30)
+  packed = packing.pack(sort_tiles(image), samples.no_limit)
   map = read_png(draw(sort_tiles(image)))
   expect map.grid == image.grid
   for index, choice in packing.open(packed.file).layout.choices {

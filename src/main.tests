@@ -1,12 +1,11 @@
 // These tests run the real main on a simulated machine.
-import crc
 import server/scenarios {
   CommandResult, check_all_or_nothing, read_file_bytes, run_command, write_file,
 }
 import ./photo_tiles
 import ./picture { Color, blue, green, red, rgba }
 import ./plain/picture as whole { Picture }
-import ./samples { drawn, ramp, screenshot }
+import ./samples { drawn, exact_size, ramp, screenshot }
 
 fn page() -> Picture {
   screenshot([:white, :words, :photo, :white, :words, :speckles])
@@ -23,7 +22,6 @@ fn with_screenshot(image: Picture, scene: fn()) {
 }
 
 fn saved(name: Str) -> List<u8> { read_file_bytes(name) else panic("{name} wasn't written") }
-fn exact_size(image: Picture) -> Int { packing.pack(samples.sort_tiles(image), 1 << 30).exact_size }
 
 fn refusal(exit_code: u8, message: Str) -> CommandResult {
   CommandResult { exit_code, stderr: "sharpshot: {message}\n" }
@@ -44,7 +42,7 @@ test "a screenshot without photographs comes back pixel for pixel" with scenario
 
 test "photographs get what room is left, and the summary says how they fared" with scenarios {
   (room, ending) = each((1000, "at quality 100 of 100\n"), (0, "so they will come back gray\n"))
-  limit = exact_size(page()) + room
+  limit = exact_size(samples.sort_tiles(page())) + room
   with_screenshot(page(), () => {
     packed = run_command("pack in.png out map.png --limit {limit}")
     expect packed.exit_code == 0 and packed.stderr.ends_with(ending)
@@ -56,7 +54,7 @@ test "photographs get what room is left, and the summary says how they fared" wi
 }
 
 test "if the exact tiles exceed the limit, it says so and writes nothing" with scenarios {
-  needed = exact_size(page())
+  needed = exact_size(samples.sort_tiles(page()))
   with_screenshot(page(), () => {
     write_file("old", "before")
     message = "the exact tiles alone need {needed} bytes and the limit is {needed - 1}, so nothing was written"
@@ -82,10 +80,10 @@ test "bad input is reported, and nothing is written" with scenarios {
 }
 
 test "damage that's found late is reported, and leaves the output alone" with scenarios {
-  var file = packing.pack(samples.sort_tiles(page()), 1 << 30).file
-  file.truncate(file.size - 4)
-  file[file.size - 40..].fill(0)
-  file.put_be32(crc.crc32(0, file))
+  var body =
+    samples.without_checksum(packing.pack(samples.sort_tiles(page()), samples.no_limit).file)
+  body[body.size - 40..].fill(0)
+  file = samples.with_checksum(body)
   expect packing.open(file) succeeds
   with_screenshot(page(), () => {
     write_file("bad", file)
@@ -192,8 +190,7 @@ test "a kept tile that was a copy of a photograph counts among the exact tiles" 
   image = drawn(32, 16, (x, y) => ramp(x % 16, y))
   expect samples.sort_tiles(image).layout.choices == [:photo, :repeated(0)]
   rectangles = Rectangles { keep: [Rectangle { x: 16, y: 0, width: 16, height: 16 }] }
-  sorted = samples.sort_tiles(image, rectangles)
-  needed = packing.pack(sorted, 1 << 30).exact_size
+  needed = exact_size(samples.sort_tiles(image, rectangles))
   with_screenshot(image, () => {
     command = "pack in.png out map.png --keep 16,0,16,16 --limit"
     expect run_command("{command} {needed - 1}").exit_code == 1 and wrote_nothing()

@@ -1,8 +1,9 @@
 import ./plain/packing as plain
 import ./plain/picture as whole { Picture }
-import ./samples { Patches, desktop, pixels_of, screenshot, sort_tiles, unpack, worst_error }
-
-const no_limit = 1 << 40
+import ./samples {
+  Patches, desktop, exact_size, no_limit, pack_with_room, pixels_of, screenshot, sort_tiles, unpack,
+  with_checksum, without_checksum, worst_error,
+}
 
 fn every_kind() -> Picture {
   screenshot([:white, :words, :photo, :photo, :words, :glass, :speckles], 0x35)
@@ -10,7 +11,7 @@ fn every_kind() -> Picture {
 
 test "the limit is kept, and only photographs pay for it" (patches: Patches, cut: u8, spare: u16) {
   image = screenshot(patches, cut)
-  limit = pack(sort_tiles(image), no_limit).exact_size + spare % 1000
+  limit = exact_size(sort_tiles(image)) + spare % 1000
   packed = pack(sort_tiles(image), limit)
   expect packed.file.size <= limit
 
@@ -38,10 +39,10 @@ test "it's refused one byte below what the exact tiles need, and not at that siz
   patches: Patches,
 ) {
   image = screenshot(patches)
-  exact_size = pack(sort_tiles(image), no_limit).exact_size
-  expect pack(sort_tiles(image), exact_size).file.size == exact_size
-  expect pack(sort_tiles(image), exact_size - 1) fails OverLimit { exact_size }
-  expect pack(sort_tiles(image), 0) fails OverLimit { exact_size }
+  needed = exact_size(sort_tiles(image))
+  expect pack(sort_tiles(image), needed).file.size == needed
+  expect pack(sort_tiles(image), needed - 1) fails OverLimit { exact_size: needed }
+  expect pack(sort_tiles(image), 0) fails OverLimit { exact_size: needed }
 }
 
 test "the quality is lowered no further than it has to be" {
@@ -52,7 +53,7 @@ test "the quality is lowered no further than it has to be" {
   expect pack(sort_tiles(image), best.file.size).quality == 100
 
   room = each(0, 10, 40, 100, 200)
-  packed = pack(sort_tiles(image), best.exact_size + room)
+  packed = pack_with_room(image, room)
   spectra = photo_tiles.spectra_of(sort_tiles(image).photos)
   expect photo_tiles.encode(spectra, packed.quality + 1).size > room
   expect (packed.quality > 0) == (room >= 40)
@@ -91,10 +92,6 @@ const sample_files: [List<u8>; 2] = ([
   panic("they fit")
 }
 
-fn pack_with_room(image: Picture, room: Int) -> Packed {
-  pack(sort_tiles(image), pack(sort_tiles(image), no_limit).exact_size + room)
-}
-
 expect sample_files[0].starts_with("SHOT\u{1}") and sample_files[1].starts_with("SHOT\u{2}")
 
 test "a copy of an edged tile isn't counted, and comes back as its source does" {
@@ -105,13 +102,10 @@ test "a copy of an edged tile isn't counted, and comes back as its source does" 
 
 // A panic fails this test, and a refusal doesn't.
 test "damage behind a correct checksum can't crash unpacking" (position: u16, byte: u8) {
-  sample_file = sample_files[each(0, 1)]
-  var contents = sample_file[signature_size..sample_file.size - 4].list()
-  contents[position % contents.size] = byte
-  var file = sample_file[..signature_size] + contents
-  file.put_be32(crc.crc32(0, file))
-  image = unpack(file).image catch _ { return }
-  expect image.grid == Grid { width: contents.load_be32(0), height: contents.load_be32(4) }
+  var body = without_checksum(sample_files[each(0, 1)])
+  body[signature_size + position % (body.size - signature_size)] = byte
+  image = unpack(with_checksum(body)).image catch _ { return }
+  expect image.grid == Grid { width: body.load_be32(width_at), height: body.load_be32(height_at) }
 }
 
 const version1_file: [u8] = embed "../test/golden/version1.shot"
@@ -131,7 +125,7 @@ test "so does one whose edged tiles were raised" {
 }
 
 fn expect_same_as_plain(image: Picture, room: Int) {
-  limit = pack(sort_tiles(image), no_limit).exact_size + room
+  limit = exact_size(sort_tiles(image)) + room
   file = pack(sort_tiles(image), limit).file
   expect file == plain.pack(image, limit).file
   expect pixels_of(unpack(file).image) == pixels_of(plain.unpack(file).image)
@@ -160,7 +154,7 @@ test "kept pixels come back at any limit that's accepted, packed as in the plain
 
   rectangles = Rectangles { keep }
   sorted = sort_tiles(image, rectangles)
-  limit = pack(sorted, no_limit).exact_size + room
+  limit = exact_size(sorted) + room
   file = pack(sorted, limit).file
   expect file == plain.pack(image, limit, rectangles).file
 
@@ -190,7 +184,7 @@ test "a --photo harms no tile that's outside, kept or of few colors, as in the p
 
   rectangles = Rectangles { keep, photo }
   (usual, sorted) = (sort_tiles(image, Rectangles { keep }), sort_tiles(image, rectangles))
-  limit = pack(sorted, no_limit).exact_size + room
+  limit = exact_size(sorted) + room
   file = pack(sorted, limit).file
   expect file.size <= limit and file == plain.pack(image, limit, rectangles).file
 
@@ -216,20 +210,17 @@ test "several groups of edged tiles and of the rest pack and unpack as in the pl
   expect_same_as_plain(image, room)
 }
 
-const desktop_png: [u8] = embed "../test/golden/desktop.png"
-
 test "smoothed fonts and a photograph pack and unpack as in the plain version" {
-  expect_same_as_plain(samples.read_png(desktop_png), each(0, 300, 1500, 100_000))
+  expect_same_as_plain(samples.read_png(samples.desktop_png), each(0, 300, 1500, 100_000))
 }
 
 test "damage behind a correct checksum does what it does in the plain version" (
   position: u16,
   byte: u8,
 ) {
-  sample_file = sample_files[each(0, 1)]
-  var file = sample_file[..sample_file.size - 4].list()
-  file[position % file.size] = byte
-  file.put_be32(crc.crc32(0, file))
+  var body = without_checksum(sample_files[each(0, 1)])
+  body[position % body.size] = byte
+  file = with_checksum(body)
   expected = plain.unpack(file).image catch _ {
     expect unpack(file) fails _
     return
@@ -240,10 +231,9 @@ test "damage behind a correct checksum does what it does in the plain version" (
 
 // Zeros decode as black tiles, thousands to a byte.
 fn zeros_file(width: u32, height: u32) -> List<u8> {
-  var file = concat(["SHOT\u{1}", width.be_bytes(), height.be_bytes(), [0]])
-  cursor.put_length_prefixed(edit file, List.filled(100_000, u8(0)))
-  file.put_be32(crc.crc32(0, file))
-  file
+  var body = concat(["SHOT\u{1}", width.be_bytes(), height.be_bytes(), [0]])
+  cursor.put_length_prefixed(edit body, List.filled(100_000, u8(0)))
+  with_checksum(body)
 }
 
 test "a small file that describes a vast picture is refused before it's decoded" {

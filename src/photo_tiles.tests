@@ -1,7 +1,7 @@
-import ./packing
 import ./plain/picture as whole { Picture }
 import ./samples {
-  drawn, photograph, pixels_of, screenshot, sort_tiles, tile_of, unpack, worst_error,
+  drawn, pack_with_room, photograph, pixels_of, screenshot, sort_tiles, tile_of, unpack,
+  worst_error,
 }
 
 // The picture must be all photograph.
@@ -29,8 +29,7 @@ test "a lower quality takes fewer bytes, and is further from the photograph" {
 
 test "copies of photographs are filled in, and exact tiles are left alone" {
   image = screenshot([:photo, :words, :photo, :words, :white, :glass])
-  exact_size = packing.pack(sort_tiles(image), 1 << 30).exact_size
-  tiles = unpack(packing.pack(sort_tiles(image), exact_size + each(0, 100)).file).image.tiles
+  tiles = unpack(pack_with_room(image, each(0, 100)).file).image.tiles
   expect tiles[2] == tiles[0] and tiles[0][0] != 0 and tiles[5][0] != 0
   for index in [1, 3, 4] { expect tiles[index] == image.tiles[index] }
 }
@@ -38,9 +37,7 @@ test "copies of photographs are filled in, and exact tiles are left alone" {
 test "at quality 0, photographs take no bytes and come back gray" {
   image = screenshot([:photo])
   expect encode(spectra_of(sort_tiles(image).photos), 0).is_empty()
-  exact_size = packing.pack(sort_tiles(image), 1 << 30).exact_size
-  expect unpack(packing.pack(sort_tiles(image), exact_size).file).image.tiles[0]
-    == [0xff80_8080; tile_area]
+  expect unpack(pack_with_room(image, 0).file).image.tiles[0] == [0xff80_8080; tile_area]
 }
 
 test "each photograph comes back at its own quality, from groups that begin in order" (

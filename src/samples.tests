@@ -1,11 +1,13 @@
-// Pictures for the other tests to work on.
+// What the other tests share: pictures to work on, and ways to pack, unpack and forge files.
 import cores
+import crc
 import tasks
 import ./coder { Damaged }
 import ./layout { Layout }
-import ./packing { Contents }
+import ./packing { Contents, Packed }
 import ./picture { Color, Grid, Tile, View, rgba }
 import ./plain/picture as whole { Picture }
+import ./png/chunks
 import ./png/collector { Collector, Part }
 import ./png/pipeline { Sizes }
 import ./png/reader
@@ -35,6 +37,21 @@ pub fn sort_tiles(image: Picture, rectangles: Rectangles = Rectangles {}) -> Sor
 
   sorter
 }
+
+pub const no_limit = 1 << 40
+
+// The least limit that's accepted.
+pub fn exact_size(sorted: Sorted) -> Size { packing.pack(sorted, no_limit).exact_size }
+
+// Leaves the photographs `room` bytes.
+pub fn pack_with_room(image: Picture, room: Int) -> Packed {
+  sorted = sort_tiles(image)
+  packing.pack(sorted, exact_size(sorted) + room)
+}
+
+// A test forges a packed file by taking its checksum off, changing it and putting a new one on.
+pub fn without_checksum(file: [u8]) -> List<u8> { file[..file.size - packing.checksum_size].list() }
+pub fn with_checksum(body: [u8]) -> List<u8> { concat([body, crc.crc32(0, body).be_bytes()]) }
 
 // Collects tiles as they are.
 pub data Tiles { grid: Grid, all: List<Tile> = [] }
@@ -112,6 +129,14 @@ pub fn png_of(
 
     Output.all()
   }
+}
+
+// A corner of a real desktop. CPython's zlib wrote it, in dozens of small blocks.
+pub const desktop_png: [u8] = embed "../test/golden/desktop.png"
+
+pub fn desktop_stream() -> List<u8> {
+  parts = chunks.split(desktop_png[8..]) else panic("it's whole")
+  parts.filter(part => part.name == "IDAT".bytes).flat_map(part => part.body.list())
 }
 
 pub fn tile_of(color_at: pure fn(Int, Int) -> Color) -> Tile { drawn(16, 16, color_at).tiles[0] }

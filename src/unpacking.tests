@@ -1,9 +1,11 @@
-import crc
 import cursor
 import ./photo_encoding
 import ./plain/packing as plain
 import ./plain/picture as whole { Picture }
-import ./samples { drawn, gray, lettering, photograph, pixels_of, png_of, sort_tiles, unpack }
+import ./samples {
+  drawn, gray, lettering, pack_with_room, photograph, pixels_of, png_of, sort_tiles, unpack,
+  with_checksum, without_checksum,
+}
 
 // It has two groups of photographs, and its last band copies text and a photograph from its first.
 const tall: Picture = drawn(16 * 17, 16 * 18, (x, y) => {
@@ -42,20 +44,20 @@ const striped: Picture = drawn(32, 16 * 12, (x, y) => match (y / 16, x / 16) {
 
 const striped_quality: u8 = 20
 
+// Its file as far as the photographs, which is the header and the exact tiles.
+fn striped_start() -> List<u8> { without_checksum(pack_with_room(striped, 0).file) }
+
 // The file as it would be if a group had `size` photographs. The group `spoiled` has a spare byte.
 fn striped_file(size: Size, spoiled: Int? = none) -> List<u8> {
-  sorted = sort_tiles(striped)
-  var file = packing.pack(sorted, packing.pack(sorted, 1 << 30).exact_size).file
-  file.truncate(file.size - 4)
+  var file = striped_start()
   file[packing.quality_at] = striped_quality
-  spectra = photo_tiles.spectra_of(sorted.photos)
+  spectra = photo_tiles.spectra_of(sort_tiles(striped).photos)
   for group, part in spectra.chunks(size).list() {
     spare = List.filled(Int(spoiled == group), u8(0))
     cursor.put_length_prefixed(edit file, photo_encoding.encode(part, striped_quality) + spare)
   }
 
-  file.put_be32(crc.crc32(0, file))
-  file
+  with_checksum(file)
 }
 
 const in_pairs: List<u8> = striped_file(2) catch _ { panic("it fits") }
@@ -86,7 +88,7 @@ test "it ends with the same pixels when every stage has to wait for the next" {
 // The same, but the first photograph and the last are marked as edged, so that their group is
 // needed before all the others and after them.
 fn edged_file(size: Size, rest_quality: u8) -> List<u8> {
-  var file = striped_file(size)[..packing.pack(sort_tiles(striped), 1 << 30).exact_size - 4].list()
+  var file = striped_start()
   file[packing.version_at] = packing.Version.raised_edges.byte
   file[packing.quality_at] = rest_quality
   spectra = photo_tiles.spectra_of(sort_tiles(striped).photos)
@@ -95,8 +97,7 @@ fn edged_file(size: Size, rest_quality: u8) -> List<u8> {
   edged = photo_tiles.encode([spectra[0], spectra[last]], 60, size)
   file.extend(photo_tiles.edged_part(60, marks, edged))
   file.extend(photo_tiles.encode(spectra[1..last], rest_quality, size))
-  file.put_be32(crc.crc32(0, file))
-  file
+  with_checksum(file)
 }
 
 test "it ends with the same pixels when edged tiles have groups of their own" {
@@ -110,11 +111,10 @@ test "it ends with the same pixels when edged tiles have groups of their own" {
 }
 
 fn with_spoiled_text(file: [u8]) -> List<u8> {
-  var spoiled = file[..file.size - 4].list()
-  end = packing.pack(sort_tiles(striped), 1 << 30).exact_size - 4
+  var spoiled = without_checksum(file)
+  end = striped_start().size
   spoiled[end - 20..end].fill(0)
-  spoiled.put_be32(crc.crc32(0, spoiled))
-  spoiled
+  with_checksum(spoiled)
 }
 
 const spoiled_files: [List<u8>; 3] = ([

@@ -1,6 +1,6 @@
 import codec
 import ../plain/png/inflate as plain
-import ./chunks
+import ../samples { desktop_stream }
 
 // CPython's zlib made these streams.
 const stored = "7801010500faff7368617270065b021f"
@@ -42,14 +42,7 @@ test "a flipped bit is refused, or changes nothing" {
   }
 }
 
-// CPython's zlib wrote this picture, in dozens of small blocks.
-const desktop_png: [u8] = embed "../../test/golden/desktop.png"
 const desktop_size = (1 + 251 * 3) * 150
-
-fn desktop_stream() -> List<u8> {
-  parts = chunks.split(desktop_png[8..]) else panic("it's whole")
-  parts.filter(part => part.name == "IDAT".bytes).flat_map(part => part.body.list())
-}
 
 test "a real stream gives what the plain version gives" {
   expect inflated(desktop_stream(), desktop_size) == plain.inflate(desktop_stream(), desktop_size)

@@ -3,19 +3,12 @@ import random
 import cursor/low_bits
 import ../plain/png/inflate as plain_inflate
 import ../plain/png/reader as plain
-import ../samples { Tiles }
+import ../samples { Tiles, desktop_png, desktop_stream }
 import ./chunks
 import ./scanner
 
-// CPython's zlib wrote this picture, in dozens of small blocks.
-const desktop_png: [u8] = embed "../../test/golden/desktop.png"
 const desktop = Rows { grid: Grid { width: 251, height: 150 }, step: 3 }
 const desktop_tiles: List<Tile> = plain.read_png(desktop_png).tiles catch _ { panic("it's valid") }
-
-fn desktop_stream() -> List<u8> {
-  parts = chunks.split(desktop_png[8..]) else panic("it's whole")
-  parts.filter(part => part.name == "IDAT".bytes).flat_map(part => part.body.list())
-}
 
 fn tiles_of(stream: [u8], rows: Rows, sizes: Sizes) -> List<Tile> {
   read(stream + [u8(0); scanner.padding], rows, sizes, Tiles { grid: rows.grid }).all
