@@ -19,15 +19,23 @@ def grain(lowest, levels):
 def pack(limit):
     """Returns the time, and whether it came back gray."""
     start = time.monotonic()
-    summary = run("pack", "in.png", "out", "map.png", "--limit", limit)
+    summary = run("pack", "in.png", "out", "map.png", "--limit", limit, is_quiet=True)
     return time.monotonic() - start, "come back gray" in summary
 
 
-for rows in grain(28, 9), grain(127, 3), grain(0, 256), photo_rows(3840, 2160):
+PICTURES = {
+    "dark grain": grain(28, 9),
+    "faint gray grain": grain(127, 3),
+    "noise": grain(0, 256),
+    "a photograph": photo_rows(3840, 2160),
+}
+
+for name, rows in PICTURES.items():
     pngs.write("in.png", rows)
     gray, fitting = 100, 1 << 18
     while gray + 1 < fitting:
         middle = (gray + fitting) // 2
         gray, fitting = (middle, fitting) if pack(middle)[1] else (gray, middle)
     seconds, is_gray = min(pack(gray) for _ in range(15))
+    print(f"{name}: {seconds:.2f} s at a limit of {gray}")
     assert is_gray and seconds < 0.5, (gray, seconds)

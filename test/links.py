@@ -6,7 +6,7 @@ from pathlib import Path
 
 sys.dont_write_bytecode = True
 import pngs
-from screens import run, text_rows
+from screens import files, run, text_rows
 
 pngs.write("in.png", text_rows(40, 40))
 run("pack", "in.png", "packed", "map.png", "--limit", "1M")
@@ -16,10 +16,6 @@ os.link("packed", "hard_packed")
 links = {"soft": "in.png", "soft_packed": "packed", "here": ".", "to_new": "new", "to_link": "to_new"}
 for name, target in (links | {"folder/to_new": "../new", "elsewhere": "folder/other"}).items():
     os.symlink(target, name)
-
-
-def files():
-    return {path: path.read_bytes() for path in Path().iterdir() if path.is_file()}
 
 
 def refused(*arguments, message="would overwrite"):

@@ -5,11 +5,11 @@ import sys
 
 sys.dont_write_bytecode = True
 import pngs
-from screens import check, run, text_rows
+from screens import round_trip, run, text_rows
 
 # The right half repeats the left, so the panel's tiles have copies outside it.
 page = [row * 2 for row in text_rows(1920, 2160)]
-summary, error = check(page, room=100_000, photo=[(150, 90, 810, 486)])
+summary, error = round_trip(page, room=100_000, photo=[(150, 90, 810, 486)])
 assert "1495 photographic" in summary and error > 0, summary
 assert "edged tiles" not in summary  # All are edged, so half of the room can't raise them.
 for y, row in enumerate(pngs.read("back.png")[0]):
@@ -17,5 +17,5 @@ for y, row in enumerate(pngs.read("back.png")[0]):
     assert row[:left] == page[y][:left] and row[right:] == page[y][right:], y
 
 # Only the tiles with few colors are left, so it fits a limit that would have been refused.
-check(page, room=0, photo=[(0, 0, 999_999_999, 999_999_999)])
+round_trip(page, room=0, photo=[(0, 0, 999_999_999, 999_999_999)])
 run("pack", "in.png", "out", "map.png", "--limit", os.path.getsize("out"), exit_code=1)

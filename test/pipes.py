@@ -15,7 +15,7 @@ run("pack", "in.png", "packed", "map.png", "--limit", "1M")
 run("unpack", "packed", "back.png")
 
 
-def check(arguments, **expected):
+def assert_outputs(arguments, **expected):
     """Runs the program from bash. Each output has to be the same as its expected file."""
     done = subprocess.run(["bash", "-c", f'set -o pipefail; "$PROGRAM" {arguments}'], capture_output=True, timeout=60)
     assert done.returncode == 0, (arguments, done.stderr)
@@ -24,10 +24,10 @@ def check(arguments, **expected):
         os.remove(output)
 
 
-check("pack <(cat in.png) a b --limit 1M", a="packed", b="map.png")
-check("unpack <(cat packed) a", a="back.png")
-check("pack in.png /dev/stdout b --limit 1M | cat > a", a="packed", b="map.png")
-check("unpack packed /dev/stdout | cat > a", a="back.png")
+assert_outputs("pack <(cat in.png) a b --limit 1M", a="packed", b="map.png")
+assert_outputs("unpack <(cat packed) a", a="back.png")
+assert_outputs("pack in.png /dev/stdout b --limit 1M | cat > a", a="packed", b="map.png")
+assert_outputs("unpack packed /dev/stdout | cat > a", a="back.png")
 
 
 def inputs(name):
@@ -46,7 +46,7 @@ def outputs(name, descriptor):
 
 firsts, seconds = outputs("a", 4) + ["/dev/stdout > a"], outputs("b", 5)
 for source, first, second in itertools.product(inputs("in.png"), firsts, seconds):
-    check(f"pack {source} {first} {second} --limit 1M", a="packed", b="map.png")
+    assert_outputs(f"pack {source} {first} {second} --limit 1M", a="packed", b="map.png")
 
 for source, output in itertools.product(inputs("packed"), firsts):
-    check(f"unpack {source} {output}", a="back.png")
+    assert_outputs(f"unpack {source} {output}", a="back.png")

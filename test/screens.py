@@ -5,6 +5,7 @@ import random
 import re
 import subprocess
 import time
+from pathlib import Path
 
 import pngs
 
@@ -39,22 +40,31 @@ def photo_rows(width, height):
     return [rng.choice(strips)[4 * y : 4 * (y + width)] for y in range(height)]
 
 
-def run(*arguments, exit_code=0, cores=None):
+def run(*arguments, exit_code=0, cores=None, is_quiet=False):
     start = time.monotonic()
     command = [os.environ["PROGRAM"], *map(str, arguments)]
     env = os.environ | ({"STET_CORES": str(cores)} if cores else {})
     done = subprocess.run(command, capture_output=True, text=True, env=env, timeout=60)
-    print(f"{arguments}: {time.monotonic() - start:.2f} s\n{done.stderr}")
-    assert done.returncode == exit_code
+    if not is_quiet:
+        print(f"{arguments}: {time.monotonic() - start:.2f} s\n{done.stderr}")
+    assert done.returncode == exit_code, (arguments, done.stderr)
     return done.stderr
+
+
+def files():
+    """The contents of each file in the working folder."""
+    return {path: path.read_bytes() for path in Path().iterdir() if path.is_file()}
 
 
 def tile_at(rows, x, y):
     return b"".join(row[4 * x : 4 * x + 64] for row in rows[y : y + 16])
 
 
-def check(rows, room, png=None, keep=(), photo=()):
-    """Packs with `room` bytes for photographs. Returns the summary and the lossy tiles' mean error."""
+def round_trip(rows, room, png=None, keep=(), photo=()):
+    """Packs with `room` bytes for photographs, unpacks, and checks every tile.
+
+    Returns the summary and the lossy tiles' mean error.
+    """
     pngs.write("in.png", rows, png)
     for name in {"out", "map.png"} & set(os.listdir()):
         os.remove(name)

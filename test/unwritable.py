@@ -8,7 +8,7 @@ from pathlib import Path
 
 sys.dont_write_bytecode = True
 import pngs
-from screens import run, text_rows
+from screens import files, run, text_rows
 
 pngs.write("in.png", text_rows(40, 40))
 run("pack", "in.png", "good", "map.png", "--limit", "1M")
@@ -29,11 +29,6 @@ UNWRITABLE = [
     *("no/out", "no/../x", "nowhere"),
     *("folder", "new/", "pipe", "/dev/full", "/dev/fd/99"),
 ]
-
-
-def files():
-    return {path: path.read_bytes() for path in Path().iterdir() if path.is_file()}
-
 
 for bad, has_other in itertools.product(UNWRITABLE, [False, True]):
     Path("other").unlink(missing_ok=True)

@@ -32,7 +32,7 @@ def seconds(width, limit):
     return after.ru_utime + after.ru_stime - before.ru_utime - before.ru_stime
 
 
-def check(shapes, limits):
+def assert_even_times(shapes, limits):
     """No shape takes more than twice as long as another."""
     for width, height, margin in shapes:
         pngs.write(f"{width}.png", [dotted_row(width, margin, y) for y in range(height)])
@@ -42,9 +42,9 @@ def check(shapes, limits):
         assert max(best) <= 2 * min(best), (limit, shapes, best)
 
 
-check([(2048, 2732, 128), (2064, 2732, 128)], ["50K", "200K", "1M"])
+assert_even_times([(2048, 2732, 128), (2064, 2732, 128)], ["50K", "200K", "1M"])
 
 # These have the same area, and the same share of it in the margin.
 WIDTHS = 512, 1024, 1280, 1920, 2048, 2304, 2560, 3840, 4096
 for share in 1 / 16, 1 / 2:
-    check([(width, 2_000_000 // width, int(width * share) // 8 * 8) for width in WIDTHS], ["300K"])
+    assert_even_times([(width, 2_000_000 // width, int(width * share) // 8 * 8) for width in WIDTHS], ["300K"])
