@@ -13,12 +13,16 @@ fn page() -> Picture {
 
 fn only_text() -> Picture { screenshot([:white, :words, :more_words], 0x23) }
 
-// Runs a test's commands on a machine that has the picture in in.png.
-fn with_screenshot(image: Picture, scene: fn()) {
+// Runs a test's commands on a machine that has just this file.
+fn with_file(name: Str, contents: [u8], scene: fn()) {
   scenarios.run(main, autostart: false, () => {
-    write_file("in.png", samples.write_png(image))
+    write_file(name, contents)
     scene()
   })
+}
+
+fn with_screenshot(image: Picture, scene: fn()) {
+  with_file("in.png", samples.write_png(image), scene)
 }
 
 fn saved(name: Str) -> List<u8> { read_file_bytes(name) else panic("{name} wasn't written") }
@@ -141,19 +145,6 @@ fn wrote_nothing() -> Bool {
   read_file_bytes("out") is none and read_file_bytes("map.png") is none
 }
 
-test "a --keep that isn't a rectangle is refused before the screenshot is read" with scenarios {
-  keep = each("10,20,30", "0,0,8,8 --keep 10,20,0,40", "0,0,1000000000,16", "-1,0,8,8", "-x")
-  scenarios.run(main, autostart: false, () => {
-    write_file("in.png", "not a picture\n")
-    expect run_command("pack in.png out map.png --limit 1M --keep {keep}")
-      == refusal(2, "--keep needs a rectangle, such as 40,900,600,32")
-    expect run_command(
-      "pack in.png out map.png --limit 1M --keep 0,0,1,1 --keep 007,0,999999999,999999999"
-    ) == refusal(2, "in.png: it isn't a PNG")
-    expect wrote_nothing()
-  })
-}
-
 test "the tiles of kept rectangles are text, come back exactly and are blue" with scenarios {
   (keep, kept) = each(
     ("15,15,2,2", [0, 1, 16, 17].list()),
@@ -174,15 +165,6 @@ test "the tiles of kept rectangles are text, come back exactly and are blue" wit
     for index, tile in map.tiles {
       expect tile.all(pixel => (blue(pixel) > green(pixel)) == kept.has(index))
     }
-  })
-}
-
-test "a rectangle that's wholly outside is refused, with the picture's size" with scenarios {
-  (height, outside) = each((256, "256,0,1,1"), (20, "0,20,8,8"))
-  with_screenshot(drawn(256, height, ramp), () => {
-    expect run_command("pack in.png out map.png --limit 1M --keep 0,0,8,8 --keep {outside}")
-      == refusal(2, "--keep {outside} is outside the picture, which is 256 by {height}")
-    expect wrote_nothing()
   })
 }
 
@@ -214,28 +196,25 @@ const spotted: Picture = drawn(
   }),
 )
 
-// Returns the summary's lines after the first two, and what comes back.
-fn pack_spotted(limit: Int) -> (List<Text>, Picture) {
-  packed = run_command("pack in.png out map.png --limit {limit}")
-  expect packed.exit_code == 0 and saved("out").size <= limit
-  expect packed.stderr.starts_with("tiles: 0 flat, 0 text, 0 repeated, 256 photographic\n")
-  (packed.stderr.lines()[2..].map(line => "{line}"), unpacked("out"))
-}
+const spotted_tiles = "tiles: 0 flat, 0 text, 0 repeated, 256 photographic"
 
 test "edged tiles are raised when room is tight, and a fourth line says so" with scenarios {
   with_screenshot(spotted, () => {
-    (lines, back) = pack_spotted(500)
-    quality = samples.unpack(saved("out")).quality
+    lines = pack_with(500).summary.lines()
+    (back, quality) = (unpacked("out"), samples.unpack(saved("out")).quality)
     expect 1 <= quality <= 31
-    expect lines.size == 2 and lines[0] == "photographs are at quality {quality} of 100"
+    expect lines.size == 4 and lines[0] == spotted_tiles
+    expect lines[2] == "photographs are at quality {quality} of 100"
 
-    (gray_lines, gray_back) = pack_spotted(200)
-    expect gray_lines == [
-      "there's no room for the photographs, so they will come back gray",
-      "edged tiles: 1 at quality 60 of 100, in {saved("out").size - 33} bytes",
-    ]
+    gray = pack_with(200)
+    (gray_lines, gray_back) = (gray.summary.lines(), unpacked("out"))
+    expect gray_lines[0] == spotted_tiles
+      and gray_lines[2..] == [
+        "there's no room for the photographs, so they will come back gray",
+        "edged tiles: 1 at quality 60 of 100, in {gray.file.size - 33} bytes",
+      ]
 
-    expect lines[1] == gray_lines[1] and gray_back.tiles[0] == back.tiles[0]
+    expect lines[3] == gray_lines[3] and gray_back.tiles[0] == back.tiles[0]
     expect samples.worst_error(back.tiles[0][..8], spotted.tiles[0][..8]) < 16
     expect gray_back.tiles[1..].all(tile => tile == [samples.gray(128); 256])
   })
@@ -244,25 +223,59 @@ test "edged tiles are raised when room is tight, and a fourth line says so" with
 test "edged tiles aren't raised with plenty of room, or with none" with scenarios {
   with_screenshot(spotted, () => {
     expect run_command("pack in.png out map.png --limit 32").exit_code == 1 and wrote_nothing()
-    (lines, back) = pack_spotted(33)
-    expect lines == ["there's no room for the photographs, so they will come back gray"]
-    expect back.tiles.all(tile => tile == [samples.gray(128); 256])
+    lines = pack_with(33).summary.lines()
+    expect lines[0] == spotted_tiles
+    expect lines[2..] == ["there's no room for the photographs, so they will come back gray"]
+    expect unpacked("out").tiles.all(tile => tile == [samples.gray(128); 256])
 
-    expect pack_spotted(800).0 == ["photographs are at quality 62 of 100"]
+    roomy_lines = pack_with(800).summary.lines()
+    expect roomy_lines[0] == spotted_tiles
+    expect roomy_lines[2..] == ["photographs are at quality 62 of 100"]
+    expect unpacked("out").grid == spotted.grid
     spectra = photo_tiles.spectra_of(spotted.tiles)
     expect saved("out")[29..].starts_with(photo_tiles.encode(spectra, 62))
   })
 }
 
-test "a --photo that isn't a rectangle is refused before the screenshot is read" with scenarios {
-  photo = each("0,0,16,16,16", "0,0,16,16 --photo 16,16,32,0", "1000000000,0,16,16", "-1,0,8,8")
-  scenarios.run(main, autostart: false, () => {
-    write_file("in.png", "not a picture\n")
-    expect run_command("pack in.png out map.png --limit 1M --photo {photo}")
-      == refusal(2, "--photo needs a rectangle, such as 40,900,600,32")
-    expect run_command(
-      "pack in.png out map.png --limit 1M --photo 0,0,1,1 --photo 016,0,999999999,999999999"
-    ) == refusal(2, "in.png: it isn't a PNG")
+test "a malformed rectangle is refused before the screenshot is read" with scenarios {
+  option = each("--keep", "--photo")
+  with_file("in.png", "not a picture\n", () => {
+    command = "pack in.png out map.png --limit 1M"
+    for malformed in [
+      "10,20,30",
+      "0,0,16,16,16",
+      "0,0,8,8 {option} 10,20,0,40",
+      "0,0,16,16 {option} 16,16,32,0",
+      "0,0,1000000000,16",
+      "1000000000,0,16,16",
+      "-1,0,8,8",
+      "-x",
+    ] {
+      expect run_command("{command} {option} {malformed}")
+        == refusal(2, "{option} needs a rectangle, such as 40,900,600,32")
+    }
+
+    for well_formed in ["007,0,999999999,999999999", "016,0,999999999,999999999"] {
+      expect run_command("{command} {option} 0,0,1,1 {option} {well_formed}")
+        == refusal(2, "in.png: it isn't a PNG")
+    }
+
+    expect wrote_nothing()
+  })
+}
+
+test "a rectangle that's wholly outside is refused, with the picture's size" with scenarios {
+  option = each("--keep", "--photo")
+  (width, height, outside) = each(
+    (256, 256, "256,0,1,1"),
+    (256, 20, "0,20,8,8"),
+    (60, 32, "60,0,1,1"),
+    (60, 32, "0,32,16,16"),
+  )
+
+  with_screenshot(drawn(width, height, ramp), () => {
+    expect run_command("pack in.png out map.png --limit 1M {option} 0,0,16,16 {option} {outside}")
+      == refusal(2, "{option} {outside} is outside the picture, which is {width} by {height}")
     expect wrote_nothing()
   })
 }
@@ -273,9 +286,12 @@ const striped: Picture =
 
 data Outputs { summary: Text, file: List<u8>, map: List<u8> }
 
-fn pack_with(options: Str) -> Outputs {
-  packed = run_command("pack in.png out map.png {options}")
-  expect packed.exit_code == 0
+const plenty = 1_000_000
+
+// Packs in.png to out and map.png, which has to succeed and keep the limit.
+fn pack_with(limit: Int, options: Str = "") -> Outputs {
+  packed = run_command("pack in.png out map.png --limit {limit} {options}")
+  expect packed.exit_code == 0 and saved("out").size <= limit
   Outputs { summary: packed.stderr, file: saved("out"), map: saved("map.png") }
 }
 
@@ -291,7 +307,7 @@ test "text inside a --photo is photographic and orange, and the rest is exact" w
   )
 
   with_screenshot(striped, () => {
-    expect pack_with("--limit 1M {options}").summary.lines()[0]
+    expect pack_with(plenty, "{options}").summary.lines()[0]
       == "tiles: 0 flat, {8 - photos.size} text, 0 repeated, {photos.size} photographic"
 
     (back, map) = (unpacked("out"), samples.read_png(saved("map.png")))
@@ -304,26 +320,16 @@ test "text inside a --photo is photographic and orange, and the rest is exact" w
 
 test "two rectangles that only cover a tile between them change nothing" with scenarios {
   with_screenshot(striped, () => {
-    packed = pack_with("--limit 1M --photo 0,0,8,16 --photo 8,0,8,16")
-    expect packed == pack_with("--limit 1M") and packed.summary.ends_with("every pixel is exact\n")
-  })
-}
-
-test "a --photo that's wholly outside is refused, with the picture's size" with scenarios {
-  outside = each("60,0,1,1", "0,32,16,16")
-  with_screenshot(striped, () => {
-    expect run_command("pack in.png out map.png --limit 1M --photo 0,0,16,16 --photo {outside}")
-      == refusal(2, "--photo {outside} is outside the picture, which is 60 by 32")
-    expect wrote_nothing()
+    packed = pack_with(plenty, "--photo 0,0,8,16 --photo 8,0,8,16")
+    expect packed == pack_with(plenty) and packed.summary.ends_with("every pixel is exact\n")
   })
 }
 
 test "text that's given up no longer counts among the exact tiles" with scenarios {
   with_screenshot(striped, () => {
     expect run_command("pack in.png out map.png --limit 60").exit_code == 1
-    packed = pack_with("--limit 60 --photo 0,0,60,32")
+    packed = pack_with(60, "--photo 0,0,60,32")
     expect packed.summary.starts_with("tiles: 0 flat, 0 text, 0 repeated, 8 photographic\n")
-    expect packed.file.size <= 60
   })
 }
 
@@ -333,22 +339,22 @@ test "a repeated tile inside is still a copy, and one outside is still exact" wi
   })
 
   with_screenshot(image, () => {
-    usual = pack_with("--limit 1M")
+    usual = pack_with(plenty)
     expect usual.summary.lines()[0] == "tiles: 1 flat, 1 text, 1 repeated, 0 photographic"
-    expect pack_with("--limit 1M --photo 0,0,48,16").summary.lines()[0]
+    expect pack_with(plenty, "--photo 0,0,48,16").summary.lines()[0]
       == "tiles: 1 flat, 0 text, 1 repeated, 1 photographic"
-    expect pack_with("--limit 1M --photo 0,0,16,16").summary.lines()[0]
+    expect pack_with(plenty, "--photo 0,0,16,16").summary.lines()[0]
       == "tiles: 1 flat, 1 text, 0 repeated, 1 photographic"
     expect unpacked("out").tiles[1] == image.tiles[1]
-    expect pack_with("--limit 1M --photo 16,0,32,16") == usual
+    expect pack_with(plenty, "--photo 16,0,32,16") == usual
   })
 }
 
 test "a --photo over a photograph changes nothing, edged or not" with scenarios {
-  limit = each("200", "500", "1M")
+  limit = each(200, 500, plenty)
   image = drawn(256, 256, (x, y) => ramp(x, y) | rgba(0, 0, if x == 8 and y == 8 { 64 } else { 0 }))
   with_screenshot(image, () => {
-    expect pack_with("--limit {limit} --photo 0,0,128,256") == pack_with("--limit {limit}")
+    expect pack_with(limit, "--photo 0,0,128,256") == pack_with(limit)
   })
 }
 
@@ -358,7 +364,7 @@ test "words that are given up on a photograph are raised, as any edged tile is" 
   })
 
   with_screenshot(image, () => {
-    lines = pack_with("--limit 600 --photo 0,0,16,16").summary.lines()
+    lines = pack_with(600, "--photo 0,0,16,16").summary.lines()
     expect lines[0] == "tiles: 0 flat, 0 text, 0 repeated, 256 photographic"
     expect lines[3].starts_with("edged tiles: 1 at quality 60 of 100")
   })
@@ -376,8 +382,7 @@ test "a slip with three screenshots is refused, and leaves them as they were" wi
 }
 
 test "unpacking onto a packed file is refused before the input is read" with scenarios {
-  scenarios.run(main, autostart: false, () => {
-    write_file("a.shot", "not a picture\n")
+  with_file("a.shot", "not a picture\n", () => {
     for (name, contents) in [("b.shot", "SHOT\u{1} and the rest"), ("back.png", "SHOT\u{2}")] {
       write_file(name, contents)
       expect run_command("unpack a.shot {name}")
@@ -465,8 +470,7 @@ test "a path that can't be followed gives 3, whether or not the other output exi
 
 test "a bad input is reported before an output that can't be written" with scenarios {
   outputs = each("notes.txt/out map", "out notes.txt/map")
-  scenarios.run(main, autostart: false, () => {
-    write_file("notes.txt", "not a picture\n")
+  with_file("notes.txt", "not a picture\n", () => {
     expect run_command("pack notes.txt {outputs} --limit 1M")
       == refusal(2, "notes.txt: it isn't a PNG")
     expect read_file_bytes("out") is none and read_file_bytes("map") is none
@@ -506,13 +510,12 @@ test "a dark, grainy picture only comes back gray if there's no room" with scena
   set_time_limit(120s)
   with_screenshot(drawn(640, 480, dark_grain), () => {
     for limit in [185, 400, 452, 33] {
-      lines = pack_with("--limit {limit}").summary.lines()
+      lines = pack_with(limit).summary.lines()
       expect lines[0] == "tiles: 0 flat, 0 text, 0 repeated, 1200 photographic"
       expect lines[2].starts_with(
         if limit == 33 { "there's no room" } else { "photographs are at" }
       )
-      expect saved("out").size <= limit
-        and (packing.open(saved("out")).quality == 0) == (limit == 33)
+      expect (packing.open(saved("out")).quality == 0) == (limit == 33)
     }
   })
 }
