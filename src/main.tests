@@ -1,4 +1,5 @@
-// These tests run the real main on a simulated machine.
+// These tests run the real main on a simulated machine. Shared helpers come first, and then the
+// tests by subject. A picture that only one subject needs is at the top of its section.
 import server/scenarios {
   CommandResult, check_all_or_nothing, read_file_bytes, run_command, write_file,
 }
@@ -27,9 +28,31 @@ fn with_screenshot(image: Picture, scene: fn()) {
 
 fn saved(name: Str) -> List<u8> { read_file_bytes(name) else panic("{name} wasn't written") }
 
+fn wrote_nothing() -> Bool {
+  read_file_bytes("out") is none and read_file_bytes("map.png") is none
+}
+
 fn refusal(exit_code: u8, message: Str) -> CommandResult {
   CommandResult { exit_code, stderr: "sharpshot: {message}\n" }
 }
+
+const plenty = 1_000_000
+
+data Outputs { summary: Text, file: List<u8>, map: List<u8> }
+
+// Packs in.png to out and map.png, which has to succeed and keep the limit.
+fn pack_with(limit: Int, options: Str = "") -> Outputs {
+  packed = run_command("pack in.png out map.png --limit {limit} {options}")
+  expect packed.exit_code == 0 and saved("out").size <= limit
+  Outputs { summary: packed.stderr, file: saved("out"), map: saved("map.png") }
+}
+
+fn unpacked(name: Str) -> Picture {
+  expect run_command("unpack {name} back.png") == CommandResult {}
+  samples.read_png(saved("back.png"))
+}
+
+// ---- Packing under a limit ----
 
 test "a screenshot without photographs comes back pixel for pixel" with scenarios {
   with_screenshot(only_text(), () => {
@@ -69,116 +92,24 @@ test "if the exact tiles exceed the limit, it says so and writes nothing" with s
   })
 }
 
-test "bad input is reported, and nothing is written" with scenarios {
-  with_screenshot(page(), () => {
-    write_file("notes", "hello")
-    expect run_command("pack x out map.png -l 1M") == refusal(2, "x: no such file or folder")
-    expect run_command("pack notes out map.png -l 1M") == refusal(2, "notes: it isn't a PNG")
-    expect run_command("pack in.png out map.png -l lots")
-      == refusal(2, "--limit needs a size, such as 250000, 250K or 1MiB")
-    expect run_command("pack in.png out map.png").exit_code == 2
-    expect run_command("unpack in.png out")
-      == refusal(2, "in.png: it isn't a file that this version of sharpshot packed")
-    expect read_file_bytes("out") is none
-  })
+// ---- Gray photographs and edged tiles ----
+
+// It takes fewer bytes at some middling qualities than at the lowest.
+fn dark_grain(x: Int, y: Int) -> Color {
+  n = (640 * y + x).pow(2) % 1_000_003
+  rgba(u8(28 + n % 9), u8(28 + n / 9 % 9), u8(28 + n / 81 % 9))
 }
 
-test "damage that's found late is reported, and leaves the output alone" with scenarios {
-  var body =
-    samples.without_checksum(packing.pack(samples.sort_tiles(page()), samples.no_limit).file)
-  body[body.size - 40..].fill(0)
-  file = samples.with_checksum(body)
-  expect packing.open(file) succeeds
-  with_screenshot(page(), () => {
-    write_file("bad", file)
-    write_file("old", "before")
-    for output in ["old", "no/folder"] {
-      expect run_command("unpack bad {output}") == refusal(2, "bad: the packed file is damaged")
-    }
-
-    expect saved("old") == "before".bytes
-  })
-}
-
-test "no output overwrites an input, or the other output" with scenarios {
-  with_screenshot(page(), () => {
-    expect run_command("pack in.png ./in.png map.png -l 1M")
-      == refusal(2, "./in.png would overwrite in.png")
-    expect run_command("pack in.png out in.png -l 1M")
-      == refusal(2, "in.png would overwrite in.png")
-    expect run_command("pack in.png out ./out -l 1M") == refusal(2, "./out would overwrite out")
-    expect run_command("unpack in.png in.png") == refusal(2, "in.png would overwrite in.png")
-    expect samples.read_png(saved("in.png")) == page()
-  })
-}
-
-test "an output that can't be written is reported" with scenarios {
-  with_screenshot(page(), () => {
-    expect run_command("pack in.png . map.png -l 1M").exit_code == 3
-    expect run_command("pack in.png no/out map.png -l 1M")
-      == refusal(3, "no/out: no such file or folder")
-    expect run_command("pack in.png out map.png -l 1M").exit_code == 0
-    expect run_command("unpack out no/back") == refusal(3, "no/back: no such file or folder")
-  })
-}
-
-test "whatever fails, the packed file is whole or isn't there" with scenarios {
-  with_screenshot(only_text(), () => {
-    // The map is saved second, so a crash can leave the packed file without it.
-    check_all_or_nothing("pack in.png out map.png -l 1M", reads: ["unpack out /dev/null"])
-  })
-}
-
-test "whatever fails, the unpacked picture is whole or isn't there" with scenarios {
-  with_screenshot(only_text(), () => {
-    expect run_command("pack in.png out map.png -l 1M").exit_code == 0
-    check_all_or_nothing("unpack out back.png")
-  })
-}
-
-fn unpacked(name: Str) -> Picture {
-  expect run_command("unpack {name} back.png") == CommandResult {}
-  samples.read_png(saved("back.png"))
-}
-
-fn wrote_nothing() -> Bool {
-  read_file_bytes("out") is none and read_file_bytes("map.png") is none
-}
-
-test "the tiles of kept rectangles are text, come back exactly and are blue" with scenarios {
-  (keep, kept) = each(
-    ("15,15,2,2", [0, 1, 16, 17].list()),
-    ("16,16,16,16 --keep 20,20,1,1 --keep 250,250,100,100", [17, 255].list()),
-    ("0,0,256,256", List.filled_by(256, i => i)),
-  )
-
-  image = drawn(256, 256, ramp)
-  with_screenshot(image, () => {
-    packed = run_command("pack in.png out map.png --limit 1M --keep {keep}")
-    expect packed.exit_code == 0
-    expect packed.stderr.lines()[0]
-      == "tiles: 0 flat, {kept.size} text, 0 repeated, {256 - kept.size} photographic"
-    expect packed.stderr.ends_with("every pixel is exact\n") == (kept.size == 256)
-
-    (back, map) = (unpacked("out"), samples.read_png(saved("map.png")))
-    for index in kept { expect back.tiles[index] == image.tiles[index] }
-    for index, tile in map.tiles {
-      expect tile.all(pixel => (blue(pixel) > green(pixel)) == kept.has(index))
-    }
-  })
-}
-
-test "a kept tile that was a copy of a photograph counts among the exact tiles" with scenarios {
-  image = drawn(32, 16, (x, y) => ramp(x % 16, y))
-  expect samples.sort_tiles(image).layout.choices == [:photo, :repeated(0)]
-  rectangles = Rectangles { keep: [Rectangle { x: 16, y: 0, width: 16, height: 16 }] }
-  needed = exact_size(samples.sort_tiles(image, rectangles))
-  with_screenshot(image, () => {
-    command = "pack in.png out map.png --keep 16,0,16,16 --limit"
-    expect run_command("{command} {needed - 1}").exit_code == 1 and wrote_nothing()
-    for limit in [1_000_000, needed] {
-      expect run_command("{command} {limit}").exit_code == 0
-      expect unpacked("out").tiles[1] == image.tiles[1]
+test "a dark, grainy picture only comes back gray if there's no room" with scenarios {
+  set_time_limit(120s)
+  with_screenshot(drawn(640, 480, dark_grain), () => {
+    for limit in [185, 400, 452, 33] {
+      lines = pack_with(limit).summary.lines()
+      expect lines[0] == "tiles: 0 flat, 0 text, 0 repeated, 1200 photographic"
+      expect lines[2].starts_with(
+        if limit == 33 { "there's no room" } else { "photographs are at" }
+      )
+      expect (packing.open(saved("out")).quality == 0) == (limit == 33)
     }
   })
 }
@@ -237,6 +168,8 @@ test "edged tiles aren't raised with plenty of room, or with none" with scenario
   })
 }
 
+// ---- Either kind of rectangle ----
+
 test "a malformed rectangle is refused before the screenshot is read" with scenarios {
   option = each("--keep", "--photo")
   with_file("in.png", "not a picture\n", () => {
@@ -280,20 +213,51 @@ test "a rectangle that's wholly outside is refused, with the picture's size" wit
   })
 }
 
+// ---- Rectangles given with --keep ----
+
+test "the tiles of kept rectangles are text, come back exactly and are blue" with scenarios {
+  (keep, kept) = each(
+    ("15,15,2,2", [0, 1, 16, 17].list()),
+    ("16,16,16,16 --keep 20,20,1,1 --keep 250,250,100,100", [17, 255].list()),
+    ("0,0,256,256", List.filled_by(256, i => i)),
+  )
+
+  image = drawn(256, 256, ramp)
+  with_screenshot(image, () => {
+    packed = run_command("pack in.png out map.png --limit 1M --keep {keep}")
+    expect packed.exit_code == 0
+    expect packed.stderr.lines()[0]
+      == "tiles: 0 flat, {kept.size} text, 0 repeated, {256 - kept.size} photographic"
+    expect packed.stderr.ends_with("every pixel is exact\n") == (kept.size == 256)
+
+    (back, map) = (unpacked("out"), samples.read_png(saved("map.png")))
+    for index in kept { expect back.tiles[index] == image.tiles[index] }
+    for index, tile in map.tiles {
+      expect tile.all(pixel => (blue(pixel) > green(pixel)) == kept.has(index))
+    }
+  })
+}
+
+test "a kept tile that was a copy of a photograph counts among the exact tiles" with scenarios {
+  image = drawn(32, 16, (x, y) => ramp(x % 16, y))
+  expect samples.sort_tiles(image).layout.choices == [:photo, :repeated(0)]
+  rectangles = Rectangles { keep: [Rectangle { x: 16, y: 0, width: 16, height: 16 }] }
+  needed = exact_size(samples.sort_tiles(image, rectangles))
+  with_screenshot(image, () => {
+    command = "pack in.png out map.png --keep 16,0,16,16 --limit"
+    expect run_command("{command} {needed - 1}").exit_code == 1 and wrote_nothing()
+    for limit in [1_000_000, needed] {
+      expect run_command("{command} {limit}").exit_code == 0
+      expect unpacked("out").tiles[1] == image.tiles[1]
+    }
+  })
+}
+
+// ---- Rectangles given with --photo ----
+
 // All 8 tiles are text, with more than 16 colors.
 const striped: Picture =
   drawn(60, 32, (x, y) => if y % 16 is 4 | 5 { ramp(4 * x, y) } else { samples.gray(255) })
-
-data Outputs { summary: Text, file: List<u8>, map: List<u8> }
-
-const plenty = 1_000_000
-
-// Packs in.png to out and map.png, which has to succeed and keep the limit.
-fn pack_with(limit: Int, options: Str = "") -> Outputs {
-  packed = run_command("pack in.png out map.png --limit {limit} {options}")
-  expect packed.exit_code == 0 and saved("out").size <= limit
-  Outputs { summary: packed.stderr, file: saved("out"), map: saved("map.png") }
-}
 
 test "text inside a --photo is photographic and orange, and the rest is exact" with scenarios {
   (options, photos) = each(
@@ -370,6 +334,55 @@ test "words that are given up on a photograph are raised, as any edged tile is" 
   })
 }
 
+// ---- Bad input ----
+
+test "bad input is reported, and nothing is written" with scenarios {
+  with_screenshot(page(), () => {
+    write_file("notes", "hello")
+    expect run_command("pack x out map.png -l 1M") == refusal(2, "x: no such file or folder")
+    expect run_command("pack notes out map.png -l 1M") == refusal(2, "notes: it isn't a PNG")
+    expect run_command("pack in.png out map.png -l lots")
+      == refusal(2, "--limit needs a size, such as 250000, 250K or 1MiB")
+    expect run_command("pack in.png out map.png").exit_code == 2
+    expect run_command("unpack in.png out")
+      == refusal(2, "in.png: it isn't a file that this version of sharpshot packed")
+    expect read_file_bytes("out") is none
+  })
+}
+
+test "damage that's found late is reported, and leaves the output alone" with scenarios {
+  var body =
+    samples.without_checksum(packing.pack(samples.sort_tiles(page()), samples.no_limit).file)
+  body[body.size - 40..].fill(0)
+  file = samples.with_checksum(body)
+  expect packing.open(file) succeeds
+  with_screenshot(page(), () => {
+    write_file("bad", file)
+    write_file("old", "before")
+    for output in ["old", "no/folder"] {
+      expect run_command("unpack bad {output}") == refusal(2, "bad: the packed file is damaged")
+    }
+
+    expect saved("old") == "before".bytes
+  })
+}
+
+// ---- Outputs that would overwrite something ----
+
+const png_start: [u8; 8] = [137, 80, 78, 71, 13, 10, 26, 10]
+
+test "no output overwrites an input, or the other output" with scenarios {
+  with_screenshot(page(), () => {
+    expect run_command("pack in.png ./in.png map.png -l 1M")
+      == refusal(2, "./in.png would overwrite in.png")
+    expect run_command("pack in.png out in.png -l 1M")
+      == refusal(2, "in.png would overwrite in.png")
+    expect run_command("pack in.png out ./out -l 1M") == refusal(2, "./out would overwrite out")
+    expect run_command("unpack in.png in.png") == refusal(2, "in.png would overwrite in.png")
+    expect samples.read_png(saved("in.png")) == page()
+  })
+}
+
 test "a slip with three screenshots is refused, and leaves them as they were" with scenarios {
   second = each("shot2.png", "old")
   with_screenshot(page(), () => {
@@ -411,8 +424,6 @@ test "a command can be run again onto its own outputs, whatever their names" wit
   })
 }
 
-const png_start: [u8; 8] = [137, 80, 78, 71, 13, 10, 26, 10]
-
 test "an output is replaced unless it begins as the command's input would" (rest: List<u8>, cut: u8)
     with scenarios {
   set_time_limit(120s)
@@ -450,6 +461,18 @@ test "a file that can't be read is still replaced" with scenarios {
   })
 }
 
+// ---- Outputs that can't be written ----
+
+test "an output that can't be written is reported" with scenarios {
+  with_screenshot(page(), () => {
+    expect run_command("pack in.png . map.png -l 1M").exit_code == 3
+    expect run_command("pack in.png no/out map.png -l 1M")
+      == refusal(3, "no/out: no such file or folder")
+    expect run_command("pack in.png out map.png -l 1M").exit_code == 0
+    expect run_command("unpack out no/back") == refusal(3, "no/back: no such file or folder")
+  })
+}
+
 test "a path that can't be followed gives 3, whether or not the other output exists"
     with scenarios {
   (bad, has_others) = (each("in.png/out", "loop", "a".repeat(300)), each(false, true))
@@ -468,14 +491,21 @@ test "a path that can't be followed gives 3, whether or not the other output exi
   })
 }
 
-test "a bad input is reported before an output that can't be written" with scenarios {
-  outputs = each("notes.txt/out map", "out notes.txt/map")
-  with_file("notes.txt", "not a picture\n", () => {
-    expect run_command("pack notes.txt {outputs} --limit 1M")
-      == refusal(2, "notes.txt: it isn't a PNG")
-    expect read_file_bytes("out") is none and read_file_bytes("map") is none
+test "whatever fails, the packed file is whole or isn't there" with scenarios {
+  with_screenshot(only_text(), () => {
+    // The map is saved second, so a crash can leave the packed file without it.
+    check_all_or_nothing("pack in.png out map.png -l 1M", reads: ["unpack out /dev/null"])
   })
 }
+
+test "whatever fails, the unpacked picture is whole or isn't there" with scenarios {
+  with_screenshot(only_text(), () => {
+    expect run_command("pack in.png out map.png -l 1M").exit_code == 0
+    check_all_or_nothing("unpack out back.png")
+  })
+}
+
+// ---- Which fault is reported first ----
 
 test "of several faults, pack reports the first in main's list" with scenarios {
   with_screenshot(page(), () => {
@@ -500,22 +530,11 @@ test "of several faults, pack reports the first in main's list" with scenarios {
   })
 }
 
-// It takes fewer bytes at some middling qualities than at the lowest.
-fn dark_grain(x: Int, y: Int) -> Color {
-  n = (640 * y + x).pow(2) % 1_000_003
-  rgba(u8(28 + n % 9), u8(28 + n / 9 % 9), u8(28 + n / 81 % 9))
-}
-
-test "a dark, grainy picture only comes back gray if there's no room" with scenarios {
-  set_time_limit(120s)
-  with_screenshot(drawn(640, 480, dark_grain), () => {
-    for limit in [185, 400, 452, 33] {
-      lines = pack_with(limit).summary.lines()
-      expect lines[0] == "tiles: 0 flat, 0 text, 0 repeated, 1200 photographic"
-      expect lines[2].starts_with(
-        if limit == 33 { "there's no room" } else { "photographs are at" }
-      )
-      expect (packing.open(saved("out")).quality == 0) == (limit == 33)
-    }
+test "a bad input is reported before an output that can't be written" with scenarios {
+  outputs = each("notes.txt/out map", "out notes.txt/map")
+  with_file("notes.txt", "not a picture\n", () => {
+    expect run_command("pack notes.txt {outputs} --limit 1M")
+      == refusal(2, "notes.txt: it isn't a PNG")
+    expect read_file_bytes("out") is none and read_file_bytes("map") is none
   })
 }
