@@ -1,5 +1,6 @@
 // These tests run the real main on a simulated machine. Shared helpers come first, and then the
 // tests by subject. A picture that only one subject needs is at the top of its section.
+import codec
 import server/scenarios {
   CommandResult, check_all_or_nothing, read_file_bytes, run_command, write_file,
 }
@@ -367,6 +368,29 @@ test "damage that's found late is reported, and leaves the output alone" with sc
   })
 }
 
+fn from_hex(hex: Str) -> List<u8> { codec.from_hex(hex) else panic("it's hex") }
+
+test "a small packed file unpacks, unless it's changed, cut short or too large" with scenarios {
+  whole = from_hex("53484f5401000000040000000f6408463e1c20000000005f1e4a19")
+  changed = from_hex("53484f5401000000040000000f6408473e1c20000000005f1e4a19")
+  vast = from_hex("53484f5401001100440000000f6408463e1c20000000000512635a")
+  with_file("a.shot", whole, () => {
+    expect run_command("unpack a.shot no/back.png")
+      == refusal(3, "no/back.png: no such file or folder")
+    for (file, output, message) in [
+      (changed, "back.png", "the packed file is damaged"),
+      (whole[..whole.size - 1].list(), "no/back.png", "the packed file is damaged"),
+      (vast, "back.png", "the picture is too large"),
+    ] {
+      write_file("bad.shot", file)
+      expect run_command("unpack bad.shot {output}") == refusal(2, "bad.shot: {message}")
+    }
+
+    expect read_file_bytes("back.png") is none
+    expect unpacked("a.shot") == drawn(4, 15, (_, _) => rgba(231, 7, 143, 127))
+  })
+}
+
 // ---- Outputs that would overwrite something ----
 
 const png_start: [u8; 8] = [137, 80, 78, 71, 13, 10, 26, 10]
@@ -527,6 +551,19 @@ test "of several faults, pack reports the first in main's list" with scenarios {
       refused = run_command("pack {arguments}")
       expect refused.exit_code == exit_code and refused.stderr.starts_with("sharpshot: {words}")
     }
+  })
+}
+
+test "a bad limit or an overwrite is reported before a bad input" with scenarios {
+  (arguments, message) = each(
+    ("out ./out --limit 1M", "./out would overwrite out"),
+    ("out ./in.png --limit 1M", "./in.png would overwrite in.png"),
+    ("out map.png --limit lots", "--limit needs a size, such as 250000, 250K or 1MiB"),
+  )
+
+  with_file("in.png", "not a picture\n", () => {
+    expect run_command("pack in.png {arguments}") == refusal(2, message)
+    expect wrote_nothing() and saved("in.png") == "not a picture\n".bytes
   })
 }
 
