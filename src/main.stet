@@ -2,7 +2,7 @@
 //
 // A run reports the first of these faults that it has:
 //
-//   1. a bad argument
+//   1. a malformed argument
 //   2. an output that is the input, or the other output
 //   3. a packed file that would replace a PNG, or a picture that would replace a packed file
 //   4. an input that's unreadable, damaged or too large, or a rectangle that's outside it

@@ -1,5 +1,6 @@
-// The modules in this folder are the first, plain version of the packer. They define the format and
-// every choice in it, and the tests hold the fast version to the same bytes and pixels.
+// Packs and unpacks a whole picture, as plainly as can be. This folder is a slow model of today's
+// packer, with its rectangles and edged tiles. It defines the format and every choice in it, and
+// the tests hold the fast version to the same bytes and pixels.
 import crc
 import cursor
 import ./coder { Damaged }
